@@ -1,0 +1,52 @@
+// The patch of air above the ground in which the cooking is done, as a grid of squares.
+import shading { Vec2, vec2 }
+import ./heat { CellId }
+
+pub const width = 136
+pub const height = 60
+
+// A column and a row. Rows run down, and the ground begins at row `height`.
+pub data Spot { x: Int, y: Int }
+
+pub fn spot(x: Int, y: Int) -> Spot { Spot { x, y } }
+
+pub fn Spot.shifted(self, offset: Spot) -> Spot { spot(@x + offset.x, @y + offset.y) }
+
+pub fn Spot.is_on_board(self) -> Bool { 0 <= @x < width and 0 <= @y < height }
+
+// Where a spot on the board comes in a list of all of them, row by row.
+pub fn Spot.index(self) -> Int { @y * width + @x }
+
+pub fn Spot.corner(self) -> Vec2 { vec2(F32(@x), F32(@y)) }
+
+pub fn Spot.center(self) -> Vec2 { @corner() + 0.5 }
+
+// The square that a point is in.
+pub fn Spot.under(point: Vec2) -> Spot {
+  spot(point.x.floor().to_int_clamped(-9999, 9999), point.y.floor().to_int_clamped(-9999, 9999))
+}
+
+pub type Square = air | ground | solid(CellId) | straw(CellId)
+
+pub fn Square.cell(self) -> CellId? {
+  match self {
+    :solid(id) | :straw(id) => id
+    :air | :ground => none
+  }
+}
+
+pub type Board { squares: List<Square> } where squares.size == width * height
+
+pub fn Board.new() -> Board { Board { squares: List.filled(width * height, Square.air) } }
+
+// Beyond the board there's ground below, and air everywhere else.
+pub fn Board.at(self, place: Spot) -> Square {
+  if place.is_on_board() { return @squares[place.index()] }
+  if place.y >= height { :ground } else { :air }
+}
+
+pub fn Board.set(edit self, place: Spot, square: Square) {
+  require place.is_on_board()
+
+  @squares[place.index()] = square
+}

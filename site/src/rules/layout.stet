@@ -1,0 +1,163 @@
+// Where the pieces are: carrying them about, and letting them fall. Nothing here touches heat.
+import shading { Vec2 }
+import ./board { Board, Spot, Square, spot }
+import ./piece { Piece }
+
+// A piece's position in `Layout.pieces`.
+pub type PieceId = Size
+
+// How far from the hand a piece will go to find room, in cells.
+const search_radius = 16
+const nearest_first: List<Spot> = offsets_within(search_radius)
+
+// `held` is the piece that's in the hand, followed by anything that was in it when it was lifted.
+pub type Layout {
+  pub readonly board: Board = Board.new(),
+  pub readonly pieces: List<Piece>,
+  pub readonly held: List<PieceId> = [],
+}
+
+pub fn Layout.new(take pieces: List<Piece>) -> Layout { Layout { pieces } }
+
+// Where pieces overlap, as a potato and its pot do, the hand takes the smallest.
+pub fn Layout.piece_at(self, point: Vec2) -> PieceId? {
+  @ids().filter(id => @pieces[id].is_within_reach(point)).min_by(id => @pieces[id].kind.width)
+}
+
+pub fn Layout.ids(self) -> List<PieceId> { List.filled_by(@pieces.size, id => id) }
+
+// ## Carrying
+
+pub fn Layout.pick_up(edit self, id: PieceId) { @held = @with_contents(id) }
+
+pub fn Layout.let_go(edit self) { @held.clear() }
+
+// Moves what's held so that its middle is as near to a point as there's room for. The scene is a
+// cutaway, so it may pass through walls on the way. If there's no room nearby, it stays put.
+pub fn Layout.carry_to(edit self, point: Vec2) {
+  id = @held.first() else return
+  kind = @pieces[id].kind
+  corner = Spot.under(point - kind.half_size() + 0.5)
+  wanted =
+    spot(corner.x.clamp(0, board.width - kind.width), corner.y.clamp(0, board.height - kind.height))
+
+  group = copy @held
+  @erase(group)
+  from = @pieces[id].place else spot(0, 0)
+  toward = spot(wanted.x - from.x, wanted.y - from.y)
+  if nearest_first.first_where(nudge => @has_room(group, toward.shifted(nudge))) is some(nudge) {
+    @shift(group, toward.shifted(nudge))
+  }
+
+  @stamp(group)
+}
+
+// Puts a piece back in the pack, and leaves behind whatever was in it.
+pub fn Layout.pack(edit self, id: PieceId) {
+  @let_go()
+  @erase([id])
+  @pieces[id].place = none
+}
+
+// ## Falling
+
+// Lets each loose piece fall or slide by one square, and returns whether any did.
+pub fn Layout.settle(edit self) -> Bool {
+  var has_moved = false
+  for id in @ids() {
+    if @pieces[id].place is none or @held.has(id) { continue }
+    group = @with_contents(id).filter(member => not @held.has(member))
+    @erase(group)
+    if @way_down(group) is some(step) {
+      @shift(group, step)
+      has_moved = true
+    }
+
+    @stamp(group)
+  }
+
+  has_moved
+}
+
+// A piece whose supports are all to one side of its middle slides away from them, but only if that
+// leads to a drop. So every slide ends lower than it began, and nothing rocks forever.
+fn Layout.way_down(self, group: [PieceId]) -> Spot? {
+  if @is_clear(group, spot(0, 1)) { return spot(0, 1) }
+  piece = @pieces[group[0]]
+  side = try @unsupported_side(piece)
+  for reach in 1..=piece.kind.width / 2 {
+    if not @is_clear(group, spot(side * reach, 0)) { return none }
+    if @is_clear(group, spot(side * reach, 1)) {
+      return spot(side, if reach == 1 { 1 } else { 0 })
+    }
+  }
+
+  none
+}
+
+// This is -1 if the piece would topple to the left, and 1 if to the right.
+fn Layout.unsupported_side(self, piece: Piece) -> Int? {
+  below = (try piece.place).shifted(spot(0, 1))
+  supports = piece.parts.filter(part => @board.at(below.shifted(part.offset)) != :air)
+  middle = piece.kind.width / 2
+  if supports.all(part => part.offset.x > middle) { return -1 }
+  if supports.all(part => part.offset.x < middle - 1) { return 1 }
+  none
+}
+
+// ## Moving a group of pieces. It's erased from the board first, so as not to be in its own way.
+
+fn Layout.with_contents(self, id: PieceId) -> List<PieceId> {
+  var group: List<PieceId> = [id]
+  group.append(@ids().filter(other => @pieces[id].holds(@pieces[other])))
+  group
+}
+
+// A hand pushes straw aside, so for a carried piece there's room wherever nothing is solid.
+fn Layout.has_room(self, group: [PieceId], step: Spot) -> Bool {
+  @all_squares(group, step, square => square is not :solid(_))
+}
+
+fn Layout.is_clear(self, group: [PieceId], step: Spot) -> Bool {
+  @all_squares(group, step, square => square == :air)
+}
+
+// Whether the group would be on the board after a step, and only on squares that suit it.
+fn Layout.all_squares(self, group: [PieceId], step: Spot, suits: fn(Square) -> Bool) -> Bool {
+  group.all(id => {
+    corner = (@pieces[id].place else spot(0, 0)).shifted(step)
+    @pieces[id].parts.all(part => {
+      place = corner.shifted(part.offset)
+      place.is_on_board() and suits(@board.at(place))
+    })
+  })
+}
+
+fn Layout.shift(edit self, group: [PieceId], step: Spot) {
+  for id in group {
+    @pieces[id].place = (@pieces[id].place else spot(0, 0)).shifted(step)
+  }
+}
+
+fn Layout.erase(edit self, group: [PieceId]) {
+  for id in group {
+    corner = @pieces[id].place else continue
+    for part in @pieces[id].parts { @board.set(corner.shifted(part.offset), :air) }
+  }
+}
+
+fn Layout.stamp(edit self, group: [PieceId]) {
+  for id in group {
+    corner = @pieces[id].place else continue
+    for part in @pieces[id].parts { @board.set(corner.shifted(part.offset), :solid(part.cell)) }
+  }
+}
+
+fn offsets_within(radius: Int) -> List<Spot> {
+  var offsets = List<Spot>()
+  for y in -radius..=radius {
+    for x in -radius..=radius { offsets.push(spot(x, y)) }
+  }
+
+  offsets.sorted_by(offset => offset.x * offset.x + offset.y * offset.y)
+}

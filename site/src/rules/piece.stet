@@ -1,0 +1,43 @@
+// One pot, stone or potato, and the cells that it's made of.
+import shading { Vec2 }
+import ./board { Spot, spot }
+import ./heat { CellId, Heat }
+import ./shape { Kind }
+
+// `offset` is from the top left corner of the piece.
+pub data Part { offset: Spot, cell: CellId }
+
+// `place` is where its top left corner is on the board, or none while it's in the camper's pack.
+pub type Piece { pub readonly kind: Kind, pub readonly parts: List<Part>, pub place: Spot? = none }
+
+// Cuts a piece from its outline, and adds its cells to the camp's heat.
+pub fn Piece.new(kind: Kind, edit heat: Heat) -> Piece {
+  var parts = List<Part>()
+  for y in 0..kind.height {
+    for x in 0..kind.width {
+      offset = spot(x, y)
+      if kind.distance(offset.center() - kind.half_size()) < 0.0 {
+        parts.push(Part { offset, cell: heat.add(kind.material) })
+      }
+    }
+  }
+
+  Piece { kind, parts }
+}
+
+pub fn Piece.center(self) -> Vec2? { (try @place).corner() + @kind.half_size() }
+
+// Whether this is a pot, and the middle of the other piece is inside it.
+pub fn Piece.holds(self, other: Piece) -> Bool {
+  (some(center), some(inner)) = (@center(), other.center()) else return false
+  @kind.is_pot()
+    and other.kind.width < @kind.width
+    and shape.pot_body_distance(inner - center, @kind.half_size()) < 0.0
+}
+
+// Whether a hand at this point would take hold of the piece. A pot can be taken by its hollow too.
+pub fn Piece.is_within_reach(self, point: Vec2) -> Bool {
+  at = point - (@center() else return false)
+  @kind.distance(at) < 1.5
+    or (@kind.is_pot() and shape.pot_body_distance(at, @kind.half_size()) < 0.0)
+}
