@@ -50,3 +50,12 @@ pub fn Board.set(edit self, place: Spot, square: Square) {
 
   @squares[place.index()] = square
 }
+
+// Calls `visit` with every square that a cell fills, from the bottom row up.
+pub fn Board.each_cell(self, visit: fn(Spot, CellId)) {
+  for y in reverse 0..height {
+    for x in 0..width {
+      if @squares[y * width + x].cell() is some(id) { visit(spot(x, y), id) }
+    }
+  }
+}

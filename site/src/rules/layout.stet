@@ -12,7 +12,7 @@ const nearest_first: List<Spot> = offsets_within(search_radius)
 
 // `held` is the piece that's in the hand, followed by anything that was in it when it was lifted.
 pub type Layout {
-  pub readonly board: Board = Board.new(),
+  pub board: Board = Board.new(),
   pub readonly pieces: List<Piece>,
   pub readonly held: List<PieceId> = [],
 }

@@ -1,0 +1,97 @@
+// Loose straw. Each wisp is one cell, and falls by itself.
+import shading { Vec2 }
+import ./board { Board, Spot, spot }
+import ./heat { CellId, Heat }
+
+pub const wisp_count = 1100
+
+// A handful is this many cells from its middle to its edge.
+pub const reach = 4
+
+// Straw tangles, so a wisp slides off a heap only where the drop beside it is this deep.
+const steepest_step = 3
+
+// All the straw there is. Any wisp that isn't on the board is in the bale.
+pub type Bale { wisps: List<CellId> }
+
+pub fn Bale.new(edit heat: Heat) -> Bale {
+  var wisps = List<CellId>()
+  for _ in 0..wisp_count { wisps.push(heat.add(:straw)) }
+  Bale { wisps }
+}
+
+// Fills the air around a point with straw, for as long as the bale lasts.
+pub fn Bale.strew(self, edit board: Board, point: Vec2) {
+  var in_use = Set<CellId>()
+  board.each_cell((place, id) => {
+    if board.at(place) is :straw(_) { _ = in_use.add(id) }
+  })
+
+  var spare = @wisps.filter(id => not in_use.has(id))
+  for place in handful_at(point) {
+    if board.at(place) == :air and spare.pop() is some(id) { board.set(place, :straw(id)) }
+  }
+}
+
+pub fn rake(edit board: Board, point: Vec2) {
+  for place in handful_at(point) {
+    if board.at(place) is :straw(_) { board.set(place, :air) }
+  }
+}
+
+fn handful_at(point: Vec2) -> List<Spot> {
+  var places = List<Spot>()
+  for y in -reach..=reach {
+    for x in -reach..=reach {
+      place = Spot.under(point).shifted(spot(x, y))
+      if x * x + y * y <= reach * reach + 1 and place.is_on_board() { places.push(place) }
+    }
+  }
+
+  places
+}
+
+// Where each wisp on the board is, from the bottom row up.
+pub fn strewn(board: Board) -> List<(Spot, CellId)> {
+  var wisps = List<(Spot, CellId)>()
+  board.each_cell((place, id) => {
+    if board.at(place) is :straw(_) { wisps.push((place, id)) }
+  })
+
+  wisps
+}
+
+// Lets each loose wisp fall by one square, and returns whether any did.
+pub fn settle(edit board: Board) -> Bool {
+  var has_moved = false
+  for (place, id) in strewn(board) {
+    lower = way_down(board, place, if id % 2 == 0 { 1 } else { -1 }) else continue
+    board.set(place, :air)
+    board.set(lower, :straw(id))
+    has_moved = true
+  }
+
+  has_moved
+}
+
+fn way_down(board: Board, place: Spot, favored_side: Int) -> Spot? {
+  below = place.shifted(spot(0, 1))
+  if board.at(below) == :air { return below }
+  if is_open_drop(board, place.shifted(spot(favored_side, 0))) {
+    return below.shifted(spot(favored_side, 0))
+  }
+
+  if is_open_drop(board, place.shifted(spot(-favored_side, 0))) {
+    return below.shifted(spot(-favored_side, 0))
+  }
+
+  none
+}
+
+fn is_open_drop(board: Board, top: Spot) -> Bool {
+  for depth in 0..=steepest_step {
+    if board.at(top.shifted(spot(0, depth))) != :air { return false }
+  }
+
+  top.is_on_board()
+}
