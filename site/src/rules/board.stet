@@ -2,20 +2,20 @@
 import shading { Vec2, vec2 }
 import ./heat { CellId }
 
-pub const width = 136
-pub const height = 60
+pub const columns = 136
+pub const rows = 60
 
-// A column and a row. Rows run down, and the ground begins at row `height`.
+// A column and a row. Rows run down, and the ground begins at row `rows`.
 pub data Spot { x: Int, y: Int }
 
 pub fn spot(x: Int, y: Int) -> Spot { Spot { x, y } }
 
 pub fn Spot.shifted(self, offset: Spot) -> Spot { spot(@x + offset.x, @y + offset.y) }
 
-pub fn Spot.is_on_board(self) -> Bool { 0 <= @x < width and 0 <= @y < height }
+pub fn Spot.is_on_board(self) -> Bool { 0 <= @x < columns and 0 <= @y < rows }
 
 // Where a spot on the board comes in a list of all of them, row by row.
-pub fn Spot.index(self) -> Int { @y * width + @x }
+pub fn Spot.index(self) -> Int { @y * columns + @x }
 
 pub fn Spot.corner(self) -> Vec2 { vec2(F32(@x), F32(@y)) }
 
@@ -35,14 +35,14 @@ pub fn Square.cell(self) -> CellId? {
   }
 }
 
-pub type Board { squares: List<Square> } where squares.size == width * height
+pub type Board { squares: List<Square> } where squares.size == columns * rows
 
-pub fn Board.new() -> Board { Board { squares: List.filled(width * height, Square.air) } }
+pub fn Board.new() -> Board { Board { squares: List.filled(columns * rows, Square.air) } }
 
 // Beyond the board there's ground below, and air everywhere else.
 pub fn Board.at(self, place: Spot) -> Square {
   if place.is_on_board() { return @squares[place.index()] }
-  if place.y >= height { :ground } else { :air }
+  if place.y >= rows { :ground } else { :air }
 }
 
 pub fn Board.set(edit self, place: Spot, square: Square) {
@@ -53,9 +53,9 @@ pub fn Board.set(edit self, place: Spot, square: Square) {
 
 // Calls `visit` with every square that a cell fills, from the bottom row up.
 pub fn Board.each_cell(self, visit: fn(Spot, CellId)) {
-  for y in reverse 0..height {
-    for x in 0..width {
-      if @squares[y * width + x].cell() is some(id) { visit(spot(x, y), id) }
+  for y in reverse 0..rows {
+    for x in 0..columns {
+      if @squares[y * columns + x].cell() is some(id) { visit(spot(x, y), id) }
     }
   }
 }

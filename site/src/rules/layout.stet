@@ -1,6 +1,6 @@
 // Where the pieces are: carrying them about, and letting them fall. Nothing here touches heat.
 import shading { Vec2 }
-import ./board { Board, Spot, Square, spot }
+import ./board { Board, Spot, Square, columns, rows, spot }
 import ./piece { Piece }
 
 // A piece's position in `Layout.pieces`.
@@ -38,8 +38,7 @@ pub fn Layout.carry_to(edit self, point: Vec2) {
   id = @held.first() else return
   kind = @pieces[id].kind
   corner = Spot.under(point - kind.half_size() + 0.5)
-  wanted =
-    spot(corner.x.clamp(0, board.width - kind.width), corner.y.clamp(0, board.height - kind.height))
+  wanted = spot(corner.x.clamp(0, columns - kind.width), corner.y.clamp(0, rows - kind.height))
 
   group = copy @held
   @erase(group)

@@ -76,8 +76,8 @@ test "whatever is moved, the pieces come to rest, and no two share a square" (mo
   }
 
   var filled = 0
-  for y in 0..board.height {
-    for x in 0..board.width {
+  for y in 0..rows {
+    for x in 0..columns {
       if layout.board.at(spot(x, y)) != :air { filled += 1 }
     }
   }

@@ -1,0 +1,152 @@
+// The things that are set out to cook, and the heat in them.
+import shading { Vec2 }
+import ./board { Spot }
+import ./contacts { Contacts }
+import ./doneness { Doneness }
+import ./heat { CellId, Heat }
+import ./layout { Layout, PieceId }
+import ./material { Percent }
+import ./piece { Piece }
+import ./shape { Kind }
+import ./straw { Bale }
+
+pub const ticks_per_second = 30
+
+// Conductances change as things dry out and glow, so even a still scene is surveyed this often.
+const ticks_per_survey = 15
+
+const straw_burns_celsius = 450
+
+// `doneness` has an entry for each of the heat's cells. `embers` is where straw burned away in the
+// latest tick.
+pub type Hearth {
+  pub readonly heat: Heat,
+  pub readonly layout: Layout,
+  pub readonly doneness: List<Doneness>,
+  pub readonly contacts: Contacts,
+  pub readonly embers: List<Spot> = [],
+  bale: Bale,
+  wind: Percent,
+  is_disturbed: Bool = true,
+  ticks_since_survey: Int = 0,
+}
+
+// Everything begins in the pack, at the air's temperature.
+pub fn Hearth.new(kinds: [Kind], wind: Percent = 0) -> Hearth {
+  var heat = Heat.new(), pieces = List<Piece>()
+  for kind in kinds { pieces.push(Piece.new(kind, edit heat)) }
+
+  bale = Bale.new(edit heat)
+  layout = Layout.new(pieces)
+  contacts = Contacts.survey(layout.board, heat, wind)
+  Hearth {
+    doneness: List.filled(heat.cells.size, Doneness.raw()),
+    heat,
+    layout,
+    contacts,
+    bale,
+    wind,
+  }
+}
+
+// ## What a hand can do
+
+pub fn Hearth.pick_up(edit self, id: PieceId) { @layout.pick_up(id) }
+
+pub fn Hearth.carry_to(edit self, point: Vec2) {
+  @layout.carry_to(point)
+  @is_disturbed = true
+}
+
+pub fn Hearth.let_go(edit self) {
+  @layout.let_go()
+  @is_disturbed = true
+}
+
+pub fn Hearth.put(edit self, id: PieceId, point: Vec2) {
+  @pick_up(id)
+  @carry_to(point)
+  @let_go()
+}
+
+// Dinner stays out, where it can be served.
+pub fn Hearth.pack(edit self, id: PieceId) {
+  if @layout.pieces[id].kind.is_food() { return }
+  @layout.pack(id)
+  @is_disturbed = true
+}
+
+pub fn Hearth.strew(edit self, point: Vec2) {
+  @bale.strew(edit @layout.board, point)
+  @is_disturbed = true
+}
+
+pub fn Hearth.rake(edit self, point: Vec2) {
+  straw.rake(edit @layout.board, point)
+  @is_disturbed = true
+}
+
+// ## Time passing
+
+pub fn Hearth.shine(edit self, path: [CellId], energy: u32) { @heat.shine(path, energy) }
+
+// Lets things fall for one tick. It returns whether the board has changed since the last call.
+pub fn Hearth.settle(edit self) -> Bool {
+  @embers.clear()
+  @ticks_since_survey += 1
+  if @ticks_since_survey >= ticks_per_survey { @burn_straw() }
+
+  has_changed = @is_disturbed
+  if has_changed {
+    @fall()
+    @fall()
+    @chill_what_is_gone()
+  }
+
+  if has_changed or @ticks_since_survey >= ticks_per_survey {
+    @contacts = Contacts.survey(@layout.board, @heat, @wind)
+    @ticks_since_survey %= ticks_per_survey
+  }
+
+  has_changed
+}
+
+// Lets heat spread, and food cook, for one tick.
+pub fn Hearth.simmer(edit self) {
+  @contacts.pass_heat(edit @heat)
+  for piece in @layout.pieces {
+    if not piece.kind.is_food() { continue }
+    for part in piece.parts { @doneness[part.cell].cook(@heat.cells[part.cell]) }
+  }
+}
+
+fn Hearth.fall(edit self) {
+  has_piece_moved = @layout.settle()
+  has_straw_moved = straw.settle(edit @layout.board)
+  @is_disturbed = has_piece_moved or has_straw_moved
+}
+
+// Straw smoulders away without a flame, so the sun is still the only source of heat.
+fn Hearth.burn_straw(edit self) {
+  for (place, id) in straw.strewn(@layout.board) {
+    if @heat.cells[id].celsius() < straw_burns_celsius { continue }
+    @layout.board.set(place, :air)
+    @embers.push(place)
+    @is_disturbed = true
+  }
+}
+
+// Whatever was packed, raked up or burned takes its heat with it, and that's counted as lost.
+fn Hearth.chill_what_is_gone(edit self) {
+  var is_present = List.filled(@heat.cells.size, false)
+  @layout.board.each_cell((_, id) => { is_present[id] = true })
+  for id, is_here in is_present {
+    if not is_here { @heat.chill(id) }
+  }
+}
+
+// The mean temperature of a piece's cells.
+pub fn Hearth.celsius_of(self, id: PieceId) -> Int {
+  parts = @layout.pieces[id].parts
+  parts.sum(part => @heat.cells[part.cell].celsius()) / parts.size
+}

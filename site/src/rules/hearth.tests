@@ -1,0 +1,115 @@
+import shading { vec2 }
+
+fn run_for(edit hearth: Hearth, seconds: Int) {
+  for _ in 0..seconds * ticks_per_second {
+    _ = hearth.settle()
+    hearth.simmer()
+  }
+}
+
+// Warms every cell of a piece by the same amount, as no real ray could.
+fn warm_evenly(edit hearth: Hearth, id: PieceId, degrees: Int) {
+  piece = copy hearth.layout.pieces[id]
+  material = piece.kind.material
+  energy = u32(degrees * 1000 * material.capacity * 100 / material.darkness)
+  for part in piece.parts { hearth.shine([part.cell], energy) }
+}
+
+fn bury(edit hearth: Hearth, from_x: Int, to_x: Int) {
+  for _ in 0..2 {
+    for x in from_x..=to_x by 6 {
+      hearth.strew(vec2(F32(x), 20.0))
+      while hearth.settle() {}
+    }
+  }
+}
+
+// The pieces are a slab, a potato and a dome, and only the slab is out.
+fn with_slab(wind: Percent = 0) -> Hearth {
+  var hearth = Hearth.new([:slab, :potato, :dome], wind)
+  hearth.put(0, vec2(60.0, 56.0))
+  hearth
+}
+
+fn slab_celsius_after_a_minute(take hearth: Hearth) -> Int {
+  warm_evenly(edit hearth, 0, 200)
+  run_for(edit hearth, 60)
+  hearth.celsius_of(0)
+}
+
+test "a stone keeps its heat longest under straw, then under glass, and least in the wind" {
+  var buried = with_slab(), domed = with_slab()
+  bury(edit buried, 38, 82)
+  domed.put(2, vec2(60.0, 50.0))
+
+  expect slab_celsius_after_a_minute(buried) > slab_celsius_after_a_minute(domed) + 10
+  expect slab_celsius_after_a_minute(domed) > slab_celsius_after_a_minute(with_slab()) + 10
+  expect slab_celsius_after_a_minute(with_slab()) > slab_celsius_after_a_minute(with_slab(80)) + 10
+}
+
+test "a dome keeps out the wind" {
+  var calm = with_slab(), windy = with_slab(100)
+  calm.put(2, vec2(60.0, 50.0))
+  windy.put(2, vec2(60.0, 50.0))
+  expect slab_celsius_after_a_minute(calm) - slab_celsius_after_a_minute(windy) < 8
+}
+
+fn raw_cells_after_resting(is_buried: Bool) -> Int {
+  var hearth = with_slab()
+  hearth.put(1, vec2(60.0, 46.0))
+  if is_buried { bury(edit hearth, 38, 82) }
+  warm_evenly(edit hearth, 0, 280)
+  run_for(edit hearth, 120)
+  hearth.layout.pieces[1].parts.count(part => hearth.doneness[part.cell].is_raw())
+}
+
+test "with no sun at all, a hot stone under straw cooks a potato that it couldn't in the open" {
+  expect raw_cells_after_resting(true) == 0
+  expect raw_cells_after_resting(false) > 20
+}
+
+// How much of the heat given to a piece's first cell is still in that cell a second later.
+fn percent_left_in_place(kind: Kind) -> Int {
+  var hearth = Hearth.new([kind])
+  hearth.put(0, vec2(60.0, 60.0))
+  first = hearth.layout.pieces[0].parts[0].cell
+  hearth.shine([first], 1_000_000)
+  run_for(edit hearth, 1)
+  hearth.heat.cells[first].heat * 100 / hearth.heat.absorbed
+}
+
+test "stone passes heat inward faster than a potato does" {
+  expect percent_left_in_place(:slab) * 3 < percent_left_in_place(:potato)
+}
+
+test "a hot pot warms a potato from all sides, across the air that's shut in it" {
+  var hearth = Hearth.new([:pot, :potato])
+  hearth.put(0, vec2(60.0, 60.0))
+  hearth.put(1, vec2(60.0, 52.0))
+  warm_evenly(edit hearth, 0, 200)
+  run_for(edit hearth, 2)
+  top_of_potato = hearth.layout.pieces[1].parts[0].cell
+  expect hearth.heat.cells[top_of_potato].celsius() > 45
+}
+
+test "a stone that's packed away loses its heat, and dinner can't be packed" {
+  var hearth = with_slab()
+  hearth.put(1, vec2(20.0, 56.0))
+  warm_evenly(edit hearth, 0, 100)
+  hearth.pack(0)
+  hearth.pack(1)
+  run_for(edit hearth, 1)
+  expect hearth.heat.lost_to_air == hearth.heat.absorbed > 0
+  expect hearth.layout.pieces.map(piece => piece.place is none) == [true, false, true]
+}
+
+test "straw that gets too hot smoulders away" {
+  var hearth = Hearth.new([])
+  hearth.strew(vec2(60.0, 58.0))
+  while hearth.settle() {}
+  wisps = straw.strewn(hearth.layout.board)
+  hearth.shine([wisps[0].1], 4_000_000)
+  for _ in 0..ticks_per_survey { _ = hearth.settle() }
+  expect straw.strewn(hearth.layout.board).size == wisps.size - 1
+  expect hearth.heat.lost_to_air == hearth.heat.absorbed
+}
