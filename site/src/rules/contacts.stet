@@ -12,7 +12,7 @@ const across_trapped_air = 260
 const across_trapped_air_to_glass = 32
 
 // A dry crust conducts this many times worse than the food did while it was wet.
-const crust_resistance = 3
+const crust_resistance = 2
 
 // At this temperature a surface loses as much again by glowing as it does to the air.
 const glowing_celsius = 330

@@ -2,8 +2,8 @@
 import ./cell { Cell }
 import ./material { cooks_above }
 
-// Both are counted in degrees times ticks. Boiling cooks a potato's cell in about 25 seconds.
-pub const fully_cooked = 24_000
+// Both are counted in degrees times ticks. Boiling cooks a potato's cell in about 35 seconds.
+pub const fully_cooked = 33_000
 pub const fully_charred = 60_000
 
 const browns_above_celsius = 135

@@ -6,11 +6,11 @@ import ./heat { CellId, Heat }
 import ./weather { Sun }
 
 // The heat that full sun brings in one tick, for each cell of its width.
-const sunlight: F32 = 6500.0
+const sunlight: F32 = 7000.0
 
 // The dish is round, so it reaches farther into the picture than a pot does, and gathers this many
 // times the light for its width. The foil sends most of that on.
-const dish_depth: F32 = 5.0
+const dish_depth: F32 = 5.5
 const foil_shine: F32 = 0.85
 
 pub const dish_rays = 56

@@ -1,0 +1,94 @@
+// One afternoon at the camp, from two o'clock to sunset.
+import shading { Vec2, vec2 }
+import ./afternoon { Afternoon, gear }
+import ./dish { Dish }
+import ./hearth { Hearth, ticks_per_second }
+import ./layout { PieceId }
+import ./light { Ray }
+import ./serving { Serving }
+import ./weather { Sun, Weather, day_seconds }
+
+// The sun moves so little in this many ticks that its rays needn't be followed again.
+const ticks_per_relight = 3
+
+const first_target = vec2(52.0, 56.0)
+
+// While `is_following`, the camper turns the dish to keep its focus on `target`.
+pub type Camp {
+  pub readonly afternoon: Afternoon,
+  pub readonly weather: Weather,
+  pub hearth: Hearth,
+  pub readonly dish: Dish,
+  pub readonly is_following: Bool = false,
+  pub readonly dish_rays: List<Ray> = [],
+  pub readonly sky_rays: List<Ray> = [],
+  target: Vec2,
+  ticks: Int = 0,
+}
+
+// The slab and the food are set out, and the rest of the gear is in the pack.
+pub fn Camp.new(afternoon: Afternoon) -> Camp {
+  weather = afternoon.weather()
+  var hearth = Hearth.new(gear + afternoon.menu(), weather.wind)
+  if gear.find(:slab) is some(slab) { hearth.put(slab, vec2(56.0, 60.0)) }
+  for number, _ in afternoon.menu() {
+    hearth.put(gear.size + number, vec2(89.0 + F32(number) * 19.0, 60.0))
+  }
+
+  dish = Dish.focused_on(first_target, weather.sun_at(0.0).toward)
+  var camp = Camp { afternoon, weather, hearth, dish, target: first_target }
+  camp.relight()
+  camp
+}
+
+pub fn Camp.seconds(self) -> F32 { F32(@ticks) / F32(ticks_per_second) }
+
+pub fn Camp.sun(self) -> Sun { @weather.sun_at(@seconds()) }
+
+pub fn Camp.has_sun_set(self) -> Bool { @ticks >= day_seconds * ticks_per_second }
+
+pub fn Camp.food(self) -> List<PieceId> {
+  @hearth.layout.ids().filter(id => @hearth.layout.pieces[id].kind.is_food())
+}
+
+pub fn Camp.dinner(self) -> List<Serving> { @food().map(id => Serving.of(@hearth, id)) }
+
+// ## The dish
+
+pub fn Camp.focus(self) -> Vec2 { @dish.focus(@sun().toward) }
+
+pub fn Camp.aim(edit self, target: Vec2) {
+  @dish = Dish.focused_on(target, @sun().toward)
+  @target = @focus()
+}
+
+pub fn Camp.pull_rims(edit self, pull: F32) {
+  @dish = @dish.with_rims_pulled(pull, @sun().toward)
+  @target = @focus()
+}
+
+// The camper takes the dish as she finds it, and keeps the light where it is now.
+pub fn Camp.set_following(edit self, is_following: Bool) {
+  if not @is_following { @target = @focus() }
+  @is_following = is_following
+}
+
+// ## Time passing
+
+pub fn Camp.tick(edit self) {
+  if @has_sun_set() { return }
+  if @is_following { @dish = Dish.focused_on(@target, @sun().toward) }
+
+  has_moved = @hearth.settle()
+  if has_moved or @ticks % ticks_per_relight == 0 { @relight() }
+  for ray in @dish_rays { @hearth.shine(ray.path, ray.energy) }
+  for ray in @sky_rays { @hearth.shine(ray.path, ray.energy) }
+  @hearth.simmer()
+  @ticks += 1
+}
+
+// Follows the rays afresh. It heats nothing, so it can be called at any time.
+pub fn Camp.relight(edit self) {
+  @dish_rays = light.from_dish(@dish, @sun(), @hearth.layout.board, @hearth.heat)
+  @sky_rays = light.from_sky(@sun(), @hearth.layout.board)
+}

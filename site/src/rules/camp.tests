@@ -1,0 +1,84 @@
+import ./board { spot }
+
+const slab = 3
+const first_potato = 6
+
+fn run_until(edit camp: Camp, seconds: F32) {
+  while camp.seconds() < seconds { camp.tick() }
+}
+
+// A potato sits alone, with its near side at (42, 54).
+fn potato_in_the_beam(is_following: Bool) -> Camp {
+  var camp = Camp.new(:potatoes)
+  camp.hearth.pack(slab)
+  camp.hearth.put(first_potato, vec2(50.0, 60.0))
+  camp.aim(vec2(50.0, 55.0))
+  camp.set_following(is_following)
+  camp
+}
+
+test "a tight focus chars a potato, and leaves its heart raw" {
+  var camp = potato_in_the_beam(true)
+  run_until(edit camp, 60.0)
+  expect camp.dinner()[0].verdict() == :charred_and_raw
+
+  heart = camp.hearth.layout.board.at(spot(51, 55)).cell() else panic("the potato has moved")
+  skin = camp.hearth.layout.board.at(spot(43, 53)).cell() else panic("the potato has moved")
+  expect camp.hearth.doneness[heart].is_raw() and camp.hearth.heat.cells[heart].water > 0
+  expect camp.hearth.doneness[skin].is_burnt() and camp.hearth.heat.cells[skin].water == 0
+}
+
+test "the light wanders off a potato unless the dish follows the sun" {
+  var followed = potato_in_the_beam(true), left_alone = potato_in_the_beam(false)
+  run_until(edit followed, 60.0)
+  run_until(edit left_alone, 60.0)
+  expect (followed.focus() - vec2(50.0, 55.0)).length() < 0.1 and left_alone.focus().y < 40.0
+  expect followed.dinner()[0].celsius > left_alone.dinner()[0].celsius + 40
+}
+
+test "no sunlight is caught once the clouds have come, and time stops at sunset" {
+  var camp = potato_in_the_beam(true)
+  run_until(edit camp, camp.weather.clouds_arrive + 0.2)
+  caught = camp.hearth.heat.absorbed
+  run_until(edit camp, 200.0)
+  expect camp.hearth.heat.absorbed == caught and camp.has_sun_set()
+
+  at_sunset = copy camp.hearth.heat
+  camp.tick()
+  expect camp.hearth.heat == at_sunset
+}
+
+test "food that's only left out in the sun is raw at sunset" {
+  var camp = Camp.new(each(:potatoes, :patchy, :windy, :early_front))
+  run_until(edit camp, 200.0)
+  expect camp.dinner().map(serving => serving.kind) == camp.afternoon.menu()
+  expect camp.dinner().all(serving => serving.verdict() == :raw)
+}
+
+// What a player might do, at a point anywhere in the picture.
+type Deed = put(u8) | pack(u8) | strew | rake | aim | pull_rims
+
+test "whatever a player does, the account balances, and no wet cell passes boiling" (
+  deeds: List<(Deed, u8, u8)>,
+) {
+  var camp = Camp.new(:potatoes)
+  piece_count = camp.hearth.layout.pieces.size
+  for (deed, x, y) in deeds {
+    point = vec2(F32(x) * 0.8 - 60.0, F32(y) * 0.5 - 40.0)
+    match deed {
+      :put(id) => camp.hearth.put(Int(id) % piece_count, point)
+      :pack(id) => camp.hearth.pack(Int(id) % piece_count)
+      :strew => camp.hearth.strew(point)
+      :rake => camp.hearth.rake(point)
+      :aim => camp.aim(point)
+      :pull_rims => camp.pull_rims(point.x * 0.1)
+    }
+
+    for _ in 0..5 { camp.tick() }
+  }
+
+  heat = camp.hearth.heat
+  lost = heat.lost_to_air + heat.lost_to_ground + heat.lost_as_steam
+  expect heat.absorbed == heat.cells.sum(cell => cell.heat) + lost
+  expect heat.cells.all(cell => cell.water == 0 or cell.celsius() <= 100)
+}
