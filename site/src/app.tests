@@ -1,0 +1,35 @@
+import test_tabs { open_tab, role, wait }
+import ./looking { brightness, color, look, look_away_for, open_camp }
+
+with test_tabs
+
+test "the first picture has a sun in a blue sky, over a lake, grass and soil" {
+  set_time_limit(2m)
+  tab = open_camp()
+  look(tab)
+  (sky, lake) = (color(tab, 70.0, -10.0), color(tab, 85.0, 30.0))
+  (grass, soil) = (color(tab, 100.0, 44.0), color(tab, 30.0, 63.0))
+  expect brightness(color(tab, 8.5, -29.5)) > 245
+  expect sky.b > sky.r + 50 and lake.b > lake.r + 20
+  expect grass.g > grass.r + 20 and grass.g > grass.b + 20
+  expect soil.r > soil.g > soil.b and brightness(soil) < 90
+}
+
+test "gray clouds hide the sun, and at last it sets beneath them" {
+  set_time_limit(5m)
+  tab = open_camp()
+  look_away_for(tab, 135s)
+  cloud = color(tab, 30.0, -25.0)
+  expect brightness(cloud) < 190 and cloud.b - cloud.r < 50
+  expect brightness(color(tab, 82.0, -16.0)) < 225
+
+  look_away_for(tab, 60s)
+  glow = color(tab, 105.0, 13.0)
+  expect brightness(color(tab, 124.5, 14.0)) > 220 and glow.r > glow.b + 80
+}
+
+test "a browser with no WebGPU is told so" {
+  tab = open_tab("/")
+  wait(1s)
+  expect tab.texts(role(:alert)) == ["This page needs a browser that has WebGPU."]
+}

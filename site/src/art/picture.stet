@@ -1,0 +1,65 @@
+// Draws one frame, from far to near, and then adds the glow around whatever is bright.
+import browser
+import graphics { Frame, RenderPass, Texture }
+import shading { Rgb, Vec2, black, direction, smoothstep, transparent, vec2 }
+import ../rules/camp { Camp }
+import ./land
+import ./scene { Scene }
+import ./sky { Clouds }
+
+const glow_width = 320
+const glow_height = 200
+const glow_samples = 28
+
+// Turning by this much each time spreads samples evenly around a point.
+const golden_angle: F32 = 2.39996
+
+pub fn draw(canvas: HTMLCanvasElement, camp: Camp, time: F32) {
+  var frame = Frame.new(canvas)
+  scene = Scene.new(camp.weather, camp.seconds(), time, vec2(F32(frame.width), F32(frame.height)))
+  sharp = frame.render_to_texture(frame.width, frame.height, transparent, (edit pass) => {
+    pass.camera = scene.view
+    draw_camp(edit pass, camp, scene)
+  })
+
+  glow = glow_of(edit frame, sharp, scene)
+  frame.render_to_screen(black, (edit pass) => pass.fill(pixel => {
+    vignette = 1.04 - (pixel.uv - 0.5).length_squared() * 0.42
+    light = pixel.sample(sharp, pixel.uv).rgb() + pixel.sample(glow, pixel.uv).rgb() * 0.5
+    (light * vignette).map(film)
+  }))
+}
+
+fn draw_camp(edit pass: RenderPass, camp: Camp, scene: Scene) {
+  clouds = Clouds.new(camp.weather, camp.seconds())
+  pass.fill(pixel => land.color_at(pixel.position_2d(), scene, clouds))
+}
+
+// The highlights are blurred twice, so that a small bright spot gets a smooth halo.
+fn glow_of(edit frame: Frame, sharp: Texture, scene: Scene) -> Texture {
+  (near, far) = (vec2(2.0, 2.0) / scene.view.size, vec2(7.0, 7.0) / scene.view.size)
+  highlights = frame.render_to_texture(glow_width, glow_height, transparent, (edit pass) => {
+    pass.fill(pixel => blurred(pixel.uv, near, uv => highlight(sharp.sample(uv).rgb())))
+  })
+
+  frame.render_to_texture(glow_width, glow_height, transparent, (edit pass) => {
+    pass.fill(pixel => blurred(pixel.uv, far, uv => highlights.sample(uv).rgb()))
+  })
+}
+
+fn blurred(uv: Vec2, reach: Vec2, color_at: fn(Vec2) -> Rgb) -> Rgb {
+  var sum = black
+  for number in 0..glow_samples {
+    outward = direction(F32(number) * golden_angle) * (F32(number) / F32(glow_samples))
+    sum += color_at(uv + outward * reach)
+  }
+
+  sum / F32(glow_samples)
+}
+
+fn highlight(color: Rgb) -> Rgb { color * smoothstep(1.0, 2.4, color.r) }
+
+// Leaves most of a color as it is, and lets the brightest fade gently to white.
+fn film(amount: F32) -> F32 {
+  if amount < 0.6 { amount } else { 1.0 - 0.4 * ((0.6 - amount) / 0.4).exp() }
+}

@@ -1,0 +1,37 @@
+// Helpers for the tests that open the page and look at its picture.
+import test_tabs { BrowserTab, TestColor, css, open_blank_tab, wait }
+
+// At this size the window is just the stage, with four pixels to a cell.
+const window_width = 832
+const window_height = 504
+
+// Drawing is slow without a real GPU, so it's off except while a test looks.
+pub fn open_camp() -> BrowserTab {
+  tab = open_blank_tab()
+  tab.add_gpu()
+  tab.resize(window_width, window_height)
+  tab.set_frame_rate(4)
+  tab.visit("/")
+  tab.set_gpu_drawing(false)
+  wait(500ms)
+  tab
+}
+
+// Draws a fresh picture.
+pub fn look(tab: BrowserTab) {
+  tab.set_gpu_drawing(true)
+  wait(250ms)
+}
+
+pub fn look_away_for(tab: BrowserTab, time: Duration) {
+  tab.set_gpu_drawing(false)
+  wait(time)
+  look(tab)
+}
+
+// The color at a point in the board's units.
+pub fn color(tab: BrowserTab, x: F64, y: F64) -> TestColor {
+  tab.color_at(css("canvas"), (x + 68.0) * 4.0, (y + 42.0) * 4.0)
+}
+
+pub fn brightness(seen: TestColor) -> Int { (seen.r + seen.g + seen.b) / 3 }
