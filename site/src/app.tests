@@ -33,3 +33,14 @@ test "a browser with no WebGPU is told so" {
   wait(1s)
   expect tab.texts(role(:alert)) == ["This page needs a browser that has WebGPU."]
 }
+
+test "the dish stands at the left, and its beam narrows to a bright spot" {
+  set_time_limit(2m)
+  tab = open_camp()
+  look(tab)
+  (foil, beside_it) = (color(tab, -17.0, 38.0), color(tab, -38.0, 38.0))
+  expect foil.b > beside_it.b + 80
+
+  (beam, narrower, above) = (color(tab, 15.0, 42.0), color(tab, 36.0, 48.0), color(tab, 44.0, 41.0))
+  expect narrower.r > beam.r > above.r + 40
+}

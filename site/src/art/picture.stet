@@ -3,7 +3,9 @@ import browser
 import graphics { Frame, RenderPass, Texture }
 import shading { Rgb, Vec2, black, direction, smoothstep, transparent, vec2 }
 import ../rules/camp { Camp }
+import ./beams
 import ./land
+import ./mirror
 import ./scene { Scene }
 import ./sky { Clouds }
 
@@ -33,6 +35,8 @@ pub fn draw(canvas: HTMLCanvasElement, camp: Camp, time: F32) {
 fn draw_camp(edit pass: RenderPass, camp: Camp, scene: Scene) {
   clouds = Clouds.new(camp.weather, camp.seconds())
   pass.fill(pixel => land.color_at(pixel.position_2d(), scene, clouds))
+  mirror.draw(edit pass, camp.dish, scene)
+  beams.draw(edit pass, camp, scene)
 }
 
 // The highlights are blurred twice, so that a small bright spot gets a smooth halo.

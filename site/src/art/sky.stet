@@ -118,5 +118,6 @@ fn cloud_color(at: Vec2, scene: Scene, depth: F32, gloom: F32) -> Rgb {
   day_edge = rgb(1.0, 0.98, 0.95).mix(rgb(0.26, 0.3, 0.4), gloom)
   dusk_edge = rgb(0.17, 0.07, 0.2).mix(rgb(1.5, 0.42, 0.16), exp(from_sun * -0.013))
   silver = rgb(1.0, 0.8, 0.5) * (exp(from_sun * -0.08) * (0.25 + edge * 0.8))
-  day_shade.mix(day_edge, edge).mix(rgb(0.05, 0.035, 0.11).mix(dusk_edge, edge), scene.dusk) + silver
+  day_shade.mix(day_edge, edge).mix(rgb(0.05, 0.035, 0.11).mix(dusk_edge, edge), scene.dusk)
+    + silver
 }
