@@ -44,3 +44,19 @@ test "the dish stands at the left, and its beam narrows to a bright spot" {
   (beam, narrower, above) = (color(tab, 15.0, 42.0), color(tab, 36.0, 48.0), color(tab, 44.0, 41.0))
   expect narrower.r > beam.r > above.r + 40
 }
+
+test "the slab and three raw potatoes are set out, and the slab glows where the beam lands" {
+  set_time_limit(2m)
+  tab = open_camp()
+  look(tab)
+  cold = color(tab, 42.5, 57.5)
+  expect (cold.r - cold.b).abs() < 25 and (cold.g - cold.b).abs() < 25
+  for x in [89.0, 108.0, 127.0] {
+    flesh = color(tab, x, 54.5)
+    expect flesh.r > 170 and flesh.g > 170 and flesh.b > 130
+  }
+
+  look_away_for(tab, 12s)
+  (near_end, far_end) = (color(tab, 42.5, 57.5), color(tab, 71.5, 57.5))
+  expect near_end.r > near_end.b + 40 and near_end.r > far_end.r + 25
+}

@@ -34,7 +34,7 @@ pub fn draw(edit pass: RenderPass, camp: Camp, scene: Scene) {
     landing => Quad.square(landing.at, 3.0),
     (pixel, landing) => {
       gold.with_alpha(
-        exp((pixel.position_2d() - landing.at).length() * -2.4) * landing.brightness * 0.7
+        exp((pixel.position_2d() - landing.at).length() * -3.6) * landing.brightness * 0.7
       )
     },
   )

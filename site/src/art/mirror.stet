@@ -79,7 +79,10 @@ fn with_bowl(behind: Rgba, at: Vec2, dish: Dish, scene: Scene) -> Rgba {
   on_bowl = vec2(along / half_length, from_edge / bowl_width)
   past_rim = (on_bowl.length() - 1.0) * bowl_width
   cut_edge = vec2(along - across * half_length, from_edge).length()
-  back = max(max(-from_edge - 0.8 - back_depth * (1.0 - across * across), from_edge), abs(along) - half_length)
+  back = max(
+    max(-from_edge - 0.8 - back_depth * (1.0 - across * across), from_edge),
+    abs(along) - half_length,
+  )
 
   painted = old_paint.mix(rust, smoothstep(0.62, 0.72, rough(vec2(along * 0.2, forward * 0.4))))
   shaded = scene.lit(painted * (0.62 + from_edge * 0.07 - across * 0.14), 0.3)
@@ -96,8 +99,8 @@ fn with_bowl(behind: Rgba, at: Vec2, dish: Dish, scene: Scene) -> Rgba {
 fn with_feed_arm(behind: Rgba, on_dish: Vec2, dish: Dish, scene: Scene) -> Rgba {
   (root, elbow) = (vec2(half_length - 2.0, dish.depth_at(half_length) + 2.0), vec2(17.0, 23.0))
   horn = stroke(on_dish, elbow - vec2(0.4, -0.6), elbow - vec2(2.6, 1.8), 1.5)
-  paint = coat(behind, scene.lit(steel, 0.4), scene.inside(stroke(on_dish, root, elbow, 0.5)))
-  coat(paint, scene.lit(old_paint * 0.5, 0.5), scene.inside(horn))
+  paint = coat(behind, scene.lit(steel * 0.2, 0.4), scene.inside(stroke(on_dish, root, elbow, 0.5)))
+  coat(paint, scene.lit(old_paint * 0.12, 0.5), scene.inside(horn))
 }
 
 // Wedges of crumpled foil, which meet at the middle of the bowl.

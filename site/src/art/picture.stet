@@ -1,13 +1,17 @@
 // Draws one frame, from far to near, and then adds the glow around whatever is bright.
 import browser
+import gpu
 import graphics { Frame, RenderPass, Texture }
 import shading { Rgb, Vec2, black, direction, smoothstep, transparent, vec2 }
 import ../rules/camp { Camp }
 import ./beams
 import ./land
 import ./mirror
+import ./pieces
+import ./readings
 import ./scene { Scene }
 import ./sky { Clouds }
+import ./wisps
 
 const glow_width = 320
 const glow_height = 200
@@ -36,6 +40,12 @@ fn draw_camp(edit pass: RenderPass, camp: Camp, scene: Scene) {
   clouds = Clouds.new(camp.weather, camp.seconds())
   pass.fill(pixel => land.color_at(pixel.position_2d(), scene, clouds))
   mirror.draw(edit pass, camp.dish, scene)
+
+  (figures, squares) =
+    (gpu.Buffer.of(pieces.figures_of(camp.hearth.layout)), readings.of_board(camp.hearth))
+  pieces.draw_hollows(edit pass, figures, squares, scene)
+  wisps.draw(edit pass, camp.hearth, scene)
+  pieces.draw(edit pass, figures, squares, scene)
   beams.draw(edit pass, camp, scene)
 }
 
