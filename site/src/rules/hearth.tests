@@ -16,7 +16,7 @@ fn warm_evenly(edit hearth: Hearth, id: PieceId, degrees: Int) {
 }
 
 fn bury(edit hearth: Hearth, from_x: Int, to_x: Int) {
-  for _ in 0..2 {
+  for _ in 0..3 {
     for x in from_x..=to_x by 6 {
       hearth.strew(vec2(F32(x), 20.0))
       while hearth.settle() {}

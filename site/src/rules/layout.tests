@@ -42,7 +42,7 @@ test "a pot is carried with what's in it, and a dome is lifted off" {
   expect layout.pieces[1].place == spot(83, 47)
 
   drop(edit layout, 2, 90.0, 20.0)
-  expect layout.pieces[2].place == spot(60, 25)
+  expect layout.pieces[2].place == spot(60, 23)
   drop(edit layout, 2, 30.0, 20.0)
   expect layout.pieces[1].place == spot(83, 47)
 }
@@ -83,4 +83,12 @@ test "whatever is moved, the pieces come to rest, and no two share a square" (mo
   }
 
   expect filled == covered
+}
+
+test "the dome reaches the ground over a pot that stands on a slab" {
+  var layout = layout_of([:slab, :pot, :dome])
+  drop(edit layout, 0, 70.0, 60.0)
+  drop(edit layout, 1, 70.0, 30.0)
+  drop(edit layout, 2, 70.0, 40.0)
+  expect layout.pieces[2].place?.y == rows - Kind.dome.height
 }

@@ -7,7 +7,7 @@ import ./material { Material }
 pub table Kind | label: Str   | material: Material | width: Int | height: Int {
   pot          | "Big pot"    | :iron              | 44         | 23
   small_pot    | "Small pot"  | :iron              | 28         | 22
-  dome         | "Glass dome" | :glass             | 60         | 35
+  dome         | "Glass dome" | :glass             | 60         | 37
   slab         | "Slab"       | :stone             | 38         | 8
   cobble       | "Cobble"     | :stone             | 14         | 10
   potato       | "Potato"     | :tuber             | 15         | 11

@@ -3,13 +3,13 @@ import shading { Vec2 }
 import ./board { Board, Spot, spot }
 import ./heat { CellId, Heat }
 
-pub const wisp_count = 1100
+pub const wisp_count = 1400
 
 // A handful is this many cells from its middle to its edge.
 pub const reach = 4
 
 // Straw tangles, so a wisp slides off a heap only where the drop beside it is this deep.
-const steepest_step = 3
+const steepest_step = 2
 
 // All the straw there is. Any wisp that isn't on the board is in the bale.
 pub type Bale { wisps: List<CellId> }
