@@ -1,56 +1,58 @@
-// The page. It moves the world on at each frame, and has it drawn.
+// The page: the picture, and the panels that lie over it.
 import browser
-import gpu
-import graphics
-import ./world { World }
-
-// A hidden tab gets no frames, so a longer gap than this counts as no more.
-const longest_frame_ms = 250.0
-
-const most_pixels = 2_600_000
-
-var screen: HTMLCanvasElement? = none
-var has_gpu: Bool? = none
-
-// A browser may take its GPU away, as after a long sleep, and then have none for a while.
-task find_gpu {
-  loop {
-    @has_gpu = await gpu.start()
-    if @has_gpu == true {
-      await gpu.lost()
-      @has_gpu = none
-    }
-
-    await sleep(2s)
-  }
-}
-
-// The world keeps nothing on the GPU, so if that's lost the afternoon only waits for it.
-task play {
-  var world = World.new(:potatoes)
-  var last_frame = await Window.next_frame()
-  loop {
-    now = await Window.next_frame()
-    seconds = F32(min(now - last_frame, longest_frame_ms) / 1000.0)
-    last_frame = now
-    canvas = @screen else continue
-    if @has_gpu != true { continue }
-
-    graphics.resize_to_display(canvas, most_pixels: most_pixels)
-    world.advance(seconds)
-    world.draw(canvas)
-  }
-}
+import shading { Vec2, vec2 }
+import widgets/tooltips
+import ./art/scene { view_for }
+import ./panels/toolbar { Toolbar }
+import ./rules/hand { Grip }
+import ./session { send }
 
 view Page() {
-  <main>
-    <canvas
-      role="img"
-      aria-label="A camp by a lake, where a satellite dish lined with foil throws sunlight on dinner."
-      on.mount={@screen = element}
-    ></canvas>
-    if @has_gpu == false {
+  <main class="dark">
+    <Picture/>
+    if session.latest is some(report) {
+      <footer><Toolbar report={report}/></footer>
+    }
+    if session.has_gpu == false {
       <p role="alert">"This page needs a browser that has WebGPU."</p>
     }
+    <tooltips.Tooltips/>
   </main>
+}
+
+view Picture() {
+  // A second finger would snatch what the first is holding, so only the first counts.
+  var pressing: Int? = none
+
+  fn let_go(event: PointerEvent) {
+    if @pressing != event.id { return }
+    @pressing = none
+    send(:release)
+  }
+
+  <canvas
+    role="img"
+    aria-label="A camp by a lake, where a satellite dish lined with foil throws sunlight on dinner."
+    class={cursor_for(session.latest?.within_reach else :focus)}
+    on.mount={session.show_on(element)}
+    on.pointerdown={
+      if event.button != 0 or @pressing is not none { return }
+      @pressing = event.id
+      send(:point(point_of(event)))
+      send(:press)
+    }
+    on.pointermove={if (@pressing else event.id) == event.id { send(:point(point_of(event))) }}
+    on.pointerup={let_go(event)}
+    on.pointercancel={let_go(event)}
+  ></canvas>
+}
+
+fn point_of(event: PointerEvent) -> Vec2 {
+  window_size = vec2(F32(max(event.width, 1.0)), F32(max(event.height, 1.0)))
+  camera = view_for(window_size)
+  camera.top_left + camera.size * vec2(F32(event.x), F32(event.y)) / window_size
+}
+
+fn cursor_for(grip: Grip) -> Literal {
+  if grip is :piece(_, _) | :rim(_) { "grabbing" } else { "aiming" }
 }

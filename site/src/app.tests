@@ -1,5 +1,5 @@
 import test_tabs { open_tab, role, wait }
-import ./looking { brightness, color, look, look_away_for, open_camp }
+import ./looking { brightness, color, drag, is_grass, look, look_away_for, open_camp }
 
 with test_tabs
 
@@ -59,4 +59,48 @@ test "the slab and three raw potatoes are set out, and the slab glows where the 
   look_away_for(tab, 12s)
   (near_end, far_end) = (color(tab, 42.5, 57.5), color(tab, 71.5, 57.5))
   expect near_end.r > near_end.b + 40 and near_end.r > far_end.r + 25
+}
+
+test "a pot and a dome come out of the pack, and a potato can be dragged inside them" {
+  set_time_limit(2m)
+  tab = open_camp()
+  tab.click("Big pot")
+  drag(tab, (56.0, 10.0), (56.0, 40.0))
+  drag(tab, (89.0, 55.0), (65.0, 44.0))
+  tab.click("Glass dome")
+  drag(tab, (56.0, 10.0), (56.0, 45.0))
+  look_away_for(tab, 500ms)
+
+  (hollow, glass) = (color(tab, 47.0, 38.0), color(tab, 85.0, 48.0))
+  expect brightness(hollow) < 70 and brightness(color(tab, 65.0, 44.0)) > 170
+  expect glass.b > color(tab, 90.0, 48.0).b + 50
+  expect is_grass(color(tab, 92.0, 52.0))
+}
+
+test "straw is strewn where the pointer is held, and raked away again" {
+  set_time_limit(2m)
+  tab = open_camp()
+  tab.click("Straw")
+  drag(tab, (117.0, 40.0), (117.0, 40.0), hold: 1s)
+  look_away_for(tab, 1s)
+  heap = color(tab, 117.0, 46.0)
+  expect heap.r > heap.g > heap.b + 20
+
+  tab.set_gpu_drawing(false)
+  tab.click("Rake")
+  for y in [26.0, 32.0, 38.0, 44.0, 48.0, 48.0] { drag(tab, (95.0, y), (135.0, y)) }
+  look(tab)
+  expect is_grass(color(tab, 117.0, 46.0))
+}
+
+test "a press in the open air sends the beam there, and marks it with a ring" {
+  set_time_limit(2m)
+  tab = open_camp()
+  look(tab)
+  before = color(tab, 80.0, 23.5)
+  tab.click("Follow the sun")
+  drag(tab, (80.0, 23.5), (80.0, 23.5))
+  look_away_for(tab, 10s)
+  expect brightness(before) < 90 and brightness(color(tab, 80.0, 23.5)) > 200
+  expect brightness(color(tab, 80.0, 26.1)) > brightness(color(tab, 80.0, 28.0)) + 40
 }

@@ -35,3 +35,18 @@ pub fn color(tab: BrowserTab, x: F64, y: F64) -> TestColor {
 }
 
 pub fn brightness(seen: TestColor) -> Int { (seen.r + seen.g + seen.b) / 3 }
+
+pub fn point_at(tab: BrowserTab, x: F64, y: F64) {
+  tab.point_at(css("canvas"), (x + 68.0) * 4.0, (y + 42.0) * 4.0)
+}
+
+// Presses at one point, and lets go at another a moment later.
+pub fn drag(tab: BrowserTab, from: (F64, F64), to: (F64, F64), hold: Duration = 250ms) {
+  point_at(tab, from.0, from.1)
+  tab.pointer_down()
+  point_at(tab, to.0, to.1)
+  wait(hold)
+  tab.pointer_up()
+}
+
+pub fn is_grass(seen: TestColor) -> Bool { seen.g > seen.r + 15 and seen.g > seen.b + 10 }

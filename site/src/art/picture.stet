@@ -4,8 +4,10 @@ import gpu
 import graphics { Frame, RenderPass, Texture }
 import shading { Rgb, Vec2, black, direction, smoothstep, transparent, vec2 }
 import ../rules/camp { Camp }
+import ../rules/hand { Hand }
 import ./beams
 import ./land
+import ./markers
 import ./mirror
 import ./pieces
 import ./readings
@@ -20,12 +22,13 @@ const glow_samples = 28
 // Turning by this much each time spreads samples evenly around a point.
 const golden_angle: F32 = 2.39996
 
-pub fn draw(canvas: HTMLCanvasElement, camp: Camp, time: F32) {
+pub fn draw(canvas: HTMLCanvasElement, camp: Camp, hand: Hand, time: F32) {
   var frame = Frame.new(canvas)
   scene = Scene.new(camp.weather, camp.seconds(), time, vec2(F32(frame.width), F32(frame.height)))
   sharp = frame.render_to_texture(frame.width, frame.height, transparent, (edit pass) => {
     pass.camera = scene.view
     draw_camp(edit pass, camp, scene)
+    markers.draw(edit pass, camp, hand, scene)
   })
 
   glow = glow_of(edit frame, sharp, scene)

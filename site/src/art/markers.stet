@@ -1,0 +1,62 @@
+// Draws what can be taken hold of: the ring at the focus, the grips on the rims, and the brush.
+import gpu
+import graphics { RenderPass }
+import shading { Quad, Rgb, Rgba, Vec2, abs, rgb, sin, transparent }
+import ../rules/camp { Camp }
+import ../rules/hand { Hand }
+import ../rules/straw
+import ./paint { coat }
+import ./scene { Scene }
+
+const cream = rgb(1.0, 0.95, 0.8)
+const red_tape = rgb(0.75, 0.09, 0.03)
+const ink = rgb(0.02, 0.012, 0.01)
+
+type Style = ring | knob | dashes
+
+data Marker { style: Style, at: Vec2, radius: F32, opacity: F32 = 1.0 }
+
+pub fn draw(edit pass: RenderPass, camp: Camp, hand: Hand, scene: Scene) {
+  pass.draw_quads(
+    gpu.Buffer.of(markers_of(camp, hand, scene)),
+    :premultiplied,
+    marker => Quad.square(marker.at, marker.radius + 1.0),
+    (pixel, marker) => marker.color_at(pixel.position_2d() - marker.at, scene) * marker.opacity,
+  )
+}
+
+fn markers_of(camp: Camp, hand: Hand, scene: Scene) -> List<Marker> {
+  grip = hand.within_reach(camp)
+  var markers = List<Marker>()
+  for number, at in camp.dish.rims() {
+    markers.push(Marker { style: :knob, at, radius: if grip == :rim(number) { 2.3 } else { 1.5 } })
+  }
+
+  // There's no focus to speak of once the sun has gone for good.
+  radius: F32 = if hand.grip == :focus { 3.4 } else { 2.6 }
+  markers.push(Marker { style: :ring, at: camp.focus(), radius, opacity: 1.0 - scene.overcast })
+  if grip is :strewing | :raking {
+    markers.push(Marker { style: :dashes, at: hand.at, radius: F32(straw.reach) + 0.5 })
+  }
+
+  markers
+}
+
+fn Marker.color_at(self, offset: Vec2, scene: Scene) -> Rgba {
+  outside = offset.length() - @radius
+  match @style {
+    :ring => edged(abs(outside) - 0.16, cream, scene)
+    :dashes =>
+      edged(max(abs(outside) - 0.13, sin(offset.y.atan2(offset.x) * 12.0) * 0.4), cream, scene)
+    :knob => coat(
+      edged(outside, scene.lit(cream, 0.7), scene),
+      scene.lit(red_tape, 0.7),
+      scene.inside(outside + 0.4),
+    )
+  }
+}
+
+// A dark edge lets a pale mark show against the beam.
+fn edged(distance: F32, color: Rgb, scene: Scene) -> Rgba {
+  coat(coat(transparent, ink, scene.inside(distance - 0.2) * 0.6), color, scene.inside(distance))
+}

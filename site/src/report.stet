@@ -1,0 +1,24 @@
+// What the page's panels show, read off the world at each frame.
+import ./rules/afternoon { Afternoon, gear }
+import ./rules/hand { Grip, Tool }
+import ./world { World }
+
+// `is_unpacked` has an entry for each piece of gear.
+pub data Report {
+  afternoon: Afternoon,
+  tool: Tool,
+  within_reach: Grip,
+  is_unpacked: List<Bool>,
+  is_following: Bool,
+}
+
+pub fn Report.of(world: World) -> Report {
+  camp = world.camp
+  Report {
+    afternoon: camp.afternoon,
+    tool: world.hand.tool,
+    within_reach: world.hand.within_reach(camp),
+    is_unpacked: camp.hearth.layout.pieces[..gear.size].map(piece => piece.place is not none),
+    is_following: camp.is_following,
+  }
+}

@@ -1,0 +1,91 @@
+// Turns pressing, moving and letting go into changes at the camp.
+import shading { Vec2, vec2 }
+import ./board { rows }
+import ./camp { Camp }
+import ./layout { PieceId }
+
+pub table Tool | label: Str {
+  hand         | "Hand"
+  straw        | "Straw"
+  rake         | "Rake"
+}
+
+// How near a press has to be to the ring at the focus, or to a rim, to take hold of it.
+const ring_reach: F32 = 3.0
+const rim_reach: F32 = 6.0
+
+// The dish is stiff, and its rims give only this share of a pull.
+const rim_give: F32 = 0.2
+
+// Gear that's let go this far below the ground goes back in the pack.
+const pack_depth: F32 = 5.0
+
+// Where a piece waits when it has just come out of the pack.
+const unpacked_at = vec2(68.0, 10.0)
+
+// `offset` goes from the hand to the middle of the piece.
+pub type Grip = empty | piece(id: PieceId, offset: Vec2) | focus | rim(Size) | strewing | raking
+
+pub type Hand {
+  pub tool: Tool = :hand,
+  pub readonly at: Vec2 = unpacked_at,
+  pub readonly grip: Grip = :empty,
+}
+
+pub fn Hand.new() -> Hand { Hand {} }
+
+// What a press would take hold of now. Anywhere that has nothing else, it's the focus.
+pub fn Hand.within_reach(self, camp: Camp) -> Grip {
+  if @grip != :empty { return @grip }
+  if @tool == :straw { return :strewing }
+  if @tool == :rake { return :raking }
+  if (camp.focus() - @at).length() < ring_reach { return :focus }
+  if camp.dish.rims().find_where(rim => (rim - @at).length() < rim_reach) is some(rim) {
+    return :rim(rim)
+  }
+
+  id = camp.hearth.layout.piece_at(@at) else return :focus
+  :piece(id, (camp.hearth.layout.pieces[id].center() else @at) - @at)
+}
+
+pub fn Hand.press(edit self, edit camp: Camp) {
+  if @grip != :empty { return }
+  @grip = @within_reach(camp)
+  if @grip is :piece(id, _) { camp.hearth.pick_up(id) }
+  @move_to(edit camp, @at)
+}
+
+// Takes a piece by its middle, from the pack or from wherever it is.
+pub fn Hand.fetch(edit self, edit camp: Camp, id: PieceId) {
+  @release(edit camp)
+  @at = camp.hearth.layout.pieces[id].center() else unpacked_at
+  @grip = :piece(id, Vec2.zero())
+  camp.hearth.pick_up(id)
+  camp.hearth.carry_to(@at)
+}
+
+pub fn Hand.move_to(edit self, edit camp: Camp, point: Vec2) {
+  from = replace(edit @at, point)
+  match @grip {
+    :empty => {}
+    :piece(_, offset) => camp.hearth.carry_to(point + offset)
+    :focus => camp.aim(point)
+    :rim(_) => camp.pull_rims((point - from).dot(camp.dish.facing) * rim_give)
+    :strewing => camp.hearth.strew(point)
+    :raking => {
+      for along in steps_between(from, point) { camp.hearth.rake(along) }
+    }
+  }
+}
+
+pub fn Hand.release(edit self, edit camp: Camp) {
+  if replace(edit @grip, :empty) is not :piece(id, _) { return }
+  camp.hearth.let_go()
+  if @at.y > F32(rows) + pack_depth { camp.hearth.pack(id) }
+}
+
+// A quick sweep of the rake jumps a long way between frames, and shouldn't leave gaps.
+fn steps_between(from: Vec2, to: Vec2) -> List<Vec2> {
+  count = ((to - from).length() / 2.0).to_int_clamped(1, 200)
+  List.filled_by(count, step => from.mix(to, F32(step + 1) / F32(count)))
+}

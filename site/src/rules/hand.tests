@@ -1,0 +1,66 @@
+import ./straw
+
+const pot = 0
+const slab = 3
+const first_potato = 6
+
+fn drag(edit hand: Hand, edit camp: Camp, from: Vec2, to: Vec2) {
+  hand.move_to(edit camp, from)
+  hand.press(edit camp)
+  hand.move_to(edit camp, to)
+  hand.release(edit camp)
+  for _ in 0..40 { camp.tick() }
+}
+
+test "a potato keeps its place in the hand while it's dragged, and falls when it's let go" {
+  var camp = Camp.new(:potatoes), hand = Hand.new()
+  drag(edit hand, edit camp, vec2(92.0, 55.0), vec2(23.0, 10.0))
+  expect camp.hearth.layout.pieces[first_potato].center() == vec2(20.5, 54.5)
+}
+
+test "dragging in the open air moves the focus" {
+  var camp = Camp.new(:potatoes), hand = Hand.new()
+  camp.set_following(true)
+  drag(edit hand, edit camp, vec2(10.0, 10.0), vec2(90.0, 30.0))
+  expect (camp.focus() - vec2(90.0, 30.0)).length() < 0.1
+}
+
+test "the ring is taken before the slab that it's on" {
+  var camp = Camp.new(:potatoes), hand = Hand.new()
+  hand.move_to(edit camp, camp.focus())
+  expect hand.within_reach(camp) == :focus
+  hand.move_to(edit camp, camp.focus() + vec2(8.0, 0.0))
+  expect hand.within_reach(camp) is :piece(3, _)
+}
+
+test "pulling either rim forward bends the dish" {
+  var camp = Camp.new(:potatoes), hand = Hand.new()
+  (rim, before) = (copy camp.dish.rims()[each(0, 1)], copy camp.dish.bend)
+  drag(edit hand, edit camp, rim, rim + vec2(6.0, 0.0))
+  expect camp.dish.bend > before * 1.2
+}
+
+test "gear comes out of the pack into the hand, and goes back if it's let go under the ground" {
+  var camp = Camp.new(:potatoes), hand = Hand.new()
+  hand.fetch(edit camp, pot)
+  for _ in 0..40 { camp.tick() }
+  expect camp.hearth.layout.pieces[pot].place?.y == 0
+
+  drag(edit hand, edit camp, vec2(30.0, 20.0), vec2(56.0, 30.0))
+  expect camp.hearth.layout.pieces[pot].center() == vec2(56.0, 40.5)
+
+  drag(edit hand, edit camp, vec2(66.0, 56.0), vec2(66.0, 75.0))
+  expect camp.hearth.layout.pieces[slab].place is none
+}
+
+test "one quick sweep of the rake clears all the straw in its way" {
+  var camp = Camp.new(:potatoes), hand = Hand.new()
+  hand.tool = :straw
+  drag(edit hand, edit camp, vec2(8.0, 30.0), vec2(25.0, 30.0))
+  expect straw.strewn(camp.hearth.layout.board).size == 114
+
+  hand.tool = :rake
+  drag(edit hand, edit camp, vec2(0.0, 51.0), vec2(36.0, 51.0))
+  drag(edit hand, edit camp, vec2(-4.0, 57.0), vec2(40.0, 57.0))
+  expect straw.strewn(camp.hearth.layout.board).is_empty()
+}

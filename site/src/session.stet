@@ -1,0 +1,55 @@
+// Runs the world. Handlers leave commands for it here, and views read its latest report.
+import browser
+import gpu
+import graphics
+import ./report { Report }
+import ./world { Command, World }
+
+// A hidden tab gets no frames, so a longer gap than this counts as no more.
+const longest_frame_ms = 250.0
+
+const most_pixels = 2_600_000
+
+pub var has_gpu: Bool? = none
+pub var latest: Report? = none
+
+var screen: HTMLCanvasElement? = none
+var commands: List<Command> = []
+
+pub fn show_on(canvas: HTMLCanvasElement) { @screen = canvas }
+
+pub fn send(command: Command) {
+  if @has_gpu == true { @commands.push(command) }
+}
+
+// A browser may take its GPU away, as after a long sleep, and then have none for a while.
+task find_gpu {
+  loop {
+    @has_gpu = await gpu.start()
+    if @has_gpu == true {
+      await gpu.lost()
+      @has_gpu = none
+    }
+
+    await sleep(2s)
+  }
+}
+
+// The world keeps nothing on the GPU, so if that's lost the afternoon only waits for it.
+task play {
+  var world = World.new(:potatoes)
+  var last_frame = await Window.next_frame()
+  loop {
+    now = await Window.next_frame()
+    seconds = F32(min(now - last_frame, longest_frame_ms) / 1000.0)
+    last_frame = now
+    canvas = @screen else continue
+    if @has_gpu != true { continue }
+
+    for command in replace(edit @commands, []) { world.obey(command) }
+    world.advance(seconds)
+    @latest = Report.of(world)
+    graphics.resize_to_display(canvas, most_pixels: most_pixels)
+    world.draw(canvas)
+  }
+}
