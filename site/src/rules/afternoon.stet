@@ -2,14 +2,14 @@
 import ./shape { Kind }
 import ./weather { Weather }
 
-pub table Afternoon | title: Str       | brief: Str {
-  potatoes          | "Three potatoes" | "Three potatoes, and clouds by a quarter to five."
-  patchy            | "Patchy sky"     | "An egg and two apples scorch easily, and the sun keeps going in."
-  windy             | "A stiff breeze" | "A loaf and a potato to bake, in a wind that strips the heat away."
-  early_front       | "An early front" | "One huge yam, and the sun is gone by a quarter to four."
+pub table Afternoon | title: Str | brief: Str {
+  potatoes | "Three potatoes" | "Three potatoes, and clouds by a quarter to five."
+  patchy | "Patchy sky" | "An egg and two apples. The glass is broken, and the sun keeps going in."
+  windy | "A stiff breeze" | "A loaf and a potato, in a wind, and the pots were left at home."
+  early_front | "An early front" | "One huge yam, and the sun is gone by half past three."
 }
 
-// Every afternoon has the same gear, and its food comes after that in the list of pieces.
+// The list of pieces always begins with this gear, and the food comes after it.
 pub const gear: List<Kind> = [:pot, :small_pot, :dome, :slab, :cobble, :cobble]
 
 pub fn Afternoon.menu(self) -> List<Kind> {
@@ -21,12 +21,21 @@ pub fn Afternoon.menu(self) -> List<Kind> {
   }
 }
 
+// Whether the camper has this piece of gear with her.
+pub fn Afternoon.has(self, kind: Kind) -> Bool {
+  match self {
+    :patchy => kind != :dome
+    :windy => not kind.is_pot()
+    :potatoes | :early_front => true
+  }
+}
+
 pub fn Afternoon.weather(self) -> Weather {
   match self {
     :potatoes => Weather { clouds_arrive: 110.0, wind: 5 }
     :patchy => Weather { clouds_arrive: 110.0, passing: [24.0, 52.0, 68.0, 90.0], wind: 20 }
-    :windy => Weather { clouds_arrive: 130.0, passing: [60.0], wind: 90 }
-    :early_front => Weather { clouds_arrive: 70.0, wind: 15 }
+    :windy => Weather { clouds_arrive: 120.0, wind: 90 }
+    :early_front => Weather { clouds_arrive: 60.0, wind: 15 }
   }
 }
 

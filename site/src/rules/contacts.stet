@@ -15,7 +15,7 @@ const across_trapped_air_to_glass = 32
 const crust_resistance = 2
 
 // At this temperature a surface loses as much again by glowing as it does to the air.
-const glowing_celsius = 330
+const glowing_celsius = 420
 
 const sides = [spot(1, 0), spot(0, 1), spot(-1, 0), spot(0, -1)]
 

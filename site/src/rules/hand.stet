@@ -57,8 +57,9 @@ pub fn Hand.press(edit self, edit camp: Camp) {
 
 // Takes a piece by its middle, from the pack or from wherever it is.
 pub fn Hand.fetch(edit self, edit camp: Camp, id: PieceId) {
+  if not camp.afternoon.has(camp.hearth.layout.pieces[id].kind) { return }
   @release(edit camp)
-  @at = camp.hearth.layout.pieces[id].center() else unpacked_at
+  @at = place_to_fetch(camp, id)
   @grip = :piece(id, Vec2.zero())
   camp.hearth.pick_up(id)
   camp.hearth.carry_to(@at)
@@ -82,6 +83,10 @@ pub fn Hand.release(edit self, edit camp: Camp) {
   if replace(edit @grip, :empty) is not :piece(id, _) { return }
   camp.hearth.let_go()
   if @at.y > F32(rows) + pack_depth { camp.hearth.pack(id) }
+}
+
+pub fn place_to_fetch(camp: Camp, id: PieceId) -> Vec2 {
+  camp.hearth.layout.pieces[id].center() else unpacked_at
 }
 
 // A quick sweep of the rake jumps a long way between frames, and shouldn't leave gaps.

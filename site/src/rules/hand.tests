@@ -64,3 +64,9 @@ test "one quick sweep of the rake clears all the straw in its way" {
   drag(edit hand, edit camp, vec2(-4.0, 57.0), vec2(40.0, 57.0))
   expect straw.strewn(camp.hearth.layout.board).is_empty()
 }
+
+test "gear that was left at home can't be fetched" {
+  var camp = Camp.new(:windy), hand = Hand.new()
+  hand.fetch(edit camp, pot)
+  expect camp.hearth.layout.pieces[pot].place is none and hand.grip == :empty
+}

@@ -59,7 +59,7 @@ fn raw_cells_after_resting(is_buried: Bool) -> Int {
   hearth.put(1, vec2(60.0, 46.0))
   if is_buried { bury(edit hearth, 38, 82) }
   warm_evenly(edit hearth, 0, 320)
-  run_for(edit hearth, 120)
+  run_for(edit hearth, 150)
   hearth.layout.pieces[1].parts.count(part => hearth.doneness[part.cell].is_raw())
 }
 

@@ -32,7 +32,7 @@ claim every material: Material { material.is_clear() == (material == :glass) }
 pub table cooks_above(material: Material) -> Int? {
   :tuber => 68
   :fruit => 58
-  :dough => 72
+  :dough => 62
   :egg   => 60
   else   => none
 }

@@ -1,0 +1,54 @@
+import ./camp { Camp }
+import ./cook { Cook }
+import ./serving { Verdict }
+
+fn cooked_until(seconds: F32, afternoon: Afternoon, steps: List<Step>) -> Camp {
+  var camp = Camp.new(afternoon), cook = Cook.new(steps)
+  while camp.seconds() < seconds {
+    cook.tick(edit camp)
+    camp.tick()
+  }
+
+  camp
+}
+
+fn verdicts_at_sunset(afternoon: Afternoon, steps: List<Step>) -> List<Verdict> {
+  cooked_until(200.0, afternoon, steps).dinner().map(serving => serving.verdict())
+}
+
+test "the camper chars one potato to make her point, and cooks the other two" {
+  expect verdicts_at_sunset(:potatoes, potatoes()) == [:charred_and_raw, :perfect, :perfect]
+}
+
+test "all three potatoes can be cooked" {
+  steps = carry(big_pot, 56.0, 40.0)
+    + carry(food, 47.0, 44.0)
+    + carry(food + 1, 64.0, 44.0)
+    + aim(44.0, 54.0)
+    + carry(dome, 56.0, 41.0)
+    + at(78.0, "One is done, so it makes room for the third.")
+    + carry(food, 110.0, 54.0)
+    + carry(food + 2, 47.0, 44.0)
+    + bury(102.0, 118.0, passes: 2)
+    + at(108.0, "")
+    + put_away(dome)
+    + bury(32.0, 80.0, passes: 3)
+  expect verdicts_at_sunset(:potatoes, steps) == [:perfect, :perfect, :perfect]
+}
+
+test "her other recipes earn full marks" {
+  afternoon: Afternoon = each(:patchy, :windy, :early_front)
+  expect verdicts_at_sunset(afternoon, recipe_for(afternoon)).all(verdict => verdict == :perfect)
+}
+
+test "her dinner is still unfinished when the clouds arrive" {
+  afternoon: Afternoon = each(:potatoes, :windy, :early_front)
+  camp = cooked_until(afternoon.weather().clouds_arrive, afternoon, recipe_for(afternoon))
+  expect camp.dinner().all(serving => serving.raw_percent > 40)
+}
+
+test "without the straw, none of her recipes earns full marks" {
+  afternoon: Afternoon = each(:patchy, :windy, :early_front)
+  steps = recipe_for(afternoon).filter(step => step != :press(:straw))
+  expect not verdicts_at_sunset(afternoon, steps).all(verdict => verdict == :perfect)
+}
