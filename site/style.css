@@ -30,3 +30,10 @@ main > footer { inset: auto 0 0; display: grid; gap: 8px; justify-items: center;
 .toolbar button:hover { background: rgb(80 58 44 / 0.9); }
 .toolbar button[aria-pressed="true"] { background: var(--gold); color: #2a1a08; }
 .pack button.out { color: var(--gold); }
+
+main > header { inset: 10px auto auto 14px; display: grid; gap: 6px; }
+main > header .row { --gap: 6px; }
+main > header :is(select, button:not(.primary)) { width: auto; background-color: var(--panel); color: var(--cream); }
+h1 { margin: 0; font-size: 24px; font-style: italic; text-shadow: 0 1px 6px rgb(10 20 60 / 0.7); }
+
+.words { margin: 0; font: italic 18px/1.25 var(--font-heading); text-align: center; }

@@ -3,6 +3,7 @@ import browser
 import shading { Vec2, vec2 }
 import widgets/tooltips
 import ./art/scene { view_for }
+import ./panels/header { Header }
 import ./panels/toolbar { Toolbar }
 import ./rules/hand { Grip }
 import ./session { send }
@@ -11,7 +12,11 @@ view Page() {
   <main class="dark">
     <Picture/>
     if session.latest is some(report) {
-      <footer><Toolbar report={report}/></footer>
+      <Header report={report}/>
+      <footer>
+        <p class="words" role="status">{report.words}</p>
+        <Toolbar report={report}/>
+      </footer>
     }
     if session.has_gpu == false {
       <p role="alert">"This page needs a browser that has WebGPU."</p>

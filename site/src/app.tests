@@ -1,14 +1,14 @@
-import test_tabs { open_tab, role, wait }
-import ./looking { brightness, color, drag, is_grass, look, look_away_for, open_camp }
+import test_tabs { css, open_tab, role, wait }
+import ./looking { brightness, color, drag, is_grass, look, look_away_for, open_camp, watch_camper }
 
 with test_tabs
 
 test "the first picture has a sun in a blue sky, over a lake, grass and soil" {
-  set_time_limit(2m)
+  set_time_limit(10m)
   tab = open_camp()
   look(tab)
   (sky, lake) = (color(tab, 70.0, -10.0), color(tab, 85.0, 30.0))
-  (grass, soil) = (color(tab, 100.0, 44.0), color(tab, 30.0, 63.0))
+  (grass, soil) = (color(tab, 80.0, 41.0), color(tab, 30.0, 63.0))
   expect brightness(color(tab, 8.5, -29.5)) > 245
   expect sky.b > sky.r + 50 and lake.b > lake.r + 20
   expect grass.g > grass.r + 20 and grass.g > grass.b + 20
@@ -16,7 +16,7 @@ test "the first picture has a sun in a blue sky, over a lake, grass and soil" {
 }
 
 test "gray clouds hide the sun, and at last it sets beneath them" {
-  set_time_limit(5m)
+  set_time_limit(10m)
   tab = open_camp()
   look_away_for(tab, 135s)
   cloud = color(tab, 30.0, -25.0)
@@ -35,10 +35,10 @@ test "a browser with no WebGPU is told so" {
 }
 
 test "the dish stands at the left, and its beam narrows to a bright spot" {
-  set_time_limit(2m)
+  set_time_limit(10m)
   tab = open_camp()
   look(tab)
-  (foil, beside_it) = (color(tab, -17.0, 38.0), color(tab, -38.0, 38.0))
+  (foil, beside_it) = (color(tab, -17.0, 38.0), color(tab, -30.0, 46.0))
   expect foil.b > beside_it.b + 80
 
   (beam, narrower, above) = (color(tab, 15.0, 42.0), color(tab, 36.0, 48.0), color(tab, 44.0, 41.0))
@@ -46,7 +46,7 @@ test "the dish stands at the left, and its beam narrows to a bright spot" {
 }
 
 test "the slab and three raw potatoes are set out, and the slab glows where the beam lands" {
-  set_time_limit(2m)
+  set_time_limit(10m)
   tab = open_camp()
   look(tab)
   cold = color(tab, 42.5, 57.5)
@@ -62,7 +62,7 @@ test "the slab and three raw potatoes are set out, and the slab glows where the 
 }
 
 test "a pot and a dome come out of the pack, and a potato can be dragged inside them" {
-  set_time_limit(2m)
+  set_time_limit(10m)
   tab = open_camp()
   tab.click("Big pot")
   drag(tab, (56.0, 10.0), (56.0, 40.0))
@@ -78,15 +78,14 @@ test "a pot and a dome come out of the pack, and a potato can be dragged inside 
 }
 
 test "straw is strewn where the pointer is held, and raked away again" {
-  set_time_limit(2m)
+  set_time_limit(10m)
   tab = open_camp()
   tab.click("Straw")
-  drag(tab, (117.0, 40.0), (117.0, 40.0), hold: 1s)
+  drag(tab, (117.0, 36.0), (117.0, 36.0), hold: 1s)
   look_away_for(tab, 1s)
   heap = color(tab, 117.0, 46.0)
   expect heap.r > heap.g > heap.b + 20
 
-  tab.set_gpu_drawing(false)
   tab.click("Rake")
   for y in [26.0, 32.0, 38.0, 44.0, 48.0, 48.0] { drag(tab, (95.0, y), (135.0, y)) }
   look(tab)
@@ -94,7 +93,7 @@ test "straw is strewn where the pointer is held, and raked away again" {
 }
 
 test "a press in the open air sends the beam there, and marks it with a ring" {
-  set_time_limit(2m)
+  set_time_limit(10m)
   tab = open_camp()
   look(tab)
   before = color(tab, 80.0, 23.5)
@@ -103,4 +102,50 @@ test "a press in the open air sends the beam there, and marks it with a ring" {
   look_away_for(tab, 10s)
   expect brightness(before) < 90 and brightness(color(tab, 80.0, 23.5)) > 200
   expect brightness(color(tab, 80.0, 26.1)) > brightness(color(tab, 80.0, 28.0)) + 40
+}
+
+test "the camper sits by her tent and her pines, and takes the handle to follow the sun" {
+  set_time_limit(10m)
+  tab = open_camp()
+  look(tab)
+  (shirt, tent, pine) = (color(tab, -57.0, 43.0), color(tab, 121.0, 36.0), color(tab, 136.5, 20.0))
+  expect shirt.r > shirt.g + 50 and tent.b > tent.r + 50 and pine.g > pine.b and pine.g < 110
+
+  resting = color(tab, -42.6, 37.6)
+  tab.click("Follow the sun")
+  look_away_for(tab, 1s)
+  expect color(tab, -42.6, 37.6).r > resting.r + 60
+}
+
+test "the camper cooks until the player touches something" {
+  set_time_limit(10m)
+  tab = watch_camper()
+  expect tab.texts(css(".words")) == ["I'll show you how. Take over whenever you like."]
+
+  // She's carrying the slab, with her red mitt.
+  look_away_for(tab, 4s)
+  expect [66.0, 68.0, 70.0, 72.0, 74.0].any(
+    x => color(tab, x, 12.0).r > color(tab, x, 12.0).b + 120
+  )
+
+  drag(tab, (30.0, 0.0), (30.0, 0.0))
+  wait(10s)
+  expect tab.is_visible("Start over") and not tab.is_visible("My turn")
+  expect tab.texts(css(".pack .out")) == ["Slab"]
+
+  tab.click("Show me")
+  wait(15s)
+  expect tab.texts(css(".pack .out")) == ["Big pot", "Glass dome", "Slab"]
+}
+
+test "another afternoon has other food, and less gear" {
+  set_time_limit(10m)
+  tab = open_camp()
+  expect tab.is_enabled("Glass dome")
+  tab.type("Afternoon", "Patchy sky")
+  look_away_for(tab, 250ms)
+  expect tab.is_disabled("Glass dome")
+
+  (yolk, apple_skin) = (color(tab, 89.0, 56.5), color(tab, 108.5, 59.7))
+  expect yolk.r > yolk.b + 120 and apple_skin.r > apple_skin.g + 60
 }

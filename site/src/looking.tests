@@ -6,7 +6,7 @@ const window_width = 832
 const window_height = 504
 
 // Drawing is slow without a real GPU, so it's off except while a test looks.
-pub fn open_camp() -> BrowserTab {
+pub fn watch_camper() -> BrowserTab {
   tab = open_blank_tab()
   tab.add_gpu()
   tab.resize(window_width, window_height)
@@ -17,14 +17,22 @@ pub fn open_camp() -> BrowserTab {
   tab
 }
 
+// The camper is sent back to her log, and the afternoon begins again.
+pub fn open_camp() -> BrowserTab {
+  tab = watch_camper()
+  tab.click("My turn")
+  wait(250ms)
+  tab
+}
+
 // Draws a fresh picture.
 pub fn look(tab: BrowserTab) {
   tab.set_gpu_drawing(true)
   wait(250ms)
+  tab.set_gpu_drawing(false)
 }
 
 pub fn look_away_for(tab: BrowserTab, time: Duration) {
-  tab.set_gpu_drawing(false)
   wait(time)
   look(tab)
 }

@@ -10,6 +10,8 @@ pub data Report {
   within_reach: Grip,
   is_unpacked: List<Bool>,
   is_following: Bool,
+  is_camper_cooking: Bool,
+  words: Text,
 }
 
 pub fn Report.of(world: World) -> Report {
@@ -20,5 +22,7 @@ pub fn Report.of(world: World) -> Report {
     within_reach: world.hand.within_reach(camp),
     is_unpacked: camp.hearth.layout.pieces[..gear.size].map(piece => piece.place is not none),
     is_following: camp.is_following,
+    is_camper_cooking: world.cook is not none,
+    words: world.cook?.words else camp.afternoon.brief,
   }
 }

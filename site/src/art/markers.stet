@@ -1,24 +1,28 @@
 // Draws what can be taken hold of: the ring at the focus, the grips on the rims, and the brush.
+// While the camper is cooking, it draws her hand too.
 import gpu
 import graphics { RenderPass }
-import shading { Quad, Rgb, Rgba, Vec2, abs, rgb, sin, transparent }
+import shading { Quad, Rgb, Rgba, Vec2, abs, rgb, sin, transparent, vec2 }
 import ../rules/camp { Camp }
 import ../rules/hand { Hand }
 import ../rules/straw
-import ./paint { coat }
+import ./paint { coat, stroke }
 import ./scene { Scene }
 
 const cream = rgb(1.0, 0.95, 0.8)
 const red_tape = rgb(0.75, 0.09, 0.03)
 const ink = rgb(0.02, 0.012, 0.01)
 
-type Style = ring | knob | dashes
+type Style = ring | knob | dashes | mitt
 
 data Marker { style: Style, at: Vec2, radius: F32, opacity: F32 = 1.0 }
 
-pub fn draw(edit pass: RenderPass, camp: Camp, hand: Hand, scene: Scene) {
+pub fn draw(edit pass: RenderPass, camp: Camp, hand: Hand, cooks_hand: Vec2?, scene: Scene) {
+  var markers = markers_of(camp, hand, scene)
+  if cooks_hand is some(at) { markers.push(Marker { style: :mitt, at, radius: 7.0 }) }
+
   pass.draw_quads(
-    gpu.Buffer.of(markers_of(camp, hand, scene)),
+    gpu.Buffer.of(markers),
     :premultiplied,
     marker => Quad.square(marker.at, marker.radius + 1.0),
     (pixel, marker) => marker.color_at(pixel.position_2d() - marker.at, scene) * marker.opacity,
@@ -45,6 +49,7 @@ fn markers_of(camp: Camp, hand: Hand, scene: Scene) -> List<Marker> {
 fn Marker.color_at(self, offset: Vec2, scene: Scene) -> Rgba {
   outside = offset.length() - @radius
   match @style {
+    :mitt => mitt(offset, scene)
     :ring => edged(abs(outside) - 0.16, cream, scene)
     :dashes =>
       edged(max(abs(outside) - 0.13, sin(offset.y.atan2(offset.x) * 12.0) * 0.4), cream, scene)
@@ -54,6 +59,16 @@ fn Marker.color_at(self, offset: Vec2, scene: Scene) -> Rgba {
       scene.inside(outside + 0.4),
     )
   }
+}
+
+// The camper's oven mitt, which shows what she's doing.
+fn mitt(offset: Vec2, scene: Scene) -> Rgba {
+  palm = stroke(offset, vec2(0.0, -0.8), vec2(-1.8, -3.8), 2.0)
+  thumb = stroke(offset, vec2(-2.0, -2.6), vec2(-3.3, -0.4), 0.95)
+  cuff = stroke(offset, vec2(-4.2, -4.4), vec2(-1.2, -6.2), 0.95)
+  quilting = 1.0 - max(sin(offset.x * 4.0), sin(offset.y * 4.0)).powi(8) * 0.25
+  paint = edged(min(min(palm, thumb), cuff), red_tape * quilting, scene)
+  coat(paint, cream * 0.85, scene.inside(cuff))
 }
 
 // A dark edge lets a pale mark show against the beam.

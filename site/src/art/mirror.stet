@@ -37,7 +37,7 @@ pub fn draw(edit pass: RenderPass, dish: Dish, scene: Scene) {
 
 // The end of the handle by which the camper turns the dish.
 pub fn handle_of(dish: Dish) -> Vec2 {
-  pivot - dish.facing * 5.0 + dish.facing.perpendicular() * 13.0
+  pivot - dish.facing * 8.0 + dish.facing.perpendicular() * 15.5
 }
 
 fn stand(at: Vec2, dish: Dish, scene: Scene) -> Rgba {

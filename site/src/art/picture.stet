@@ -6,13 +6,16 @@ import shading { Rgb, Vec2, black, direction, smoothstep, transparent, vec2 }
 import ../rules/camp { Camp }
 import ../rules/hand { Hand }
 import ./beams
+import ./camper
 import ./land
 import ./markers
 import ./mirror
 import ./pieces
+import ./props
 import ./readings
 import ./scene { Scene }
 import ./sky { Clouds }
+import ./stage { Stage }
 import ./wisps
 
 const glow_width = 320
@@ -22,13 +25,14 @@ const glow_samples = 28
 // Turning by this much each time spreads samples evenly around a point.
 const golden_angle: F32 = 2.39996
 
-pub fn draw(canvas: HTMLCanvasElement, camp: Camp, hand: Hand, time: F32) {
+pub fn draw(canvas: HTMLCanvasElement, camp: Camp, hand: Hand, cooks_hand: Vec2?, stage: Stage) {
   var frame = Frame.new(canvas)
-  scene = Scene.new(camp.weather, camp.seconds(), time, vec2(F32(frame.width), F32(frame.height)))
+  scene =
+    Scene.new(camp.weather, camp.seconds(), stage.time, vec2(F32(frame.width), F32(frame.height)))
   sharp = frame.render_to_texture(frame.width, frame.height, transparent, (edit pass) => {
     pass.camera = scene.view
-    draw_camp(edit pass, camp, scene)
-    markers.draw(edit pass, camp, hand, scene)
+    draw_camp(edit pass, camp, stage, scene)
+    markers.draw(edit pass, camp, hand, cooks_hand, scene)
   })
 
   glow = glow_of(edit frame, sharp, scene)
@@ -39,10 +43,12 @@ pub fn draw(canvas: HTMLCanvasElement, camp: Camp, hand: Hand, time: F32) {
   }))
 }
 
-fn draw_camp(edit pass: RenderPass, camp: Camp, scene: Scene) {
+fn draw_camp(edit pass: RenderPass, camp: Camp, stage: Stage, scene: Scene) {
   clouds = Clouds.new(camp.weather, camp.seconds())
   pass.fill(pixel => land.color_at(pixel.position_2d(), scene, clouds))
+  props.draw(edit pass, scene)
   mirror.draw(edit pass, camp.dish, scene)
+  camper.draw(edit pass, mirror.handle_of(camp.dish), stage.effort, scene)
 
   (figures, squares) =
     (gpu.Buffer.of(pieces.figures_of(camp.hearth.layout)), readings.of_board(camp.hearth))

@@ -93,7 +93,7 @@ fn Figure.far_side(self, point: Vec2, scene: Scene) -> Rgba {
 fn warm_air(at: Vec2, squares: gpu.Buffer<Square>, scene: Scene) -> Rgba {
   (reading, cover) = readings.sample(squares, at, readings.trapped_air)
   swirl = noise(vec2(at.x * 0.25 + sin(at.y * 0.3 + scene.time), at.y * 0.2 + scene.time * 0.9))
-  glow(reading.celsius).with_alpha(smoothstep(0.0, 0.5, cover) * (0.14 + swirl * 0.2))
+  glow(reading.celsius).with_alpha(smoothstep(0.0, 0.5, cover) * (0.05 + swirl * swirl * 0.3))
 }
 
 fn Figure.cut_face(self, point: Vec2, reading: Reading, scene: Scene) -> Rgba {
@@ -133,6 +133,10 @@ fn Figure.gear_color(self, at: Vec2, reading: Reading, sunward: F32, scene: Scen
   speckle = rough(at * vec2(0.35, 0.6) + @owner * 9.0) * 0.7 + noise(at * 3.0) * 0.35
   color = if @kind.is_pot() { iron * (0.7 + speckle * 0.5) } else { basalt * (0.35 + speckle) }
   cold =
-    scene.lit(color, 0.5 + sunward * 2.0) * (1.0 - smoothstep(30.0, 130.0, reading.celsius) * 0.8)
-  cold + glow(reading.celsius) * (0.7 + speckle * 0.55)
+    scene.lit(color, 0.5 + sunward * 2.0) * (1.0 - smoothstep(30.0, 130.0, reading.celsius) * 0.85)
+
+  // The glow keeps off the edge and comes through in patches, so that hot iron still looks dark.
+  depth = smoothstep(0.0, -1.0, @kind.distance(at))
+  mottle = rough(at * 0.55 + vec2(@owner * 5.0, scene.time * 0.12))
+  cold + glow(reading.celsius) * (0.12 + depth * (0.25 + mottle * mottle * 2.6))
 }

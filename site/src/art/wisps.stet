@@ -8,8 +8,8 @@ import ./paint { stroke }
 import ./readings { glow }
 import ./scene { Scene }
 
-const pale = srgb(0xf0d078)
-const dark = srgb(0xa87428)
+const pale = srgb(0xffd670)
+const dark = srgb(0xc07c24)
 const shadowed = srgb(0x5c3c14)
 const scorched = srgb(0x1c120a)
 
@@ -34,7 +34,7 @@ pub fn draw(edit pass: RenderPass, hearth: Hearth, scene: Scene) {
         stalk.radius,
       )
       color = stalk.color.mix(scorched, smoothstep(150.0, 420.0, stalk.celsius))
-      (scene.lit(color, 0.6) + glow(stalk.celsius) * 0.75).with_alpha(scene.inside(distance))
+      (scene.lit(color, 0.5) + color * 0.1 + glow(stalk.celsius)).with_alpha(scene.inside(distance))
     },
   )
 }

@@ -2,11 +2,11 @@
 import ./shape { Kind }
 import ./weather { Weather }
 
-pub table Afternoon | title: Str | brief: Str {
-  potatoes | "Three potatoes" | "Three potatoes, and clouds by a quarter to five."
-  patchy | "Patchy sky" | "An egg and two apples. The glass is broken, and the sun keeps going in."
-  windy | "A stiff breeze" | "A loaf and a potato, in a wind, and the pots were left at home."
-  early_front | "An early front" | "One huge yam, and the sun is gone by half past three."
+pub table Afternoon | title: Str       | brief: Str {
+  potatoes          | "Three potatoes" | "Three potatoes, and clouds by a quarter to five."
+  patchy            | "Patchy sky"     | "An egg and two apples. The glass is broken, and the sun keeps going in."
+  windy             | "A stiff breeze" | "A loaf and a potato, in a wind, and the pots were left at home."
+  early_front       | "An early front" | "One huge yam, and the sun is gone by half past three."
 }
 
 // The list of pieces always begins with this gear, and the food comes after it.

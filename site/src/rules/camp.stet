@@ -73,11 +73,14 @@ pub fn Camp.set_following(edit self, is_following: Bool) {
   @is_following = is_following
 }
 
+// She has nothing to follow once the clouds have come.
+pub fn Camp.is_turning_dish(self) -> Bool { @is_following and @seconds() < @weather.clouds_arrive }
+
 // ## Time passing
 
 pub fn Camp.tick(edit self) {
   if @has_sun_set() { return }
-  if @is_following { @dish = Dish.focused_on(@target, @sun().toward) }
+  if @is_turning_dish() { @dish = Dish.focused_on(@target, @sun().toward) }
 
   has_moved = @hearth.settle()
   if has_moved or @ticks % ticks_per_relight == 0 { @relight() }

@@ -11,6 +11,8 @@ const slab = 3
 const cobble = 4
 const food = gear.size
 
+const strewing_y: F32 = 4.0
+
 pub fn recipe_for(afternoon: Afternoon) -> List<Step> {
   match afternoon {
     :potatoes => potatoes()
@@ -105,9 +107,9 @@ fn aim(x: F32, y: F32) -> List<Step> {
 
 // Strews straw back and forth between two columns.
 fn bury(left: F32, right: F32, passes: Int) -> List<Step> {
-  var steps: List<Step> = [:go(vec2(left, carrying_y)), :press(:straw)]
+  var steps: List<Step> = [:go(vec2(left, strewing_y)), :press(:straw)]
   for pass in 0..passes {
-    steps.push(:go(vec2(if pass % 2 == 0 { right } else { left }, carrying_y)))
+    steps.push(:go(vec2(if pass % 2 == 0 { right } else { left }, strewing_y)))
   }
 
   steps.push(:release)
