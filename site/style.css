@@ -37,3 +37,10 @@ main > header :is(select, button:not(.primary)) { width: auto; background-color:
 h1 { margin: 0; font-size: 24px; font-style: italic; text-shadow: 0 1px 6px rgb(10 20 60 / 0.7); }
 
 .words { margin: 0; font: italic 18px/1.25 var(--font-heading); text-align: center; }
+
+/* The columns are as wide as the places on the cutting board above them. */
+.verdicts { display: flex; width: min(66vw, 108vh); margin: 0; padding: 0; list-style: none; }
+.verdicts li { flex: 1; display: grid; min-height: 72px; margin: 0; align-content: start; text-align: center; }
+.verdicts strong { font: italic 18px/1.25 var(--font-heading); }
+.verdicts small { color: var(--faint); }
+.stars { font-size: 22px; line-height: 1.2; letter-spacing: 3px; color: var(--gold); }

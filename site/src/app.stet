@@ -5,6 +5,7 @@ import widgets/tooltips
 import ./art/scene { view_for }
 import ./panels/header { Header }
 import ./panels/toolbar { Toolbar }
+import ./panels/verdicts { Verdicts }
 import ./rules/hand { Grip }
 import ./session { send }
 
@@ -14,8 +15,12 @@ view Page() {
     if session.latest is some(report) {
       <Header report={report}/>
       <footer>
-        <p class="words" role="status">{report.words}</p>
-        <Toolbar report={report}/>
+        if report.opened is some(opened) {
+          <Verdicts report={report} opened={opened}/>
+        } else {
+          <p class="words" role="status">{report.words}</p>
+          <Toolbar report={report}/>
+        }
       </footer>
     }
     if session.has_gpu == false {

@@ -149,3 +149,23 @@ test "another afternoon has other food, and less gear" {
   (yolk, apple_skin) = (color(tab, 89.0, 56.5), color(tab, 108.5, 59.7))
   expect yolk.r > yolk.b + 120 and apple_skin.r > apple_skin.g + 60
 }
+
+test "at sunset the camper's dinner is sliced open and judged, and she goes on to the next" {
+  set_time_limit(10m)
+  tab = watch_camper()
+  look_away_for(tab, 201s)
+  skin = color(tab, 81.0, 43.0)
+  expect skin.r > skin.g > skin.b and color(tab, 81.0, 12.0).b > color(tab, 81.0, 12.0).r
+  expect tab.count(css(".verdicts strong")) == 0
+
+  look_away_for(tab, 5s)
+  (char, raw, cooked) = (color(tab, -20.0, 35.0), color(tab, -2.0, 45.0), color(tab, 81.0, 12.0))
+  expect brightness(char) < 50 and raw.b > 140 and raw.g > 190
+  expect cooked.r > 200 and cooked.b < 100
+  expect tab.texts(css(".verdicts strong"))
+    == ["Charred around a raw heart", "Cooked through, and hot", "Cooked through, and hot"]
+  expect tab.texts(css(".stars")) == ["☆☆☆", "★★★", "★★★"]
+
+  wait(15s)
+  expect tab.value("Afternoon") == "patchy"
+}

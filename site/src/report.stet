@@ -1,9 +1,12 @@
 // What the page's panels show, read off the world at each frame.
+import ./art/dinner
 import ./rules/afternoon { Afternoon, gear }
 import ./rules/hand { Grip, Tool }
+import ./rules/serving { Serving }
 import ./world { World }
 
-// `is_unpacked` has an entry for each piece of gear.
+// `is_unpacked` has an entry for each piece of gear. `opened` is how many pieces of dinner have
+// been sliced open, or none before sunset.
 pub data Report {
   afternoon: Afternoon,
   tool: Tool,
@@ -12,6 +15,8 @@ pub data Report {
   is_following: Bool,
   is_camper_cooking: Bool,
   words: Text,
+  dinner: List<Serving>,
+  opened: Size?,
 }
 
 pub fn Report.of(world: World) -> Report {
@@ -24,5 +29,12 @@ pub fn Report.of(world: World) -> Report {
     is_following: camp.is_following,
     is_camper_cooking: world.cook is not none,
     words: world.cook?.words else camp.afternoon.brief,
+    dinner: camp.dinner(),
+    opened: count_opened(world),
   }
+}
+
+fn count_opened(world: World) -> Size? {
+  if not world.camp.has_sun_set() { return none }
+  dinner.portions(world.camp, world.stage.since_sunset).count(portion => portion.open > 0.5)
 }

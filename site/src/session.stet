@@ -37,7 +37,7 @@ task find_gpu {
 
 // The world keeps nothing on the GPU, so if that's lost the afternoon only waits for it.
 task play {
-  var world = World.new()
+  var world = World.watching(:potatoes)
   var last_frame = await Window.next_frame()
   loop {
     now = await Window.next_frame()

@@ -13,6 +13,9 @@ import ./rules/recipes { recipe_for }
 
 const tick_seconds = 1.0 / F32(ticks_per_second)
 
+// Left to herself, the camper eats for this long, and then goes on to the next afternoon.
+const dinner_seconds: F32 = 18.0
+
 // Points are in the board's units.
 pub type Command =
   | point(Vec2)
@@ -30,13 +33,13 @@ pub type World {
   pub readonly camp: Camp,
   pub readonly hand: Hand = Hand.new(),
   pub readonly cook: Cook? = none,
-  stage: Stage = Stage.new(),
+  pub readonly stage: Stage = Stage.new(),
   owed: F32 = 0.0,
 }
 
-// The page opens with the camper at work on the first afternoon.
-pub fn World.new() -> World {
-  World { camp: Camp.new(:potatoes), cook: Cook.new(recipe_for(:potatoes)) }
+// An afternoon on which the camper does the cooking.
+pub fn World.watching(afternoon: Afternoon) -> World {
+  World { camp: Camp.new(afternoon), cook: Cook.new(recipe_for(afternoon)) }
 }
 
 pub fn World.obey(edit self, command: Command) {
@@ -48,8 +51,8 @@ pub fn World.obey(edit self, command: Command) {
   }
 
   match command {
-    :start(afternoon) => @begin(afternoon, none)
-    :watch => @begin(copy @camp.afternoon, Cook.new(recipe_for(@camp.afternoon)))
+    :start(afternoon) => self = World { camp: Camp.new(afternoon) }
+    :watch => self = World.watching(@camp.afternoon)
     :point(at) => @hand.move_to(edit @camp, at)
     :press => @hand.press(edit @camp)
     :release => @hand.release(edit @camp)
@@ -59,11 +62,11 @@ pub fn World.obey(edit self, command: Command) {
   }
 }
 
-fn World.begin(edit self, afternoon: Afternoon, take cook: Cook?) {
-  self = World { camp: Camp.new(afternoon), cook }
-}
-
 pub fn World.advance(edit self, seconds: F32) {
+  if @cook is not none and @stage.since_sunset > dinner_seconds {
+    self = World.watching(@camp.afternoon.next())
+  }
+
   @stage.advance(@camp, seconds)
   @owed += seconds
   while @owed >= tick_seconds {
@@ -77,6 +80,7 @@ pub fn World.advance(edit self, seconds: F32) {
 
 // A hand that's held still goes on strewing, or holding the focus where it is.
 fn World.tick(edit self) {
+  if @camp.has_sun_set() { return }
   if @hand.grip is :strewing | :raking | :focus { @hand.move_to(edit @camp, @hand.at) }
   if edit @cook is some(cook) { cook.tick(edit @camp) }
   @camp.tick()

@@ -7,12 +7,13 @@ import ../rules/camp { Camp }
 import ../rules/hand { Hand }
 import ./beams
 import ./camper
+import ./dinner
 import ./land
 import ./markers
 import ./mirror
 import ./pieces
 import ./props
-import ./readings
+import ./readings { Square }
 import ./scene { Scene }
 import ./sky { Clouds }
 import ./stage { Stage }
@@ -29,10 +30,16 @@ pub fn draw(canvas: HTMLCanvasElement, camp: Camp, hand: Hand, cooks_hand: Vec2?
   var frame = Frame.new(canvas)
   scene =
     Scene.new(camp.weather, camp.seconds(), stage.time, vec2(F32(frame.width), F32(frame.height)))
+  squares = readings.of_board(camp.hearth)
   sharp = frame.render_to_texture(frame.width, frame.height, transparent, (edit pass) => {
     pass.camera = scene.view
     draw_camp(edit pass, camp, stage, scene)
-    markers.draw(edit pass, camp, hand, cooks_hand, scene)
+    draw_hearth(edit pass, camp, squares, scene)
+    if camp.has_sun_set() {
+      dinner.draw(edit pass, camp, squares, stage.since_sunset, scene)
+    } else {
+      markers.draw(edit pass, camp, hand, cooks_hand, scene)
+    }
   })
 
   glow = glow_of(edit frame, sharp, scene)
@@ -49,9 +56,10 @@ fn draw_camp(edit pass: RenderPass, camp: Camp, stage: Stage, scene: Scene) {
   props.draw(edit pass, scene)
   mirror.draw(edit pass, camp.dish, scene)
   camper.draw(edit pass, mirror.handle_of(camp.dish), stage.effort, scene)
+}
 
-  (figures, squares) =
-    (gpu.Buffer.of(pieces.figures_of(camp.hearth.layout)), readings.of_board(camp.hearth))
+fn draw_hearth(edit pass: RenderPass, camp: Camp, squares: gpu.Buffer<Square>, scene: Scene) {
+  figures = gpu.Buffer.of(pieces.figures_of(camp.hearth.layout).filter(figure => not (camp.has_sun_set() and figure.kind.is_food())))
   pieces.draw_hollows(edit pass, figures, squares, scene)
   wisps.draw(edit pass, camp.hearth, scene)
   pieces.draw(edit pass, figures, squares, scene)

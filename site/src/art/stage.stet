@@ -4,11 +4,17 @@ import shading { mix }
 import ../rules/camp { Camp }
 
 // `effort` is how far the camper has reached for the dish's handle, from 0.0 to 1.0.
-pub type Stage { pub readonly time: F32 = 0.0, pub readonly effort: F32 = 0.0 }
+// `since_sunset` is in seconds.
+pub type Stage {
+  pub readonly time: F32 = 0.0,
+  pub readonly effort: F32 = 0.0,
+  pub readonly since_sunset: F32 = 0.0,
+}
 
 pub fn Stage.new() -> Stage { Stage {} }
 
 pub fn Stage.advance(edit self, camp: Camp, seconds: F32) {
   @time += seconds
+  if camp.has_sun_set() { @since_sunset += seconds }
   @effort = mix(@effort, if camp.is_turning_dish() { 1.0 } else { 0.0 }, min(seconds * 4.0, 1.0))
 }
