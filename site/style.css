@@ -44,3 +44,28 @@ h1 { margin: 0; font-size: 24px; font-style: italic; text-shadow: 0 1px 6px rgb(
 .verdicts strong { font: italic 18px/1.25 var(--font-heading); }
 .verdicts small { color: var(--faint); }
 .stars { font-size: 22px; line-height: 1.2; letter-spacing: 3px; color: var(--gold); }
+
+main > aside { inset: 10px 12px auto auto; display: grid; gap: 7px; width: 290px; padding: 9px 12px; border-radius: var(--radius); background: var(--panel); font-size: 12px; }
+.bar { display: flex; height: 9px; overflow: hidden; border-radius: 5px; background: rgb(255 255 255 / 0.12); }
+.dinner { display: grid; gap: 1px; margin: 0; padding: 0; list-style: none; }
+.dinner li { display: grid; grid-template-columns: 3.4em 1fr 3.6em; gap: 6px; align-items: center; margin: 0; }
+.dinner .number { text-align: right; }
+.burnt { background: #6b2a10; }
+.cooked, .in-food { background: var(--gold); }
+.raw { background: #b9c2a4; }
+.in-gear { background: #f07030; }
+.as-steam { background: #d5e0ea; }
+.to-air { background: #7f9cc0; }
+.to-ground { background: #4f607c; }
+.sunlight p { margin: 3px 0 0; white-space: nowrap; font-variant-numeric: tabular-nums; }
+.sunlight b { font-weight: normal; color: var(--gold); }
+.sunlight em { font-style: normal; color: #a9c2e2; }
+
+.timeline { display: flex; gap: 10px; align-items: center; width: min(100%, 760px); }
+.timeline button { min-height: 26px; padding-block: 0; }
+.timeline button[aria-pressed="true"] { color: var(--gold); }
+.clock { width: 4em; white-space: nowrap; }
+.forecast { position: relative; flex: 1; height: 8px; border-radius: 4px; background: linear-gradient(90deg, #ffe08a, #ffab3d); }
+.forecast i { position: absolute; height: 100%; background: #76809a; }
+.forecast .front { right: 0; border-radius: 0 4px 4px 0; background: linear-gradient(90deg, #76809a, #5a4674 70%, #c2583c); }
+.forecast .now { position: absolute; top: -4px; width: 16px; height: 16px; margin-left: -8px; border: 2px solid #2a1a08; border-radius: 50%; background: var(--cream); }

@@ -3,7 +3,9 @@ import browser
 import shading { Vec2, vec2 }
 import widgets/tooltips
 import ./art/scene { view_for }
+import ./panels/gauges { Gauges }
 import ./panels/header { Header }
+import ./panels/timeline { Timeline }
 import ./panels/toolbar { Toolbar }
 import ./panels/verdicts { Verdicts }
 import ./rules/hand { Grip }
@@ -14,12 +16,14 @@ view Page() {
     <Picture/>
     if session.latest is some(report) {
       <Header report={report}/>
+      <Gauges report={report}/>
       <footer>
         if report.opened is some(opened) {
           <Verdicts report={report} opened={opened}/>
         } else {
           <p class="words" role="status">{report.words}</p>
           <Toolbar report={report}/>
+          <Timeline report={report}/>
         }
       </footer>
     }

@@ -169,3 +169,51 @@ test "at sunset the camper's dinner is sliced open and judged, and she goes on t
   wait(15s)
   expect tab.value("Afternoon") == "patchy"
 }
+
+test "the potato that was in the beam is black on that side, and later the pot steams" {
+  set_time_limit(10m)
+  tab = watch_camper()
+  look_away_for(tab, 50s)
+  expect brightness(color(tab, 122.5, 51.5)) < 60 and brightness(color(tab, 129.0, 56.0)) > 130
+
+  // These points are above the edge of the lid, against the dark trees across the lake.
+  above_lid = [93.0, 95.0, 97.0, 99.0, 101.0]
+  before = above_lid.sum(x => color(tab, x, 24.5).r)
+  look_away_for(tab, 50s)
+  expect above_lid.sum(x => color(tab, x, 24.5).r) > before + 150
+}
+
+test "the clock runs, stops for a pause, and goes four times as fast in a hurry" {
+  set_time_limit(10m)
+  tab = open_camp()
+  wait(10s)
+  expect tab.texts(role(:timer)) == ["2:15 pm"]
+
+  tab.click("Pause")
+  wait(5s)
+  expect tab.texts(role(:timer)) == ["2:15 pm"]
+
+  tab.click("Hurry")
+  wait(5s)
+  expect tab.texts(role(:timer)) == ["2:45 pm"]
+  expect tab.name_of(css(".forecast")) == "Clouds from 4:45 pm"
+}
+
+fn numbers_in(text: Str) -> List<Int> {
+  text.replace(",", "").words().list().filter_map(word => word.to_int())
+}
+
+test "the gauges show each potato's heat, and an account that adds up" {
+  set_time_limit(10m)
+  tab = watch_camper()
+  wait(30s)
+  rows = tab.texts(css(".dinner li"))
+  expect rows.size == 3 and rows.all(row => row.starts_with("Potato"))
+  [in_beam, in_pot, _] =
+    rows.flat_map(row => numbers_in(row)) else panic("a temperature is missing")
+  expect 85 < in_beam < 105 and 25 < in_pot < 35
+
+  [caught, stored, lost] =
+    numbers_in(tab.texts(css(".sunlight p"))[0]) else panic("a figure is missing")
+  expect caught == stored + lost and stored > 300 and lost > 300
+}

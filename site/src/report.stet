@@ -1,9 +1,10 @@
 // What the page's panels show, read off the world at each frame.
 import ./art/dinner
+import ./rules/account { Account }
 import ./rules/afternoon { Afternoon, gear }
 import ./rules/hand { Grip, Tool }
 import ./rules/serving { Serving }
-import ./world { World }
+import ./world { Pace, World }
 
 // `is_unpacked` has an entry for each piece of gear. `opened` is how many pieces of dinner have
 // been sliced open, or none before sunset.
@@ -15,6 +16,9 @@ pub data Report {
   is_following: Bool,
   is_camper_cooking: Bool,
   words: Text,
+  pace: Pace,
+  seconds: F32,
+  account: Account,
   dinner: List<Serving>,
   opened: Size?,
 }
@@ -29,6 +33,9 @@ pub fn Report.of(world: World) -> Report {
     is_following: camp.is_following,
     is_camper_cooking: world.cook is not none,
     words: world.cook?.words else camp.afternoon.brief,
+    pace: world.pace,
+    seconds: camp.seconds(),
+    account: Account.of(camp.hearth.heat),
     dinner: camp.dinner(),
     opened: count_opened(world),
   }

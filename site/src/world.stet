@@ -16,6 +16,12 @@ const tick_seconds = 1.0 / F32(ticks_per_second)
 // Left to herself, the camper eats for this long, and then goes on to the next afternoon.
 const dinner_seconds: F32 = 18.0
 
+pub table Pace | label: Str | speed: F32 {
+  paused | "Pause" | 0.0
+  steady | "Play" | 1.0
+  hurried | "Hurry" | 4.0
+}
+
 // Points are in the board's units.
 pub type Command =
   | point(Vec2)
@@ -24,6 +30,7 @@ pub type Command =
   | choose(Tool)
   | fetch(PieceId)
   | follow(Bool)
+  | set_pace(Pace)
   | start(Afternoon)
   | watch
 
@@ -34,6 +41,7 @@ pub type World {
   pub readonly hand: Hand = Hand.new(),
   pub readonly cook: Cook? = none,
   pub readonly stage: Stage = Stage.new(),
+  pub readonly pace: Pace = :steady,
   owed: F32 = 0.0,
 }
 
@@ -58,6 +66,7 @@ pub fn World.obey(edit self, command: Command) {
     :release => @hand.release(edit @camp)
     :choose(tool) => @hand.tool = tool
     :fetch(id) => @hand.fetch(edit @camp, id)
+    :set_pace(pace) => @pace = pace
     :follow(is_following) => @camp.set_following(is_following)
   }
 }
@@ -67,15 +76,17 @@ pub fn World.advance(edit self, seconds: F32) {
     self = World.watching(@camp.afternoon.next())
   }
 
-  @stage.advance(@camp, seconds)
-  @owed += seconds
+  // Dinner is never hurried.
+  played = if @camp.has_sun_set() { seconds } else { seconds * @pace.speed }
+  @stage.advance(@camp, played)
+  @owed += played
   while @owed >= tick_seconds {
     @tick()
     @owed -= tick_seconds
   }
 
   // The beam keeps up with the hand, even between ticks.
-  if @hand.grip != :empty { @camp.relight() }
+  if @hand.grip != :empty or @pace == :paused { @camp.relight() }
 }
 
 // A hand that's held still goes on strewing, or holding the focus where it is.

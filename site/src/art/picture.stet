@@ -40,6 +40,8 @@ pub fn draw(canvas: HTMLCanvasElement, camp: Camp, hand: Hand, cooks_hand: Vec2?
     } else {
       markers.draw(edit pass, camp, hand, cooks_hand, scene)
     }
+
+    stage.vapor.draw(edit pass, scene)
   })
 
   glow = glow_of(edit frame, sharp, scene)

@@ -1,0 +1,61 @@
+// How dinner is coming along, and where the sunlight has gone.
+import ../report { Report }
+import ../rules/account { Account }
+import ../rules/serving { Serving }
+
+// If the cutaway is ten centimeters thick, a unit of heat is about a millijoule.
+const units_per_kilojoule = 1_000_000
+
+pub view Gauges(report: Report) {
+  <aside>
+    if report.opened is none {
+      <ul class="dinner" aria-label="Dinner">
+        for number, serving in report.dinner key number { <Progress serving={serving}/> }
+      </ul>
+    }
+    <Sunlight account={report.account}/>
+  </aside>
+}
+
+view Progress(serving: Serving) {
+  cooked_percent = 100 - serving.raw_percent - serving.burnt_percent
+
+  <li data-tip="{serving.raw_percent}% raw, {cooked_percent}% cooked, {serving.burnt_percent}% burnt">
+    <span>{serving.kind.label}</span>
+    <span class="bar">
+      <i class="burnt" style.width="{serving.burnt_percent}%"></i>
+      <i class="cooked" style.width="{cooked_percent}%"></i>
+      <i class="raw" style.width="{serving.raw_percent}%"></i>
+    </span>
+    <span class="number">"{serving.celsius} °C"</span>
+  </li>
+}
+
+view Sunlight(account: Account) {
+  total = account.stored() + account.lost()
+  (caught, stored) = (total / units_per_kilojoule, account.stored() / units_per_kilojoule)
+
+  <section class="sunlight" aria-label="Sunlight">
+    <span class="bar">
+      <Share heading="in-food" label="Stored in the food" amount={account.in_food} total={total}/>
+      <Share heading="in-gear" label="Stored in the gear" amount={account.in_gear} total={total}/>
+      <Share heading="as-steam" label="Lost as steam" amount={account.as_steam} total={total}/>
+      <Share heading="to-air" label="Lost to the air" amount={account.to_air} total={total}/>
+      <Share heading="to-ground" label="Lost to the ground" amount={account.to_ground} total={total}/>
+    </span>
+
+    // The losses take up the rounding, so that the figures on the page add up as the real ones do.
+    <p>
+      "{caught.with_commas()} kJ caught = "<b>"{stored.with_commas()} stored"</b>
+      " + "<em>"{(caught - stored).with_commas()} lost"</em>
+    </p>
+  </section>
+}
+
+view Share(heading: Literal, label: Str, amount: Int, total: Int) {
+  <i
+    class={heading}
+    data-tip="{label}: {(amount / units_per_kilojoule).with_commas()} kJ"
+    style.width="{F64(amount * 1000 / max(total, 1)) / 10.0}%"
+  ></i>
+}

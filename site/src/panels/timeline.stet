@@ -1,0 +1,37 @@
+// The camper's watch, the forecast, and how fast the afternoon goes by.
+import icons { Icon }
+import ../report { Report }
+import ../rules/weather { clock_text, passing_seconds, progress }
+import ../session
+import ../world { Pace }
+
+pub view Timeline(report: Report) {
+  forecast = report.afternoon.weather()
+
+  <div class="timeline">
+    <div class="segmented" role="group" aria-label="Pace">
+      for pace in Pace.all {
+        <button aria-label={pace.label} data-tip={pace.label} aria-pressed={report.pace == pace} on.click={session.send(:set_pace(pace))}>
+          <Icon name={icon_for(pace)}/>
+        </button>
+      }
+    </div>
+    <span class="clock number" role="timer">{clock_text(report.seconds)}</span>
+    <div class="forecast" role="img" aria-label="Clouds from {clock_text(forecast.clouds_arrive)}" data-tip="Clouds from {clock_text(forecast.clouds_arrive)}, and sunset at 7:00 pm">
+      <i class="front" style.left="{percent_at(forecast.clouds_arrive)}%"></i>
+      for number, moment in forecast.passing key number {
+        <i class="passing" style.left="{percent_at(moment - passing_seconds * 0.75)}%" style.width="{percent_at(passing_seconds * 1.5)}%"></i>
+      }
+      <b class="now" style.left="{percent_at(report.seconds)}%"></b>
+    </div>
+    <Icon name={icons.utensils}/>
+  </div>
+}
+
+fn percent_at(seconds: F32) -> F64 { F64(progress(seconds) * 1000.0).round() / 10.0 }
+
+table icon_for(pace: Pace) -> icons.Drawing {
+  :paused => icons.pause
+  :steady => icons.play
+  :hurried => icons.fast_forward
+}
