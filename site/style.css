@@ -69,3 +69,6 @@ main > aside { inset: 10px 12px auto auto; display: grid; gap: 7px; width: 290px
 .forecast i { position: absolute; height: 100%; background: #76809a; }
 .forecast .front { right: 0; border-radius: 0 4px 4px 0; background: linear-gradient(90deg, #76809a, #5a4674 70%, #c2583c); }
 .forecast .now { position: absolute; top: -4px; width: 16px; height: 16px; margin-left: -8px; border: 2px solid #2a1a08; border-radius: 50%; background: var(--cream); }
+
+.legend { display: flex; justify-content: space-between; padding-top: 11px; background: linear-gradient(90deg, #25306e, #8428a0, #e23c48, #ffa01e, #fff8d8) top / 100% 9px no-repeat; }
+.probe { position: fixed; translate: -80% -190%; padding: 2px 8px; border-radius: 10px; background: var(--panel); font-size: 12px; white-space: nowrap; pointer-events: none; }

@@ -37,6 +37,7 @@ view Page() {
 view Picture() {
   // A second finger would snatch what the first is holding, so only the first counts.
   var pressing: Int? = none
+  var hovering: PointerEvent? = none
 
   fn let_go(event: PointerEvent) {
     if @pressing != event.id { return }
@@ -55,10 +56,18 @@ view Picture() {
       send(:point(point_of(event)))
       send(:press)
     }
-    on.pointermove={if (@pressing else event.id) == event.id { send(:point(point_of(event))) }}
+    on.pointermove={
+      if (@pressing else event.id) != event.id { return }
+      @hovering = event
+      send(:point(point_of(event)))
+    }
+    on.pointerleave={@hovering = none}
     on.pointerup={let_go(event)}
     on.pointercancel={let_go(event)}
   ></canvas>
+  if @hovering is some(hovering) and session.latest?.probe is some(reading) {
+    <div class="probe" style.left="{hovering.x}px" style.top="{hovering.y}px">{reading}</div>
+  }
 }
 
 fn point_of(event: PointerEvent) -> Vec2 {

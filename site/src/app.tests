@@ -1,5 +1,7 @@
 import test_tabs { css, open_tab, role, wait }
-import ./looking { brightness, color, drag, is_grass, look, look_away_for, open_camp, watch_camper }
+import ./looking {
+  brightness, color, drag, is_grass, look, look_away_for, open_camp, point_at, watch_camper,
+}
 
 with test_tabs
 
@@ -216,4 +218,28 @@ test "the gauges show each potato's heat, and an account that adds up" {
   [caught, stored, lost] =
     numbers_in(tab.texts(css(".sunlight p"))[0]) else panic("a figure is missing")
   expect caught == stored + lost and stored > 300 and lost > 300
+}
+
+test "the heat view dims the scene, and shows the slab's hot end and its cold one" {
+  set_time_limit(10m)
+  tab = open_camp()
+  tab.click("Follow the sun")
+  tab.click("Heat view")
+  look_away_for(tab, 10s)
+  (hot, cold) = (color(tab, 42.5, 55.5), color(tab, 73.5, 57.5))
+  expect hot.r > hot.b + 60 and cold.b > cold.r + 30
+  expect brightness(color(tab, 70.0, -10.0)) < 70
+  expect tab.texts(css(".legend span")) == ["20", "60", "100", "200", "400 °C"]
+}
+
+test "the pointer reads the cell that it's over" {
+  set_time_limit(10m)
+  tab = open_camp()
+  point_at(tab, 108.0, 55.0)
+  wait(250ms)
+  expect tab.texts(css(".probe")) == ["Potato, 20 °C, 0% cooked, 100% wet"]
+
+  point_at(tab, 108.0, 20.0)
+  wait(250ms)
+  expect tab.count(css(".probe")) == 0
 }

@@ -3,6 +3,7 @@ import ./art/dinner
 import ./rules/account { Account }
 import ./rules/afternoon { Afternoon, gear }
 import ./rules/hand { Grip, Tool }
+import ./rules/probe
 import ./rules/serving { Serving }
 import ./world { Pace, World }
 
@@ -16,6 +17,7 @@ pub data Report {
   is_following: Bool,
   is_camper_cooking: Bool,
   words: Text,
+  probe: Text?,
   pace: Pace,
   seconds: F32,
   account: Account,
@@ -33,6 +35,11 @@ pub fn Report.of(world: World) -> Report {
     is_following: camp.is_following,
     is_camper_cooking: world.cook is not none,
     words: world.cook?.words else camp.afternoon.brief,
+    probe: if world.hand.grip == :empty and not camp.has_sun_set() {
+      probe.describe(camp.hearth, world.hand.at)
+    } else {
+      none
+    },
     pace: world.pace,
     seconds: camp.seconds(),
     account: Account.of(camp.hearth.heat),

@@ -12,11 +12,14 @@ const most_pixels = 2_600_000
 
 pub var has_gpu: Bool? = none
 pub var latest: Report? = none
+pub var shows_heat = false
 
 var screen: HTMLCanvasElement? = none
 var commands: List<Command> = []
 
 pub fn show_on(canvas: HTMLCanvasElement) { @screen = canvas }
+
+pub fn toggle_heat_view() { @shows_heat = not @shows_heat }
 
 pub fn send(command: Command) {
   if @has_gpu == true { @commands.push(command) }
@@ -50,6 +53,6 @@ task play {
     world.advance(seconds)
     @latest = Report.of(world)
     graphics.resize_to_display(canvas, most_pixels: most_pixels)
-    world.draw(canvas)
+    world.draw(canvas, @shows_heat)
   }
 }

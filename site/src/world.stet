@@ -17,9 +17,9 @@ const tick_seconds = 1.0 / F32(ticks_per_second)
 const dinner_seconds: F32 = 18.0
 
 pub table Pace | label: Str | speed: F32 {
-  paused | "Pause" | 0.0
-  steady | "Play" | 1.0
-  hurried | "Hurry" | 4.0
+  paused       | "Pause"    | 0.0
+  steady       | "Play"     | 1.0
+  hurried      | "Hurry"    | 4.0
 }
 
 // Points are in the board's units.
@@ -97,7 +97,7 @@ fn World.tick(edit self) {
   @camp.tick()
 }
 
-pub fn World.draw(self, canvas: HTMLCanvasElement) {
+pub fn World.draw(self, canvas: HTMLCanvasElement, shows_heat: Bool) {
   cooks_hand = if @cook is some(cook) and cook.is_busy() { some(cook.hand.at) } else { none }
-  picture.draw(canvas, @camp, @hand, cooks_hand, @stage)
+  picture.draw(canvas, @camp, @hand, cooks_hand, @stage, shows_heat)
 }

@@ -17,6 +17,7 @@ import ./readings { Square }
 import ./scene { Scene }
 import ./sky { Clouds }
 import ./stage { Stage }
+import ./thermal
 import ./wisps
 
 const glow_width = 320
@@ -26,7 +27,14 @@ const glow_samples = 28
 // Turning by this much each time spreads samples evenly around a point.
 const golden_angle: F32 = 2.39996
 
-pub fn draw(canvas: HTMLCanvasElement, camp: Camp, hand: Hand, cooks_hand: Vec2?, stage: Stage) {
+pub fn draw(
+  canvas: HTMLCanvasElement,
+  camp: Camp,
+  hand: Hand,
+  cooks_hand: Vec2?,
+  stage: Stage,
+  shows_heat: Bool,
+) {
   var frame = Frame.new(canvas)
   scene =
     Scene.new(camp.weather, camp.seconds(), stage.time, vec2(F32(frame.width), F32(frame.height)))
@@ -35,6 +43,9 @@ pub fn draw(canvas: HTMLCanvasElement, camp: Camp, hand: Hand, cooks_hand: Vec2?
     pass.camera = scene.view
     draw_camp(edit pass, camp, stage, scene)
     draw_hearth(edit pass, camp, squares, scene)
+    if shows_heat and not camp.has_sun_set() { thermal.draw(edit pass, camp.hearth, scene) }
+
+    beams.draw(edit pass, camp, scene)
     if camp.has_sun_set() {
       dinner.draw(edit pass, camp, squares, stage.since_sunset, scene)
     } else {
@@ -61,11 +72,13 @@ fn draw_camp(edit pass: RenderPass, camp: Camp, stage: Stage, scene: Scene) {
 }
 
 fn draw_hearth(edit pass: RenderPass, camp: Camp, squares: gpu.Buffer<Square>, scene: Scene) {
-  figures = gpu.Buffer.of(pieces.figures_of(camp.hearth.layout).filter(figure => not (camp.has_sun_set() and figure.kind.is_food())))
+  figures = gpu.Buffer.of(
+    pieces.figures_of(camp.hearth.layout)
+      .filter(figure => not (camp.has_sun_set() and figure.kind.is_food()))
+  )
   pieces.draw_hollows(edit pass, figures, squares, scene)
   wisps.draw(edit pass, camp.hearth, scene)
   pieces.draw(edit pass, figures, squares, scene)
-  beams.draw(edit pass, camp, scene)
 }
 
 // The highlights are blurred twice, so that a small bright spot gets a smooth halo.

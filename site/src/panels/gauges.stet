@@ -2,6 +2,7 @@
 import ../report { Report }
 import ../rules/account { Account }
 import ../rules/serving { Serving }
+import ../session
 
 // If the cutaway is ten centimeters thick, a unit of heat is about a millijoule.
 const units_per_kilojoule = 1_000_000
@@ -14,6 +15,11 @@ pub view Gauges(report: Report) {
       </ul>
     }
     <Sunlight account={report.account}/>
+    if session.shows_heat and report.opened is none {
+      <div class="legend">
+        for mark in ["20", "60", "100", "200", "400 °C"] { <span>{mark}</span> }
+      </div>
+    }
   </aside>
 }
 
@@ -41,7 +47,12 @@ view Sunlight(account: Account) {
       <Share heading="in-gear" label="Stored in the gear" amount={account.in_gear} total={total}/>
       <Share heading="as-steam" label="Lost as steam" amount={account.as_steam} total={total}/>
       <Share heading="to-air" label="Lost to the air" amount={account.to_air} total={total}/>
-      <Share heading="to-ground" label="Lost to the ground" amount={account.to_ground} total={total}/>
+      <Share
+        heading="to-ground"
+        label="Lost to the ground"
+        amount={account.to_ground}
+        total={total}
+      />
     </span>
 
     // The losses take up the rounding, so that the figures on the page add up as the real ones do.

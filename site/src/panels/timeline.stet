@@ -11,27 +11,48 @@ pub view Timeline(report: Report) {
   <div class="timeline">
     <div class="segmented" role="group" aria-label="Pace">
       for pace in Pace.all {
-        <button aria-label={pace.label} data-tip={pace.label} aria-pressed={report.pace == pace} on.click={session.send(:set_pace(pace))}>
+        <button
+          aria-label={pace.label}
+          data-tip={pace.label}
+          aria-pressed={report.pace == pace}
+          on.click={session.send(:set_pace(pace))}
+        >
           <Icon name={icon_for(pace)}/>
         </button>
       }
     </div>
     <span class="clock number" role="timer">{clock_text(report.seconds)}</span>
-    <div class="forecast" role="img" aria-label="Clouds from {clock_text(forecast.clouds_arrive)}" data-tip="Clouds from {clock_text(forecast.clouds_arrive)}, and sunset at 7:00 pm">
+    <div
+      class="forecast"
+      role="img"
+      aria-label="Clouds from {clock_text(forecast.clouds_arrive)}"
+      data-tip="Clouds from {clock_text(forecast.clouds_arrive)}, and sunset at 7:00 pm"
+    >
       <i class="front" style.left="{percent_at(forecast.clouds_arrive)}%"></i>
       for number, moment in forecast.passing key number {
-        <i class="passing" style.left="{percent_at(moment - passing_seconds * 0.75)}%" style.width="{percent_at(passing_seconds * 1.5)}%"></i>
+        <i
+          class="passing"
+          style.left="{percent_at(moment - passing_seconds * 0.75)}%"
+          style.width="{percent_at(passing_seconds * 1.5)}%"
+        ></i>
       }
       <b class="now" style.left="{percent_at(report.seconds)}%"></b>
     </div>
     <Icon name={icons.utensils}/>
+    <button
+      aria-pressed={session.shows_heat}
+      data-tip="Color every cell by its temperature."
+      on.click={session.toggle_heat_view()}
+    >
+      <Icon name={icons.thermometer}/><span>"Heat view"</span>
+    </button>
   </div>
 }
 
 fn percent_at(seconds: F32) -> F64 { F64(progress(seconds) * 1000.0).round() / 10.0 }
 
 table icon_for(pace: Pace) -> icons.Drawing {
-  :paused => icons.pause
-  :steady => icons.play
+  :paused  => icons.pause
+  :steady  => icons.play
   :hurried => icons.fast_forward
 }
