@@ -147,6 +147,8 @@ test "another afternoon has other food, and less gear" {
   tab.type("Afternoon", "Patchy sky")
   look_away_for(tab, 250ms)
   expect tab.is_disabled("Glass dome")
+  expect tab.has_text(css(".brief"), "An egg and two apples.")
+  expect tab.has_text(css(".words"), "Drag things into place")
 
   (yolk, apple_skin) = (color(tab, 89.0, 56.5), color(tab, 108.5, 59.7))
   expect yolk.r > yolk.b + 120 and apple_skin.r > apple_skin.g + 60

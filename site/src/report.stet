@@ -1,6 +1,7 @@
 // What the page's panels show, read off the world at each frame.
 import ./art/dinner
 import ./rules/account { Account }
+import ./rules/advice { advice_for }
 import ./rules/afternoon { Afternoon, gear }
 import ./rules/hand { Grip, Tool }
 import ./rules/probe
@@ -34,7 +35,7 @@ pub fn Report.of(world: World) -> Report {
     is_unpacked: camp.hearth.layout.pieces[..gear.size].map(piece => piece.place is not none),
     is_following: camp.is_following,
     is_camper_cooking: world.cook is not none,
-    words: world.cook?.words else camp.afternoon.brief,
+    words: world.cook?.words else advice_for(camp, world.hand).words,
     probe: if world.hand.grip == :empty and not camp.has_sun_set() {
       probe.describe(camp.hearth, world.hand.at)
     } else {

@@ -24,14 +24,14 @@ pub view Gauges(report: Report) {
 }
 
 view Progress(serving: Serving) {
-  cooked_percent = 100 - serving.raw_percent - serving.burnt_percent
+  cooked_percent = max(serving.progress_percent - serving.burnt_percent, 0)
 
-  <li data-tip="{serving.raw_percent}% raw, {cooked_percent}% cooked, {serving.burnt_percent}% burnt">
+  <li data-tip="{cooked_percent}% cooked, and {serving.burnt_percent}% burnt">
     <span>{serving.kind.label}</span>
     <span class="bar">
       <i class="burnt" style.width="{serving.burnt_percent}%"></i>
       <i class="cooked" style.width="{cooked_percent}%"></i>
-      <i class="raw" style.width="{serving.raw_percent}%"></i>
+      <i class="raw" style.width="{100 - cooked_percent - serving.burnt_percent}%"></i>
     </span>
     <span class="number">"{serving.celsius} °C"</span>
   </li>

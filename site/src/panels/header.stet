@@ -26,5 +26,6 @@ pub view Header(report: Report) {
         </button>
       }
     </div>
+    <p class="brief">{report.afternoon.brief}</p>
   </header>
 }

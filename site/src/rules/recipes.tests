@@ -45,6 +45,9 @@ test "her dinner is still unfinished when the clouds arrive" {
   afternoon: Afternoon = each(:potatoes, :windy, :early_front)
   camp = cooked_until(afternoon.weather().clouds_arrive, afternoon, recipe_for(afternoon))
   expect camp.dinner().all(serving => serving.raw_percent > 40)
+  expect camp.dinner().all(
+    serving => 100 - serving.raw_percent - serving.burnt_percent <= serving.progress_percent < 100
+  )
 }
 
 test "without the straw, none of her recipes earns full marks" {

@@ -1,4 +1,5 @@
 // What's found when a piece of food is sliced open.
+import ./doneness { fully_cooked }
 import ./hearth { Hearth }
 import ./layout { PieceId }
 import ./shape { Kind }
@@ -19,7 +20,14 @@ pub table Verdict | stars: Int | words: Str {
   raw             | 0          | "Raw"
 }
 
-pub data Serving { kind: Kind, raw_percent: Int, burnt_percent: Int, celsius: Int }
+// A cell is raw until it's fully cooked. `progress_percent` also counts those that are partway.
+pub data Serving {
+  kind: Kind,
+  raw_percent: Int,
+  burnt_percent: Int,
+  celsius: Int,
+  progress_percent: Int = 0,
+}
 
 pub fn Serving.of(hearth: Hearth, id: PieceId) -> Serving {
   piece = hearth.layout.pieces[id]
@@ -29,6 +37,7 @@ pub fn Serving.of(hearth: Hearth, id: PieceId) -> Serving {
     raw_percent: cells.count(cell => cell.is_raw()) * 100 / cells.size,
     burnt_percent: cells.count(cell => cell.is_burnt()) * 100 / cells.size,
     celsius: hearth.celsius_of(id),
+    progress_percent: cells.sum(cell => cell.cooked) * 100 / (cells.size * fully_cooked),
   }
 }
 
