@@ -26,14 +26,16 @@ main > footer { inset: auto 0 0; display: grid; gap: 8px; justify-items: center;
 
 .toolbar { display: flex; flex-wrap: wrap; gap: 6px 16px; justify-content: center; }
 .pack { display: flex; gap: 4px; }
-.toolbar button { background: var(--panel); color: var(--cream); }
-.toolbar button:hover { background: rgb(80 58 44 / 0.9); }
+.toolbar button { background: rgb(66 50 42 / 0.92); color: var(--cream); }
+.toolbar button:hover { background: rgb(100 74 56); }
 .toolbar button[aria-pressed="true"] { background: var(--gold); color: #2a1a08; }
+.pack button.little svg { scale: 0.75; }
 .pack button.out { color: var(--gold); }
 
 main > header { inset: 10px auto auto 14px; display: grid; gap: 6px; }
-main > header .row { --gap: 6px; }
-main > header :is(select, button:not(.primary)) { width: auto; background-color: var(--panel); color: var(--cream); }
+main > header .row { --gap: 6px; flex-wrap: nowrap; white-space: nowrap; }
+main > header select { width: auto; }
+main > header :is(select, button:not(.primary)) { background-color: var(--panel); color: var(--cream); }
 h1 { margin: 0; font-size: 24px; font-style: italic; text-shadow: 0 1px 6px rgb(10 20 60 / 0.7); }
 
 .words { margin: 0; font: italic 18px/1.25 var(--font-heading); text-align: center; }
@@ -72,4 +74,35 @@ main > aside { inset: 10px 12px auto auto; display: grid; gap: 7px; width: 290px
 
 .legend { display: flex; justify-content: space-between; padding-top: 11px; background: linear-gradient(90deg, #25306e, #8428a0, #e23c48, #ffa01e, #fff8d8) top / 100% 9px no-repeat; }
 .probe { position: fixed; translate: -80% -190%; padding: 2px 8px; border-radius: 10px; background: var(--panel); font-size: 12px; white-space: nowrap; pointer-events: none; }
-.brief { margin: 0; max-width: 19em; font-size: 13px; line-height: 1.3; text-shadow: 0 1px 4px rgb(10 20 60 / 0.9); }
+.brief { margin: 0; max-width: 22em; font-size: 13px; line-height: 1.3; text-shadow: 0 1px 4px rgb(10 20 60 / 0.9); }
+
+.help { width: min(46rem, 92vw); max-width: none; }
+.help dl { columns: 2 16rem; display: block; margin-block: 12px; }
+
+/* A small window gets icons without their words. */
+@media (max-width: 1010px), (max-height: 560px) {
+  .pack span, .toolbar .segmented span, .timeline button span { position: absolute; width: 1px; height: 1px; overflow: hidden; clip-path: inset(50%); }
+  .words, .verdicts strong { font-size: 15px; }
+}
+
+@media (max-height: 560px) {
+  :root { --font-size: 12px; }
+  h1 { font-size: 16px; }
+  .brief { max-width: 15em; font-size: 11px; }
+  main > aside { width: 250px; padding: 5px 9px; font-size: 10.5px; }
+  main > footer { display: flex; flex-wrap: wrap; gap: 2px 14px; justify-content: center; padding-bottom: 4px; }
+  .words { width: 100%; }
+  .timeline { width: 290px; gap: 5px; }
+  .verdicts { margin-inline: 16vw; }
+  .verdicts li { min-height: 38px; }
+  .verdicts small { display: none; }
+  .stars { font-size: 15px; }
+}
+
+@media (max-width: 640px) {
+  main > aside { inset: 124px 12px auto 14px; width: auto; }
+  main > header button:not(.icon) svg { display: none; }
+  main > footer { gap: 12px; padding-bottom: 20px; }
+  .brief { max-width: none; }
+  .verdicts { width: 100%; }
+}

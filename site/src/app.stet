@@ -5,6 +5,7 @@ import widgets/tooltips
 import ./art/scene { view_for }
 import ./panels/gauges { Gauges }
 import ./panels/header { Header }
+import ./panels/keys
 import ./panels/timeline { Timeline }
 import ./panels/toolbar { Toolbar }
 import ./panels/verdicts { Verdicts }
@@ -12,7 +13,7 @@ import ./rules/hand { Grip }
 import ./session { send }
 
 view Page() {
-  <main class="dark">
+  <main class="dark" on.keydown={keys.hear(event)}>
     <Picture/>
     if session.latest is some(report) {
       <Header report={report}/>
@@ -30,6 +31,7 @@ view Page() {
     if session.has_gpu == false {
       <p role="alert">"This page needs a browser that has WebGPU."</p>
     }
+    if session.shows_help { <keys.Help/> }
     <tooltips.Tooltips/>
   </main>
 }

@@ -245,3 +245,45 @@ test "the pointer reads the cell that it's over" {
   wait(250ms)
   expect tab.count(css(".probe")) == 0
 }
+
+test "keys work the controls, and the afternoon waits while the help is open" {
+  set_time_limit(10m)
+  tab = watch_camper()
+  for key in ["2", "h", "up"] { tab.press(key) }
+  wait(250ms)
+  expect tab.texts(css("button[aria-pressed=true] span")) == ["Straw", "Heat view"]
+  expect tab.is_visible("Start over")
+
+  tab.press("?")
+  before = tab.texts(css(".clock"))
+  wait(5s)
+  expect tab.has_text(role(:dialog), "Flatten the dish") and tab.texts(css(".clock")) == before
+
+  tab.click("Back to the camp")
+  wait(5s)
+  expect tab.texts(css(".clock")) != before
+}
+
+test "the afternoon goes on from where it was after the GPU is lost" {
+  set_time_limit(10m)
+  tab = open_camp()
+  wait(10s)
+  tab.lose_gpu()
+  wait(10s)
+  tab.set_gpu_drawing(false)
+  look(tab)
+  expect tab.texts(role(:timer))[0].starts_with("2:2") and is_grass(color(tab, 80.0, 41.0))
+}
+
+test "on a phone, every control is on the screen and clear of the others" {
+  set_time_limit(10m)
+  tab = open_camp()
+  (width, height) = each((390, 800), (800, 390))
+  tab.resize(width, height)
+  wait(250ms)
+  boxes = tab.bounding_boxes(css("button, select, aside, .forecast"))
+  for number, box in boxes {
+    expect box.x >= 0.0 and box.x + box.width <= F64(width) and box.y + box.height <= F64(height)
+    expect not boxes[..number].any(other => other.overlaps(box))
+  }
+}

@@ -13,6 +13,7 @@ const most_pixels = 2_600_000
 pub var has_gpu: Bool? = none
 pub var latest: Report? = none
 pub var shows_heat = false
+pub var shows_help = false
 
 var screen: HTMLCanvasElement? = none
 var commands: List<Command> = []
@@ -21,9 +22,9 @@ pub fn show_on(canvas: HTMLCanvasElement) { @screen = canvas }
 
 pub fn toggle_heat_view() { @shows_heat = not @shows_heat }
 
-pub fn send(command: Command) {
-  if @has_gpu == true { @commands.push(command) }
-}
+pub fn show_help(is_shown: Bool) { @shows_help = is_shown }
+
+pub fn send(command: Command) { @commands.push(command) }
 
 // A browser may take its GPU away, as after a long sleep, and then have none for a while.
 task find_gpu {
@@ -46,11 +47,13 @@ task play {
     now = await Window.next_frame()
     seconds = F32(min(now - last_frame, longest_frame_ms) / 1000.0)
     last_frame = now
+    for command in replace(edit @commands, []) { world.obey(command) }
+
     canvas = @screen else continue
     if @has_gpu != true { continue }
 
-    for command in replace(edit @commands, []) { world.obey(command) }
-    world.advance(seconds)
+    // The afternoon waits while the player reads.
+    if not @shows_help { world.advance(seconds) }
     @latest = Report.of(world)
     graphics.resize_to_display(canvas, most_pixels: most_pixels)
     world.draw(canvas, @shows_heat)

@@ -27,6 +27,8 @@ pub type Command =
   | point(Vec2)
   | press
   | release
+  | nudge(Vec2)
+  | bend(F32)
   | choose(Tool)
   | fetch(PieceId)
   | follow(Bool)
@@ -54,7 +56,8 @@ pub fn World.obey(edit self, command: Command) {
   if @camp.has_sun_set() and command is not :start(_) | :watch { return }
 
   // The camper steps aside as soon as the player does anything to the camp.
-  if command is :press | :fetch(_) | :follow(_) and @cook.take() is some(cook) {
+  if command is :press | :nudge(_) | :bend(_) | :fetch(_) | :follow(_)
+      and @cook.take() is some(cook) {
     cook.stop(edit @camp)
   }
 
@@ -64,6 +67,8 @@ pub fn World.obey(edit self, command: Command) {
     :point(at) => @hand.move_to(edit @camp, at)
     :press => @hand.press(edit @camp)
     :release => @hand.release(edit @camp)
+    :nudge(by) => @hand.nudge(edit @camp, by)
+    :bend(pull) => @camp.pull_rims(pull)
     :choose(tool) => @hand.tool = tool
     :fetch(id) => @hand.fetch(edit @camp, id)
     :set_pace(pace) => @pace = pace

@@ -25,6 +25,14 @@ pub view Header(report: Report) {
           <Icon name={icons.eye}/>"Show me"
         </button>
       }
+      <button
+        class="icon"
+        aria-label="How to cook"
+        data-tip="How to cook"
+        on.click={session.show_help(true)}
+      >
+        <Icon name={icons.circle_question_mark}/>
+      </button>
     </div>
     <p class="brief">{report.afternoon.brief}</p>
   </header>

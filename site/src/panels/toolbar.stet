@@ -23,6 +23,7 @@ pub view Toolbar(report: Report) {
       for id, kind in gear key id {
         <button
           class.out={report.is_unpacked[id]}
+          class.little={kind == :small_pot}
           disabled={not report.afternoon.has(kind)}
           data-tip={tip_for_gear(kind)}
           on.click={send(:fetch(id))}

@@ -79,6 +79,15 @@ pub fn Hand.move_to(edit self, edit camp: Camp, point: Vec2) {
   }
 }
 
+// Moves the piece that's held, or else the focus.
+pub fn Hand.nudge(edit self, edit camp: Camp, step: Vec2) {
+  if @grip is :piece(_, _) {
+    @move_to(edit camp, @at + step)
+  } else {
+    camp.aim(camp.focus() + step)
+  }
+}
+
 pub fn Hand.release(edit self, edit camp: Camp) {
   if replace(edit @grip, :empty) is not :piece(id, _) { return }
   camp.hearth.let_go()

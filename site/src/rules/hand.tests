@@ -70,3 +70,14 @@ test "gear that was left at home can't be fetched" {
   hand.fetch(edit camp, pot)
   expect camp.hearth.layout.pieces[pot].place is none and hand.grip == :empty
 }
+
+test "a nudge moves the piece that's held, or else the focus" {
+  var camp = Camp.new(:potatoes), hand = Hand.new()
+  hand.nudge(edit camp, vec2(2.0, -4.0))
+  expect (camp.focus() - vec2(54.0, 52.0)).length() < 0.1
+
+  hand.fetch(edit camp, first_potato)
+  hand.nudge(edit camp, vec2(2.0, -4.0))
+  expect camp.hearth.layout.pieces[first_potato].center() == vec2(91.5, 50.5)
+  expect (camp.focus() - vec2(54.0, 52.0)).length() < 0.1
+}

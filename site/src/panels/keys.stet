@@ -1,0 +1,70 @@
+// The keyboard, and the sheet that explains the game.
+import shading { vec2 }
+import widgets/dialog
+import widgets/shortcuts { Command }
+import ../rules/hand { Tool }
+import ../session { send }
+import ../world { Pace }
+
+type Key =
+  | nudge(x: F32, y: F32)
+  | bend(F32)
+  | drop
+  | choose(Tool)
+  | follow
+  | toggle(Pace)
+  | heat
+  | help
+
+const keys: List<Command<Key>> = [
+  Command { id: :nudge(-2.0, 0.0), label: "Move the light, or what's held, left", keys: "left" },
+  Command { id: :nudge(2.0, 0.0), label: "Move it right", keys: "right" },
+  Command { id: :nudge(0.0, -2.0), label: "Move it up", keys: "up" },
+  Command { id: :nudge(0.0, 2.0), label: "Move it down", keys: "down" },
+  Command { id: :bend(0.2), label: "Bend the dish", keys: "]" },
+  Command { id: :bend(-0.2), label: "Flatten the dish", keys: "[" },
+  Command { id: :drop, label: "Let go", keys: "escape" },
+  Command { id: :choose(:hand), label: "Hand", keys: "1" },
+  Command { id: :choose(:straw), label: "Straw", keys: "2" },
+  Command { id: :choose(:rake), label: "Rake", keys: "3" },
+  Command { id: :follow, label: "Follow the sun", keys: "f" },
+  Command { id: :toggle(:paused), label: "Pause", keys: "p" },
+  Command { id: :toggle(:hurried), label: "Hurry", keys: "." },
+  Command { id: :heat, label: "Heat view", keys: "h" },
+  Command { id: :help, label: "How to cook", keys: "?" },
+]
+
+var listener = shortcuts.Listener()
+
+pub fn hear(event: KeyEvent) {
+  report = session.latest else return
+  match (@listener.press(event, keys) else return) {
+    :nudge(x, y) => send(:nudge(vec2(x, y)))
+    :bend(pull) => send(:bend(pull))
+    :drop => send(:release)
+    :choose(tool) => send(:choose(tool))
+    :follow => send(:follow(not report.is_following))
+    :toggle(pace) => send(:set_pace(if report.pace == pace { :steady } else { pace }))
+    :heat => session.toggle_heat_view()
+    :help => session.show_help(true)
+  }
+}
+
+pub view Help() {
+  <dialog.Dialog class="help" aria-label="How to cook" on.close={session.show_help(false)}>
+    <h2>"How to cook"</h2>
+    <p>"Dinner is sliced open at sunset. It should be cooked through, not burnt, and still hot."</p>
+    <ul>
+      <li>
+        "Drag in the open air to aim the dish, or pull a red grip to bend it. The light is tightest at the ring, and wanders as the sun moves."
+      </li>
+      <li>
+        "Light heats only the first thing that it lands on. Food is slow to pass heat inward, so a tight spot chars it around a raw heart."
+      </li>
+      <li>"Iron spreads heat, and stone stores it. Glass lets light in and keeps the wind out."</li>
+      <li>"Straw holds heat in long after the clouds have come."</li>
+    </ul>
+    <shortcuts.Sheet commands={keys}/>
+    <button class="primary" on.click={session.show_help(false)}>"Back to the camp"</button>
+  </dialog.Dialog>
+}
