@@ -109,6 +109,7 @@ fn soil(at: Vec2, scene: Scene) -> Rgb {
     topsoil.mix(subsoil, smoothstep(3.0, 20.0, strata) * 0.75 + smoothstep(8.8, 9.2, strata) * 0.25)
   stones = smoothstep(0.8, 0.82, noise(at.rotate(vec2(0.3, 0.13)) * vec2(1.0, 1.5)))
   crust = scene.inside(depth - 0.7 - wobble(at.x * 0.8) * 0.7)
-  color = earth.mix(pebble, stones * 0.4 * smoothstep(20.0, 4.0, depth)) * (0.88 + noise(at * 2.5) * 0.24)
+  color =
+    earth.mix(pebble, stones * 0.4 * smoothstep(20.0, 4.0, depth)) * (0.88 + noise(at * 2.5) * 0.24)
   scene.lit(color.mix(sand * 0.62, crust), 0.5)
 }

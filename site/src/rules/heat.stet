@@ -19,6 +19,9 @@ pub type Heat {
   // Every unit of sunlight absorbed is stored or counted as lost.
   claim @absorbed == @cells.sum(cell => cell.heat) + @lost_to_air + @lost_to_ground + @lost_as_steam
 
+  // The heat that's counted as steam is just what boiled away the water that's gone.
+  claim @lost_as_steam == @cells.sum(cell => cell.material.water - cell.water)
+
   // Nothing is ever borrowed from the surroundings, so no more is stored than the sun gave.
   claim @lost_to_air >= 0 and @lost_to_ground >= 0 and @lost_as_steam >= 0
 
@@ -73,8 +76,13 @@ pub fn Heat.conduct(edit self, a: CellId, b: CellId, conductance: Conductance) {
   claim every id in 0..@cells.size { id == a or id == b or @cells[id] == before[id] }
 
   // Heat never flows from the cooler cell to the warmer.
-  claim if before[a].warmth() >= before[b].warmth() { @cells[a].heat <= before[a].heat }
-  claim if before[b].warmth() >= before[a].warmth() { @cells[b].heat <= before[b].heat }
+  claim if before[a].warmth() >= before[b].warmth() {
+    @cells[a].heat <= before[a].heat and @cells[b].heat >= before[b].heat
+  }
+
+  claim if before[b].warmth() >= before[a].warmth() {
+    @cells[b].heat <= before[b].heat and @cells[a].heat >= before[a].heat
+  }
 
   (from, to) = if @cells[a].warmth() >= @cells[b].warmth() { (a, b) } else { (b, a) }
   amount = flow(@cells[from], @cells[to], conductance)
@@ -97,7 +105,8 @@ fn flow(from: Cell, to: Cell, conductance: Conductance) -> Size {
 
 // Lets one tick's heat out of a cell, to the air or the ground.
 pub fn Heat.leak(edit self, id: CellId, sink: Sink, conductance: Conductance) {
-  claim @absorbed == old @absorbed
+  claim @absorbed == old @absorbed and @cells[id].heat <= (old @cells)[id].heat
+  claim every other in 0..@cells.size { other == id or @cells[other] == (old @cells)[other] }
 
   edit leaking = @cells[id]
   amount = min(leaking.warmth() * conductance / degree, leaking.heat)
@@ -111,6 +120,7 @@ pub fn Heat.leak(edit self, id: CellId, sink: Sink, conductance: Conductance) {
 // A cell that's taken out of the scene gives all its heat to the air.
 pub fn Heat.chill(edit self, id: CellId) {
   claim @absorbed == old @absorbed and @cells[id].heat == 0
+  claim every other in 0..@cells.size { other == id or @cells[other] == (old @cells)[other] }
 
   amount = @cells[id].heat
   @cells[id].cool(amount)
