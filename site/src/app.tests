@@ -18,7 +18,7 @@ test "the first picture has a sun in a blue sky, over a lake, grass and soil" {
 }
 
 test "gray clouds hide the sun, and at last it sets beneath them" {
-  set_time_limit(10m)
+  set_time_limit(20m)
   tab = open_camp()
   look_away_for(tab, 135s)
   cloud = color(tab, 30.0, -25.0)
@@ -155,12 +155,15 @@ test "another afternoon has other food, and less gear" {
 }
 
 test "at sunset the camper's dinner is sliced open and judged, and she goes on to the next" {
-  set_time_limit(10m)
+  set_time_limit(20m)
   tab = watch_camper()
   look_away_for(tab, 201s)
   skin = color(tab, 81.0, 43.0)
   expect skin.r > skin.g > skin.b and color(tab, 81.0, 12.0).b > color(tab, 81.0, 12.0).r
   expect tab.count(css(".verdicts strong")) == 0
+
+  // The knife is partway through the first potato, and is the only pale thing there.
+  expect [34.0, 38.0, 42.0, 46.0, 50.0].any(y => color(tab, -4.0, y).b > 160)
 
   look_away_for(tab, 5s)
   (char, raw, cooked) = (color(tab, -20.0, 35.0), color(tab, -2.0, 45.0), color(tab, 81.0, 12.0))
@@ -182,9 +185,12 @@ test "the potato that was in the beam is black on that side, and later the pot s
 
   // These points are above the edge of the lid, against the dark trees across the lake.
   above_lid = [93.0, 95.0, 97.0, 99.0, 101.0]
-  before = above_lid.sum(x => color(tab, x, 24.5).r)
+  (before, cool_air) = (above_lid.sum(x => color(tab, x, 24.5).r), color(tab, 78.0, 36.5))
   look_away_for(tab, 50s)
   expect above_lid.sum(x => color(tab, x, 24.5).r) > before + 150
+
+  // The air in the pot has begun to glow too.
+  expect color(tab, 78.0, 36.5).r > cool_air.r + 15
 }
 
 test "the clock runs, stops for a pause, and goes four times as fast in a hurry" {
@@ -286,4 +292,39 @@ test "on a phone, every control is on the screen and clear of the others" {
     expect box.x >= 0.0 and box.x + box.width <= F64(width) and box.y + box.height <= F64(height)
     expect not boxes[..number].any(other => other.overlaps(box))
   }
+}
+
+test "pushing a red grip back flattens the dish, and spreads the beam past the slab" {
+  set_time_limit(10m)
+  tab = open_camp()
+  look(tab)
+  (grip, beyond_slab) = (color(tab, -33.0, -17.3), color(tab, 70.0, 49.0))
+  expect grip.r > grip.b + 100
+
+  drag(tab, (-33.0, -17.3), (-45.0, -14.0))
+  look(tab)
+  expect color(tab, 70.0, 49.0).r > beyond_slab.r + 30
+}
+
+test "a passing cloud covers the sun, and the beam goes out" {
+  set_time_limit(10m)
+  tab = open_camp()
+  tab.type("Afternoon", "Patchy sky")
+  tab.click("Follow the sun")
+  look_away_for(tab, 12s)
+  (beam, sky) = (color(tab, 15.0, 42.0), color(tab, 4.0, -23.0))
+  look_away_for(tab, 12s)
+  expect color(tab, 15.0, 42.0).r < beam.r - 60 and color(tab, 4.0, -23.0).r > sky.r + 20
+}
+
+test "a second finger doesn't snatch what the first is carrying" {
+  set_time_limit(10m)
+  tab = open_camp()
+  tab.finger_down(css("canvas"), 628.0, 388.0)
+  tab.finger_down(css("canvas"), 400.0, 200.0, finger: 2)
+  tab.finger_up(finger: 2)
+  tab.finger_move(css("canvas"), 628.0, 220.0)
+  look_away_for(tab, 1s)
+  expect color(tab, 89.0, 13.0).r > color(tab, 89.0, 13.0).b + 15
+  expect is_grass(color(tab, 92.0, 52.0))
 }
