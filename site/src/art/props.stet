@@ -21,24 +21,24 @@ type Kind = tent | pine | flower | bird
 // A prop stands with its foot `at`, and fits in a square that's `size` high.
 data Prop { kind: Kind, at: Vec2, size: F32 }
 
-const fixtures: List<Prop> = pines_at([
-  -150.0, -128.0, -112.0, -96.0, -79.0, -68.0, 143.0, 136.0, 158.0, 176.0, 190.0, 215.0,
-])
-  + [Prop { kind: :tent, at: vec2(116.0, 42.0), size: 32.0 }]
-  + List.filled_by(150, number => {
-    nearness = random(number * 2 + 1)
-    Prop {
-      kind: :flower,
-      at: vec2(random(number * 2) * 380.0 - 150.0, 42.5 + nearness * 11.0),
-      size: 1.0 + nearness,
-    }
-  })
+const pine_places: [F32; _] = [-150, -128, -112, -96, -79, -68, 143, 136, 158, 176, 190, 215]
+const flower_count = 150
 
-fn pines_at(places: [F32]) -> List<Prop> {
-  List.filled_by(places.size, number => Prop {
+const fixtures: List<Prop> =
+  pines() + [Prop { kind: :tent, at: vec2(116.0, 42.0), size: 32.0 }] + flowers()
+
+fn pines() -> List<Prop> {
+  List.filled_by(pine_places.size, number => Prop {
     kind: :pine,
-    at: vec2(places[number], 38.0 + random(number) * 5.0),
+    at: vec2(pine_places[number], 38.0 + random(number) * 5.0),
     size: 24.0 + random(number) * 20.0,
+  })
+}
+
+fn flowers() -> List<Prop> {
+  List.filled_by(flower_count, number => {
+    (x, nearness) = (random(number * 2) * 380.0 - 150.0, random(number * 2 + 1))
+    Prop { kind: :flower, at: vec2(x, 42.5 + nearness * 11.0), size: 1.0 + nearness }
   })
 }
 
