@@ -28,6 +28,13 @@ test "gray clouds hide the sun, and at last it sets beneath them" {
   look_away_for(tab, 60s)
   glow = color(tab, 105.0, 13.0)
   expect brightness(color(tab, 124.5, 14.0)) > 220 and glow.r > glow.b + 80
+
+  // Nobody has cooked anything.
+  wait(12s)
+  expect tab.texts(css(".verdicts strong")) == ["Raw", "Raw", "Raw"]
+  tab.click("Next afternoon")
+  wait(250ms)
+  expect tab.value("Afternoon") == "patchy" and tab.texts(role(:timer)) == ["2:00 pm"]
 }
 
 test "a browser with no WebGPU is told so" {
