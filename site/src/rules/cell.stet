@@ -19,6 +19,7 @@ pub fn Cell.new(material: Material) -> Cell { Cell { material, heat: 0, water: m
 pub fn Cell.warmth(self) -> Size { @heat / @material.capacity }
 
 pub fn Cell.celsius(self) -> Int {
+  claim result == 20 + @heat / @material.capacity / 1000
   claim result >= 20
   claim if @water > 0 { result <= 100 }
 

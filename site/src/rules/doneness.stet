@@ -26,6 +26,13 @@ pub fn Doneness.cook(edit self, cell: Cell) {
   claim if cell.water > 0 { @charred == old @charred }
   claim if cell.celsius() <= 55 { identical(self, old self) }
 
+  // Boiling does cook any food, and a dry crust that's far hotter does char.
+  spec is_food = cell.material is :tuber | :fruit | :dough | :egg
+  claim if is_food and cell.celsius() >= 100 { @cooked > old @cooked or @cooked == fully_cooked }
+  claim if is_food and cell.celsius() >= 150 {
+    @charred > old @charred or @charred == fully_charred
+  }
+
   threshold = cooks_above(cell.material) else return
   celsius = cell.celsius()
   @cooked = min(@cooked + (celsius - threshold).clamp(0, most_cooking_degrees), fully_cooked)

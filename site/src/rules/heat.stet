@@ -25,11 +25,19 @@ pub type Heat {
   // Nothing is ever borrowed from the surroundings, so no more is stored than the sun gave.
   claim @lost_to_air >= 0 and @lost_to_ground >= 0 and @lost_as_steam >= 0
 
+  // Only a ray brings heat in, and what's been lost never comes back.
+  claim every pub method except [shine] { @absorbed == old @absorbed }
+  claim every pub method {
+    @lost_to_air >= old @lost_to_air
+      and @lost_to_ground >= old @lost_to_ground
+      and @lost_as_steam >= old @lost_as_steam
+  }
+
 pub fn Heat.new() -> Heat { Heat {} }
 
 // Adds a fresh cell, at the air's temperature.
 pub fn Heat.add(edit self, material: Material) -> CellId {
-  claim @cells == old @cells + [Cell.new(material)] and @absorbed == old @absorbed
+  claim @cells == old @cells + [Cell.new(material)] and result == old @cells.size
 
   @cells.push(Cell.new(material))
   @cells.size - 1
@@ -72,7 +80,7 @@ pub fn Heat.shine(edit self, path: [CellId], energy: u32) {
 pub fn Heat.conduct(edit self, a: CellId, b: CellId, conductance: Conductance) {
   spec before = old @cells
 
-  claim @absorbed == old @absorbed
+  claim @lost_to_air == old @lost_to_air and @lost_to_ground == old @lost_to_ground
   claim every id in 0..@cells.size { id == a or id == b or @cells[id] == before[id] }
 
   // Heat never flows from the cooler cell to the warmer.
@@ -82,6 +90,15 @@ pub fn Heat.conduct(edit self, a: CellId, b: CellId, conductance: Conductance) {
 
   claim if before[b].warmth() >= before[a].warmth() {
     @cells[b].heat <= before[b].heat and @cells[a].heat >= before[a].heat
+  }
+
+  // Nor does so much flow that the two change places.
+  claim if before[a].warmth() >= before[b].warmth() { @cells[a].warmth() >= @cells[b].warmth() }
+  claim if before[b].warmth() >= before[a].warmth() { @cells[b].warmth() >= @cells[a].warmth() }
+
+  // Some does flow, if they're a degree apart.
+  claim if conductance > 0 and (before[a].warmth() - before[b].warmth()).abs() >= degree {
+    @cells[a].heat < before[a].heat or @cells[b].heat < before[b].heat
   }
 
   (from, to) = if @cells[a].warmth() >= @cells[b].warmth() { (a, b) } else { (b, a) }
@@ -105,8 +122,20 @@ fn flow(from: Cell, to: Cell, conductance: Conductance) -> Size {
 
 // Lets one tick's heat out of a cell, to the air or the ground.
 pub fn Heat.leak(edit self, id: CellId, sink: Sink, conductance: Conductance) {
-  claim @absorbed == old @absorbed and @cells[id].heat <= (old @cells)[id].heat
+  spec before = (old @cells)[id]
+
+  claim @cells[id].heat <= before.heat
+  claim if conductance > 0 and before.warmth() >= degree { @cells[id].heat < before.heat }
   claim every other in 0..@cells.size { other == id or @cells[other] == (old @cells)[other] }
+
+  // The loss is counted where it went, and nowhere else.
+  claim if sink == :air {
+    @lost_to_air - old @lost_to_air == before.heat - @cells[id].heat
+  }
+
+  claim if sink == :ground {
+    @lost_to_ground - old @lost_to_ground == before.heat - @cells[id].heat
+  }
 
   edit leaking = @cells[id]
   amount = min(leaking.warmth() * conductance / degree, leaking.heat)
@@ -119,7 +148,7 @@ pub fn Heat.leak(edit self, id: CellId, sink: Sink, conductance: Conductance) {
 
 // A cell that's taken out of the scene gives all its heat to the air.
 pub fn Heat.chill(edit self, id: CellId) {
-  claim @absorbed == old @absorbed and @cells[id].heat == 0
+  claim @cells[id].heat == 0 and @lost_to_air == old @lost_to_air + (old @cells)[id].heat
   claim every other in 0..@cells.size { other == id or @cells[other] == (old @cells)[other] }
 
   amount = @cells[id].heat

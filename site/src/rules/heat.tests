@@ -62,3 +62,13 @@ test "two cells a thousandth of a degree apart don't trade places" {
   heat.conduct(0, 1, 100_000)
   expect stored(heat) == [36, 35]
 }
+
+test "a leak lets out its conductance for each degree, and never more than the cell holds" {
+  var heat = heat_of([:iron])
+  heat.shine([0], 3_000_000)  // This warms the iron by 95 degrees.
+  heat.leak(0, :air, 200)
+  expect heat.lost_to_air == 19_000 and stored(heat) == [2_831_000]
+
+  heat.leak(0, :ground, 100_000)
+  expect heat.lost_to_ground == 2_831_000 and stored(heat) == [0]
+}
