@@ -30,6 +30,11 @@ pub type Hearth {
   is_disturbed: Bool = true,
   ticks_since_survey: Int = 0,
 }
+  // Every part of every piece has its heat and its doneness.
+  claim @doneness.size == @heat.cells.size
+  claim every piece in @layout.pieces {
+    every part in piece.parts { part.cell < @heat.cells.size }
+  }
 
 // Everything begins in the pack, at the air's temperature.
 pub fn Hearth.new(kinds: [Kind], wind: Percent = 0) -> Hearth {

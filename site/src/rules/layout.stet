@@ -16,6 +16,11 @@ pub type Layout {
   pub readonly pieces: List<Piece>,
   pub readonly held: List<PieceId> = [],
 }
+  // A piece is made of the same cells wherever it goes.
+  claim every method {
+    @pieces.size == old @pieces.size
+      and every id, piece in @pieces { piece.parts == (old @pieces)[id].parts }
+  }
 
 pub fn Layout.new(take pieces: List<Piece>) -> Layout { Layout { pieces } }
 

@@ -21,6 +21,8 @@ pub table Verdict | stars: Int | words: Str {
 }
 
 // A cell is raw until it's fully cooked. `progress_percent` also counts those that are partway.
+// The raw and burnt shares are rounded up, so that one that's over its limit never reads as within
+// it.
 pub data Serving {
   kind: Kind,
   raw_percent: Int,
@@ -30,12 +32,31 @@ pub data Serving {
 }
 
 pub fn Serving.of(hearth: Hearth, id: PieceId) -> Serving {
+  spec parts = hearth.layout.pieces[id].parts
+  spec raw = parts.count(part => hearth.doneness[part.cell].is_raw())
+  spec burnt = parts.count(part => hearth.doneness[part.cell].is_burnt())
+  spec degrees = parts.sum(part => hearth.heat.cells[part.cell].celsius())
+
+  claim result.kind == hearth.layout.pieces[id].kind
+  claim result.raw_percent == (raw * 100).ceil_div(parts.size)
+  claim result.burnt_percent == (burnt * 100).ceil_div(parts.size)
+  claim result.celsius == degrees / parts.size
+
+  // No rounding lets a spoiled dinner earn full marks, or keeps them from a good one.
+  claim (result.verdict().stars == 3)
+    == (raw * 100 <= 3 * parts.size
+      and burnt * 100 <= 6 * parts.size
+      and degrees >= 55 * parts.size)
+
   piece = hearth.layout.pieces[id]
   cells = piece.parts.map(part => hearth.doneness[part.cell])
+  proof within_limit(raw, parts.size, 3)
+  proof within_limit(burnt, parts.size, 6)
+  proof at_least(degrees, parts.size, 55)
   Serving {
     kind: piece.kind,
-    raw_percent: cells.count(cell => cell.is_raw()) * 100 / cells.size,
-    burnt_percent: cells.count(cell => cell.is_burnt()) * 100 / cells.size,
+    raw_percent: (cells.count(cell => cell.is_raw()) * 100).ceil_div(cells.size),
+    burnt_percent: (cells.count(cell => cell.is_burnt()) * 100).ceil_div(cells.size),
     celsius: hearth.celsius_of(id),
     progress_percent: cells.sum(cell => cell.cooked) * 100 / (cells.size * fully_cooked),
   }
@@ -55,4 +76,14 @@ pub fn Serving.verdict(self) -> Verdict {
   }
 
   if @celsius >= hot_celsius { :perfect } else { :cold }
+}
+
+proof fn within_limit(count: Int, whole: Int, percent: Int) {
+  claim if whole > 0 {
+    ((count * 100).ceil_div(whole) <= percent) == (count * 100 <= percent * whole)
+  }
+}
+
+proof fn at_least(total: Int, count: Int, mean: Int) {
+  claim if count > 0 and mean > 0 { (total / count >= mean) == (total >= mean * count) }
 }
