@@ -1,6 +1,6 @@
 // Follows sunlight to the board, both straight from the sky and by way of the dish.
 import shading { Vec2, vec2 }
-import ./board { Board, Spot, columns, rows, spot }
+import ./board { Board, Spot, Square, columns, rows, spot }
 import ./dish { Dish, half_length, mirrored }
 import ./heat { CellId, Heat }
 import ./weather { Sun }
@@ -20,13 +20,33 @@ const sky_ray_spacing: F32 = 2.0
 const longest_ray: F32 = 260.0
 
 // `path` is every cell on the ray's line, nearest first, and `distances` is how far along the line
-// each one begins.
+// each one begins. `crossed` is the squares that it goes through, full or empty.
 pub data Ray {
   from: Vec2,
   heading: Vec2,
   energy: u32,
   path: List<CellId> = [],
   distances: List<F32> = [],
+  crossed: ProofOnly<List<Spot>> = proof_only([]),
+}
+
+// The ray goes from square to square with no gaps, and its path is everything that's in them on
+// this board, be it solid or straw.
+pub spec fn Ray.is_traced_on(self, board: Board) -> Bool {
+  is_unbroken(@crossed) and @path == @crossed.flat_map(place => cells_in(board.at(place)))
+}
+
+spec fn is_unbroken(walk: [Spot]) -> Bool {
+  every i in 1..walk.size {
+    (walk[i].x - walk[i - 1].x).abs() + (walk[i].y - walk[i - 1].y).abs() == 1
+  }
+}
+
+spec fn cells_in(square: Square) -> [CellId] {
+  match square {
+    :solid(id) | :straw(id) => [id]
+    :air | :ground => []
+  }
 }
 
 // Where a ray stops: on the first thing that absorbs it, on the ground, or out of sight.
@@ -38,6 +58,8 @@ pub fn Ray.end(self, heat: Heat) -> Vec2 {
 
 // The rays that leave the foil. Any part of it that's in the shadow of a pot sends none.
 pub fn from_dish(dish: Dish, sun: Sun, board: Board, heat: Heat) -> List<Ray> {
+  claim every ray in result { ray.is_traced_on(board) }
+
   var rays = List<Ray>()
   if sun.strength == 0.0 { return rays }
 
@@ -55,6 +77,8 @@ pub fn from_dish(dish: Dish, sun: Sun, board: Board, heat: Heat) -> List<Ray> {
 
 // The rays that fall straight on the board, evenly spaced from its top left to its bottom right.
 pub fn from_sky(sun: Sun, board: Board) -> List<Ray> {
+  claim every ray in result { ray.is_traced_on(board) }
+
   if sun.strength == 0.0 { return [] }
 
   across = sun.toward.perpendicular()
@@ -72,6 +96,8 @@ fn energy_of(sun: Sun, width: F32) -> u32 {
 // Walks a line across the board. Each step crosses one side of a square and never a corner, so no
 // square that the line touches is skipped.
 fn cast(board: Board, from: Vec2, heading: Vec2, energy: u32) -> Ray {
+  claim result.is_traced_on(board) and result.energy == energy
+
   var ray = Ray { from, heading, energy }
   pace = vec2(pace_of(heading.x), pace_of(heading.y))
   (to_origin, to_far_corner) = (from * -1.0 * pace, (vec2(F32(columns), F32(rows)) - from) * pace)
@@ -83,6 +109,9 @@ fn cast(board: Board, from: Vec2, heading: Vec2, energy: u32) -> Ray {
   step = spot(if pace.x > 0.0 { 1 } else { -1 }, if pace.y > 0.0 { 1 } else { -1 })
   var next = (place.center() + step.corner() * 0.5 - from) * pace
   while distance < last {
+    invariant ray.is_traced_on(board) and is_unbroken(ray.crossed + [place])
+
+    ray.crossed = proof_only(ray.crossed + [place])
     if board.at(place).cell() is some(id) {
       ray.path.push(id)
       ray.distances.push(distance)

@@ -23,6 +23,23 @@ test "the beam goes through a dome, and stops on the pot that hides a potato" {
   expect warm_cells(hearth, 0) > 5 and warm_cells(hearth, 1) == 0 and warm_cells(hearth, 2) == 0
 }
 
+test "straw stops both the beam and the sky's light, and what it covers stays cold" {
+  var hearth = Hearth.new([:potato])
+  hearth.put(0, vec2(70.0, 60.0))
+  for x in 58..=82 by 3 {
+    for y in 45..=60 by 3 { hearth.strew(vec2(F32(x), F32(y))) }
+  }
+
+  if each(true, false) {
+    shine_dish(edit hearth, vec2(70.0, 55.0))
+  } else {
+    for ray in from_sky(high_sun, hearth.layout.board) { hearth.shine(ray.path, ray.energy) }
+  }
+
+  in_straw = hearth.heat.cells.filter(cell => cell.material == :straw).sum(cell => cell.heat)
+  expect warm_cells(hearth, 0) == 0 and in_straw == hearth.heat.absorbed > 0
+}
+
 test "a tight focus lands on a cell or two, and a focus beyond the pot spreads out" {
   var tight = Hearth.new([:pot])
   tight.put(0, vec2(70.0, 60.0))
@@ -50,6 +67,46 @@ test "a pot that's held up in front of a low sun shades part of the dish" {
   expect 10 < from_dish(dish, low_sun, hearth.layout.board, hearth.heat).size < dish_rays - 10
 }
 
+test "glass in front of a low sun casts no shadow on the dish, and straw does" {
+  var hearth = Hearth.new([:dome])
+  low_sun = Sun { toward: direction(-0.3), strength: 1.0 }
+  dish = Dish.focused_on(vec2(70.0, 55.0), low_sun.toward)
+  hearth.put(0, vec2(30.0, 20.0))
+  expect from_dish(dish, low_sun, hearth.layout.board, hearth.heat).size == dish_rays
+  hearth.strew(vec2(30.0, 20.0))
+  expect from_dish(dish, low_sun, hearth.layout.board, hearth.heat).size < dish_rays - 4
+}
+
+test "the dish sends on the light that falls between its rims, and no more" (x: u8, angle: u8) {
+  hearth = Hearth.new([])
+  sun = Sun { toward: direction(F32(angle) / -255.0 * 0.92), strength: each(1.0, 0.25) }
+  dish = Dish.focused_on(vec2(F32(x), 50.0), sun.toward)
+  [top, bottom] = dish.rims()
+  expected = sun.toward.cross(bottom - top) * 7000.0 * sun.strength * 5.5 * 0.85
+  sent = from_dish(dish, sun, hearth.layout.board, hearth.heat).sum(ray => Int(ray.energy))
+  expect (F32(sent) / expected - 1.0).abs() < 0.001
+}
+
+test "the sky's rays come from beyond the board, and reach every corner of it" (angle: u8) {
+  sun = Sun { toward: direction(F32(angle) / -255.0 * 0.92), strength: 0.5 }
+  rays = from_sky(sun, Board.new())
+  expect rays.all(ray => ray.energy == 7000 and (ray.heading + sun.toward).length() == 0.0)
+  for corner in [spot(0, 0), spot(columns, 0), spot(0, rows), spot(columns, rows)] {
+    expect rays.all(ray => (corner.corner() - ray.from).dot(ray.heading) > 0.0)
+    expect rays.any(ray => (corner.corner() - ray.from).cross(ray.heading).abs() < 3.01)
+  }
+}
+
+test "a ray is drawn as far as what it heats, or else to the ground" {
+  var hearth = Hearth.new([:dome, :slab])
+  hearth.put(0, vec2(70.0, 60.0))
+  hearth.put(1, vec2(70.0, 60.0))
+  for (x, y) in [(70.5, 52.0), (45.5, 60.0), (10.5, 60.0)] {
+    ray = cast(hearth.layout.board, vec2(F32(x), -10.0), vec2(0.0, 1.0), 0)
+    expect ray.end(hearth.heat) == vec2(F32(x), F32(y))
+  }
+}
+
 test "the sky lights a slab by its width as the sun sees it, wherever it lies" (x: u8) {
   var hearth = Hearth.new([:slab])
   hearth.put(0, vec2(F32(x), 60.0))
@@ -64,6 +121,7 @@ test "a ray's path has every cell that a slow walk along it meets, in order" (
 ) {
   var hearth = Hearth.new([:pot, :dome, :yam])
   for id in 0..3 { hearth.put(id, vec2(30.0 + F32(id) * 45.0, 45.0)) }
+  for handful in 0..17 { hearth.strew(vec2(F32(handful * 8), F32(handful * 23 % 60))) }
 
   (from, heading) = (vec2(F32(x) - 50.3, F32(y) * 0.3 - 17.1), direction(F32(angle) * 0.001))
   ray = cast(hearth.layout.board, from, heading, 0)
