@@ -51,6 +51,22 @@ pub fn Board.set(edit self, place: Spot, square: Square) {
   @squares[place.index()] = square
 }
 
+pub spec fn Board.has(self, id: Int) -> Bool {
+  any square in @squares { square is :solid(cell) | :straw(cell) and cell == id }
+}
+
+// Says of each of the camp's cells whether it's on the board.
+pub fn Board.roll_call(self, cell_count: Size) -> List<Bool> {
+  claim result.size == cell_count and every id, is_here in result { is_here == @has(id) }
+
+  var is_present = List.filled(cell_count, false)
+  for square in @squares {
+    if square.cell() is some(id) { is_present[id] = true }
+  }
+
+  is_present
+}
+
 // Calls `visit` with every square that a cell fills, from the bottom row up.
 pub fn Board.each_cell(self, visit: fn(Spot, CellId)) {
   for y in reverse 0..rows {

@@ -1,6 +1,6 @@
 // The things that are set out to cook, and the heat in them.
 import shading { Vec2 }
-import ./board { Spot }
+import ./board { Board, Spot }
 import ./contacts { Contacts }
 import ./doneness { Doneness }
 import ./heat { CellId, Heat }
@@ -59,7 +59,10 @@ pub fn Hearth.new(kinds: [Kind], wind: Percent = 0) -> Hearth {
 pub fn Hearth.pick_up(edit self, id: PieceId) { @layout.pick_up(id) }
 
 pub fn Hearth.carry_to(edit self, point: Vec2) {
+  claim only_what_is_gone_is_chilled(old @heat, @heat, @layout.board)
+
   @layout.carry_to(point)
+  @chill_what_is_gone()
   @is_disturbed = true
 }
 
@@ -76,8 +79,11 @@ pub fn Hearth.put(edit self, id: PieceId, point: Vec2) {
 
 // Dinner stays out, where it can be served.
 pub fn Hearth.pack(edit self, id: PieceId) {
+  claim identical(self, old self) or only_what_is_gone_is_chilled(old @heat, @heat, @layout.board)
+
   if @layout.pieces[id].kind.is_food() { return }
   @layout.pack(id)
+  @chill_what_is_gone()
   @is_disturbed = true
 }
 
@@ -87,7 +93,10 @@ pub fn Hearth.strew(edit self, point: Vec2) {
 }
 
 pub fn Hearth.rake(edit self, point: Vec2) {
+  claim only_what_is_gone_is_chilled(old @heat, @heat, @layout.board)
+
   straw.rake(edit @layout.board, point)
+  @chill_what_is_gone()
   @is_disturbed = true
 }
 
@@ -105,7 +114,6 @@ pub fn Hearth.settle(edit self) -> Bool {
   if has_changed {
     @fall()
     @fall()
-    @chill_what_is_gone()
   }
 
   if has_changed or @ticks_since_survey >= ticks_per_survey {
@@ -133,21 +141,37 @@ fn Hearth.fall(edit self) {
 
 // Straw smoulders away without a flame, so the sun is still the only source of heat.
 fn Hearth.burn_straw(edit self) {
+  claim @embers.is_empty() or only_what_is_gone_is_chilled(old @heat, @heat, @layout.board)
+
   for (place, id) in straw.strewn(@layout.board) {
     if @heat.cells[id].celsius() < straw_burns_celsius { continue }
     @layout.board.set(place, :air)
     @embers.push(place)
     @is_disturbed = true
   }
+
+  if not @embers.is_empty() { @chill_what_is_gone() }
 }
 
-// Whatever was packed, raked up or burned takes its heat with it, and that's counted as lost.
+// Whatever was packed, raked up, pushed aside or burned takes its heat with it. That can't wait for
+// the next tick, since the player can bring it back while the clock is paused.
 fn Hearth.chill_what_is_gone(edit self) {
-  var is_present = List.filled(@heat.cells.size, false)
-  @layout.board.each_cell((_, id) => { is_present[id] = true })
-  for id, is_here in is_present {
+  claim only_what_is_gone_is_chilled(old @heat, @heat, @layout.board)
+
+  for id, is_here in @layout.board.roll_call(@heat.cells.size) {
     if not is_here { @heat.chill(id) }
   }
+}
+
+// Nothing that's off the board has any heat, nothing that's on it has changed, and the air took the
+// difference.
+spec fn only_what_is_gone_is_chilled(before: Heat, after: Heat, board: Board) -> Bool {
+  after.cells.size == before.cells.size
+    and after.lost_to_ground == before.lost_to_ground
+    and after.lost_as_steam == before.lost_as_steam
+    and every id, cell in after.cells {
+      if board.has(id) { cell == before.cells[id] } else { cell.heat == 0 }
+    }
 }
 
 // The mean temperature of a piece's cells.

@@ -113,3 +113,69 @@ test "straw that gets too hot smoulders away" {
   expect straw.strewn(hearth.layout.board).size == wisps.size - 1
   expect hearth.heat.lost_to_air == hearth.heat.absorbed
 }
+
+// A heap of straw at rest, with every wisp at 170 °C.
+fn hot_heap(kinds: [Kind]) -> Hearth {
+  var hearth = Hearth.new(kinds)
+  for _ in 0..4 {
+    hearth.strew(vec2(60.0, 20.0))
+    while hearth.settle() {}
+  }
+
+  for (_, id) in straw.strewn(hearth.layout.board) { hearth.shine([id], 1_000_000) }
+  hearth
+}
+
+test "raked straw loses its heat to the air, and the straw above it falls" {
+  var hearth = hot_heap([])
+  before = straw.strewn(hearth.layout.board).size
+  hearth.rake(vec2(60.0, 58.0))
+  expect hearth.settle()
+  while hearth.settle() {}
+
+  left = straw.strewn(hearth.layout.board)
+  expect left.size < before - 30 and hearth.heat.lost_to_air == (before - left.size) * 450_000
+  expect left.all(
+    ((place, _)) => hearth.layout.board.at(place.shifted(Spot { x: 0, y: 1 })) != :air
+  )
+}
+
+// The player can do all this while the clock is paused, so no tick comes between.
+test "straw that's raked up or pushed aside is cold, even if it's strewn again at once" {
+  var hearth = hot_heap([:slab])
+  if each(true, false) { hearth.rake(vec2(60.0, 58.0)) } else { hearth.put(0, vec2(60.0, 56.0)) }
+  hearth.strew(vec2(10.0, 10.0))
+  _ = hearth.settle()
+  fresh = straw.strewn(hearth.layout.board).filter(((place, _)) => place.x < 20)
+  expect fresh.size == 57 and fresh.all(((_, id)) => hearth.heat.cells[id].heat == 0)
+}
+
+test "a stone that's packed is cold, even if it's fetched again at once" {
+  var hearth = with_slab()
+  warm_evenly(edit hearth, 0, 100)
+  hearth.pack(0)
+  hearth.put(0, vec2(60.0, 56.0))
+  _ = hearth.settle()
+  expect hearth.celsius_of(0) == 20 and hearth.heat.lost_to_air == hearth.heat.absorbed
+}
+
+test "a stone that's only carried, or dropped, keeps its heat" {
+  var hearth = with_slab()
+  warm_evenly(edit hearth, 0, 100)
+  hearth.put(0, vec2(100.0, 10.0))
+  while hearth.settle() {}
+  expect hearth.layout.pieces[0].place?.y == 52 and hearth.heat.lost_to_air == 0
+}
+
+test "straw smoulders at 450 °C and not below, and what it held up falls" {
+  var hearth = Hearth.new([])
+  hearth.strew(vec2(60.0, 58.0))
+  while hearth.settle() {}
+  (cooler, hotter) = (Spot { x: 59, y: 59 }, Spot { x: 60, y: 59 })
+  (spared, burned) = (hearth.layout.board.at(cooler), hearth.layout.board.at(hotter))
+  hearth.shine([spared.cell() else panic("no straw")], 2_866_666)
+  hearth.shine([burned.cell() else panic("no straw")], 2_866_667)
+  for _ in hearth.ticks_since_survey..ticks_per_survey { _ = hearth.settle() }
+  expect hearth.embers == [hotter] and hearth.heat.lost_to_air == 430 * 3000
+  expect hearth.layout.board.at(cooler) == spared and hearth.layout.board.at(hotter) is :straw(_)
+}
