@@ -13,7 +13,7 @@ test "a player who does nothing is told of the wandering light, and then of the 
   expect advice_at(edit camp, 95.0) == :clouds_near
   expect advice_at(edit camp, 111.0) == :cover_up
 
-  for x in 1..=10 { camp.hearth.strew(vec2(F32(x) * 10.0, 20.0)) }
+  for x in 1..=10 { camp.strew(vec2(F32(x) * 10.0, 20.0)) }
   expect advice_at(edit camp, 112.0) == :wait
 }
 

@@ -4,7 +4,7 @@ import ./afternoon { Afternoon, gear }
 import ./dish { Dish }
 import ./hearth { Hearth, ticks_per_second }
 import ./layout { PieceId }
-import ./light { Ray }
+import ./light { Ray, are_traced_on }
 import ./serving { Serving }
 import ./weather { Sun, Weather, day_seconds }
 
@@ -17,7 +17,7 @@ const first_target = vec2(52.0, 56.0)
 pub type Camp {
   pub readonly afternoon: Afternoon,
   pub readonly weather: Weather,
-  pub hearth: Hearth,
+  pub readonly hearth: Hearth,
   pub readonly dish: Dish,
   pub readonly is_following: Bool = false,
   pub readonly dish_rays: List<Ray> = [],
@@ -25,6 +25,12 @@ pub type Camp {
   target: Vec2,
   ticks: Int = 0,
 }
+  // Rays are kept from one tick to the next only while the board stays as it was.
+  claim @hearth.is_disturbed or are_traced_on(@dish_rays, @hearth.layout.board)
+  claim @hearth.is_disturbed or are_traced_on(@sky_rays, @hearth.layout.board)
+
+  // Nothing that a hand does brings in heat.
+  claim every pub method except [tick] { @hearth.heat.absorbed == old @hearth.heat.absorbed }
 
 // The slab and the food are set out, and the rest of the gear is in the pack.
 pub fn Camp.new(afternoon: Afternoon) -> Camp {
@@ -53,6 +59,20 @@ pub fn Camp.food(self) -> List<PieceId> {
 
 pub fn Camp.dinner(self) -> List<Serving> { @food().map(id => Serving.of(@hearth, id)) }
 
+// ## The hearth. A hand can move things on it, but only a tick lights it or lets it settle.
+
+pub fn Camp.pick_up(edit self, id: PieceId) { @hearth.pick_up(id) }
+
+pub fn Camp.carry_to(edit self, point: Vec2) { @hearth.carry_to(point) }
+
+pub fn Camp.let_go(edit self) { @hearth.let_go() }
+
+pub fn Camp.pack(edit self, id: PieceId) { @hearth.pack(id) }
+
+pub fn Camp.strew(edit self, point: Vec2) { @hearth.strew(point) }
+
+pub fn Camp.rake(edit self, point: Vec2) { @hearth.rake(point) }
+
 // ## The dish
 
 pub fn Camp.focus(self) -> Vec2 { @dish.focus(@sun().toward) }
@@ -79,19 +99,54 @@ pub fn Camp.is_turning_dish(self) -> Bool { @is_following and @seconds() < @weat
 // ## Time passing
 
 pub fn Camp.tick(edit self) {
+  // No more is absorbed than the rays brought.
+  claim @hearth.heat.absorbed - old @hearth.heat.absorbed
+    <= @dish_rays.sum(ray => Int(ray.energy)) + @sky_rays.sum(ray => Int(ray.energy))
+
   if @has_sun_set() { return }
-  if @is_turning_dish() { @dish = Dish.focused_on(@target, @sun().toward) }
+  sun = @sun()
+  if @is_turning_dish() { @dish = Dish.focused_on(@target, sun.toward) }
 
   has_moved = @hearth.settle()
-  if has_moved or @ticks % ticks_per_relight == 0 { @relight() }
-  for ray in @dish_rays { @hearth.shine(ray.path, ray.energy) }
-  for ray in @sky_rays { @hearth.shine(ray.path, ray.energy) }
+  if has_moved or @ticks % ticks_per_relight == 0 {
+    (@dish_rays, @sky_rays) = follow_rays(@dish, sun, @hearth)
+  }
+
+  shine(edit @hearth, @dish_rays)
+  shine(edit @hearth, @sky_rays)
   @hearth.simmer()
   @ticks += 1
 }
 
+fn shine(edit hearth: Hearth, rays: [Ray]) {
+  // A ray never heats by what used to be in its way.
+  proved require are_traced_on(rays, hearth.layout.board)
+
+  spec before = old hearth.heat
+
+  claim hearth.heat.absorbed - before.absorbed <= rays.sum(ray => Int(ray.energy))
+  claim every id, cell in before.cells {
+    hearth.heat.cells.get(id) == cell or any ray in rays { ray.meets_first(id, before) }
+  }
+
+  for done, ray in rays {
+    invariant hearth.heat.absorbed - before.absorbed <= rays[..done].sum(it => Int(it.energy))
+    invariant hearth.heat.cells.size == before.cells.size
+    invariant every id, cell in before.cells { hearth.heat.cells[id].material == cell.material }
+    invariant every id, cell in before.cells {
+      hearth.heat.cells[id] == cell or any it in rays { it.meets_first(id, before) }
+    }
+
+    hearth.shine(ray.path, ray.energy)
+  }
+}
+
 // Follows the rays afresh. It heats nothing, so it can be called at any time.
 pub fn Camp.relight(edit self) {
-  @dish_rays = light.from_dish(@dish, @sun(), @hearth.layout.board, @hearth.heat)
-  @sky_rays = light.from_sky(@sun(), @hearth.layout.board)
+  (@dish_rays, @sky_rays) = follow_rays(@dish, @sun(), @hearth)
+}
+
+fn follow_rays(dish: Dish, sun: Sun, hearth: Hearth) -> (List<Ray>, List<Ray>) {
+  board = hearth.layout.board
+  (light.from_dish(dish, sun, board, hearth.heat), light.from_sky(sun, board))
 }

@@ -55,6 +55,44 @@ test "food that's only left out in the sun is raw at sunset" {
   expect camp.dinner().all(serving => serving.verdict() == :raw)
 }
 
+// What the cells would absorb in a tick, going by rays that are followed afresh.
+fn light_caught(camp: Camp, sun: Sun) -> Int {
+  (board, heat) = (camp.hearth.layout.board, camp.hearth.heat)
+  (light.from_dish(camp.dish, sun, board, heat) + light.from_sky(sun, board)).sum(ray => {
+    struck = ray.path.map(id => heat.cells[id].material).first_where(it => it != :glass)
+    Int(ray.energy) * (struck?.darkness else 0) / 100
+  })
+}
+
+type Falling = pot | straw | potato
+
+test "on the very tick that anything moves, the light lands on what's in its way now" {
+  var camp = potato_in_the_beam(false)
+  for _ in 0..each(6, 7, 8) { camp.tick() }
+
+  match each(Falling.all) {
+    :pot => camp.hearth.put(0, vec2(50.0, 10.0))
+    :straw => camp.strew(vec2(38.0, 30.0))
+    :potato => camp.hearth.put(first_potato, vec2(15.0, 10.0))
+  }
+
+  // It's falling for all of these ticks.
+  for _ in 0..10 {
+    (sun, before) = (camp.sun(), copy camp.hearth.heat.absorbed)
+    camp.tick()
+    expect camp.hearth.heat.absorbed - before == light_caught(camp, sun)
+  }
+}
+
+test "the light follows the dish within three ticks, though nothing else has moved" {
+  var camp = potato_in_the_beam(false)
+  for _ in 0..each(6, 7, 8) { camp.tick() }
+
+  camp.aim(vec2(50.0, 5.0))
+  for _ in 0..3 { camp.tick() }
+  expect camp.dish_rays.size == 56 and camp.dish_rays.all(ray => ray.path.is_empty())
+}
+
 // What a player might do, at a point anywhere in the picture.
 type Deed = put(u8) | pack(u8) | strew | rake | aim | pull_rims
 

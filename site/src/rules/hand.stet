@@ -51,7 +51,7 @@ pub fn Hand.within_reach(self, camp: Camp) -> Grip {
 pub fn Hand.press(edit self, edit camp: Camp) {
   if @grip != :empty { return }
   @grip = @within_reach(camp)
-  if @grip is :piece(id, _) { camp.hearth.pick_up(id) }
+  if @grip is :piece(id, _) { camp.pick_up(id) }
   @move_to(edit camp, @at)
 }
 
@@ -61,20 +61,20 @@ pub fn Hand.fetch(edit self, edit camp: Camp, id: PieceId) {
   @release(edit camp)
   @at = place_to_fetch(camp, id)
   @grip = :piece(id, Vec2.zero())
-  camp.hearth.pick_up(id)
-  camp.hearth.carry_to(@at)
+  camp.pick_up(id)
+  camp.carry_to(@at)
 }
 
 pub fn Hand.move_to(edit self, edit camp: Camp, point: Vec2) {
   from = replace(edit @at, point)
   match @grip {
     :empty => {}
-    :piece(_, offset) => camp.hearth.carry_to(point + offset)
+    :piece(_, offset) => camp.carry_to(point + offset)
     :focus => camp.aim(point)
     :rim(_) => camp.pull_rims((point - from).dot(camp.dish.facing) * rim_give)
-    :strewing => camp.hearth.strew(point)
+    :strewing => camp.strew(point)
     :raking => {
-      for along in steps_between(from, point) { camp.hearth.rake(along) }
+      for along in steps_between(from, point) { camp.rake(along) }
     }
   }
 }
@@ -90,8 +90,8 @@ pub fn Hand.nudge(edit self, edit camp: Camp, step: Vec2) {
 
 pub fn Hand.release(edit self, edit camp: Camp) {
   if replace(edit @grip, :empty) is not :piece(id, _) { return }
-  camp.hearth.let_go()
-  if @at.y > F32(rows) + pack_depth { camp.hearth.pack(id) }
+  camp.let_go()
+  if @at.y > F32(rows) + pack_depth { camp.pack(id) }
 }
 
 pub fn place_to_fetch(camp: Camp, id: PieceId) -> Vec2 {

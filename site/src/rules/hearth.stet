@@ -18,7 +18,8 @@ const ticks_per_survey = 15
 const straw_burns_celsius = 450
 
 // `doneness` has an entry for each of the heat's cells. `embers` is where straw burned away in the
-// latest tick.
+// latest tick. `is_disturbed` is whether the board has changed since the last `settle`, or things
+// are still falling.
 pub type Hearth {
   pub readonly heat: Heat,
   pub readonly layout: Layout,
@@ -27,7 +28,7 @@ pub type Hearth {
   pub readonly embers: List<Spot> = [],
   bale: Bale,
   wind: Percent,
-  is_disturbed: Bool = true,
+  pub readonly is_disturbed: Bool = true,
   ticks_since_survey: Int = 0,
 }
   // Every part of every piece has its heat and its doneness.
@@ -35,6 +36,16 @@ pub type Hearth {
   claim every piece in @layout.pieces {
     every part in piece.parts { part.cell < @heat.cells.size }
   }
+
+  // Once things have stopped falling, no straw hangs in the air.
+  claim @is_disturbed or straw.is_all_supported(@layout.board)
+
+  // No change to the board goes unnoticed.
+  claim every pub method except [settle] {
+    @is_disturbed or (not old @is_disturbed and identical(@layout.board, old @layout.board))
+  }
+
+  claim every pub method except [shine] { @heat.absorbed == old @heat.absorbed }
 
 // Everything begins in the pack, at the air's temperature.
 pub fn Hearth.new(kinds: [Kind], wind: Percent = 0) -> Hearth {
@@ -62,8 +73,8 @@ pub fn Hearth.carry_to(edit self, point: Vec2) {
   claim only_what_is_gone_is_chilled(old @heat, @heat, @layout.board)
 
   @layout.carry_to(point)
-  @chill_what_is_gone()
   @is_disturbed = true
+  @chill_what_is_gone()
 }
 
 pub fn Hearth.let_go(edit self) {
@@ -83,8 +94,8 @@ pub fn Hearth.pack(edit self, id: PieceId) {
 
   if @layout.pieces[id].kind.is_food() { return }
   @layout.pack(id)
-  @chill_what_is_gone()
   @is_disturbed = true
+  @chill_what_is_gone()
 }
 
 pub fn Hearth.strew(edit self, point: Vec2) {
@@ -96,8 +107,8 @@ pub fn Hearth.rake(edit self, point: Vec2) {
   claim only_what_is_gone_is_chilled(old @heat, @heat, @layout.board)
 
   straw.rake(edit @layout.board, point)
-  @chill_what_is_gone()
   @is_disturbed = true
+  @chill_what_is_gone()
 }
 
 // ## Time passing
@@ -106,6 +117,8 @@ pub fn Hearth.shine(edit self, path: [CellId], energy: u32) { @heat.shine(path, 
 
 // Lets things fall for one tick. It returns whether the board has changed since the last call.
 pub fn Hearth.settle(edit self) -> Bool {
+  claim result or (not old @is_disturbed and identical(@layout.board, old @layout.board))
+
   @embers.clear()
   @ticks_since_survey += 1
   if @ticks_since_survey >= ticks_per_survey { @burn_straw() }
@@ -126,6 +139,8 @@ pub fn Hearth.settle(edit self) -> Bool {
 
 // Lets heat spread, and food cook, for one tick.
 pub fn Hearth.simmer(edit self) {
+  claim identical(@layout, old @layout)
+
   @contacts.pass_heat(edit @heat)
   for piece in @layout.pieces {
     if not piece.kind.is_food() { continue }

@@ -32,8 +32,19 @@ pub data Ray {
 
 // The ray goes from square to square with no gaps, and its path is everything that's in them on
 // this board, be it solid or straw.
-pub spec fn Ray.is_traced_on(self, board: Board) -> Bool {
+spec fn Ray.is_traced_on(self, board: Board) -> Bool {
   is_unbroken(@crossed) and @path == @crossed.flat_map(place => cells_in(board.at(place)))
+}
+
+pub spec fn are_traced_on(rays: [Ray], board: Board) -> Bool {
+  every ray in rays { ray.is_traced_on(board) }
+}
+
+// Whether a cell is in the ray's way, with nothing but glass in front of it.
+pub spec fn Ray.meets_first(self, id: Int, heat: Heat) -> Bool {
+  any at, met in @path {
+    met == id and every nearer in 0..at { heat.cells.get(@path[nearer])?.material == :glass }
+  }
 }
 
 spec fn is_unbroken(walk: [Spot]) -> Bool {
@@ -58,7 +69,7 @@ pub fn Ray.end(self, heat: Heat) -> Vec2 {
 
 // The rays that leave the foil. Any part of it that's in the shadow of a pot sends none.
 pub fn from_dish(dish: Dish, sun: Sun, board: Board, heat: Heat) -> List<Ray> {
-  claim every ray in result { ray.is_traced_on(board) }
+  claim are_traced_on(result, board)
 
   var rays = List<Ray>()
   if sun.strength == 0.0 { return rays }
@@ -77,7 +88,7 @@ pub fn from_dish(dish: Dish, sun: Sun, board: Board, heat: Heat) -> List<Ray> {
 
 // The rays that fall straight on the board, evenly spaced from its top left to its bottom right.
 pub fn from_sky(sun: Sun, board: Board) -> List<Ray> {
-  claim every ray in result { ray.is_traced_on(board) }
+  claim are_traced_on(result, board)
 
   if sun.strength == 0.0 { return [] }
 

@@ -53,6 +53,10 @@ fn handful_at(point: Vec2) -> List<Spot> {
 
 // Where each wisp on the board is, from the bottom row up.
 pub fn strewn(board: Board) -> List<(Spot, CellId)> {
+  claim every place: Spot {
+    if board.at(place) is :straw(id) { result.has((place, id)) }
+  }
+
   var wisps = List<(Spot, CellId)>()
   board.each_cell((place, id) => {
     if board.at(place) is :straw(_) { wisps.push((place, id)) }
@@ -63,8 +67,15 @@ pub fn strewn(board: Board) -> List<(Spot, CellId)> {
 
 // Lets each loose wisp fall by one square, and returns whether any did.
 pub fn settle(edit board: Board) -> Bool {
+  claim result or is_all_supported(board)
+
   var has_moved = false
-  for (place, id) in strewn(board) {
+  wisps = strewn(board)
+  for done, (place, id) in wisps {
+    invariant has_moved or identical(board, old board)
+    invariant has_moved
+      or every wisp in wisps[..done] { board.at(wisp.0.shifted(spot(0, 1))) != :air }
+
     lower = way_down(board, place, if id % 2 == 0 { 1 } else { -1 }) else continue
     board.set(place, :air)
     board.set(lower, :straw(id))
@@ -72,6 +83,12 @@ pub fn settle(edit board: Board) -> Bool {
   }
 
   has_moved
+}
+
+pub spec fn is_all_supported(board: Board) -> Bool {
+  every place: Spot {
+    if board.at(place) is :straw(_) { board.at(place.shifted(spot(0, 1))) != :air }
+  }
 }
 
 fn way_down(board: Board, place: Spot, favored_side: Int) -> Spot? {
