@@ -56,6 +56,19 @@ fn Contacts.add_side(
   side: Spot,
   to_open_air: Int,
 ) {
+  spec beside = board.at(place.shifted(side))
+
+  // A side loses heat to the ground if it's on the ground, and to the air if it's in the open.
+  claim if beside == :ground { adds_leak(old self, self, id, :ground) }
+  claim if beside == :air and not (old self).is_trapped(place.shifted(side)) {
+    adds_leak(old self, self, id, :air)
+  }
+
+  // A side that touches another cell loses nothing, and the two are linked just once.
+  claim if beside is :solid(other) | :straw(other) {
+    if id < other { adds_link(old self, self, id, other) } else { identical(self, old self) }
+  }
+
   here = heat.cells[id]
   var facing = place.shifted(side)
   is_touching = board.at(facing) != :air
@@ -74,6 +87,22 @@ fn Contacts.add_side(
     }
     else => {}
   }
+}
+
+spec fn adds_leak(before: Contacts, after: Contacts, cell: CellId, sink: Sink) -> Bool {
+  after.links == before.links
+    and after.leaks.last() is some(leak)
+    and after.leaks == before.leaks + [leak]
+    and leak.cell == cell
+    and leak.sink == sink
+}
+
+spec fn adds_link(before: Contacts, after: Contacts, a: CellId, b: CellId) -> Bool {
+  after.leaks == before.leaks
+    and after.links.last() is some(link)
+    and after.links == before.links + [link]
+    and link.a == a
+    and link.b == b
 }
 
 fn Contacts.add_leak(edit self, cell: CellId, sink: Sink, conductance: Conductance) {
