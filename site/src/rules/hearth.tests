@@ -179,3 +179,21 @@ test "straw smoulders at 450 °C and not below, and what it held up falls" {
   expect hearth.embers == [hotter] and hearth.heat.lost_to_air == 430 * 3000
   expect hearth.layout.board.at(cooler) == spared and hearth.layout.board.at(hotter) is :straw(_)
 }
+
+test "a pot that's stuffed with straw falls when its slab is taken away, with all that's in it" {
+  var hearth = Hearth.new([:slab, :pot, :potato])
+  hearth.put(0, vec2(60.0, 60.0))
+  hearth.put(1, vec2(60.0, 40.0))
+  hearth.put(2, vec2(60.0, 44.0))
+  for x in 46..=74 by 2 {
+    for y in 39..=45 by 2 { hearth.strew(vec2(F32(x), F32(y))) }
+  }
+
+  while hearth.settle() {}
+  before = straw.strewn(hearth.layout.board)
+  hearth.pack(0)
+  while hearth.settle() {}
+  expect hearth.layout.pieces[1].place?.y == 60 - Kind.pot.height and before.size > 200
+  expect straw.strewn(hearth.layout.board)
+    == before.map(((place, id)) => (place.shifted(Spot { x: 0, y: 8 }), id))
+}

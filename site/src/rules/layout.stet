@@ -71,16 +71,42 @@ pub fn Layout.settle(edit self) -> Bool {
   for id in @ids() {
     if @pieces[id].place is none or @held.has(id) { continue }
     group = @with_contents(id).filter(member => not @held.has(member))
-    @erase(group)
-    if @way_down(group) is some(step) {
-      @shift(group, step)
-      has_moved = true
-    }
-
-    @stamp(group)
+    if @drop(group, @straw_in(@pieces[id])) { has_moved = true }
   }
 
   has_moved
+}
+
+// The straw in a pot falls with it, or else it could hold up the pot that holds it up.
+fn Layout.drop(edit self, group: [PieceId], wisps: [(Spot, Square)]) -> Bool {
+  @erase(group)
+  for (place, _) in wisps { @board.set(place, :air) }
+
+  var step = spot(0, 0)
+  if @way_down(group) is some(way)
+      and wisps.all(((place, _)) => @board.at(place.shifted(way)) == :air) {
+    step = way
+  }
+
+  @shift(group, step)
+  @stamp(group)
+  for (place, wisp) in wisps { @board.set(place.shifted(step), wisp) }
+  step != spot(0, 0)
+}
+
+fn Layout.straw_in(self, piece: Piece) -> List<(Spot, Square)> {
+  var wisps = List<(Spot, Square)>()
+  if not piece.kind.is_pot() { return wisps }
+  corner = piece.place else return wisps
+  for y in 0..piece.kind.height {
+    for x in 0..piece.kind.width {
+      place = corner.shifted(spot(x, y))
+      square = @board.at(place)
+      if square is :straw(_) and piece.encloses(place.center()) { wisps.push((place, square)) }
+    }
+  }
+
+  wisps
 }
 
 // A piece whose supports are all to one side of its middle slides away from them, but only if that

@@ -27,17 +27,18 @@ pub fn Piece.new(kind: Kind, edit heat: Heat) -> Piece {
 
 pub fn Piece.center(self) -> Vec2? { (try @place).corner() + @kind.half_size() }
 
+// Whether this is a pot, and a point is inside it.
+pub fn Piece.encloses(self, point: Vec2) -> Bool {
+  at = point - (@center() else return false)
+  @kind.is_pot() and shape.pot_body_distance(at, @kind.half_size()) < 0.0
+}
+
 // Whether this is a pot, and the middle of the other piece is inside it.
 pub fn Piece.holds(self, other: Piece) -> Bool {
-  (some(center), some(inner)) = (@center(), other.center()) else return false
-  @kind.is_pot()
-    and other.kind.width < @kind.width
-    and shape.pot_body_distance(inner - center, @kind.half_size()) < 0.0
+  other.kind.width < @kind.width and @encloses(other.center() else return false)
 }
 
 // Whether a hand at this point would take hold of the piece. A pot can be taken by its hollow too.
 pub fn Piece.is_within_reach(self, point: Vec2) -> Bool {
-  at = point - (@center() else return false)
-  @kind.distance(at) < 1.5
-    or (@kind.is_pot() and shape.pot_body_distance(at, @kind.half_size()) < 0.0)
+  @kind.distance(point - (@center() else return false)) < 1.5 or @encloses(point)
 }

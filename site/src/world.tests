@@ -1,0 +1,187 @@
+import shading { vec2 }
+import ./rules/board { columns, rows, spot }
+import ./rules/hearth { Hearth }
+
+const pot = 0
+const slab = 3
+
+fn play_for(edit world: World, seconds: Int) {
+  for _ in 0..seconds * 4 { world.advance(0.25) }
+}
+
+fn drag(edit world: World, from: Vec2, to: Vec2) {
+  for command in [Command.point(from), :press, :point(to), :release] { world.obey(command) }
+}
+
+// Each piece that's out is on the board just where it says it is, the rest of the board is air or
+// straw, no cell is in two places, and only what's on the board has any heat.
+fn expect_in_order(hearth: Hearth) {
+  board = hearth.layout.board
+  var places = List.filled(hearth.heat.cells.size, 0), solid = 0
+  for y in 0..rows {
+    for x in 0..columns {
+      if board.at(spot(x, y)).cell() is some(id) { places[id] += 1 }
+      if board.at(spot(x, y)) is :solid(_) { solid += 1 }
+    }
+  }
+
+  for piece in hearth.layout.pieces {
+    expect piece.place is not none or not piece.kind.is_food()
+    corner = piece.place else continue
+    expect piece.parts.all(part => board.at(corner.shifted(part.offset)) == :solid(part.cell))
+    solid -= piece.parts.size
+  }
+
+  expect solid == 0
+  expect every id, count in places {
+    count == 1 or (count == 0 and hearth.heat.cells[id].heat == 0)
+  }
+}
+
+// How many cells don't rest on the ground, either by themselves or through what's under them.
+fn count_hanging(hearth: Hearth) -> Int {
+  board = hearth.layout.board
+  var grounded = Set<Size>()
+  loop {
+    var hanging = 0, known = grounded.size
+    board.each_cell((place, id) => {
+      if grounded.has(id) { return }
+      under = board.at(place.shifted(spot(0, 1)))
+      if under == :ground or (under.cell() is some(support) and grounded.has(support)) {
+        _ = grounded.add(id)
+        for piece in hearth.layout.pieces {
+          if not piece.parts.any(part => part.cell == id) { continue }
+          for part in piece.parts { _ = grounded.add(part.cell) }
+        }
+      } else {
+        hanging += 1
+      }
+    })
+
+    if grounded.size == known { return hanging }
+  }
+}
+
+// Points are anywhere on the board or a little beyond it, and mostly low down where things are.
+type Deed =
+  | sweep(Tool, x: u8, y: u8, across: i8)
+  | hold(piece: u8, x: u8, y: u8)
+  | release
+  | bend(i8)
+  | pace(Pace)
+  | wait
+
+type Deeds = List<Deed> where it.size <= 12
+
+fn point_at(x: u8, y: u8) -> Vec2 {
+  vec2(F32((Int(x) + 60) % 156 - 10), F32(70 - (Int(y) + 15) % 80))
+}
+
+fn commands_for(deed: Deed, piece_count: Int) -> List<Command> {
+  match deed {
+    :sweep(tool, x, y, across) => [
+      :release,
+      :choose(tool),
+      :point(point_at(x, y)),
+      :press,
+      :point(point_at(x, y) + vec2(F32(across), 0.0)),
+    ]
+    :hold(piece, x, y) => [:fetch(Int(piece) % piece_count), :point(point_at(x, y))]
+    :release => [:release]
+    :bend(pull) => [:bend(F32(pull) * 0.1)]
+    :pace(pace) => [:set_pace(pace)]
+    :wait => []
+  }
+}
+
+fn expect_order_throughout(deeds: [Deed], head_start: u8) {
+  var world = World.watching(:potatoes)
+  world.advance(F32(head_start % 8) * 0.25)
+  for deed in deeds {
+    for command in commands_for(deed, world.camp.hearth.layout.pieces.size) { world.obey(command) }
+    expect_in_order(world.camp.hearth)
+    world.advance(0.1)
+    expect_in_order(world.camp.hearth)
+  }
+
+  for command in [Command.follow(false), :release] { world.obey(command) }
+  var hearth = world.camp.hearth
+  for _ in 0..200 { _ = hearth.settle() }
+  expect not hearth.is_disturbed and hearth.layout.held.is_empty()
+  expect_in_order(hearth)
+  expect count_hanging(hearth) == 0
+}
+
+test "whatever a player does, even as the camper works, nothing overlaps and it all comes to rest" (
+  deeds: Deeds,
+  head_start: u8,
+) {
+  set_time_limit(5m)
+  expect_order_throughout(deeds, head_start)
+}
+
+test "a pot doesn't hang by a potato that's lying on the straw inside it" {
+  expect_order_throughout(
+    [:sweep(:straw, 0, 0, 0), :release, :sweep(:straw, 0, 9, 2), :hold(0, 0, 0), :hold(3, 0, 0)],
+    5,
+  )
+}
+
+test "the camper lets go of what she's carrying when the player takes over, and it falls" {
+  var world = World.watching(:potatoes)
+  while world.camp.hearth.layout.pieces[slab].place?.y != 10 { world.advance(0.02) }
+  world.obey(:point(vec2(30.0, 0.0)))
+  expect world.cook is not none and world.camp.hearth.layout.held == [slab]
+
+  world.obey(each(Command.press, :nudge(vec2(2.0, 0.0)), :bend(0.2), :follow(true)))
+  play_for(edit world, 2)
+  expect world.cook is none and world.camp.hearth.layout.pieces[slab].place?.y == 52
+}
+
+test "while the clock is paused no heat moves, but the beam shows what's now in its way" {
+  var world = World { camp: Camp.new(:potatoes) }
+  play_for(edit world, 2)
+  world.obey(:set_pace(:paused))
+  before = copy world.camp.hearth.heat
+  world.obey(:fetch(pot))
+  drag(edit world, vec2(68.0, 10.0), vec2(22.0, 42.0))
+  play_for(edit world, 2)
+
+  heat = world.camp.hearth.heat
+  expect heat == before
+    and world.camp.dish_rays.all(ray => heat.cells[ray.path[0]].material == :iron)
+}
+
+test "a hot slab that's packed and fetched again during a pause has lost its heat" {
+  var world = World { camp: Camp.new(:potatoes) }
+  play_for(edit world, 10)
+  world.obey(:set_pace(:paused))
+  expect world.camp.hearth.celsius_of(slab) > 40
+
+  drag(edit world, vec2(66.0, 56.0), vec2(66.0, 75.0))
+  world.obey(:fetch(slab))
+  expect world.camp.hearth.celsius_of(slab) == 20
+}
+
+test "the afternoon goes the same way at any pace or frame rate" {
+  var steady = World.watching(:potatoes), other = World.watching(:potatoes)
+  (pace, frame) = each((Pace.steady, F32(0.015625)), (Pace.hurried, F32(0.25)))
+  other.obey(:set_pace(pace))
+  steady.advance(16.01)
+  other.advance(0.01 / pace.speed)
+  while other.camp.seconds() < 16.0 { other.advance(frame) }
+  expect other.camp.hearth.heat == steady.camp.hearth.heat
+}
+
+test "after sunset the dinner can't be touched, and starting again starts cold" {
+  var world = World { camp: Camp.new(:early_front) }
+  world.advance(201.0)
+  at_sunset = copy world.camp.hearth
+  drag(edit world, vec2(89.0, 55.0), vec2(20.0, 20.0))
+  world.obey(:fetch(pot))
+  play_for(edit world, 30)
+  expect world.camp.hearth == at_sunset
+
+  world.obey(each(Command.start(:early_front), :watch))
+  expect world.camp.seconds() == 0.0 and world.camp.hearth.heat.absorbed == 0
+}
