@@ -2,6 +2,9 @@ import test_tabs { css, open_tab, role, wait }
 import ./looking {
   brightness, color, drag, is_grass, look, look_away_for, open_camp, point_at, watch_camper,
 }
+import ./rules/camp { Camp }
+import ./rules/cook { Cook }
+import ./rules/recipes { recipe_for }
 
 with test_tabs
 
@@ -233,6 +236,47 @@ test "the gauges show each potato's heat, and an account that adds up" {
   [caught, stored, lost] =
     numbers_in(tab.texts(css(".sunlight p"))[0]) else panic("a figure is missing")
   expect caught == stored + lost and stored > 300 and lost > 300
+}
+
+test "at sunset each figure on the page is the one that the rules give, under its own name" {
+  set_time_limit(10m)
+  var camp = Camp.new(:potatoes), cook = Cook.new(recipe_for(:potatoes))
+  while not camp.has_sun_set() {
+    cook.tick(edit camp)
+    camp.tick()
+  }
+
+  tab = watch_camper()
+  tab.resize(1200, 800)  // A small window leaves out the figures under each verdict.
+  tab.click("Hurry")
+
+  // The first potato stopped cooking long ago.
+  wait(45s)
+  first = camp.dinner()[0]
+  expect tab.attribute(css(".dinner li:first-child"), "data-tip")
+    == "{first.progress_percent - first.burnt_percent}% cooked, and {first.burnt_percent}% burnt"
+
+  wait(13s)
+  expect tab.texts(css(".verdicts small"))
+    == camp.dinner().map(it => "{it.raw_percent}% raw, {it.burnt_percent}% burnt, {it.celsius} °C")
+
+  heat = camp.hearth.heat
+  in_food = heat.cells.filter(cell => cell.material == :tuber).sum(cell => cell.heat)
+  stored = heat.cells.sum(cell => cell.heat)
+  for (heading, label, amount) in [
+    ("in-food", "Stored in the food", in_food),
+    ("in-gear", "Stored in the gear", stored - in_food),
+    ("as-steam", "Lost as steam", heat.lost_as_steam),
+    ("to-air", "Lost to the air", heat.lost_to_air),
+    ("to-ground", "Lost to the ground", heat.lost_to_ground),
+  ] {
+    share = css(".sunlight .{heading}")
+    expect tab.attribute(share, "data-tip") == "{label}: {(amount / 1_000_000).with_commas()} kJ"
+    expect tab.attribute(share, "style") == "width: {F64(amount * 1000 / heat.absorbed) / 10.0}%;"
+  }
+
+  expect numbers_in(tab.texts(css(".sunlight p"))[0])[..2]
+    == [heat.absorbed / 1_000_000, stored / 1_000_000]
 }
 
 test "the heat view dims the scene, and shows the slab's hot end and its cold one" {
