@@ -1,4 +1,5 @@
 import ./board { spot }
+import ./contacts { Contacts }
 
 const slab = 3
 const first_potato = 6
@@ -91,6 +92,38 @@ test "the light follows the dish within three ticks, though nothing else has mov
   camp.aim(vec2(50.0, 5.0))
   for _ in 0..3 { camp.tick() }
   expect camp.dish_rays.size == 56 and camp.dish_rays.all(ray => ray.path.is_empty())
+}
+
+test "a tick shines each ray once, and then passes heat once, in the afternoon's wind" {
+  var camp = Camp.new(:windy)
+  for _ in 0..40 {
+    var by_hand = copy camp.hearth
+    camp.tick()
+    _ = by_hand.settle()
+    for ray in camp.dish_rays + camp.sky_rays { by_hand.shine(ray.path, ray.energy) }
+    by_hand.simmer()
+    expect camp.hearth == by_hand
+  }
+
+  camp.strew(vec2(10.0, 10.0))
+  _ = camp.hearth.settle()
+  expect camp.hearth.contacts == Contacts.survey(camp.hearth.layout.board, camp.hearth.heat, 90)
+}
+
+test "the camper keeps the light where she finds it, or where it's bent to, until the clouds come" {
+  var camp = Camp.new(:early_front)
+  run_until(edit camp, 20.0)
+  camp.set_following(true)
+  if each(false, true) { camp.pull_rims(1.0) }
+
+  found = camp.focus()
+  run_until(edit camp, 59.0)
+  expect (camp.focus() - found).length() < 0.1 and (found - first_target).length() > 5.0
+
+  run_until(edit camp, 60.0)
+  left = copy camp.dish
+  run_until(edit camp, 65.0)
+  expect camp.dish == left
 }
 
 // What a player might do, at a point anywhere in the picture.

@@ -70,6 +70,7 @@ test "wind and glowing both add to what the air takes, and not to what the groun
 test "touching cells pass heat at the rate of their two materials, and corners pass none" {
   expect survey(["##"]).between(0, 1) == [6000] and survey(["p", "p"]).between(0, 1) == [800]
   expect survey(["#p"]).between(0, 1) == [1411] and survey(["s", "#"]).between(0, 1) == [79]
+  expect survey(["gg"]).between(0, 1) == [900]
   expect survey(["#.", ".#"]).links.is_empty() and survey(["#.#"]).links.is_empty()
 }
 
@@ -85,9 +86,29 @@ test "trapped air passes heat from wall to wall and to the ground, and little of
   expect stone.between(2, 3) == [249] and stone.losses(0, :ground) == [39]
   expect stone.losses(0, :air).size == 2 and stone.is_trapped(spot(51, rows - 1))
   expect survey([".##.", "#..g"]).between(2, 3) == [31]
+  expect survey([".##.", "g..#"]).between(2, 3) == [31]
 
   holed = survey([".#..", "#..#"])
   expect holed.between(2, 3).is_empty() and not holed.is_trapped(spot(51, rows - 1))
+}
+
+test "it's the hotter wall whose glow crosses trapped air" {
+  (board, cold) = scene([".##.", "#..#"])
+  var heat = cold
+  heat.shine([each(2, 3)], 12_235_295)  // This takes it to 420 °C.
+  expect Contacts.survey(board, heat, 0).between(2, 3) == [478]
+}
+
+test "air is outdoors if it's open to the top of the board, or to either side" {
+  for (drawing, left, place) in [
+    (["##", ".#"], 0, spot(0, rows - 1)),
+    (["##", "#."], columns - 2, spot(columns - 1, rows - 1)),
+  ] {
+    (board, heat) = scene(drawing, left: left)
+    expect not Contacts.survey(board, heat, 0).is_trapped(place)
+  }
+
+  expect not survey(List.filled(rows, "#.#")).is_trapped(spot(51, rows - 1))
 }
 
 // Whether air can get out of a heap that's four rows high, found the slow way.

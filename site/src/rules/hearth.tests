@@ -178,6 +178,9 @@ test "straw smoulders at 450 °C and not below, and what it held up falls" {
   for _ in hearth.ticks_since_survey..ticks_per_survey { _ = hearth.settle() }
   expect hearth.embers == [hotter] and hearth.heat.lost_to_air == 430 * 3000
   expect hearth.layout.board.at(cooler) == spared and hearth.layout.board.at(hotter) is :straw(_)
+
+  _ = hearth.settle()
+  expect hearth.embers.is_empty()
 }
 
 test "a pot that's stuffed with straw falls when its slab is taken away, with all that's in it" {
@@ -196,4 +199,43 @@ test "a pot that's stuffed with straw falls when its slab is taken away, with al
   expect hearth.layout.pieces[1].place?.y == 60 - Kind.pot.height and before.size > 200
   expect straw.strewn(hearth.layout.board)
     == before.map(((place, id)) => (place.shifted(Spot { x: 0, y: 8 }), id))
+}
+
+test "contacts keep up with a move at once, and with the heat in half a second" {
+  var hearth = with_slab(wind: 80)
+  while hearth.settle() {}
+  warm_evenly(edit hearth, 0, 400)
+  for _ in 0..ticks_per_second / 2 { _ = hearth.settle() }
+  expect hearth.contacts == Contacts.survey(hearth.layout.board, hearth.heat, 80)
+
+  hearth.put(1, vec2(60.0, 46.0))
+  _ = hearth.settle()
+  expect hearth.contacts == Contacts.survey(hearth.layout.board, hearth.heat, 80)
+}
+
+test "a hand pushes straw aside, but a falling stone rests on it" {
+  var pushed = hot_heap([:slab]), dropped = hot_heap([:slab])
+  pushed.put(0, vec2(60.0, 56.0))
+  expect pushed.layout.pieces[0].center() == vec2(60.0, 56.0)
+
+  dropped.put(0, vec2(60.0, 10.0))
+  while dropped.settle() {}
+  expect straw.strewn(dropped.layout.board).size == 4 * 57 and dropped.heat.lost_to_air == 0
+}
+
+test "a potato that's held inside a falling pot stays in the hand, and no straw falls into it" {
+  var hearth = Hearth.new([:pot, :potato])
+  hearth.put(0, vec2(60.0, 20.0))
+  hearth.put(1, vec2(60.0, 24.0))
+  hearth.pick_up(1)
+  if each(false, true) { hearth.strew(vec2(60.0, 18.0)) }
+
+  held = copy hearth.layout.pieces[1]
+  corner = held.place else panic("the potato isn't out")
+  while hearth.settle() {
+    expect hearth.layout.pieces[1] == held
+    expect held.parts.all(
+      part => hearth.layout.board.at(corner.shifted(part.offset)) == :solid(part.cell)
+    )
+  }
 }

@@ -30,7 +30,7 @@ test "a potato that's dropped comes to rest on the ground, or on a slab" {
 test "a potato that's dropped on the very end of a slab topples off" {
   var layout = layout_of([:slab, :potato])
   drop(edit layout, 0, 60.0, 56.0)
-  drop(edit layout, 1, 81.0, 10.0)
+  drop(edit layout, 1, each(39.0, 81.0), 10.0)
   expect layout.pieces[1].place?.y == 49
 }
 
@@ -54,6 +54,16 @@ test "the hand takes the potato and not its pot, and takes the pot by its hollow
   expect layout.piece_at(vec2(32.0, 52.0)) == 1
   expect layout.piece_at(vec2(50.0, 52.0)) == 0
   expect layout.piece_at(vec2(80.0, 52.0)) is none
+}
+
+test "packing a pot leaves what was in it behind, and it falls" {
+  var layout = layout_of([:pot, :potato])
+  drop(edit layout, 0, 40.0, 50.0)
+  drop(edit layout, 1, 40.0, 50.0)
+  layout.pick_up(0)
+  layout.pack(0)
+  while layout.settle() {}
+  expect layout.pieces.map(piece => piece.place?.y) == [none, 49]
 }
 
 data Move { piece: u8, x: u8, y: u8, is_packing: Bool }

@@ -125,6 +125,8 @@ test "a ray's path has every cell that a slow walk along it meets, in order" (
 
   (from, heading) = (vec2(F32(x) - 50.3, F32(y) * 0.3 - 17.1), direction(F32(angle) * 0.001))
   ray = cast(hearth.layout.board, from, heading, 0)
+  expect ray.distances.size == ray.path.size and ray.distances.all(distance => distance >= 0.0)
+
   var reached = 0
   for step in 0..4000 {
     point = from + heading * (F32(step) * 0.07)

@@ -36,3 +36,6 @@ pub table cooks_above(material: Material) -> Int? {
   :egg   => 60
   else   => none
 }
+
+// Every food begins wet, so it's held at boiling, and nothing else is.
+claim every material: Material { (material.water > 0) == (cooks_above(material) is not none) }

@@ -14,4 +14,7 @@ test "the probe names what it touches, and says how wet and how done a food is" 
   expect describe(hearth, vec2(80.0, 55.0)) == "Potato, 100 °C, 0% cooked, 50% wet"
   hearth.shine([heart], 8_000_000)
   expect describe(hearth, vec2(80.0, 55.0)) == "Potato, 120 °C, 0% cooked, dry"
+  hearth.shine([heart], 500_000_000)
+  for _ in 0..30 { hearth.simmer() }
+  expect describe(hearth, vec2(80.0, 55.0)) == "Potato, 9148 °C, burnt, dry"
 }

@@ -1,7 +1,7 @@
 // The things that the camper has brought or found. Each has one outline, from which the rules cut
 // its cells and the shaders draw it, so what's seen is what's simulated.
 import shading { Vec2, abs, sin, vec2 }
-import ./material { Material }
+import ./material { Material, cooks_above }
 
 // Sizes are in cells.
 pub table Kind | label: Str   | material: Material | width: Int | height: Int {
@@ -18,6 +18,9 @@ pub table Kind | label: Str   | material: Material | width: Int | height: Int {
 }
 
 pub fn Kind.is_food(self) -> Bool { self is :potato | :yam | :apple | :loaf | :egg }
+
+// What's served as dinner is just what can cook.
+claim every kind: Kind { kind.is_food() == (cooks_above(kind.material) is not none) }
 
 pub fn Kind.is_pot(self) -> Bool { self is :pot | :small_pot }
 
