@@ -51,6 +51,14 @@ pub fn Board.set(edit self, place: Spot, square: Square) {
   @squares[place.index()] = square
 }
 
+pub spec fn Board.is_solid_at(self, x: Int, y: Int) -> Bool {
+  0 <= x < columns and 0 <= y < rows and @squares[y * columns + x] is :solid(_)
+}
+
+pub spec fn Board.keeps_solids_of(self, before: Board) -> Bool {
+  every index, square in before.squares { square is not :solid(_) or @squares[index] is :solid(_) }
+}
+
 pub spec fn Board.has(self, id: Int) -> Bool {
   any square in @squares { square is :solid(cell) | :straw(cell) and cell == id }
 }

@@ -37,6 +37,9 @@ pub type Hearth {
     every part in piece.parts { part.cell < @heat.cells.size }
   }
 
+  // Pieces never overlap, and no straw takes a square from one.
+  claim @layout.is_in_order()
+
   // Once things have stopped falling, no straw hangs in the air.
   claim @is_disturbed or straw.is_all_supported(@layout.board)
 

@@ -24,6 +24,34 @@ pub type Layout {
 
 pub fn Layout.new(take pieces: List<Piece>) -> Layout { Layout { pieces } }
 
+// No two pieces share a square, and each fills its own.
+pub spec fn Layout.is_in_order(self) -> Bool {
+  are_apart(@pieces)
+    and (every piece in @pieces { piece.is_whole_on(@board) })
+    and is_group(@held, @pieces)
+}
+
+spec fn are_apart(pieces: [Piece]) -> Bool {
+  every a, first in pieces {
+    every b, second in pieces { a == b or first.is_apart_from(second) }
+  }
+}
+
+// A group names no piece twice, and only a lone piece can be in the pack.
+spec fn is_group(ids: [PieceId], pieces: [Piece]) -> Bool {
+  every at, id in ids {
+    id < pieces.size
+      and (ids.size == 1 or pieces[id].place is not none)
+      and every earlier in 0..at { ids[earlier] != id }
+  }
+}
+
+spec fn has_room_for(piece: Piece, step: Spot, board: Board) -> Bool {
+  every part in piece.parts {
+    not board.is_solid_at(piece.x_of(part) + step.x, piece.y_of(part) + step.y)
+  }
+}
+
 // Where pieces overlap, as a potato and its pot do, the hand takes the smallest.
 pub fn Layout.piece_at(self, point: Vec2) -> PieceId? {
   @ids().filter(id => @pieces[id].is_within_reach(point)).min_by(id => @pieces[id].kind.width)
@@ -33,13 +61,20 @@ pub fn Layout.ids(self) -> List<PieceId> { List.filled_by(@pieces.size, id => id
 
 // ## Carrying
 
-pub fn Layout.pick_up(edit self, id: PieceId) { @held = @with_contents(id) }
+pub fn Layout.pick_up(edit self, id: PieceId) {
+  require id < @pieces.size
+
+  @held = @with_contents(id)
+}
 
 pub fn Layout.let_go(edit self) { @held.clear() }
 
 // Moves what's held so that its middle is as near to a point as there's room for. The scene is a
 // cutaway, so it may pass through walls on the way. If there's no room nearby, it stays put.
 pub fn Layout.carry_to(edit self, point: Vec2) {
+  proved require @is_in_order()
+  claim @is_in_order()
+
   id = @held.first() else return
   kind = @pieces[id].kind
   corner = Spot.under(point - kind.half_size() + 0.5)
@@ -58,6 +93,9 @@ pub fn Layout.carry_to(edit self, point: Vec2) {
 
 // Puts a piece back in the pack, and leaves behind whatever was in it.
 pub fn Layout.pack(edit self, id: PieceId) {
+  proved require @is_in_order()
+  claim @is_in_order()
+
   @let_go()
   @erase([id])
   @pieces[id].place = none
@@ -67,6 +105,9 @@ pub fn Layout.pack(edit self, id: PieceId) {
 
 // Lets each loose piece fall or slide by one square, and returns whether any did.
 pub fn Layout.settle(edit self) -> Bool {
+  proved require @is_in_order()
+  claim @is_in_order()
+
   var has_moved = false
   for id in @ids() {
     if @pieces[id].place is none or @held.has(id) { continue }
@@ -79,8 +120,17 @@ pub fn Layout.settle(edit self) -> Bool {
 
 // The straw in a pot falls with it, or else it could hold up the pot that holds it up.
 fn Layout.drop(edit self, group: [PieceId], wisps: [(Spot, Square)]) -> Bool {
+  proved require @is_in_order() and is_group(group, @pieces)
+  proved require every id in group { @pieces[id].place is not none }
+  proved require every wisp in wisps { not @board.is_solid_at(wisp.0.x, wisp.0.y) }
+  claim @is_in_order()
+
   @erase(group)
-  for (place, _) in wisps { @board.set(place, :air) }
+  for (place, _) in wisps {
+    invariant every id, piece in @pieces { group.has(id) or piece.is_whole_on(@board) }
+
+    @board.set(place, :air)
+  }
 
   var step = spot(0, 0)
   if @way_down(group) is some(way)
@@ -88,13 +138,33 @@ fn Layout.drop(edit self, group: [PieceId], wisps: [(Spot, Square)]) -> Bool {
     step = way
   }
 
+  prove every id, piece in @pieces {
+    group.has(id) or every wisp in wisps { piece.is_clear_of(wisp.0.x + step.x, wisp.0.y + step.y) }
+  }
+
+  prove every piece in @pieces {
+    every wisp in wisps { piece.is_clear_of(wisp.0.x, wisp.0.y) }
+  }
+
   @shift(group, step)
+  prove are_apart(@pieces)
+  prove every piece in @pieces {
+    every wisp in wisps { piece.is_clear_of(wisp.0.x + step.x, wisp.0.y + step.y) }
+  }
+
   @stamp(group)
-  for (place, wisp) in wisps { @board.set(place.shifted(step), wisp) }
+  for (place, wisp) in wisps {
+    invariant every piece in @pieces { piece.is_whole_on(@board) }
+
+    @board.set(place.shifted(step), wisp)
+  }
+
   step != spot(0, 0)
 }
 
 fn Layout.straw_in(self, piece: Piece) -> List<(Spot, Square)> {
+  claim every wisp in result { not @board.is_solid_at(wisp.0.x, wisp.0.y) }
+
   var wisps = List<(Spot, Square)>()
   if not piece.kind.is_pot() { return wisps }
   corner = piece.place else return wisps
@@ -112,6 +182,12 @@ fn Layout.straw_in(self, piece: Piece) -> List<(Spot, Square)> {
 // A piece whose supports are all to one side of its middle slides away from them, but only if that
 // leads to a drop. So every slide ends lower than it began, and nothing rocks forever.
 fn Layout.way_down(self, group: [PieceId]) -> Spot? {
+  claim if result is some(step) {
+    every id in group {
+      id < @pieces.size and has_room_for(@pieces[id], step, @board)
+    }
+  }
+
   if @is_clear(group, spot(0, 1)) { return spot(0, 1) }
   piece = @pieces[group[0]]
   side = try @unsupported_side(piece)
@@ -138,6 +214,8 @@ fn Layout.unsupported_side(self, piece: Piece) -> Int? {
 // ## Moving a group of pieces. It's erased from the board first, so as not to be in its own way.
 
 fn Layout.with_contents(self, id: PieceId) -> List<PieceId> {
+  claim if id < @pieces.size { is_group(result, @pieces) }
+
   var group: List<PieceId> = [id]
   group.append(@ids().filter(other => @pieces[id].holds(@pieces[other])))
   group
@@ -164,12 +242,32 @@ fn Layout.all_squares(self, group: [PieceId], step: Spot, suits: fn(Square) -> B
 }
 
 fn Layout.shift(edit self, group: [PieceId], step: Spot) {
+  claim identical(@board, old @board) and @held == old @held
+  claim if is_group(group, old @pieces) {
+    every id, before in old @pieces {
+      if group.has(id) {
+        @pieces[id].place is some(place)
+          and place.x == (before.place?.x else 0) + step.x
+          and place.y == (before.place?.y else 0) + step.y
+      } else {
+        @pieces[id] == before
+      }
+    }
+  }
+
   for id in group {
     @pieces[id].place = (@pieces[id].place else spot(0, 0)).shifted(step)
   }
 }
 
 fn Layout.erase(edit self, group: [PieceId]) {
+  claim identical(@pieces, old @pieces) and @held == old @held
+  claim if are_apart(@pieces) {
+    every id, piece in @pieces {
+      group.has(id) or not piece.is_whole_on(old @board) or piece.is_whole_on(@board)
+    }
+  }
+
   for id in group {
     corner = @pieces[id].place else continue
     for part in @pieces[id].parts { @board.set(corner.shifted(part.offset), :air) }
@@ -177,9 +275,26 @@ fn Layout.erase(edit self, group: [PieceId]) {
 }
 
 fn Layout.stamp(edit self, group: [PieceId]) {
-  for id in group {
+  claim identical(@pieces, old @pieces)
+    and @held == old @held
+    and @board.keeps_solids_of(old @board)
+  claim every id, piece in @pieces { not group.has(id) or piece.is_whole_on(@board) }
+
+  for done, id in group {
+    invariant every earlier in group[..done] {
+      earlier < @pieces.size and @pieces[earlier].is_whole_on(@board)
+    }
+
     corner = @pieces[id].place else continue
-    for part in @pieces[id].parts { @board.set(corner.shifted(part.offset), :solid(part.cell)) }
+    spec before = @board
+    for at, part in @pieces[id].parts {
+      invariant @board.keeps_solids_of(before)
+      invariant every laid in @pieces[id].parts[..at] {
+        @board.is_solid_at(corner.x + laid.offset.x, corner.y + laid.offset.y)
+      }
+
+      @board.set(corner.shifted(part.offset), :solid(part.cell))
+    }
   }
 }
 

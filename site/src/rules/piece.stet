@@ -1,6 +1,6 @@
 // One pot, stone or potato, and the cells that it's made of.
 import shading { Vec2 }
-import ./board { Spot, spot }
+import ./board { Board, Spot, spot }
 import ./heat { CellId, Heat }
 import ./shape { Kind }
 
@@ -41,4 +41,24 @@ pub fn Piece.holds(self, other: Piece) -> Bool {
 // Whether a hand at this point would take hold of the piece. A pot can be taken by its hollow too.
 pub fn Piece.is_within_reach(self, point: Vec2) -> Bool {
   @kind.distance(point - (@center() else return false)) < 1.5 or @encloses(point)
+}
+
+pub spec fn Piece.x_of(self, part: Part) -> Int { (@place?.x else 0) + part.offset.x }
+
+pub spec fn Piece.y_of(self, part: Part) -> Int { (@place?.y else 0) + part.offset.y }
+
+pub spec fn Piece.is_apart_from(self, other: Piece) -> Bool {
+  @place is none or other.place is none or every mine in @parts {
+    every theirs in other.parts {
+      @x_of(mine) != other.x_of(theirs) or @y_of(mine) != other.y_of(theirs)
+    }
+  }
+}
+
+pub spec fn Piece.is_whole_on(self, board: Board) -> Bool {
+  @place is none or every part in @parts { board.is_solid_at(@x_of(part), @y_of(part)) }
+}
+
+pub spec fn Piece.is_clear_of(self, x: Int, y: Int) -> Bool {
+  @place is none or every part in @parts { @x_of(part) != x or @y_of(part) != y }
 }

@@ -22,6 +22,8 @@ pub fn Bale.new(edit heat: Heat) -> Bale {
 
 // Fills the air around a point with straw, for as long as the bale lasts.
 pub fn Bale.strew(self, edit board: Board, point: Vec2) {
+  claim board.keeps_solids_of(old board)
+
   var in_use = Set<CellId>()
   board.each_cell((place, id) => {
     if board.at(place) is :straw(_) { _ = in_use.add(id) }
@@ -34,6 +36,8 @@ pub fn Bale.strew(self, edit board: Board, point: Vec2) {
 }
 
 pub fn rake(edit board: Board, point: Vec2) {
+  claim board.keeps_solids_of(old board)
+
   for place in handful_at(point) {
     if board.at(place) is :straw(_) { board.set(place, :air) }
   }
@@ -53,6 +57,7 @@ fn handful_at(point: Vec2) -> List<Spot> {
 
 // Where each wisp on the board is, from the bottom row up.
 pub fn strewn(board: Board) -> List<(Spot, CellId)> {
+  claim every wisp in result { board.at(wisp.0) == :straw(wisp.1) }
   claim every place: Spot {
     if board.at(place) is :straw(id) { result.has((place, id)) }
   }
@@ -68,6 +73,7 @@ pub fn strewn(board: Board) -> List<(Spot, CellId)> {
 // Lets each loose wisp fall by one square, and returns whether any did.
 pub fn settle(edit board: Board) -> Bool {
   claim result or is_all_supported(board)
+  claim board.keeps_solids_of(old board)
 
   var has_moved = false
   wisps = strewn(board)
