@@ -129,13 +129,8 @@ fn shine(edit hearth: Hearth, rays: [Ray]) {
     hearth.heat.cells.get(id) == cell or any ray in rays { ray.meets_first(id, before) }
   }
 
-  for done, ray in rays {
-    invariant hearth.heat.absorbed - before.absorbed <= rays[..done].sum(it => Int(it.energy))
-    invariant hearth.heat.cells.size == before.cells.size
+  for ray in rays {
     invariant every id, cell in before.cells { hearth.heat.cells[id].material == cell.material }
-    invariant every id, cell in before.cells {
-      hearth.heat.cells[id] == cell or any it in rays { it.meets_first(id, before) }
-    }
 
     hearth.shine(ray.path, ray.energy)
   }

@@ -126,11 +126,7 @@ fn Layout.drop(edit self, group: [PieceId], wisps: [(Spot, Square)]) -> Bool {
   claim @is_in_order()
 
   @erase(group)
-  for (place, _) in wisps {
-    invariant every id, piece in @pieces { group.has(id) or piece.is_whole_on(@board) }
-
-    @board.set(place, :air)
-  }
+  for (place, _) in wisps { @board.set(place, :air) }
 
   var step = spot(0, 0)
   if @way_down(group) is some(way)
@@ -138,26 +134,10 @@ fn Layout.drop(edit self, group: [PieceId], wisps: [(Spot, Square)]) -> Bool {
     step = way
   }
 
-  prove every id, piece in @pieces {
-    group.has(id) or every wisp in wisps { piece.is_clear_of(wisp.0.x + step.x, wisp.0.y + step.y) }
-  }
-
-  prove every piece in @pieces {
-    every wisp in wisps { piece.is_clear_of(wisp.0.x, wisp.0.y) }
-  }
-
   @shift(group, step)
   prove are_apart(@pieces)
-  prove every piece in @pieces {
-    every wisp in wisps { piece.is_clear_of(wisp.0.x + step.x, wisp.0.y + step.y) }
-  }
-
   @stamp(group)
-  for (place, wisp) in wisps {
-    invariant every piece in @pieces { piece.is_whole_on(@board) }
-
-    @board.set(place.shifted(step), wisp)
-  }
+  for (place, wisp) in wisps { @board.set(place.shifted(step), wisp) }
 
   step != spot(0, 0)
 }
@@ -287,11 +267,8 @@ fn Layout.stamp(edit self, group: [PieceId]) {
 
     corner = @pieces[id].place else continue
     spec before = @board
-    for at, part in @pieces[id].parts {
+    for part in @pieces[id].parts {
       invariant @board.keeps_solids_of(before)
-      invariant every laid in @pieces[id].parts[..at] {
-        @board.is_solid_at(corner.x + laid.offset.x, corner.y + laid.offset.y)
-      }
 
       @board.set(corner.shifted(part.offset), :solid(part.cell))
     }

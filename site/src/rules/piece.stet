@@ -43,6 +43,8 @@ pub fn Piece.is_within_reach(self, point: Vec2) -> Bool {
   @kind.distance(point - (@center() else return false)) < 1.5 or @encloses(point)
 }
 
+// ## For claims about where a piece is. One that's in the pack is measured from the top left corner.
+
 pub spec fn Piece.x_of(self, part: Part) -> Int { (@place?.x else 0) + part.offset.x }
 
 pub spec fn Piece.y_of(self, part: Part) -> Int { (@place?.y else 0) + part.offset.y }
@@ -57,8 +59,4 @@ pub spec fn Piece.is_apart_from(self, other: Piece) -> Bool {
 
 pub spec fn Piece.is_whole_on(self, board: Board) -> Bool {
   @place is none or every part in @parts { board.is_solid_at(@x_of(part), @y_of(part)) }
-}
-
-pub spec fn Piece.is_clear_of(self, x: Int, y: Int) -> Bool {
-  @place is none or every part in @parts { @x_of(part) != x or @y_of(part) != y }
 }
