@@ -103,6 +103,9 @@ pub fn Camp.tick(edit self) {
   claim @hearth.heat.absorbed - old @hearth.heat.absorbed
     <= @dish_rays.sum(ray => Int(ray.energy)) + @sky_rays.sum(ray => Int(ray.energy))
 
+  // All of it comes by way of `shine`, which takes only rays that fit the board as it is now.
+  claim never uses Hearth.shine except [shine]
+
   if @has_sun_set() { return }
   sun = @sun()
   if @is_turning_dish() { @dish = Dish.focused_on(@target, sun.toward) }
