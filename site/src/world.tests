@@ -4,6 +4,7 @@ import ./rules/hearth { Hearth }
 
 const pot = 0
 const slab = 3
+const first_potato = 6
 
 fn play_for(edit world: World, seconds: Int) {
   for _ in 0..seconds * 4 { world.advance(0.25) }
@@ -171,6 +172,18 @@ test "the afternoon goes the same way at any pace or frame rate" {
   other.advance(0.01 / pace.speed)
   while other.camp.seconds() < 16.0 { other.advance(frame) }
   expect other.camp.hearth.heat == steady.camp.hearth.heat
+}
+
+test "a potato that's held in the beam gets the same heat at any frame rate" {
+  var slow = World { camp: Camp.new(:potatoes) }
+  for command in [Command.fetch(first_potato), :point(vec2(40.0, 46.0))] { slow.obey(command) }
+
+  var fast = copy slow
+  slow.advance(2.01)
+  fast.advance(0.01)
+  for _ in 0..128 { fast.advance(0.015625) }
+  expect fast.camp.seconds() == slow.camp.seconds()
+  expect fast.camp.hearth.heat.absorbed == slow.camp.hearth.heat.absorbed
 }
 
 test "after sunset the dinner can't be touched, and starting again starts cold" {
