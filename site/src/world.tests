@@ -174,6 +174,30 @@ test "the afternoon goes the same way at any pace or frame rate" {
   expect other.camp.hearth.heat == steady.camp.hearth.heat
 }
 
+test "whatever a player does, extra frames and pauses change nothing in the camp" (deeds: Deeds) {
+  set_time_limit(5m)
+  var plain = World.watching(:potatoes)
+  plain.advance(tick_seconds / 2.0)  // No rounding can now gain or lose a tick.
+
+  var jerky = copy plain
+  for deed in deeds {
+    for command in commands_for(deed, plain.camp.hearth.layout.pieces.size) {
+      plain.obey(command)
+      jerky.obey(command)
+    }
+
+    plain.advance(4.0 * tick_seconds)
+    for _ in 0..4 {
+      jerky.advance(tick_seconds)
+      jerky.obey(:set_pace(:paused))
+      jerky.advance(0.25)
+      jerky.obey(:set_pace(plain.pace))
+    }
+
+    expect jerky.camp.hearth == plain.camp.hearth and jerky.camp.dish == plain.camp.dish
+  }
+}
+
 test "a potato that's held in the beam gets the same heat at any frame rate" {
   var slow = World { camp: Camp.new(:potatoes) }
   for command in [Command.fetch(first_potato), :point(vec2(40.0, 46.0))] { slow.obey(command) }

@@ -85,6 +85,19 @@ test "on the very tick that anything moves, the light lands on what's in its way
   }
 }
 
+test "each tick's light comes from where the sun and the dish are on that tick" (
+  aims: [(u8, u8)?; 8],
+) {
+  var camp = potato_in_the_beam(each(false, true))
+  for aim in aims {
+    if aim is some((x, y)) { camp.aim(vec2(F32(x) * 0.5, 60.0 - F32(y) * 0.25)) }
+
+    (sun, before) = (camp.sun(), copy camp.hearth.heat.absorbed)
+    camp.tick()
+    expect camp.hearth.heat.absorbed - before == light_caught(camp, sun)
+  }
+}
+
 test "the light follows the dish within three ticks, though nothing else has moved" {
   var camp = potato_in_the_beam(false)
   for _ in 0..each(6, 7, 8) { camp.tick() }
