@@ -8,12 +8,10 @@ import ./light { Ray, are_traced_on }
 import ./serving { Serving }
 import ./weather { Sun, Weather, day_seconds }
 
-// The sun moves so little in this many ticks that its rays needn't be followed again.
-const ticks_per_relight = 3
-
 const first_target = vec2(52.0, 56.0)
 
-// While `is_following`, the camper turns the dish to keep its focus on `target`.
+// While `is_following`, the camper turns the dish to keep its focus on `target`. The rays are kept
+// only to be looked at, since each tick follows its own.
 pub type Camp {
   pub readonly afternoon: Afternoon,
   pub readonly weather: Weather,
@@ -25,10 +23,6 @@ pub type Camp {
   target: Vec2,
   ticks: Int = 0,
 }
-  // Rays are kept from one tick to the next only while the board stays as it was.
-  claim @hearth.is_disturbed or are_traced_on(@dish_rays, @hearth.layout.board)
-  claim @hearth.is_disturbed or are_traced_on(@sky_rays, @hearth.layout.board)
-
   // Nothing that a hand does brings in heat.
   claim every pub method except [tick] { @hearth.heat.absorbed == old @hearth.heat.absorbed }
 
@@ -107,14 +101,10 @@ pub fn Camp.tick(edit self) {
   claim never uses Hearth.shine except [shine]
 
   if @has_sun_set() { return }
-  sun = @sun()
-  if @is_turning_dish() { @dish = Dish.focused_on(@target, sun.toward) }
+  if @is_turning_dish() { @dish = Dish.focused_on(@target, @sun().toward) }
 
-  has_moved = @hearth.settle()
-  if has_moved or @ticks % ticks_per_relight == 0 {
-    (@dish_rays, @sky_rays) = follow_rays(@dish, sun, @hearth)
-  }
-
+  _ = @hearth.settle()
+  @relight()
   shine(edit @hearth, @dish_rays)
   shine(edit @hearth, @sky_rays)
   @hearth.simmer()
@@ -141,10 +131,7 @@ fn shine(edit hearth: Hearth, rays: [Ray]) {
 
 // Follows the rays afresh. It heats nothing, so it can be called at any time.
 pub fn Camp.relight(edit self) {
-  (@dish_rays, @sky_rays) = follow_rays(@dish, @sun(), @hearth)
-}
-
-fn follow_rays(dish: Dish, sun: Sun, hearth: Hearth) -> (List<Ray>, List<Ray>) {
-  board = hearth.layout.board
-  (light.from_dish(dish, sun, board, hearth.heat), light.from_sky(sun, board))
+  (sun, board) = (@sun(), @hearth.layout.board)
+  @dish_rays = light.from_dish(@dish, sun, board, @hearth.heat)
+  @sky_rays = light.from_sky(sun, board)
 }
