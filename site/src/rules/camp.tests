@@ -1,5 +1,6 @@
 import ./board { spot }
 import ./contacts { Contacts }
+import ./straw
 
 const slab = 3
 const first_potato = 6
@@ -54,6 +55,22 @@ test "food that's only left out in the sun is raw at sunset" {
   run_until(edit camp, 200.0)
   expect camp.dinner().map(serving => serving.kind) == camp.afternoon.menu()
   expect camp.dinner().all(serving => serving.verdict() == :raw)
+}
+
+test "straw at the focus smoulders away, and is never left on the board at 450 °C" {
+  var camp = Camp.new(:potatoes)
+  for x in 14..=30 by 4 { camp.strew(vec2(F32(x), 55.0)) }
+  camp.aim(vec2(20.0, 54.0))
+
+  var burned = 0
+  for _ in 0..90 {
+    camp.tick()
+    burned += camp.hearth.embers.size
+    wisps = straw.strewn(camp.hearth.layout.board)
+    expect (wisps.map(((_, id)) => camp.hearth.heat.cells[id].celsius()).max() else 20) < 450
+  }
+
+  expect burned > 10
 }
 
 // What the cells would absorb in a tick, going by rays that are followed afresh.
