@@ -100,6 +100,9 @@ pub fn Camp.tick(edit self) {
   // All of it comes by way of `shine`, which takes only rays that fit the board as it is now.
   claim never uses Hearth.shine except [shine]
 
+  // However fierce the beam, it leaves no straw that's hot enough to smoulder.
+  claim (old self).has_sun_set() or @hearth.is_all_straw_below(450)
+
   if @has_sun_set() { return }
   if @is_turning_dish() { @dish = Dish.focused_on(@target, @sun().toward) }
 

@@ -192,6 +192,14 @@ spec fn only_what_is_gone_is_chilled(before: Heat, after: Heat, board: Board) ->
     }
 }
 
+pub spec fn Hearth.is_all_straw_below(self, celsius: Int) -> Bool {
+  every place: Spot {
+    if @layout.board.at(place) is :straw(id) {
+      @heat.cells.get(id) is some(cell) and cell.celsius() < celsius
+    }
+  }
+}
+
 // The mean temperature of a piece's cells.
 pub fn Hearth.celsius_of(self, id: PieceId) -> Int {
   parts = @layout.pieces[id].parts
