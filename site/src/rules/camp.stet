@@ -111,6 +111,7 @@ pub fn Camp.tick(edit self) {
   shine(edit @hearth, @dish_rays)
   shine(edit @hearth, @sky_rays)
   @hearth.simmer()
+  @hearth.smoulder()
   @ticks += 1
 }
 

@@ -132,6 +132,7 @@ test "a tick shines each ray once, and then passes heat once, in the afternoon's
     _ = by_hand.settle()
     for ray in camp.dish_rays + camp.sky_rays { by_hand.shine(ray.path, ray.energy) }
     by_hand.simmer()
+    by_hand.smoulder()
     expect camp.hearth == by_hand
   }
 

@@ -122,10 +122,7 @@ pub fn Hearth.shine(edit self, path: [CellId], energy: u32) { @heat.shine(path, 
 pub fn Hearth.settle(edit self) -> Bool {
   claim result or (not old @is_disturbed and identical(@layout.board, old @layout.board))
 
-  @embers.clear()
   @ticks_since_survey += 1
-  if @ticks_since_survey >= ticks_per_survey { @burn_straw() }
-
   has_changed = @is_disturbed
   if has_changed {
     @fall()
@@ -151,17 +148,22 @@ pub fn Hearth.simmer(edit self) {
   }
 }
 
-fn Hearth.fall(edit self) {
-  has_piece_moved = @layout.settle()
-  has_straw_moved = straw.settle(edit @layout.board)
-  @is_disturbed = has_piece_moved or has_straw_moved
-}
-
 // Straw smoulders away without a flame, so the sun is still the only source of heat.
-fn Hearth.burn_straw(edit self) {
+pub fn Hearth.smoulder(edit self) {
+  claim @is_all_straw_below(450)
   claim @embers.is_empty() or only_what_is_gone_is_chilled(old @heat, @heat, @layout.board)
 
-  for (place, id) in straw.strewn(@layout.board) {
+  @embers.clear()
+  wisps = straw.strewn(@layout.board)
+  for done, (place, id) in wisps {
+    // Any wisp that's left is either cool, or has still to be looked at.
+    invariant every at: Spot {
+      if @layout.board.at(at) is :straw(left) {
+        (@heat.cells.get(left) is some(cell) and cell.celsius() < straw_burns_celsius)
+          or any later in done..wisps.size { wisps[later] == (at, left) }
+      }
+    }
+
     if @heat.cells[id].celsius() < straw_burns_celsius { continue }
     @layout.board.set(place, :air)
     @embers.push(place)
@@ -169,6 +171,12 @@ fn Hearth.burn_straw(edit self) {
   }
 
   if not @embers.is_empty() { @chill_what_is_gone() }
+}
+
+fn Hearth.fall(edit self) {
+  has_piece_moved = @layout.settle()
+  has_straw_moved = straw.settle(edit @layout.board)
+  @is_disturbed = has_piece_moved or has_straw_moved
 }
 
 // Whatever was packed, raked up, pushed aside or burned takes its heat with it. That can't wait for

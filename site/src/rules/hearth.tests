@@ -4,6 +4,7 @@ fn run_for(edit hearth: Hearth, seconds: Int) {
   for _ in 0..seconds * ticks_per_second {
     _ = hearth.settle()
     hearth.simmer()
+    hearth.smoulder()
   }
 }
 
@@ -109,7 +110,7 @@ test "straw that gets too hot smoulders away" {
   while hearth.settle() {}
   wisps = straw.strewn(hearth.layout.board)
   hearth.shine([wisps[0].1], 4_000_000)
-  for _ in 0..ticks_per_survey { _ = hearth.settle() }
+  hearth.smoulder()
   expect straw.strewn(hearth.layout.board).size == wisps.size - 1
   expect hearth.heat.lost_to_air == hearth.heat.absorbed
 }
@@ -175,11 +176,12 @@ test "straw smoulders at 450 °C and not below, and what it held up falls" {
   (spared, burned) = (hearth.layout.board.at(cooler), hearth.layout.board.at(hotter))
   hearth.shine([spared.cell() else panic("no straw")], 2_866_666)
   hearth.shine([burned.cell() else panic("no straw")], 2_866_667)
-  for _ in hearth.ticks_since_survey..ticks_per_survey { _ = hearth.settle() }
+  hearth.smoulder()
+  _ = hearth.settle()
   expect hearth.embers == [hotter] and hearth.heat.lost_to_air == 430 * 3000
   expect hearth.layout.board.at(cooler) == spared and hearth.layout.board.at(hotter) is :straw(_)
 
-  _ = hearth.settle()
+  hearth.smoulder()
   expect hearth.embers.is_empty()
 }
 
