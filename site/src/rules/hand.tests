@@ -3,6 +3,7 @@ import ./straw
 const pot = 0
 const slab = 3
 const first_potato = 6
+const yam = 6
 
 fn drag(edit hand: Hand, edit camp: Camp, from: Vec2, to: Vec2) {
   hand.move_to(edit camp, from)
@@ -31,6 +32,16 @@ test "the ring is taken before the slab that it's on" {
   expect hand.within_reach(camp) == :focus
   hand.move_to(edit camp, camp.focus() + vec2(8.0, 0.0))
   expect hand.within_reach(camp) is :piece(3, _)
+}
+
+test "a yam can be picked up where the ring was, after the clouds have hidden it" {
+  var camp = Camp.new(:early_front), hand = Hand.new()
+  while camp.seconds() < 80.0 { camp.tick() }
+
+  middle = place_to_fetch(camp, yam)
+  camp.aim(middle)
+  drag(edit hand, edit camp, middle, vec2(20.0, 10.0))
+  expect camp.hearth.layout.pieces[yam].center()?.x == 20.0
 }
 
 test "pulling either rim forward bends the dish" {
