@@ -44,6 +44,21 @@ test "a yam can be picked up where the ring was, after the clouds have hidden it
   expect camp.hearth.layout.pieces[yam].center()?.x == 20.0
 }
 
+test "once the clouds have come, a press on any cell of a piece takes it, wherever the dish points" {
+  var camp = Camp.new(each(:potatoes, :patchy, :windy, :early_front)), hand = Hand.new()
+  while camp.seconds() < camp.weather.clouds_arrive { camp.tick() }
+
+  for id, piece in copy camp.hearth.layout.pieces {
+    corner = piece.place else continue
+    for part in piece.parts {
+      point = corner.shifted(part.offset).center()
+      camp.aim(point)
+      hand.move_to(edit camp, point)
+      expect hand.within_reach(camp) is :piece(taken, _) and taken == id
+    }
+  }
+}
+
 test "pulling either rim forward bends the dish" {
   var camp = Camp.new(:potatoes), hand = Hand.new()
   (rim, before) = (copy camp.dish.rims()[each(0, 1)], copy camp.dish.bend)
