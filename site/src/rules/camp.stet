@@ -45,6 +45,8 @@ pub fn Camp.seconds(self) -> F32 { F32(@ticks) / F32(ticks_per_second) }
 
 pub fn Camp.sun(self) -> Sun { @weather.sun_at(@seconds()) }
 
+pub fn Camp.have_clouds_come(self) -> Bool { @seconds() >= @weather.clouds_arrive }
+
 pub fn Camp.has_sun_set(self) -> Bool { @ticks >= day_seconds * ticks_per_second }
 
 pub fn Camp.food(self) -> List<PieceId> {
@@ -88,7 +90,7 @@ pub fn Camp.set_following(edit self, is_following: Bool) {
 }
 
 // She has nothing to follow once the clouds have come.
-pub fn Camp.is_turning_dish(self) -> Bool { @is_following and @seconds() < @weather.clouds_arrive }
+pub fn Camp.is_turning_dish(self) -> Bool { @is_following and not @have_clouds_come() }
 
 // ## Time passing
 

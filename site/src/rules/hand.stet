@@ -39,7 +39,9 @@ pub fn Hand.within_reach(self, camp: Camp) -> Grip {
   if @grip != :empty { return @grip }
   if @tool == :straw { return :strewing }
   if @tool == :rake { return :raking }
-  if (camp.focus() - @at).length() < ring_reach { return :focus }
+
+  // The ring fades away with the sun, and then mustn't get in the way of what's behind it.
+  if not camp.have_clouds_come() and (camp.focus() - @at).length() < ring_reach { return :focus }
   if camp.dish.rims().find_where(rim => (rim - @at).length() < rim_reach) is some(rim) {
     return :rim(rim)
   }

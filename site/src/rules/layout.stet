@@ -52,9 +52,11 @@ spec fn has_room_for(piece: Piece, step: Spot, board: Board) -> Bool {
   }
 }
 
-// Where pieces overlap, as a potato and its pot do, the hand takes the smallest.
+// The hand takes the piece that it's right on, or else the smallest that's within reach.
 pub fn Layout.piece_at(self, point: Vec2) -> PieceId? {
-  @ids().filter(id => @pieces[id].is_within_reach(point)).min_by(id => @pieces[id].kind.width)
+  @ids()
+    .filter(id => @pieces[id].is_within_reach(point))
+    .min_by(id => (not @pieces[id].fills(Spot.under(point)), @pieces[id].kind.width))
 }
 
 pub fn Layout.ids(self) -> List<PieceId> { List.filled_by(@pieces.size, id => id) }

@@ -27,6 +27,11 @@ pub fn Piece.new(kind: Kind, edit heat: Heat) -> Piece {
 
 pub fn Piece.center(self) -> Vec2? { (try @place).corner() + @kind.half_size() }
 
+pub fn Piece.fills(self, square: Spot) -> Bool {
+  corner = @place else return false
+  @parts.any(part => corner.shifted(part.offset) == square)
+}
+
 // Whether this is a pot, and a point is inside it.
 pub fn Piece.encloses(self, point: Vec2) -> Bool {
   at = point - (@center() else return false)
