@@ -17,6 +17,19 @@ test "a player who does nothing is told of the wandering light, and then of the 
   expect advice_at(edit camp, 112.0) == :wait
 }
 
+test "a heap of straw at the other end of the camp doesn't tuck dinner in" {
+  var camp = Camp.new(:early_front)
+  expect advice_at(edit camp, 61.0) == :cover_up
+
+  for _ in 0..60 {
+    camp.strew(vec2(8.0, 10.0))
+    camp.tick()
+  }
+
+  expect straw.strewn(camp.hearth.layout.board).size > enough_straw
+  expect advice_at(edit camp, 65.0) == :cover_up
+}
+
 test "a potato at the focus gets a warning" {
   var camp = Camp.new(:potatoes)
   camp.aim(vec2(83.0, 52.0))
