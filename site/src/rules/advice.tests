@@ -1,4 +1,6 @@
 import shading { vec2 }
+import ./board { columns, rows, spot }
+import ./material { cooks_above }
 
 fn advice_at(edit camp: Camp, seconds: F32) -> Advice {
   while camp.seconds() < seconds { camp.tick() }
@@ -28,6 +30,39 @@ test "a heap of straw at the other end of the camp doesn't tuck dinner in" {
 
   expect straw.strewn(camp.hearth.layout.board).size > enough_straw
   expect advice_at(edit camp, 65.0) == :cover_up
+}
+
+// Whether rain that fell on this column would land on dinner, with no straw above it.
+fn is_dinner_bare_at(camp: Camp, x: Int) -> Bool {
+  for y in 0..rows {
+    id = camp.hearth.layout.board.at(spot(x, y)).cell() else continue
+    material = camp.hearth.heat.cells[id].material
+    if material == :straw { return false }
+    if cooks_above(material) is not none { return true }
+  }
+
+  false
+}
+
+test "wherever straw is strewn, she says it's all tucked in just when no dinner is bare" {
+  var clouded = Camp.new(each(:potatoes, :patchy, :windy, :early_front))
+  _ = advice_at(edit clouded, clouded.weather.clouds_arrive)
+
+  var tucked_in = 0
+  for left in 0..columns by 12 {
+    var camp = copy clouded
+    for x in left..columns by 2 {
+      camp.strew(vec2(F32(x), 40.0))
+      camp.tick()
+
+      is_bare = List.filled_by(columns, column => is_dinner_bare_at(camp, column)).has(true)
+      is_covered = not is_bare and straw.strewn(camp.hearth.layout.board).size >= enough_straw
+      expect advice_for(camp, Hand.new()) == if is_covered { :wait } else { :cover_up }
+      if is_covered { tucked_in += 1 }
+    }
+  }
+
+  expect tucked_in > 0
 }
 
 test "a potato at the focus gets a warning" {
