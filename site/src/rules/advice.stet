@@ -30,20 +30,23 @@ pub fn advice_for(camp: Camp, hand: Hand) -> Advice {
 
   if camp.seconds() < opening_seconds { return :begin }
   if is_scorching(camp) { return :scorching }
-
-  until_clouds = camp.weather.clouds_arrive - camp.seconds()
-  if until_clouds <= 0.0 {
-    return if straw.strewn(camp.hearth.layout.board).size < enough_straw {
-      :cover_up
-    } else {
-      :wait
-    }
+  if camp.have_clouds_come() {
+    return if is_tucked_in(camp) { :wait } else { :cover_up }
   }
 
-  if until_clouds < warning_seconds { return :clouds_near }
+  if camp.weather.clouds_arrive - camp.seconds() < warning_seconds { return :clouds_near }
   if camp.sun().strength < 0.5 { return :sun_is_in }
   landing = camp.dish_rays.count(ray => camp.hearth.heat.first_absorber(ray.path) is not none)
   if landing * 3 < camp.dish_rays.size { :missing } else { :carry_on }
+}
+
+// Whether there's plenty of straw out, and some of it is over every part of the dinner.
+fn is_tucked_in(camp: Camp) -> Bool {
+  layout = camp.hearth.layout
+  straw.strewn(layout.board).size >= enough_straw and camp.food().all(id => {
+    corner = layout.pieces[id].place else return false
+    layout.pieces[id].parts.all(part => straw.lies_over(layout.board, corner.shifted(part.offset)))
+  })
 }
 
 fn is_scorching(camp: Camp) -> Bool {

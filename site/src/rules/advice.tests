@@ -15,7 +15,10 @@ test "a player who does nothing is told of the wandering light, and then of the 
   expect advice_at(edit camp, 95.0) == :clouds_near
   expect advice_at(edit camp, 111.0) == :cover_up
 
-  for x in 1..=10 { camp.strew(vec2(F32(x) * 10.0, 20.0)) }
+  for x in 80..=134 by 6 {
+    for y in [35.0, 45.0] { camp.strew(vec2(F32(x), F32(y))) }
+  }
+
   expect advice_at(edit camp, 112.0) == :wait
 }
 

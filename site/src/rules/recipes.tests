@@ -1,5 +1,7 @@
+import ./advice { advice_for }
 import ./camp { Camp }
 import ./cook { Cook }
+import ./hand { Hand }
 import ./serving { Verdict }
 
 fn cooked_until(seconds: F32, afternoon: Afternoon, steps: List<Step>) -> Camp {
@@ -36,9 +38,11 @@ test "all three potatoes can be cooked" {
   expect verdicts_at_sunset(:potatoes, steps) == [:perfect, :perfect, :perfect]
 }
 
-test "her other recipes earn full marks" {
+test "her other recipes earn full marks, and leave dinner tucked in" {
   afternoon: Afternoon = each(:patchy, :windy, :early_front)
-  expect verdicts_at_sunset(afternoon, recipe_for(afternoon)).all(verdict => verdict == :perfect)
+  camp = cooked_until(200.0, afternoon, recipe_for(afternoon))
+  expect camp.dinner().all(serving => serving.verdict() == :perfect)
+  expect advice_for(camp, Hand.new()) == :wait
 }
 
 test "her dinner is still unfinished when the clouds arrive" {

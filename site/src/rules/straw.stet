@@ -70,6 +70,15 @@ pub fn strewn(board: Board) -> List<(Spot, CellId)> {
   wisps
 }
 
+// Whether there's a wisp anywhere straight above a square.
+pub fn lies_over(board: Board, place: Spot) -> Bool {
+  for y in 0..place.y {
+    if board.at(spot(place.x, y)) is :straw(_) { return true }
+  }
+
+  false
+}
+
 // Lets each loose wisp fall by one square, and returns whether any did.
 pub fn settle(edit board: Board) -> Bool {
   claim result or is_all_supported(board)
