@@ -21,7 +21,7 @@ canvas.aiming { cursor: crosshair; }
 
 /* The panels let the pointer through to the picture, except on their controls. */
 main > footer, main > header, main > aside { position: fixed; pointer-events: none; user-select: none; }
-main :is(button, select, [data-tip]) { pointer-events: auto; }
+main :is(button, [data-tip], .floating-panel) { pointer-events: auto; }
 main > footer { inset: auto 0 0; display: grid; gap: 8px; justify-items: center; padding: 0 12px 10px; }
 
 .toolbar { display: flex; flex-wrap: wrap; gap: 6px 16px; justify-content: center; }
@@ -34,8 +34,9 @@ main > footer { inset: auto 0 0; display: grid; gap: 8px; justify-items: center;
 
 main > header { inset: 10px auto auto 14px; display: grid; gap: 6px; }
 main > header .row { --gap: 6px; flex-wrap: nowrap; white-space: nowrap; }
-main > header select { width: auto; }
-main > header :is(select, button:not(.primary)) { background-color: var(--panel); color: var(--cream); }
+main > header button:not(.primary) { background-color: var(--panel); color: var(--cream); }
+.afternoons { display: grid; gap: 4px; }
+main > header .afternoons button[aria-current="true"] { color: var(--gold); }
 h1 { margin: 0; font-size: 24px; font-style: italic; text-shadow: 0 1px 6px rgb(10 20 60 / 0.7); }
 
 .words { margin: 0; font: italic 18px/1.25 var(--font-heading); text-align: center; }

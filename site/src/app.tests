@@ -1,6 +1,6 @@
 import test_tabs { css, open_tab, role, wait }
 import ./looking {
-  brightness, color, drag, is_grass, look, look_away_for, open_camp, point_at, watch_camper,
+  brightness, choose_afternoon, color, drag, is_grass, look, look_away_for, open_camp, point_at, watch_camper,
 }
 import ./rules/camp { Camp }
 import ./rules/cook { Cook }
@@ -37,7 +37,7 @@ test "gray clouds hide the sun, and at last it sets beneath them" {
   expect tab.texts(css(".verdicts strong")) == ["Raw", "Raw", "Raw"]
   tab.click("Next afternoon")
   wait(250ms)
-  expect tab.value("Afternoon") == "patchy" and tab.texts(role(:timer)) == ["2:00 pm"]
+  expect tab.texts(css(".afternoon")) == ["Patchy sky"] and tab.texts(role(:timer)) == ["2:00 pm"]
 }
 
 test "a browser with no WebGPU is told so" {
@@ -154,7 +154,7 @@ test "another afternoon has other food, and less gear" {
   set_time_limit(10m)
   tab = open_camp()
   expect tab.is_enabled("Glass dome")
-  tab.type("Afternoon", "Patchy sky")
+  choose_afternoon(tab, "Patchy sky")
   look_away_for(tab, 250ms)
   expect tab.is_disabled("Glass dome")
   expect tab.has_text(css(".brief"), "An egg and two apples.")
@@ -184,7 +184,7 @@ test "at sunset the camper's dinner is sliced open and judged, and she goes on t
   expect tab.texts(css(".stars")) == ["☆☆☆", "★★★", "★★★"]
 
   wait(15s)
-  expect tab.value("Afternoon") == "patchy"
+  expect tab.texts(css(".afternoon")) == ["Patchy sky"]
 }
 
 test "the potato that was in the beam is black on that side, and later the pot steams" {
@@ -338,7 +338,7 @@ test "on a phone, every control is on the screen and clear of the others" {
   (width, height) = each((390, 800), (800, 390))
   tab.resize(width, height)
   wait(250ms)
-  boxes = tab.bounding_boxes(css("button, select, aside, .forecast"))
+  boxes = tab.bounding_boxes(css("button, aside, .forecast"))
   for number, box in boxes {
     expect box.x >= 0.0 and box.x + box.width <= F64(width) and box.y + box.height <= F64(height)
     expect not boxes[..number].any(other => other.overlaps(box))
@@ -360,7 +360,7 @@ test "pushing a red grip back flattens the dish, and spreads the beam past the s
 test "a passing cloud covers the sun, and the beam goes out" {
   set_time_limit(10m)
   tab = open_camp()
-  tab.type("Afternoon", "Patchy sky")
+  choose_afternoon(tab, "Patchy sky")
   tab.click("Follow the sun")
   look_away_for(tab, 12s)
   (beam, sky) = (color(tab, 15.0, 42.0), color(tab, 4.0, -23.0))

@@ -25,6 +25,11 @@ pub fn open_camp() -> BrowserTab {
   tab
 }
 
+pub fn choose_afternoon(tab: BrowserTab, title: Str) {
+  tab.click(css(".afternoon"))
+  tab.click(css(".afternoons button", text: title))
+}
+
 // Draws a fresh picture.
 pub fn look(tab: BrowserTab) {
   tab.set_gpu_drawing(true)

@@ -1,5 +1,6 @@
 // The title, and the choice of afternoon and of who cooks.
 import icons { Icon }
+import widgets/menus
 import ../report { Report }
 import ../rules/afternoon { Afternoon }
 import ../session { send }
@@ -8,11 +9,7 @@ pub view Header(report: Report) {
   <header>
     <h1>"Cooking With a Dish"</h1>
     <div class="row">
-      <select aria-label="Afternoon" value={report.afternoon} on.change={send(:start(value))}>
-        for choice in Afternoon.all {
-          <option value={choice.name}>{choice.title}</option>
-        }
-      </select>
+      <AfternoonPicker chosen={report.afternoon}/>
       <button class.primary={report.is_camper_cooking} on.click={send(:start(report.afternoon))}>
         <Icon name={icons.rotate_ccw}/>
         if report.is_camper_cooking { "My turn" } else { "Start over" }
@@ -36,4 +33,24 @@ pub view Header(report: Report) {
     </div>
     <p class="brief">{report.afternoon.brief}</p>
   </header>
+}
+
+// It isn't a select or a menu, since those take letters and arrows, which are the game's keys.
+view AfternoonPicker(chosen: Afternoon) {
+  <menus.Popover aria-label="Afternoon: {chosen.title}" popup_label="Afternoons" class="afternoon">
+    view label() { {chosen.title}<Icon name={icons.chevron_down}/> }
+    <div class="afternoons">
+      for choice in Afternoon.all {
+        <button
+          aria-current={choice == chosen}
+          on.click={
+            menus.close_popover()
+            if choice != chosen { send(:start(choice)) }
+          }
+        >
+          {choice.title}
+        </button>
+      }
+    </div>
+  </menus.Popover>
 }

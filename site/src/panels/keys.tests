@@ -1,13 +1,14 @@
 import test_tabs { css, role, wait }
-import ../looking { open_camp }
+import ../looking { choose_afternoon, open_camp }
 
 with test_tabs
 
 test "P pauses the afternoon that has just been chosen, and doesn't choose another" {
   set_time_limit(10m)
   tab = open_camp()
-  tab.type("Afternoon", "A stiff breeze")
+  choose_afternoon(tab, "A stiff breeze")
   wait(10s)
+  choose_afternoon(tab, "A stiff breeze")  // Choosing it again changes nothing.
   tab.press("p")
   wait(5s)
   expect tab.has_text(css(".brief"), "A loaf and a potato")
