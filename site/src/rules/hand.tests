@@ -2,6 +2,7 @@ import ./straw
 
 const pot = 0
 const slab = 3
+const cobble = 4
 const first_potato = 6
 const yam = 6
 
@@ -106,4 +107,12 @@ test "a nudge moves the piece that's held, or else the focus" {
   hand.nudge(edit camp, vec2(2.0, -4.0))
   expect camp.hearth.layout.pieces[first_potato].center() == vec2(91.5, 50.5)
   expect (camp.focus() - vec2(54.0, 52.0)).length() < 0.1
+}
+
+test "a cobble that's been pushed against the edge with the arrows comes back as promptly" {
+  var camp = Camp.new(:potatoes), hand = Hand.new()
+  hand.fetch(edit camp, cobble)
+  for _ in 0..90 { hand.nudge(edit camp, vec2(-2.0, 0.0)) }
+  for _ in 0..10 { hand.nudge(edit camp, vec2(2.0, 0.0)) }
+  expect camp.hearth.layout.pieces[cobble].center() == vec2(20.0, 10.0)
 }
