@@ -116,3 +116,15 @@ test "a cobble that's been pushed against the edge with the arrows comes back as
   for _ in 0..10 { hand.nudge(edit camp, vec2(2.0, 0.0)) }
   expect camp.hearth.layout.pieces[cobble].center() == vec2(20.0, 10.0)
 }
+
+test "however long the arrows are held, the hand stays by the board" (runs: [(u8, u8); 4]) {
+  var camp = Camp.new(:potatoes), hand = Hand.new()
+  hand.fetch(edit camp, each(pot, first_potato))
+  for (way, presses) in runs {
+    step = [vec2(2.0, 0.0), vec2(-2.0, 0.0), vec2(0.0, 2.0), vec2(0.0, -2.0)][Int(way) % 4]
+    for _ in 0..Int(presses) % 64 {
+      hand.nudge(edit camp, step)
+      expect 0.0 <= hand.at.x <= 136.0 and 0.0 <= hand.at.y <= 66.0
+    }
+  }
+}
