@@ -1,6 +1,6 @@
 // Turns pressing, moving and letting go into changes at the camp.
 import shading { Vec2, vec2 }
-import ./board { rows }
+import ./board { columns, rows }
 import ./camp { Camp }
 import ./layout { PieceId }
 
@@ -19,6 +19,9 @@ const rim_give: F32 = 0.2
 
 // Gear that's let go this far below the ground goes back in the pack.
 const pack_depth: F32 = 5.0
+
+// Keys move the hand over the board, and just far enough below it to pack things.
+const farthest_by_keys = vec2(F32(columns), F32(rows) + pack_depth + 1.0)
 
 // Where a piece waits when it has just come out of the pack.
 const unpacked_at = vec2(68.0, 10.0)
@@ -84,7 +87,7 @@ pub fn Hand.move_to(edit self, edit camp: Camp, point: Vec2) {
 // Moves the piece that's held, or else the focus.
 pub fn Hand.nudge(edit self, edit camp: Camp, step: Vec2) {
   if @grip is :piece(_, _) {
-    @move_to(edit camp, @at + step)
+    @move_to(edit camp, (@at + step).max(Vec2.zero()).min(farthest_by_keys))
   } else {
     camp.aim(camp.focus() + step)
   }
