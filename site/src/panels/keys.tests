@@ -1,4 +1,4 @@
-import test_tabs { css, role, wait }
+import test_tabs { BrowserTab, css, role, wait }
 import ../looking { choose_afternoon, open_camp }
 
 with test_tabs
@@ -36,4 +36,34 @@ test "wherever the focus is, the keys are heard, and none of them starts the aft
     wait(250ms)
     expect tab.has_text(css(".brief"), "Three potatoes") and tab.texts(role(:timer))[0] >= "2:15 pm"
   }
+}
+
+fn press_often(tab: BrowserTab, key: Str, times: Int) {
+  for _ in 0..times { tab.press(key) }
+  wait(250ms)
+}
+
+// The hand begins at (68, 10), and the first potato is at (89, 54).
+test "with the keys alone, a player reads a potato, carries it to the slab and covers it" {
+  set_time_limit(20m)
+  tab = open_camp()
+  tab.press("p")
+  press_often(tab, "shift+right", 21)
+  press_often(tab, "shift+down", 44)
+  expect tab.texts(css(".probe")) == ["Potato, 20 °C, 0% cooked, 100% wet"]
+
+  tab.press("g")
+  press_often(tab, "up", 4)
+  press_often(tab, "left", 12)
+  press_often(tab, "g", 1)
+  expect tab.texts(css(".probe")) == ["Potato, 20 °C, 0% cooked, 100% wet"]
+  press_often(tab, "shift+down", 8)
+  expect tab.has_text(css(".probe"), "Slab")
+
+  press_often(tab, "shift+up", 16)
+  expect tab.count(css(".probe")) == 0
+  for key in ["2", "g", "left", "g"] { press_often(tab, key, 1) }
+  expect tab.texts(css(".probe")) == ["Straw, 20 °C"]
+  for key in ["3", "g", "g"] { press_often(tab, key, 1) }
+  expect tab.count(css(".probe")) == 0
 }
