@@ -67,3 +67,22 @@ test "with the keys alone, a player reads a potato, carries it to the slab and c
   for key in ["3", "g", "g"] { press_often(tab, key, 1) }
   expect tab.count(css(".probe")) == 0
 }
+
+test "whatever a tooltip tells the pointer, Tab can reach too" {
+  set_time_limit(20m)
+  tab = open_camp()
+  wait(10s)
+  tab.press("p")
+
+  var told = Set<Text>()
+  for _ in 0..=tab.count(css("button, [tabindex]")) {
+    tab.press("tab")
+    wait(500ms)
+    for tip in tab.texts(role(:tooltip)) { _ = told.add(tip) }
+  }
+
+  expect tab.count(css("[data-tip]:not(button, [tabindex='0'])")) == 0
+  for start in ["0% cooked", "Stored in the food", "Lost as steam", "Clouds from 4:45 pm"] {
+    expect any tip in told { tip.starts_with(start) }
+  }
+}
