@@ -50,6 +50,7 @@ h1 { margin: 0; font-size: 24px; font-style: italic; text-shadow: 0 1px 6px rgb(
 
 main > aside { inset: 10px 12px auto auto; display: grid; gap: 7px; width: 290px; padding: 9px 12px; border-radius: var(--radius); background: var(--panel); font-size: 12px; }
 .bar { display: flex; height: 9px; overflow: hidden; border-radius: 5px; background: rgb(255 255 255 / 0.12); }
+.bar > :focus-visible { outline: 2px solid var(--cream); outline-offset: -2px; }
 .dinner { display: grid; gap: 1px; margin: 0; padding: 0; list-style: none; }
 .dinner li { display: grid; grid-template-columns: 3.4em 1fr 3.6em; gap: 6px; align-items: center; margin: 0; }
 .dinner .number { text-align: right; }

@@ -26,7 +26,7 @@ pub view Gauges(report: Report) {
 view Progress(serving: Serving) {
   cooked_percent = max(serving.progress_percent - serving.burnt_percent, 0)
 
-  <li data-tip="{cooked_percent}% cooked, and {serving.burnt_percent}% burnt">
+  <li tabindex="0" data-tip="{cooked_percent}% cooked, and {serving.burnt_percent}% burnt">
     <span>{serving.kind.label}</span>
     <span class="bar">
       <i class="burnt" style.width="{serving.burnt_percent}%"></i>
@@ -64,9 +64,14 @@ view Sunlight(account: Account) {
 }
 
 view Share(heading: Literal, label: Str, amount: Int, total: Int) {
+  tip = "{label}: {(amount / units_per_kilojoule).with_commas()} kJ"
+
   <i
     class={heading}
-    data-tip="{label}: {(amount / units_per_kilojoule).with_commas()} kJ"
+    role="img"
+    tabindex="0"
+    aria-label={tip}
+    data-tip={tip}
     style.width="{F64(amount * 1000 / max(total, 1)) / 10.0}%"
   ></i>
 }

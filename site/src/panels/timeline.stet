@@ -25,6 +25,7 @@ pub view Timeline(report: Report) {
     <div
       class="forecast"
       role="img"
+      tabindex="0"
       aria-label="Clouds from {clock_text(forecast.clouds_arrive)}"
       data-tip="Clouds from {clock_text(forecast.clouds_arrive)}, and sunset at 7:00 pm"
     >
