@@ -76,6 +76,7 @@ main > aside { inset: 10px 12px auto auto; display: grid; gap: 7px; width: 290px
 
 .legend { display: flex; justify-content: space-between; padding-top: 11px; background: linear-gradient(90deg, #25306e, #8428a0, #e23c48, #ffa01e, #fff8d8) top / 100% 9px no-repeat; }
 .probe { position: fixed; translate: -80% -190%; padding: 2px 8px; border-radius: 10px; background: var(--panel); font-size: 12px; white-space: nowrap; pointer-events: none; }
+.probe.keyed { translate: -80% 70%; } /* The mitt is above the cell. */
 .brief { margin: 0; max-width: 22em; font-size: 13px; line-height: 1.3; text-shadow: 0 1px 4px rgb(10 20 60 / 0.9); }
 
 .help { width: min(46rem, 92vw); max-width: none; }

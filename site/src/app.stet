@@ -67,8 +67,14 @@ view Picture() {
     on.pointerup={let_go(event)}
     on.pointercancel={let_go(event)}
   ></canvas>
-  if @hovering is some(hovering) and session.latest?.probe is some(reading) {
-    <div class="probe" style.left="{hovering.x}px" style.top="{hovering.y}px">{reading}</div>
+  if session.latest?.probe is some(reading) {
+    if session.latest?.keyed_hand is some(at) {
+      <div class="probe keyed" style.left="{F64(at.x) * 100.0}%" style.top="{F64(at.y) * 100.0}%">
+        {reading}
+      </div>
+    } else if @hovering is some(hovering) {
+      <div class="probe" style.left="{hovering.x}px" style.top="{hovering.y}px">{reading}</div>
+    }
   }
 }
 

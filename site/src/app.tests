@@ -1,6 +1,7 @@
 import test_tabs { css, open_tab, role, wait }
 import ./looking {
-  brightness, choose_afternoon, color, drag, is_grass, look, look_away_for, open_camp, point_at, watch_camper,
+  brightness, choose_afternoon, color, drag, is_grass, look, look_away_for, open_camp, point_at,
+  watch_camper,
 }
 import ./rules/camp { Camp }
 import ./rules/cook { Cook }

@@ -1,5 +1,7 @@
 // What the page's panels show, read off the world at each frame.
+import shading { Vec2 }
 import ./art/dinner
+import ./art/scene { view_for }
 import ./rules/account { Account }
 import ./rules/advice { advice_for }
 import ./rules/afternoon { Afternoon, gear }
@@ -9,7 +11,8 @@ import ./rules/serving { Serving }
 import ./world { Pace, World }
 
 // `is_unpacked` has an entry for each piece of gear. `opened` is how many pieces of dinner have
-// been sliced open, or none before sunset.
+// been sliced open, or none before sunset. `keyed_hand` is where the keys have put the hand, from
+// (0, 0) at the top left of the window to (1, 1).
 pub data Report {
   afternoon: Afternoon,
   tool: Tool,
@@ -19,6 +22,7 @@ pub data Report {
   is_camper_cooking: Bool,
   words: Text,
   probe: Text?,
+  keyed_hand: Vec2?,
   pace: Pace,
   seconds: F32,
   account: Account,
@@ -26,8 +30,8 @@ pub data Report {
   opened: Size?,
 }
 
-pub fn Report.of(world: World) -> Report {
-  camp = world.camp
+pub fn Report.of(world: World, window: Vec2) -> Report {
+  (camp, camera) = (world.camp, view_for(window))
   Report {
     afternoon: camp.afternoon,
     tool: world.hand.tool,
@@ -38,6 +42,11 @@ pub fn Report.of(world: World) -> Report {
     words: world.cook?.words else advice_for(camp, world.hand).words,
     probe: if world.hand.grip == :empty and not camp.has_sun_set() {
       probe.describe(camp.hearth, world.hand.at)
+    } else {
+      none
+    },
+    keyed_hand: if world.hand.is_keyed {
+      (world.hand.at - camera.top_left) / camera.size
     } else {
       none
     },

@@ -2,6 +2,7 @@
 import browser
 import gpu
 import graphics
+import shading { vec2 }
 import ./report { Report }
 import ./world { Command, World }
 
@@ -54,8 +55,8 @@ task play {
 
     // The afternoon waits while the player reads.
     if not @shows_help { world.advance(seconds) }
-    @latest = Report.of(world)
     graphics.resize_to_display(canvas, most_pixels: most_pixels)
+    @latest = Report.of(world, vec2(F32(canvas.width), F32(canvas.height)))
     world.draw(canvas, @shows_heat)
   }
 }

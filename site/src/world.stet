@@ -27,6 +27,8 @@ pub type Command =
   | point(Vec2)
   | press
   | release
+  | reach(Vec2)
+  | press_or_release
   | nudge(Vec2)
   | bend(F32)
   | choose(Tool)
@@ -56,7 +58,7 @@ pub fn World.obey(edit self, command: Command) {
   if @camp.has_sun_set() and command is not :start(_) | :watch { return }
 
   // The camper steps aside as soon as the player does anything to the camp.
-  if command is :press | :nudge(_) | :bend(_) | :fetch(_) | :follow(_)
+  if command is :press | :press_or_release | :nudge(_) | :bend(_) | :fetch(_) | :follow(_)
       and @cook.take() is some(cook) {
     cook.stop(edit @camp)
   }
@@ -64,9 +66,14 @@ pub fn World.obey(edit self, command: Command) {
   match command {
     :start(afternoon) => self = World { camp: Camp.new(afternoon) }
     :watch => self = World.watching(@camp.afternoon)
-    :point(at) => @hand.move_to(edit @camp, at)
+    :point(at) => {
+      @hand.is_keyed = false
+      @hand.move_to(edit @camp, at)
+    }
     :press => @hand.press(edit @camp)
     :release => @hand.release(edit @camp)
+    :reach(by) => @hand.reach(edit @camp, by)
+    :press_or_release => @hand.press_or_release(edit @camp)
     :nudge(by) => @hand.nudge(edit @camp, by)
     :bend(pull) => @camp.pull_rims(pull)
     :choose(tool) => @hand.tool = tool

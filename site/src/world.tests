@@ -128,6 +128,36 @@ test "a pot doesn't hang by a potato that's lying on the straw inside it" {
   )
 }
 
+test "the keys can do whatever a drag on the board does" (tool: Tool, path: [(u8, u8); 2]) {
+  set_time_limit(5m)
+  var by_pointer = World.watching(:potatoes)
+  by_pointer.obey(:choose(tool))
+
+  var by_keys = copy by_pointer
+  for (x, y) in path {
+    goal = vec2(F32(Int(x) % columns), F32(66 - Int(y) % 67))
+    while by_keys.hand.at != goal {
+      way = goal - by_keys.hand.at
+      step = if way.x != 0.0 {
+        vec2(way.x / way.x.abs(), 0.0)
+      } else {
+        vec2(0.0, way.y / way.y.abs())
+      }
+
+      by_pointer.obey(:point(by_pointer.hand.at + step))
+      by_keys.obey(:reach(step))
+    }
+
+    by_pointer.obey(if by_pointer.hand.grip == :empty { :press } else { :release })
+    by_keys.obey(:press_or_release)
+    by_pointer.advance(0.1)
+    by_keys.advance(0.1)
+    expect by_keys.camp.hearth == by_pointer.camp.hearth
+      and by_keys.camp.dish == by_pointer.camp.dish
+    expect by_keys.cook is none
+  }
+}
+
 test "the camper lets go of what she's carrying when the player takes over, and it falls" {
   var world = World.watching(:potatoes)
   while world.camp.hearth.layout.pieces[slab].place?.y != 10 { world.advance(0.02) }

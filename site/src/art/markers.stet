@@ -1,5 +1,5 @@
 // Draws what can be taken hold of: the ring at the focus, the grips on the rims, and the brush.
-// While the camper is cooking, it draws her hand too.
+// It draws the camper's hand while she's cooking, and the player's while the keys have it.
 import gpu
 import graphics { RenderPass }
 import shading { Quad, Rgb, Rgba, Vec2, abs, rgb, sin, transparent, vec2 }
@@ -19,7 +19,8 @@ data Marker { style: Style, at: Vec2, radius: F32, opacity: F32 = 1.0 }
 
 pub fn draw(edit pass: RenderPass, camp: Camp, hand: Hand, cooks_hand: Vec2?, scene: Scene) {
   var markers = markers_of(camp, hand, scene)
-  if cooks_hand is some(at) { markers.push(Marker { style: :mitt, at, radius: 7.0 }) }
+  if cooks_hand is some(at) { markers.push(mitt_at(at)) }
+  if hand.is_keyed { markers.push(mitt_at(hand.at)) }
 
   pass.draw_quads(
     gpu.Buffer.of(markers),
@@ -28,6 +29,8 @@ pub fn draw(edit pass: RenderPass, camp: Camp, hand: Hand, cooks_hand: Vec2?, sc
     (pixel, marker) => marker.color_at(pixel.position_2d() - marker.at, scene) * marker.opacity,
   )
 }
+
+fn mitt_at(at: Vec2) -> Marker { Marker { style: :mitt, at, radius: 7.0 } }
 
 fn markers_of(camp: Camp, hand: Hand, scene: Scene) -> List<Marker> {
   grip = hand.within_reach(camp)
@@ -61,7 +64,7 @@ fn Marker.color_at(self, offset: Vec2, scene: Scene) -> Rgba {
   }
 }
 
-// The camper's oven mitt, which shows what she's doing.
+// An oven mitt, which shows where a hand is.
 fn mitt(offset: Vec2, scene: Scene) -> Rgba {
   palm = stroke(offset, vec2(0.0, -0.8), vec2(-1.8, -3.8), 2.0)
   thumb = stroke(offset, vec2(-2.0, -2.6), vec2(-3.3, -0.4), 0.95)

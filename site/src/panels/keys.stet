@@ -8,6 +8,8 @@ import ../world { Pace }
 
 type Key =
   | nudge(x: F32, y: F32)
+  | reach(x: F32, y: F32)
+  | grab
   | bend(F32)
   | drop
   | choose(Tool)
@@ -21,6 +23,11 @@ const keys: List<Command<Key>> = [
   Command { id: :nudge(2.0, 0.0), label: "Move it right", keys: "right" },
   Command { id: :nudge(0.0, -2.0), label: "Move it up", keys: "up" },
   Command { id: :nudge(0.0, 2.0), label: "Move it down", keys: "down" },
+  Command { id: :reach(-1.0, 0.0), label: "Move the hand left", keys: "shift+left" },
+  Command { id: :reach(1.0, 0.0), label: "Move the hand right", keys: "shift+right" },
+  Command { id: :reach(0.0, -1.0), label: "Move the hand up", keys: "shift+up" },
+  Command { id: :reach(0.0, 1.0), label: "Move the hand down", keys: "shift+down" },
+  Command { id: :grab, label: "Grab, strew or rake, or stop", keys: "g" },
   Command { id: :bend(0.2), label: "Bend the dish", keys: "]" },
   Command { id: :bend(-0.2), label: "Flatten the dish", keys: "[" },
   Command { id: :drop, label: "Let go", keys: "escape" },
@@ -40,6 +47,9 @@ pub fn hear(event: KeyEvent) {
   report = session.latest else return
   match (@listener.press(event, keys) else return) {
     :nudge(x, y) => send(:nudge(vec2(x, y)))
+    :reach(x, y) => send(:reach(vec2(x, y)))
+    // A key that's held down repeats, which would drop what it had just taken.
+    :grab => if not event.repeat { send(:press_or_release) }
     :bend(pull) => send(:bend(pull))
     :drop => send(:release)
     :choose(tool) => send(:choose(tool))

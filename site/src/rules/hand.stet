@@ -29,8 +29,10 @@ const unpacked_at = vec2(68.0, 10.0)
 // `offset` goes from the hand to the middle of the piece.
 pub type Grip = empty | piece(id: PieceId, offset: Vec2) | focus | rim(Size) | strewing | raking
 
+// `is_keyed` is whether the keys have the hand, so that no pointer shows where it is.
 pub type Hand {
   pub tool: Tool = :hand,
+  pub is_keyed: Bool = false,
   pub readonly at: Vec2 = unpacked_at,
   pub readonly grip: Grip = :empty,
 }
@@ -84,13 +86,21 @@ pub fn Hand.move_to(edit self, edit camp: Camp, point: Vec2) {
   }
 }
 
-// Moves the piece that's held, or else the focus.
+// Moves the hand by a key, along with anything that it's holding.
+pub fn Hand.reach(edit self, edit camp: Camp, step: Vec2) {
+  @is_keyed = true
+  @move_to(edit camp, (@at + step).max(Vec2.zero()).min(farthest_by_keys))
+}
+
+// One key both presses and lets go, so that it needn't be held down along with the arrows.
+pub fn Hand.press_or_release(edit self, edit camp: Camp) {
+  @is_keyed = true
+  if @grip == :empty { @press(edit camp) } else { @release(edit camp) }
+}
+
+// Moves what's held, or else the focus.
 pub fn Hand.nudge(edit self, edit camp: Camp, step: Vec2) {
-  if @grip is :piece(_, _) {
-    @move_to(edit camp, (@at + step).max(Vec2.zero()).min(farthest_by_keys))
-  } else {
-    camp.aim(camp.focus() + step)
-  }
+  if @grip is :empty | :rim(_) { camp.aim(camp.focus() + step) } else { @reach(edit camp, step) }
 }
 
 pub fn Hand.release(edit self, edit camp: Camp) {
