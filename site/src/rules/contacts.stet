@@ -56,6 +56,8 @@ fn Contacts.add_side(
   side: Spot,
   to_open_air: Int,
 ) {
+  proved require to_open_air >= to_still_air
+
   spec beside = board.at(place.shifted(side))
 
   // A side loses heat to the ground if it's on the ground, and to the air if it's in the open.
@@ -95,6 +97,7 @@ spec fn adds_leak(before: Contacts, after: Contacts, cell: CellId, sink: Sink) -
     and after.leaks == before.leaks + [leak]
     and leak.cell == cell
     and leak.sink == sink
+    and leak.conductance > 0
 }
 
 spec fn adds_link(before: Contacts, after: Contacts, a: CellId, b: CellId) -> Bool {
@@ -103,6 +106,7 @@ spec fn adds_link(before: Contacts, after: Contacts, a: CellId, b: CellId) -> Bo
     and after.links == before.links + [link]
     and link.a == a
     and link.b == b
+    and link.conductance > 0
 }
 
 fn Contacts.add_leak(edit self, cell: CellId, sink: Sink, conductance: Conductance) {
