@@ -1,6 +1,7 @@
 import shading { vec2 }
 import ./rules/board { columns, rows, spot }
 import ./rules/hearth { Hearth }
+import ./rules/straw
 
 const pot = 0
 const slab = 3
@@ -167,6 +168,18 @@ test "the camper lets go of what she's carrying when the player takes over, and 
   world.obey(each(Command.press, :nudge(vec2(2.0, 0.0)), :bend(0.2), :follow(true)))
   play_for(edit world, 2)
   expect world.cook is none and world.camp.hearth.layout.pieces[slab].place?.y == 52
+}
+
+test "a hand that's held still goes on strewing" {
+  var world = World { camp: Camp.new(:potatoes) }
+  for command in [Command.choose(:straw), :point(vec2(20.0, 10.0)), :press] { world.obey(command) }
+  handful = straw.strewn(world.camp.hearth.layout.board).size
+  play_for(edit world, 1)
+  expect straw.strewn(world.camp.hearth.layout.board).size > 4 * handful > 0
+}
+
+test "each afternoon leads to the next, and the last to the first" {
+  expect Afternoon.all.map(it => it.next()) == [:patchy, :windy, :early_front, :potatoes]
 }
 
 test "while the clock is paused no heat moves, but the beam shows what's now in its way" {

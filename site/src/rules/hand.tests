@@ -80,6 +80,26 @@ test "gear comes out of the pack into the hand, and goes back if it's let go und
   expect camp.hearth.layout.pieces[slab].place is none
 }
 
+test "fetching one piece lets go of the last, which is packed if it's under the ground" {
+  var camp = Camp.new(:potatoes), hand = Hand.new()
+  hand.fetch(edit camp, slab)
+  hand.move_to(edit camp, vec2(56.0, 70.0))
+  hand.fetch(edit camp, pot)
+  expect camp.hearth.layout.pieces[slab].place is none and camp.hearth.layout.held == [pot]
+}
+
+test "a second press doesn't pick up the potato that the pot in the hand has been put around" {
+  var camp = Camp.new(:potatoes), hand = Hand.new()
+  hand.fetch(edit camp, first_potato)
+  hand.move_to(edit camp, vec2(22.0, 22.0))
+  hand.fetch(edit camp, pot)
+  hand.move_to(edit camp, vec2(22.0, 20.0))
+  expect camp.hearth.layout.pieces[pot].holds(camp.hearth.layout.pieces[first_potato])
+
+  hand.press(edit camp)
+  expect camp.hearth.layout.held == [pot]
+}
+
 test "one quick sweep of the rake clears all the straw in its way" {
   var camp = Camp.new(:potatoes), hand = Hand.new()
   hand.tool = :straw
