@@ -241,3 +241,16 @@ test "a potato that's held inside a falling pot stays in the hand, and no straw 
     )
   }
 }
+
+test "straw smoulders inside a pot that's held" {
+  var hearth = Hearth.new([:pot])
+  hearth.put(0, vec2(60.0, 48.0))
+  hearth.strew(vec2(60.0, 50.0))
+  hearth.pick_up(0)
+  hearth.carry_to(vec2(90.0, 20.0))
+  hearth.shine([straw.strewn(hearth.layout.board)[0].1], 4_000_000)
+  hearth.smoulder()
+  hearth.carry_to(vec2(30.0, 20.0))
+  expect straw.strewn(hearth.layout.board).size == 56
+  expect hearth.heat.lost_to_air == hearth.heat.absorbed
+}

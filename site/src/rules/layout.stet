@@ -2,6 +2,7 @@
 import shading { Vec2 }
 import ./board { Board, Spot, Square, columns, rows, spot }
 import ./piece { Piece }
+import ./straw
 
 // A piece's position in `Layout.pieces`.
 pub type PieceId = Size
@@ -72,7 +73,8 @@ pub fn Layout.pick_up(edit self, id: PieceId) {
 pub fn Layout.let_go(edit self) { @held.clear() }
 
 // Moves what's held so that its middle is as near to a point as there's room for. The scene is a
-// cutaway, so it may pass through walls on the way. If there's no room nearby, it stays put.
+// cutaway, so it may pass through walls on the way. If there's no room nearby, it stays put. A pot
+// takes along whatever straw is in it now, but that has no say in where there's room.
 pub fn Layout.carry_to(edit self, point: Vec2) {
   proved require @is_in_order()
   claim @is_in_order()
@@ -83,11 +85,13 @@ pub fn Layout.carry_to(edit self, point: Vec2) {
   wanted = spot(corner.x.clamp(0, columns - kind.width), corner.y.clamp(0, rows - kind.height))
 
   group = copy @held
+  wisps = @straw_in(@pieces[id])
   @erase(group)
   from = @pieces[id].place else spot(0, 0)
   toward = spot(wanted.x - from.x, wanted.y - from.y)
   if nearest_first.first_where(nudge => @has_room(group, toward.shifted(nudge))) is some(nudge) {
     @shift(group, toward.shifted(nudge))
+    straw.shift(edit @board, wisps, toward.shifted(nudge))
   }
 
   @stamp(group)

@@ -102,3 +102,67 @@ test "the dome reaches the ground over a pot that stands on a slab" {
   drop(edit layout, 2, 70.0, 40.0)
   expect layout.pieces[2].place?.y == rows - Kind.dome.height
 }
+
+// The squares that a pot's walls shut in, found from its cells and not from its outline.
+fn hollow_of(pot: Piece) -> Set<Spot> {
+  var hollow = Set<Spot>()
+  corner = pot.place else return hollow
+  walls = Set.of(pot.parts.map(part => corner.shifted(part.offset)))
+  var frontier: List<Spot> = [corner.shifted(spot(pot.kind.width / 2, pot.kind.height / 2))]
+  while frontier.pop() is some(place) {
+    if walls.has(place) or not hollow.add(place) { continue }
+    for side in [spot(1, 0), spot(0, 1), spot(-1, 0), spot(0, -1)] {
+      frontier.push(place.shifted(side))
+    }
+  }
+
+  hollow
+}
+
+data Carry { piece: u8, x: u8, y: u8, is_strewing: Bool }
+
+// The pieces should go where they do on a board that has no straw. Straw is strewn all around
+// what's about to be carried, and all around where it's going.
+test "whatever is carried, straw goes with its pot, and changes no piece's way" (
+  carries: [Carry; 8],
+) {
+  set_time_limit(5m)
+  var heat = Heat.new(), bare = layout_of([:pot, :small_pot, :dome, :cobble, :potato])
+  bale = straw.Bale.new(edit heat)
+
+  var layout = copy bare
+  for carry in carries {
+    id = Int(carry.piece) % layout.pieces.size
+    goal = vec2(F32((Int(carry.x) + 60) % 156 - 10), F32((Int(carry.y) + 40) % 70))
+    if carry.is_strewing {
+      for middle in [layout.pieces[id].center() else goal, goal] {
+        for x in -18..=18 by 6 {
+          for y in -8..=8 by 8 { bale.strew(edit layout.board, middle + vec2(F32(x), F32(y))) }
+        }
+      }
+    }
+
+    before = copy layout
+    layout.pick_up(id)
+    layout.carry_to(goal)
+    bare.pick_up(id)
+    bare.carry_to(goal)
+    expect layout.pieces == bare.pieces
+
+    (piece, to) = (before.pieces[id], bare.pieces[id].place else spot(0, 0))
+    from = piece.place else to
+    hollow = if piece.kind is :pot | :small_pot { hollow_of(piece) } else { Set<Spot>() }
+    var expected = copy bare.board
+    for (place, wisp) in straw.strewn(before.board).sorted_by(wisp => hollow.has(wisp.0)) {
+      landing = if hollow.has(place) {
+        place.shifted(spot(to.x - from.x, to.y - from.y))
+      } else {
+        place
+      }
+
+      if bare.board.at(landing) == :air { expected.set(landing, :straw(wisp)) }
+    }
+
+    expect layout.board == expected
+  }
+}

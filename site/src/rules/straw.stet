@@ -1,6 +1,6 @@
 // Loose straw. Each wisp is one cell, and falls by itself.
 import shading { Vec2 }
-import ./board { Board, Spot, spot }
+import ./board { Board, Spot, Square, spot }
 import ./heat { CellId, Heat }
 
 pub const wisp_count = 1400
@@ -40,6 +40,15 @@ pub fn rake(edit board: Board, point: Vec2) {
 
   for place in handful_at(point) {
     if board.at(place) is :straw(_) { board.set(place, :air) }
+  }
+}
+
+// Moves some wisps together. One that lands on a piece goes back in the bale, and so does any loose
+// wisp that one lands on.
+pub fn shift(edit board: Board, wisps: [(Spot, Square)], step: Spot) {
+  for (place, _) in wisps { board.set(place, :air) }
+  for (place, wisp) in wisps {
+    if board.at(place.shifted(step)) is not :solid(_) { board.set(place.shifted(step), wisp) }
   }
 }
 
