@@ -82,6 +82,11 @@ main > aside { inset: 10px 12px auto auto; display: grid; gap: 7px; width: 290px
 .help { width: min(46rem, 92vw); max-width: none; }
 .help dl { columns: 2 16rem; display: block; margin-block: 12px; }
 
+/* Its sizes are fixed, since a small window shrinks everything else. */
+.question h2 { font-size: 22px; }
+.question footer { gap: 12px; }
+.question button { flex: 1; min-height: 44px; font-size: 16px; }
+
 /* A small window gets icons without their words. */
 @media (max-width: 1010px), (max-height: 560px) {
   .pack span, .toolbar .segmented span, .timeline button span { position: absolute; width: 1px; height: 1px; overflow: hidden; clip-path: inset(50%); }

@@ -6,6 +6,7 @@ import ./art/scene { view_for }
 import ./panels/gauges { Gauges }
 import ./panels/header { Header }
 import ./panels/keys
+import ./panels/question { Question }
 import ./panels/timeline { Timeline }
 import ./panels/toolbar { Toolbar }
 import ./panels/verdicts { Verdicts }
@@ -32,6 +33,7 @@ view Page() {
       <p role="alert">"This page needs a browser that has WebGPU."</p>
     }
     if session.shows_help { <keys.Help/> }
+    if session.is_asking { <Question/> }
     <tooltips.Tooltips/>
   </main>
 }

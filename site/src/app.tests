@@ -147,6 +147,8 @@ test "the camper cooks until the player touches something" {
   expect tab.texts(css(".pack .out")) == ["Slab"]
 
   tab.click("Show me")
+  wait(250ms)
+  tab.click("Throw it away")
   wait(15s)
   expect tab.texts(css(".pack .out")) == ["Big pot", "Glass dome", "Slab"]
 }

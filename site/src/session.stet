@@ -16,6 +16,9 @@ pub var latest: Report? = none
 pub var shows_heat = false
 pub var shows_help = false
 
+// This isn't in the report, since there are no reports while the GPU is lost.
+pub var is_asking = false
+
 var screen: HTMLCanvasElement? = none
 var commands: List<Command> = []
 
@@ -26,6 +29,12 @@ pub fn toggle_heat_view() { @shows_heat = not @shows_heat }
 pub fn show_help(is_shown: Bool) { @shows_help = is_shown }
 
 pub fn send(command: Command) { @commands.push(command) }
+
+// The question closes at once, so that the very next key is the game's again.
+pub fn answer(command: Command) {
+  send(command)
+  @is_asking = false
+}
 
 // A browser may take its GPU away, as after a long sleep, and then have none for a while.
 task find_gpu {
@@ -49,6 +58,7 @@ task play {
     seconds = F32(min(now - last_frame, longest_frame_ms) / 1000.0)
     last_frame = now
     for command in replace(edit @commands, []) { world.obey(command) }
+    @is_asking = world.is_asking()
 
     canvas = @screen else continue
     if @has_gpu != true { continue }

@@ -37,9 +37,15 @@ pub type Command =
   | set_pace(Pace)
   | start(Afternoon)
   | watch
+  | keep_cooking
+  | throw_away
+
+// An afternoon to begin from cold, and whether the camper is to cook it.
+data FreshStart { afternoon: Afternoon, is_watched: Bool }
 
 // `cook` is the camper, for as long as she's doing the cooking. `owed` is the time that has passed
-// and hasn't yet been made into ticks.
+// and hasn't yet been made into ticks. `asked_for` is what will take this dinner's place, if the
+// player agrees to throw it away.
 pub type World {
   pub readonly camp: Camp,
   pub readonly hand: Hand = Hand.new(),
@@ -47,6 +53,8 @@ pub type World {
   pub readonly stage: Stage = Stage.new(),
   pub readonly pace: Pace = :steady,
   owed: F32 = 0.0,
+  has_player_acted: Bool = false,
+  asked_for: FreshStart? = none,
 }
 
 // An afternoon on which the camper does the cooking.
@@ -54,18 +62,32 @@ pub fn World.watching(afternoon: Afternoon) -> World {
   World { camp: Camp.new(afternoon), cook: Cook.new(recipe_for(afternoon)) }
 }
 
+fn FreshStart.world(self) -> World {
+  if @is_watched { World.watching(@afternoon) } else { World { camp: Camp.new(@afternoon) } }
+}
+
+fn World.is_dinner_under_way(self) -> Bool { @has_player_acted and not @camp.has_sun_set() }
+
+// Whether the player has still to say if this dinner should be thrown away.
+pub fn World.is_asking(self) -> Bool { @asked_for is not none }
+
 pub fn World.obey(edit self, command: Command) {
   if @camp.has_sun_set() and command is not :start(_) | :watch { return }
 
+  // A finger that's lifted during the question won't be lifted again, so that has to be heard.
+  if @is_asking() and command is not :keep_cooking | :throw_away | :release { return }
+
   // The camper steps aside as soon as the player does anything to the camp.
-  if command is :press | :press_or_release | :nudge(_) | :bend(_) | :fetch(_) | :follow(_)
-      and @cook.take() is some(cook) {
-    cook.stop(edit @camp)
+  if command is :press | :press_or_release | :nudge(_) | :bend(_) | :fetch(_) | :follow(_) {
+    @has_player_acted = true
+    if @cook.take() is some(cook) { cook.stop(edit @camp) }
   }
 
   match command {
-    :start(afternoon) => self = World { camp: Camp.new(afternoon) }
-    :watch => self = World.watching(@camp.afternoon)
+    :start(afternoon) => @start_or_ask(FreshStart { afternoon, is_watched: false })
+    :watch => @start_or_ask(FreshStart { afternoon: @camp.afternoon, is_watched: true })
+    :keep_cooking => @asked_for = none
+    :throw_away => if @asked_for is some(start) { self = start.world() }
     :point(at) => {
       @hand.is_keyed = false
       @hand.move_to(edit @camp, at)
@@ -83,7 +105,12 @@ pub fn World.obey(edit self, command: Command) {
   }
 }
 
+fn World.start_or_ask(edit self, start: FreshStart) {
+  if @is_dinner_under_way() { @asked_for = start } else { self = start.world() }
+}
+
 pub fn World.advance(edit self, seconds: F32) {
+  if @is_asking() { return }
   if @cook is not none and @stage.since_sunset > dinner_seconds {
     self = World.watching(@camp.afternoon.next())
   }

@@ -265,3 +265,59 @@ test "after sunset the dinner can't be touched, and starting again starts cold" 
   world.obey(each(Command.start(:early_front), :watch))
   expect world.camp.seconds() == 0.0 and world.camp.hearth.heat.absorbed == 0
 }
+
+test "each act on the camp puts a dinner under way, and nothing else does" {
+  acts: List<Command> = [
+    :press,
+    :press_or_release,
+    :nudge(vec2(2.0, 0.0)),
+    :bend(0.2),
+    :fetch(pot),
+    :follow(true),
+  ]
+  others: List<Command> = [
+    :point(vec2(89.0, 55.0)),
+    :reach(vec2(1.0, 0.0)),
+    :release,
+    :choose(:straw),
+    :set_pace(:hurried),
+    :keep_cooking,
+    :throw_away,
+  ]
+
+  var world = World.watching(:potatoes)
+  if each(false, true) { world.obey(:start(:potatoes)) }
+  world.advance(0.1)
+  command = each(acts + others)
+  world.obey(command)
+  world.obey(each(Command.start(:potatoes), :start(:windy), :watch))
+  expect world.is_asking() == acts.has(command)
+    and world.is_asking() == (world.camp.seconds() > 0.0)
+}
+
+test "whatever a player does, being asked changes nothing" (deeds: Deeds) {
+  set_time_limit(5m)
+  var plain = World.watching(:potatoes)
+  plain.obey(:follow(true))
+
+  var asked = copy plain
+  for deed in deeds {
+    commands = commands_for(deed, plain.camp.hearth.layout.pieces.size)
+    asked.obey(:watch)
+    for command in commands {
+      if command != :release { asked.obey(command) }
+    }
+
+    asked.advance(0.25)
+    asked.obey(:keep_cooking)
+    for command in commands {
+      plain.obey(command)
+      asked.obey(command)
+    }
+
+    plain.advance(0.05)
+    asked.advance(0.05)
+    expect asked.camp.hearth == plain.camp.hearth and asked.camp.dish == plain.camp.dish
+    expect asked.hand.grip == plain.hand.grip and asked.pace == plain.pace
+  }
+}

@@ -44,14 +44,16 @@ const keys: List<Command<Key>> = [
 var listener = shortcuts.Listener()
 
 pub fn hear(event: KeyEvent) {
+  if session.is_asking { return }
   report = session.latest else return
   match (@listener.press(event, keys) else return) {
     :nudge(x, y) => send(:nudge(vec2(x, y)))
     :reach(x, y) => send(:reach(vec2(x, y)))
     // A key that's held down repeats, which would drop what it had just taken.
     :grab => if not event.repeat { send(:press_or_release) }
+    // So would the Escape that has just closed a dialog.
+    :drop => if not event.repeat { send(:release) }
     :bend(pull) => send(:bend(pull))
-    :drop => send(:release)
     :choose(tool) => send(:choose(tool))
     :follow => send(:follow(not report.is_following))
     :toggle(pace) => send(:set_pace(if report.pace == pace { :steady } else { pace }))
