@@ -56,6 +56,11 @@ pub type World {
   has_player_acted: Bool = false,
   asked_for: FreshStart? = none,
 }
+  // The camper never has a hand in the player's dinner, so she can't move on from it.
+  claim @cook is none or not @has_player_acted
+
+  // The question is only ever about a dinner that's under way.
+  claim @asked_for is none or (@has_player_acted and not @camp.has_sun_set())
 
 // An afternoon on which the camper does the cooking.
 pub fn World.watching(afternoon: Afternoon) -> World {
@@ -72,6 +77,23 @@ fn World.is_dinner_under_way(self) -> Bool { @has_player_acted and not @camp.has
 pub fn World.is_asking(self) -> Bool { @asked_for is not none }
 
 pub fn World.obey(edit self, command: Command) {
+  spec before = old self
+
+  // Only "Throw it away", in answer to the question, ends a dinner that's under way.
+  claim if before.is_dinner_under_way() and not (before.is_asking() and command == :throw_away) {
+    @is_dinner_under_way() and @camp.is_same_moment_as(before.camp)
+  }
+
+  // The question is put just when a fresh start would end one.
+  claim if not before.is_asking() {
+    @is_asking() == (before.is_dinner_under_way() and command is :start(_) | :watch)
+  }
+
+  // Neither the question nor "Keep cooking" changes anything else, and nor does a key in between.
+  claim if (@is_asking() and command != :release) or command == :keep_cooking {
+    identical(self, World { ..before, asked_for: @asked_for })
+  }
+
   if @camp.has_sun_set() and command is not :start(_) | :watch { return }
 
   // A finger that's lifted during the question won't be lifted again, so that has to be heard.
@@ -110,6 +132,13 @@ fn World.start_or_ask(edit self, start: FreshStart) {
 }
 
 pub fn World.advance(edit self, seconds: F32) {
+  claim if (old self).is_asking() { identical(self, old self) }
+
+  // Time ends a dinner only by bringing its sunset.
+  claim if (old self).is_dinner_under_way() {
+    @camp.afternoon == old @camp.afternoon and (@is_dinner_under_way() or @camp.has_sun_set())
+  }
+
   if @is_asking() { return }
   if @cook is not none and @stage.since_sunset > dinner_seconds {
     self = World.watching(@camp.afternoon.next())
@@ -130,6 +159,8 @@ pub fn World.advance(edit self, seconds: F32) {
 
 // A hand that's held still goes on strewing, or holding the focus where it is.
 fn World.tick(edit self) {
+  proved require not @is_asking()
+
   if @camp.has_sun_set() { return }
   if @hand.grip is :strewing | :raking | :focus { @hand.move_to(edit @camp, @hand.at) }
   if edit @cook is some(cook) { cook.tick(edit @camp) }

@@ -59,6 +59,24 @@ pub spec fn Board.keeps_solids_of(self, before: Board) -> Bool {
   every index, square in before.squares { square is not :solid(_) or @squares[index] is :solid(_) }
 }
 
+pub spec fn Board.only_adds_solids_to(self, before: Board) -> Bool {
+  every index, square in before.squares {
+    @squares[index] is :solid(_) or @squares[index] == square
+  }
+}
+
+pub spec fn Board.has_straw_of(self, before: Board) -> Bool {
+  every place: Spot {
+    if @at(place) is :straw(_) or before.at(place) is :straw(_) { @at(place) == before.at(place) }
+  }
+}
+
+pub spec fn Board.has_a_wisp_twice(self) -> Bool {
+  any a: Spot {
+    any b: Spot { a != b and @at(a) is :straw(_) and @at(a) == @at(b) }
+  }
+}
+
 pub spec fn Board.has(self, id: Int) -> Bool {
   any square in @squares { square is :solid(cell) | :straw(cell) and cell == id }
 }

@@ -49,6 +49,10 @@ pub fn Camp.have_clouds_come(self) -> Bool { @seconds() >= @weather.clouds_arriv
 
 pub fn Camp.has_sun_set(self) -> Bool { @ticks >= day_seconds * ticks_per_second }
 
+pub spec fn Camp.is_same_moment_as(self, other: Camp) -> Bool {
+  @afternoon == other.afternoon and @ticks == other.ticks
+}
+
 pub fn Camp.food(self) -> List<PieceId> {
   @hearth.layout.ids().filter(id => @hearth.layout.pieces[id].kind.is_food())
 }

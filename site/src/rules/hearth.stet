@@ -75,6 +75,15 @@ pub fn Hearth.pick_up(edit self, id: PieceId) { @layout.pick_up(id) }
 pub fn Hearth.carry_to(edit self, point: Vec2) {
   claim only_what_is_gone_is_chilled(old @heat, @heat, @layout.board)
 
+  // A wisp in a pot arrives with it, and with all its heat, unless it would land on a piece.
+  claim every place: Spot {
+    if (old @layout).carries_straw_at(place) and (old @layout).board.at(place) is :straw(id) {
+      landing = @layout.board.at(place.shifted(@layout.step_since(old @layout)))
+      landing is :solid(_)
+        or (landing == :straw(id) and @heat.cells.get(id) == (old @heat).cells.get(id))
+    }
+  }
+
   @layout.carry_to(point)
   @is_disturbed = true
   @chill_what_is_gone()

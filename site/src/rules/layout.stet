@@ -79,6 +79,9 @@ pub fn Layout.carry_to(edit self, point: Vec2) {
   proved require @is_in_order()
   claim @is_in_order()
 
+  claim has_brought_straw(old self, @board, @step_since(old self))
+  claim (old @board).has_a_wisp_twice() or not @board.has_a_wisp_twice()
+
   id = @held.first() else return
   kind = @pieces[id].kind
   corner = Spot.under(point - kind.half_size() + 0.5)
@@ -89,12 +92,53 @@ pub fn Layout.carry_to(edit self, point: Vec2) {
   @erase(group)
   from = @pieces[id].place else spot(0, 0)
   toward = spot(wanted.x - from.x, wanted.y - from.y)
-  if nearest_first.first_where(nudge => @has_room(group, toward.shifted(nudge))) is some(nudge) {
-    @shift(group, toward.shifted(nudge))
-    straw.shift(edit @board, wisps, toward.shifted(nudge))
+  nudge = nearest_first.first_where(it => @has_room(group, toward.shifted(it)))
+  if nudge is some(found) {
+    step = toward.shifted(found)
+    @shift(group, step)
+    prove are_apart(@pieces)
+    prove @step_since(old self) == step
+    prove every place: Spot {
+      if (old self).carries_straw_at(place) { wisps.has((place, (old @board).at(place))) }
+    }
+
+    straw.shift(edit @board, wisps, step)
   }
 
+  spec (unstamped, moved) = (@board, @step_since(old self))
+  prove has_brought_straw(old self, @board, moved)
+  prove (old @board).has_a_wisp_twice() or not @board.has_a_wisp_twice()
   @stamp(group)
+  prove @step_since(old self) == moved
+  proof covering_keeps_straw(old self, unstamped, @board, moved)
+}
+
+proof fn covering_keeps_straw(before: Layout, bare: Board, covered: Board, step: Spot) {
+  require covered.only_adds_solids_to(bare)
+  claim if has_brought_straw(before, bare, step) { has_brought_straw(before, covered, step) }
+  claim bare.has_a_wisp_twice() or not covered.has_a_wisp_twice()
+}
+
+// Each wisp that was in the pot is a step further on, unless a piece is there.
+spec fn has_brought_straw(before: Layout, board: Board, step: Spot) -> Bool {
+  every place: Spot {
+    if before.carries_straw_at(place) {
+      landing = board.at(place.shifted(step))
+      landing == before.board.at(place) or landing is :solid(_)
+    }
+  }
+}
+
+pub spec fn Layout.carries_straw_at(self, place: Spot) -> Bool {
+  id = @held.first() else return false
+  @board.at(place) is :straw(_) and @pieces.get(id) is some(piece) and piece.has_inside(place)
+}
+
+// How far the piece that was held has moved.
+pub spec fn Layout.step_since(self, before: Layout) -> Spot {
+  id = before.held.first() else return spot(0, 0)
+  (from, to) = (before.pieces[id].place else spot(0, 0), @pieces[id].place else spot(0, 0))
+  spot(to.x - from.x, to.y - from.y)
 }
 
 // Puts a piece back in the pack, and leaves behind whatever was in it.
@@ -150,6 +194,12 @@ fn Layout.drop(edit self, group: [PieceId], wisps: [(Spot, Square)]) -> Bool {
 
 fn Layout.straw_in(self, piece: Piece) -> List<(Spot, Square)> {
   claim every wisp in result { not @board.is_solid_at(wisp.0.x, wisp.0.y) }
+  claim every wisp in result { wisp.1 is :straw(_) and @board.at(wisp.0) == wisp.1 }
+  claim every place: Spot {
+    if @board.at(place) is :straw(_) and piece.has_inside(place) {
+      result.has((place, @board.at(place)))
+    }
+  }
 
   var wisps = List<(Spot, Square)>()
   if not piece.kind.is_pot() { return wisps }
@@ -248,6 +298,10 @@ fn Layout.shift(edit self, group: [PieceId], step: Spot) {
 
 fn Layout.erase(edit self, group: [PieceId]) {
   claim identical(@pieces, old @pieces) and @held == old @held
+  claim if every piece in @pieces { piece.is_whole_on(old @board) } {
+    @board.has_straw_of(old @board)
+  }
+
   claim if are_apart(@pieces) {
     every id, piece in @pieces {
       group.has(id) or not piece.is_whole_on(old @board) or piece.is_whole_on(@board)
@@ -265,6 +319,7 @@ fn Layout.stamp(edit self, group: [PieceId]) {
     and @held == old @held
     and @board.keeps_solids_of(old @board)
   claim every id, piece in @pieces { not group.has(id) or piece.is_whole_on(@board) }
+  claim @board.only_adds_solids_to(old @board)
 
   for done, id in group {
     invariant every earlier in group[..done] {

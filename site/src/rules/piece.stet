@@ -54,6 +54,13 @@ pub spec fn Piece.x_of(self, part: Part) -> Int { (@place?.x else 0) + part.offs
 
 pub spec fn Piece.y_of(self, part: Part) -> Int { (@place?.y else 0) + part.offset.y }
 
+pub spec fn Piece.has_inside(self, square: Spot) -> Bool {
+  @place is some(corner)
+    and corner.x <= square.x < corner.x + @kind.width
+    and corner.y <= square.y < corner.y + @kind.height
+    and @encloses(square.center())
+}
+
 pub spec fn Piece.is_apart_from(self, other: Piece) -> Bool {
   @place is none or other.place is none or every mine in @parts {
     every theirs in other.parts {

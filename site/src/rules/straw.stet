@@ -46,10 +46,54 @@ pub fn rake(edit board: Board, point: Vec2) {
 // Moves some wisps together. One that lands on a piece goes back in the bale, and so does any loose
 // wisp that one lands on.
 pub fn shift(edit board: Board, wisps: [(Spot, Square)], step: Spot) {
+  proved require every wisp in wisps { wisp.1 is :straw(_) and board.at(wisp.0) == wisp.1 }
+  claim board.keeps_solids_of(old board)
+  claim every wisp in wisps {
+    board.at(wisp.0.shifted(step)) is :solid(_) or board.at(wisp.0.shifted(step)) == wisp.1
+  }
+
+  claim (old board).has_a_wisp_twice() or not board.has_a_wisp_twice()
+
   for (place, _) in wisps { board.set(place, :air) }
   for (place, wisp) in wisps {
     if board.at(place.shifted(step)) is not :solid(_) { board.set(place.shifted(step), wisp) }
   }
+
+  proof shifting_copies_no_wisp(old board, board, wisps, step)
+}
+
+proof fn shifting_copies_no_wisp(before: Board, after: Board, wisps: [(Spot, Square)], step: Spot) {
+  require every wisp in wisps { before.at(wisp.0) == wisp.1 }
+
+  require every place: Spot {
+    if after.at(place) is :straw(_) {
+      (any wisp in wisps { wisp.0.shifted(step) == place and wisp.1 == after.at(place) })
+        or (after.at(place) == before.at(place) and every wisp in wisps { wisp.0 != place })
+    }
+  }
+
+  claim before.has_a_wisp_twice() or not after.has_a_wisp_twice()
+
+  prove every a: Spot {
+    every b: Spot {
+      a == b
+        or after.at(a) is not :straw(_)
+        or after.at(a) != after.at(b)
+        or before.has_a_wisp_twice()
+    }
+  } by {
+    if a != b and after.at(a) is :straw(_) and after.at(a) == after.at(b) {
+      (from_a, from_b) = (origin_of(a, after, wisps, step), origin_of(b, after, wisps, step))
+      prove from_a != from_b
+        and before.at(from_a) == after.at(a)
+        and before.at(from_b) == after.at(b)
+    }
+  }
+}
+
+spec fn origin_of(place: Spot, after: Board, wisps: [(Spot, Square)], step: Spot) -> Spot {
+  landed = wisps.first_where(wisp => wisp.0.shifted(step) == place and wisp.1 == after.at(place))
+  if landed is some(wisp) { wisp.0 } else { place }
 }
 
 fn handful_at(point: Vec2) -> List<Spot> {
