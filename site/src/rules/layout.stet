@@ -92,22 +92,16 @@ pub fn Layout.carry_to(edit self, point: Vec2) {
   @erase(group)
   from = @pieces[id].place else spot(0, 0)
   toward = spot(wanted.x - from.x, wanted.y - from.y)
-  nudge = nearest_first.first_where(it => @has_room(group, toward.shifted(it)))
-  if nudge is some(found) {
-    step = toward.shifted(found)
+  if nearest_first.first_where(nudge => @has_room(group, toward.shifted(nudge))) is some(nudge) {
+    step = toward.shifted(nudge)
     @shift(group, step)
     prove are_apart(@pieces)
     prove @step_since(old self) == step
-    prove every place: Spot {
-      if (old self).carries_straw_at(place) { wisps.has((place, (old @board).at(place))) }
-    }
-
     straw.shift(edit @board, wisps, step)
   }
 
   spec (unstamped, moved) = (@board, @step_since(old self))
   prove has_brought_straw(old self, @board, moved)
-  prove (old @board).has_a_wisp_twice() or not @board.has_a_wisp_twice()
   @stamp(group)
   prove @step_since(old self) == moved
   proof covering_keeps_straw(old self, unstamped, @board, moved)
@@ -327,12 +321,7 @@ fn Layout.stamp(edit self, group: [PieceId]) {
     }
 
     corner = @pieces[id].place else continue
-    spec before = @board
-    for part in @pieces[id].parts {
-      invariant @board.keeps_solids_of(before)
-
-      @board.set(corner.shifted(part.offset), :solid(part.cell))
-    }
+    for part in @pieces[id].parts { @board.set(corner.shifted(part.offset), :solid(part.cell)) }
   }
 }
 

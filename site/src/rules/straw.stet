@@ -81,19 +81,7 @@ proof fn shifting_copies_no_wisp(before: Board, after: Board, wisps: [(Spot, Squ
         or after.at(a) != after.at(b)
         or before.has_a_wisp_twice()
     }
-  } by {
-    if a != b and after.at(a) is :straw(_) and after.at(a) == after.at(b) {
-      (from_a, from_b) = (origin_of(a, after, wisps, step), origin_of(b, after, wisps, step))
-      prove from_a != from_b
-        and before.at(from_a) == after.at(a)
-        and before.at(from_b) == after.at(b)
-    }
   }
-}
-
-spec fn origin_of(place: Spot, after: Board, wisps: [(Spot, Square)], step: Spot) -> Spot {
-  landed = wisps.first_where(wisp => wisp.0.shifted(step) == place and wisp.1 == after.at(place))
-  if landed is some(wisp) { wisp.0 } else { place }
 }
 
 fn handful_at(point: Vec2) -> List<Spot> {
