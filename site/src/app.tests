@@ -105,6 +105,28 @@ test "straw is strewn where the pointer is held, and raked away again" {
   expect is_grass(color(tab, 117.0, 46.0))
 }
 
+test "a pot that's dragged arrives with its straw, and leaves none where it was" {
+  set_time_limit(10m)
+  tab = open_camp()
+  for button in ["Pause", "Big pot"] { tab.click(button) }
+  drag(tab, (56.0, 10.0), (56.0, 40.0))
+  tab.click("Straw")
+  drag(tab, (48.0, 42.0), (48.0, 42.0))
+  tab.click("Hand")
+  drag(tab, (66.0, 40.0), (116.0, 20.0))
+  look(tab)
+  (straw, hollow) = (color(tab, 98.0, 22.0), color(tab, 114.0, 22.0))
+  expect straw.r > straw.g > straw.b + 20 and brightness(hollow) < 70
+
+  point_at(tab, 98.0, 22.0)
+  wait(250ms)
+  expect tab.texts(css(".probe")) == ["Straw, 20 °C"]
+
+  point_at(tab, 48.0, 42.0)
+  wait(250ms)
+  expect tab.count(css(".probe")) == 0
+}
+
 test "a press in the open air sends the beam there, and marks it with a ring" {
   set_time_limit(10m)
   tab = open_camp()
