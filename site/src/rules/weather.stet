@@ -1,11 +1,13 @@
 // The sun's path, and the clouds that get in its way. Times are in seconds of play.
 import shading { Vec2, direction, saturate, smoothstep }
+import ./hearth { ticks_per_second }
 import ./material { Percent }
 
 // The afternoon runs from two o'clock until the sun sets at seven.
 pub const day_seconds = 200
 const first_hour = 14
 const seconds_per_hour = 40
+pub const ticks_per_minute = ticks_per_second * seconds_per_hour / 60
 
 const first_elevation: F32 = 0.92
 
@@ -34,6 +36,8 @@ pub fn progress(seconds: F32) -> F32 { saturate(seconds / F32(day_seconds)) }
 
 // The time on the camper's watch, as in "4:05 pm".
 pub fn clock_text(seconds: F32) -> Text {
-  minutes = (seconds * 60.0 / F32(seconds_per_hour)).to_int_clamped(0, 600)
+  // A tick's time in seconds can fall just short of its minute, so this goes by the nearest tick.
+  ticks = (seconds * F32(ticks_per_second)).round().to_int_clamped(0, 600 * ticks_per_minute)
+  minutes = ticks / ticks_per_minute
   "{first_hour - 12 + minutes / 60}:{(minutes % 60).zero_pad(2)} pm"
 }

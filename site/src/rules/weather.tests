@@ -14,3 +14,9 @@ test "the sun sinks to the horizon on the right" {
 expect clock_text(0.0) == "2:00 pm"
 expect clock_text(124.0) == "5:06 pm"
 expect clock_text(200.0) == "7:00 pm"
+
+test "each minute begins on its own tick, and not on the next" {
+  for tick in 0..=6000 {
+    expect clock_text(F32(tick) / 30.0) == "{2 + tick / 1200}:{(tick / 20 % 60).zero_pad(2)} pm"
+  }
+}
