@@ -3,6 +3,7 @@ import browser
 import shading { Vec2 }
 import ./art/picture
 import ./art/stage { Stage }
+import ./marks { Mark, ticks_per_mark }
 import ./rules/afternoon { Afternoon }
 import ./rules/camp { Camp }
 import ./rules/cook { Cook }
@@ -48,6 +49,7 @@ data FreshStart { afternoon: Afternoon, is_watched: Bool }
 // player agrees to throw it away.
 pub type World {
   pub readonly camp: Camp,
+  pub readonly marks: List<Mark>,
   pub readonly hand: Hand = Hand.new(),
   pub readonly cook: Cook? = none,
   pub readonly stage: Stage = Stage.new(),
@@ -62,13 +64,18 @@ pub type World {
   // The question is only ever about a dinner that's under way.
   claim @asked_for is none or (@has_player_acted and not @camp.has_sun_set())
 
+pub fn World.new(afternoon: Afternoon) -> World {
+  camp = Camp.new(afternoon)
+  World { camp, marks: [Mark { camp, stage: Stage.new(), cooks_hand: none }] }
+}
+
 // An afternoon on which the camper does the cooking.
 pub fn World.watching(afternoon: Afternoon) -> World {
-  World { camp: Camp.new(afternoon), cook: Cook.new(recipe_for(afternoon)) }
+  World { ..World.new(afternoon), cook: Cook.new(recipe_for(afternoon)) }
 }
 
 fn FreshStart.world(self) -> World {
-  if @is_watched { World.watching(@afternoon) } else { World { camp: Camp.new(@afternoon) } }
+  if @is_watched { World.watching(@afternoon) } else { World.new(@afternoon) }
 }
 
 fn World.is_dinner_under_way(self) -> Bool { @has_player_acted and not @camp.has_sun_set() }
@@ -165,9 +172,15 @@ fn World.tick(edit self) {
   if @hand.grip is :strewing | :raking | :focus { @hand.move_to(edit @camp, @hand.at) }
   if edit @cook is some(cook) { cook.tick(edit @camp) }
   @camp.tick()
+  if @camp.ticks % ticks_per_mark == 0 and not @camp.has_sun_set() {
+    @marks.push(Mark { camp: @camp, stage: @stage, cooks_hand: @cooks_hand() })
+  }
+}
+
+fn World.cooks_hand(self) -> Vec2? {
+  if @cook is some(cook) and cook.is_busy() { cook.hand.at } else { none }
 }
 
 pub fn World.draw(self, canvas: HTMLCanvasElement, shows_heat: Bool) {
-  cooks_hand = if @cook is some(cook) and cook.is_busy() { some(cook.hand.at) } else { none }
-  picture.draw(canvas, @camp, @hand, cooks_hand, @stage, shows_heat)
+  picture.draw(canvas, @camp, @hand, @cooks_hand(), @stage, shows_heat)
 }

@@ -171,7 +171,7 @@ test "the camper lets go of what she's carrying when the player takes over, and 
 }
 
 test "a hand that's held still goes on strewing" {
-  var world = World { camp: Camp.new(:potatoes) }
+  var world = World.new(:potatoes)
   for command in [Command.choose(:straw), :point(vec2(20.0, 10.0)), :press] { world.obey(command) }
   handful = straw.strewn(world.camp.hearth.layout.board).size
   play_for(edit world, 1)
@@ -183,7 +183,7 @@ test "each afternoon leads to the next, and the last to the first" {
 }
 
 test "while the clock is paused no heat moves, but the beam shows what's now in its way" {
-  var world = World { camp: Camp.new(:potatoes) }
+  var world = World.new(:potatoes)
   play_for(edit world, 2)
   world.obey(:set_pace(:paused))
   before = copy world.camp.hearth.heat
@@ -197,7 +197,7 @@ test "while the clock is paused no heat moves, but the beam shows what's now in 
 }
 
 test "a hot slab that's packed and fetched again during a pause has lost its heat" {
-  var world = World { camp: Camp.new(:potatoes) }
+  var world = World.new(:potatoes)
   play_for(edit world, 10)
   world.obey(:set_pace(:paused))
   expect world.camp.hearth.celsius_of(slab) > 40
@@ -242,7 +242,7 @@ test "whatever a player does, extra frames and pauses change nothing in the camp
 }
 
 test "a potato that's held in the beam gets the same heat at any frame rate" {
-  var slow = World { camp: Camp.new(:potatoes) }
+  var slow = World.new(:potatoes)
   for command in [Command.fetch(first_potato), :point(vec2(40.0, 46.0))] { slow.obey(command) }
 
   var fast = copy slow
@@ -254,7 +254,7 @@ test "a potato that's held in the beam gets the same heat at any frame rate" {
 }
 
 test "after sunset the dinner can't be touched, and starting again starts cold" {
-  var world = World { camp: Camp.new(:early_front) }
+  var world = World.new(:early_front)
   world.advance(201.0)
   at_sunset = copy world.camp.hearth
   drag(edit world, vec2(89.0, 55.0), vec2(20.0, 20.0))

@@ -20,8 +20,8 @@ pub type Camp {
   pub readonly is_following: Bool = false,
   pub readonly dish_rays: List<Ray> = [],
   pub readonly sky_rays: List<Ray> = [],
+  pub readonly ticks: Size = 0,
   target: Vec2,
-  ticks: Int = 0,
 }
   // Nothing that a hand does brings in heat.
   claim every pub method except [tick] { @hearth.heat.absorbed == old @hearth.heat.absorbed }

@@ -1,0 +1,11 @@
+// The camp as it was at every five minutes of the afternoon.
+import shading { Vec2 }
+import ./art/stage { Stage }
+import ./rules/camp { Camp }
+import ./rules/weather { ticks_per_minute }
+
+pub const ticks_per_mark = 5 * ticks_per_minute
+
+// The whole camp is kept, and not a way to work it out again, so any mark can be shown at once.
+// `stage` and `cooks_hand` are the rest of its picture.
+pub data Mark { camp: Camp, stage: Stage, cooks_hand: Vec2? }
