@@ -1,3 +1,4 @@
+import shading { vec2 }
 import ./rules/cook { Cook }
 import ./rules/recipes { recipe_for }
 import ./rules/weather { clock_text }
@@ -56,4 +57,113 @@ test "a fresh start forgets the marks" {
 
   world.obey(each(Command.start(:potatoes), :start(:windy), :watch))
   expect world.marks.size == 1 and is_same(world.marks[0].camp, Camp.new(world.camp.afternoon))
+}
+
+const first_potato = 6
+
+pub fn obey_all(edit world: World, commands: [Command]) {
+  for command in commands { world.obey(command) }
+}
+
+// The time that's shown after a command.
+fn after(edit world: World, command: Command) -> Text {
+  world.obey(command)
+  clock_text(world.marks[world.looking_at else return "now"].camp.seconds())
+}
+
+test "Z goes back from the latest mark to the first, and X forward to now" {
+  var world = World.watching(:potatoes)
+  play_until(edit world, each("2:10 pm", "2:14 pm"))
+  expect after(edit world, :look_forward) == "now"
+  for time in ["2:10 pm", "2:05 pm", "2:00 pm", "2:00 pm"] {
+    expect after(edit world, :look_back) == time
+  }
+
+  for time in ["2:05 pm", "2:10 pm", "now", "now"] {
+    expect after(edit world, :look_forward) == time
+  }
+}
+
+test "the bar shows the nearest mark that there is, and now for anywhere past the present" {
+  var world = World.watching(:potatoes)
+  play_until(edit world, "2:14 pm")
+  for (tick, time) in [
+    (-900, "2:00 pm"),
+    (49, "2:00 pm"),
+    (51, "2:05 pm"),
+    (149, "2:05 pm"),
+    (280, "2:10 pm"),
+    (281, "now"),
+  ] {
+    expect after(edit world, :look_near(tick)) == time
+  }
+}
+
+test "the camper waits for a look after her sunset, and then goes on to the next afternoon" {
+  var world = World.watching(:early_front)
+  world.advance(200.1)
+  world.advance(10.0)
+  expect after(edit world, :look_back) == "6:55 pm"
+  for _ in 0..60 { world.advance(1.0) }
+  expect after(edit world, :escape) == "now"
+  for _ in 0..8 { world.advance(1.0) }
+  expect world.camp.has_sun_set()
+
+  for _ in 0..2 { world.advance(1.0) }
+  expect world.camp.afternoon == :potatoes and world.cook is not none
+}
+
+test "a dinner with a look in the middle comes out the same, and the keys keep their potato" {
+  set_time_limit(5m)
+  var plain = World.new(:potatoes)
+  obey_all(edit plain, [:set_pace(:hurried), :reach(vec2(21.0, 44.0))])
+  play_until(edit plain, "3:02 pm")
+  obey_all(edit plain, [:press_or_release, :nudge(vec2(-50.0, -10.0))])
+
+  var looker = copy plain
+  looker.obey(:look_back)
+  expect after(edit looker, :look_back) == "2:55 pm"
+  obey_all(edit looker, [:point(vec2(56.0, 56.0)), :press, :point(vec2(20.0, 70.0)), :release])
+  obey_all(edit looker, [:press_or_release, :follow(true), :set_pace(:paused), :bend(0.2)])
+  looker.advance(10.0)
+
+  // This drag begins on the past, and ends after the return.
+  obey_all(edit looker, [:press, :escape, :release])
+  expect looker.pace == :hurried and looker.camp.hearth.layout.held == [first_potato]
+
+  plain.advance(50.0)
+  looker.advance(50.0)
+  expect looker.camp.has_sun_set() and is_same(looker.camp, plain.camp)
+}
+
+test "a drag that began in the present ends when the pointer is lifted, where it was left" {
+  var plain = World.new(:potatoes)
+  obey_all(edit plain, [:point(vec2(56.0, 56.0)), :press, :point(vec2(56.0, 20.0))])
+
+  var looker = copy plain
+  plain.obey(:release)
+  obey_all(edit looker, [:look_back, :point(vec2(20.0, 70.0)), :release])
+  expect looker.is_looking_back() and looker.hand.grip == :empty
+  expect is_same(looker.camp, plain.camp)
+}
+
+test "a fresh start acts or asks during a look as it would now, and either way the look ends" {
+  var world = World.watching(:potatoes)
+  is_under_way = each(false, true)
+  play_until(edit world, "2:06 pm")
+  if is_under_way { world.obey(:follow(true)) }
+  obey_all(edit world, [:look_back, each(Command.start(:potatoes), :start(:windy), :watch)])
+  expect world.is_asking() == is_under_way
+  if not is_under_way {
+    expect world.camp.ticks == 0 and not world.is_looking_back()
+    return
+  }
+
+  for key in [Command.look_back, :look_forward, :escape] {
+    expect after(edit world, key) == "2:05 pm"
+  }
+
+  answer = each(Command.keep_cooking, :throw_away)
+  expect after(edit world, answer) == "now"
+  expect world.camp.ticks == if answer == :keep_cooking { 120 } else { 0 }
 }

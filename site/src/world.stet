@@ -23,11 +23,12 @@ pub table Pace | label: Str | speed: F32 {
   hurried      | "Hurry"    | 4.0
 }
 
-// Points are in the board's units.
+// Points are in the board's units. `escape` returns to now, or else lets go.
 pub type Command =
   | point(Vec2)
   | press
   | release
+  | escape
   | reach(Vec2)
   | press_or_release
   | nudge(Vec2)
@@ -38,6 +39,10 @@ pub type Command =
   | set_pace(Pace)
   | start(Afternoon)
   | watch
+  | look_back
+  | look_forward
+  | look_near(tick: Int)
+  | back_to_now
   | keep_cooking
   | throw_away
 
@@ -46,7 +51,8 @@ data FreshStart { afternoon: Afternoon, is_watched: Bool }
 
 // `cook` is the camper, for as long as she's doing the cooking. `owed` is the time that has passed
 // and hasn't yet been made into ticks. `asked_for` is what will take this dinner's place, if the
-// player agrees to throw it away.
+// player agrees to throw it away. `looking_at` is the mark that's shown in place of the present.
+// `is_press_ignored` is whether the pointer is down, and went down on the past.
 pub type World {
   pub readonly camp: Camp,
   pub readonly marks: List<Mark>,
@@ -54,6 +60,8 @@ pub type World {
   pub readonly cook: Cook? = none,
   pub readonly stage: Stage = Stage.new(),
   pub readonly pace: Pace = :steady,
+  pub readonly looking_at: Size? = none,
+  is_press_ignored: Bool = false,
   owed: F32 = 0.0,
   has_player_acted: Bool = false,
   asked_for: FreshStart? = none,
@@ -83,6 +91,8 @@ fn World.is_dinner_under_way(self) -> Bool { @has_player_acted and not @camp.has
 // Whether the player has still to say if this dinner should be thrown away.
 pub fn World.is_asking(self) -> Bool { @asked_for is not none }
 
+pub fn World.is_looking_back(self) -> Bool { @looking_at is not none }
+
 pub fn World.obey(edit self, command: Command) {
   spec before = old self
 
@@ -96,15 +106,44 @@ pub fn World.obey(edit self, command: Command) {
     @is_asking() == (before.is_dinner_under_way() and command is :start(_) | :watch)
   }
 
-  // Neither the question nor "Keep cooking" changes anything else, and nor does a key in between.
-  claim if (@is_asking() and command != :release) or command == :keep_cooking {
+  // The question changes nothing else, and nor does a key while it's open.
+  claim if @is_asking() and command != :release {
     identical(self, World { ..before, asked_for: @asked_for })
   }
 
-  if @camp.has_sun_set() and command is not :start(_) | :watch { return }
+  // "Keep cooking" only closes it, and returns to now.
+  claim if command == :keep_cooking {
+    looking_at = if before.is_asking() { none } else { before.looking_at }
+    identical(self, World { ..before, asked_for: none, looking_at })
+  }
 
   // A finger that's lifted during the question won't be lifted again, so that has to be heard.
   if @is_asking() and command is not :keep_cooking | :throw_away | :release { return }
+
+  match command {
+    :start(afternoon) => @start_or_ask(FreshStart { afternoon, is_watched: false })
+    :watch => @start_or_ask(FreshStart { afternoon: @camp.afternoon, is_watched: true })
+    :keep_cooking => if @asked_for.take() is not none { @looking_at = none }
+    :throw_away => if @asked_for is some(start) { self = start.world() }
+    :look_back => @looking_at = max((@looking_at else @marks.size) - 1, 0)
+    :look_forward => if @looking_at is some(mark) {
+      @looking_at = if mark + 1 < @marks.size { mark + 1 } else { none }
+    }
+    :look_near(tick) => @looking_at = @mark_near(tick)
+    :back_to_now => @looking_at = none
+    :escape if @is_looking_back() => @looking_at = none
+
+    // A drag across the past mustn't drop what the keys are holding, but one that began in the
+    // present has to end.
+    :press if @is_looking_back() => @is_press_ignored = true
+    :release if @is_press_ignored => @is_press_ignored = false
+    else => if command == :release or not @is_looking_back() { @play(command) }
+  }
+}
+
+// Does something in the present.
+fn World.play(edit self, command: Command) {
+  if @camp.has_sun_set() { return }
 
   // The camper steps aside as soon as the player does anything to the camp.
   if command is :press | :press_or_release | :nudge(_) | :bend(_) | :fetch(_) | :follow(_) {
@@ -113,16 +152,12 @@ pub fn World.obey(edit self, command: Command) {
   }
 
   match command {
-    :start(afternoon) => @start_or_ask(FreshStart { afternoon, is_watched: false })
-    :watch => @start_or_ask(FreshStart { afternoon: @camp.afternoon, is_watched: true })
-    :keep_cooking => @asked_for = none
-    :throw_away => if @asked_for is some(start) { self = start.world() }
     :point(at) => {
       @hand.is_keyed = false
       @hand.move_to(edit @camp, at)
     }
     :press => @hand.press(edit @camp)
-    :release => @hand.release(edit @camp)
+    :release | :escape => @hand.release(edit @camp)
     :reach(by) => @hand.reach(edit @camp, by)
     :press_or_release => @hand.press_or_release(edit @camp)
     :nudge(by) => @hand.nudge(edit @camp, by)
@@ -131,7 +166,14 @@ pub fn World.obey(edit self, command: Command) {
     :fetch(id) => @hand.fetch(edit @camp, id)
     :set_pace(pace) => @pace = pace
     :follow(is_following) => @camp.set_following(is_following)
+    else => {}
   }
+}
+
+// This is none for any time that's past the present.
+fn World.mark_near(self, tick: Int) -> Size? {
+  if tick > @camp.ticks { return none }
+  ((tick + ticks_per_mark / 2) / ticks_per_mark).clamp(0, @marks.size - 1)
 }
 
 fn World.start_or_ask(edit self, start: FreshStart) {
@@ -139,14 +181,14 @@ fn World.start_or_ask(edit self, start: FreshStart) {
 }
 
 pub fn World.advance(edit self, seconds: F32) {
-  claim if (old self).is_asking() { identical(self, old self) }
+  claim if (old self).is_asking() or (old self).is_looking_back() { identical(self, old self) }
 
   // Time ends a dinner only by bringing its sunset.
   claim if (old self).is_dinner_under_way() {
     @camp.afternoon == old @camp.afternoon and (@is_dinner_under_way() or @camp.has_sun_set())
   }
 
-  if @is_asking() { return }
+  if @is_asking() or @is_looking_back() { return }
   if @cook is not none and @stage.since_sunset > dinner_seconds {
     self = World.watching(@camp.afternoon.next())
   }

@@ -279,8 +279,13 @@ test "each act on the camp puts a dinner under way, and nothing else does" {
     :point(vec2(89.0, 55.0)),
     :reach(vec2(1.0, 0.0)),
     :release,
+    :escape,
     :choose(:straw),
     :set_pace(:hurried),
+    :look_back,
+    :look_forward,
+    :look_near(0),
+    :back_to_now,
     :keep_cooking,
     :throw_away,
   ]
@@ -319,5 +324,36 @@ test "whatever a player does, being asked changes nothing" (deeds: Deeds) {
     asked.advance(0.05)
     expect asked.camp.hearth == plain.camp.hearth and asked.camp.dish == plain.camp.dish
     expect asked.hand.grip == plain.hand.grip and asked.pace == plain.pace
+  }
+}
+
+test "whatever a player does, and tries to do to the past, looking back changes nothing" (
+  deeds: Deeds,
+  way_back: u8,
+) {
+  set_time_limit(5m)
+  var plain = World.watching(:potatoes)
+  plain.advance(3.2)  // The next mark comes in the middle of the deeds.
+
+  var looker = copy plain
+  for deed in deeds {
+    commands = commands_for(deed, plain.camp.hearth.layout.pieces.size)
+    looker.obey(:look_back)
+    for command in commands + [:press_or_release, :nudge(vec2(2.0, 0.0)), :follow(true)] {
+      if command != :release { looker.obey(command) }
+    }
+
+    drag(edit looker, vec2(89.0, 55.0), vec2(20.0, 70.0))
+    looker.advance(0.25)
+    looker.obey([Command.escape, :back_to_now, :look_forward, :look_near(6000)][Int(way_back) % 4])
+    for command in commands {
+      plain.obey(command)
+      looker.obey(command)
+    }
+
+    plain.advance(0.05)
+    looker.advance(0.05)
+    expect looker.camp.hearth == plain.camp.hearth and looker.camp.dish == plain.camp.dish
+    expect (looker.hand, looker.cook, looker.pace) == (plain.hand, plain.cook, plain.pace)
   }
 }
