@@ -8,6 +8,7 @@
   --cream: #fbf0dc;
   --faint: #cdbba2;
   --gold: #ffc14d;
+  --past: #ffdca0;
   --panel: rgb(24 18 20 / 0.72);
 }
 
@@ -65,7 +66,8 @@ main > aside { inset: 10px 12px auto auto; display: grid; gap: 7px; width: 290px
 .sunlight b { font-weight: normal; color: var(--gold); }
 .sunlight em { font-style: normal; color: #a9c2e2; }
 
-.timeline { display: flex; gap: 10px; align-items: center; width: min(100%, 760px); }
+.timeline { display: flex; gap: 10px; align-items: center; width: min(100%, 900px); white-space: nowrap; }
+.pace { flex: none; width: 132px; }
 .timeline button { min-height: 26px; padding-block: 0; }
 .timeline button[aria-pressed="true"] { color: var(--gold); }
 .clock { width: 4em; white-space: nowrap; }
@@ -73,6 +75,10 @@ main > aside { inset: 10px 12px auto auto; display: grid; gap: 7px; width: 290px
 .forecast i { position: absolute; height: 100%; background: #76809a; }
 .forecast .front { right: 0; border-radius: 0 4px 4px 0; background: linear-gradient(90deg, #76809a, #5a4674 70%, #c2583c); }
 .forecast .now { position: absolute; top: -4px; width: 16px; height: 16px; margin-left: -8px; border: 2px solid #2a1a08; border-radius: 50%; background: var(--cream); }
+
+/* The past has a border, like an old photograph. */
+.past canvas { cursor: default; outline: 5px solid var(--past); outline-offset: -5px; }
+.past :is(.words, .clock) { color: var(--past); }
 
 .legend { display: flex; justify-content: space-between; padding-top: 11px; background: linear-gradient(90deg, #25306e, #8428a0, #e23c48, #ffa01e, #fff8d8) top / 100% 9px no-repeat; }
 .probe { position: fixed; translate: -80% -190%; padding: 2px 8px; border-radius: 10px; background: var(--panel); font-size: 12px; white-space: nowrap; pointer-events: none; }

@@ -6,6 +6,7 @@ import ./art/scene { view_for }
 import ./panels/gauges { Gauges }
 import ./panels/header { Header }
 import ./panels/keys
+import ./panels/past { Past }
 import ./panels/question { Question }
 import ./panels/timeline { Timeline }
 import ./panels/toolbar { Toolbar }
@@ -14,19 +15,21 @@ import ./rules/hand { Grip }
 import ./session { send }
 
 view Page() {
-  <main class="dark" on.keydown={keys.hear(event)}>
+  <main class="dark" class.past={session.latest?.is_looking_back else false} on.keydown={keys.hear(event)}>
     <Picture/>
     if session.latest is some(report) {
       <Header report={report}/>
       <Gauges report={report}/>
       <footer>
-        if report.opened is some(opened) {
+        if report.is_looking_back {
+          <Past report={report}/>
+        } else if report.opened is some(opened) {
           <Verdicts report={report} opened={opened}/>
         } else {
           <p class="words" role="status">{report.words}</p>
           <Toolbar report={report}/>
-          <Timeline report={report}/>
         }
+        <Timeline report={report}/>
       </footer>
     }
     if session.has_gpu == false {
@@ -43,6 +46,11 @@ view Picture() {
   var pressing: Int? = none
   var hovering: PointerEvent? = none
 
+  fn point(event: PointerEvent) {
+    @hovering = event
+    session.point_at(point_of(event))
+  }
+
   fn let_go(event: PointerEvent) {
     if @pressing != event.id { return }
     @pressing = none
@@ -57,15 +65,17 @@ view Picture() {
     on.pointerdown={
       if event.button != 0 or @pressing is not none { return }
       @pressing = event.id
-      send(:point(point_of(event)))
+      point(event)
       send(:press)
     }
     on.pointermove={
       if (@pressing else event.id) != event.id { return }
-      @hovering = event
-      send(:point(point_of(event)))
+      point(event)
     }
-    on.pointerleave={@hovering = none}
+    on.pointerleave={
+      @hovering = none
+      session.point_at(none)
+    }
     on.pointerup={let_go(event)}
     on.pointercancel={let_go(event)}
   ></canvas>

@@ -25,6 +25,20 @@ pub fn open_camp() -> BrowserTab {
   tab
 }
 
+// The page acts on a press at its next frame.
+pub fn click(tab: BrowserTab, target: Str) {
+  tab.click(target)
+  wait(250ms)
+}
+
+pub fn press(tab: BrowserTab, keys: [Str]) {
+  for key in keys { tab.press(key) }
+  wait(250ms)
+}
+
+// A dialog hides the rest of the page from roles and labels, so this goes by CSS.
+pub fn clock(tab: BrowserTab) -> Text { tab.texts(css(".clock"))[0] }
+
 pub fn choose_afternoon(tab: BrowserTab, title: Str) {
   tab.click(css(".afternoon"))
   tab.click(css(".afternoons button", text: title))

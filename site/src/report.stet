@@ -12,7 +12,8 @@ import ./world { Pace, World }
 
 // `is_unpacked` has an entry for each piece of gear. `opened` is how many pieces of dinner have
 // been sliced open, or none before sunset. `keyed_hand` is where the keys have put the hand, from
-// (0, 0) at the top left of the window to (1, 1).
+// (0, 0) at the top left of the window to (1, 1). `probe`, `seconds`, `account`, `dinner` and
+// `opened` are of the camp that's shown, and the rest are always of the present.
 pub data Report {
   afternoon: Afternoon,
   tool: Tool,
@@ -24,14 +25,22 @@ pub data Report {
   probe: Text?,
   keyed_hand: Vec2?,
   pace: Pace,
+  is_looking_back: Bool,
+  present_seconds: F32,
   seconds: F32,
   account: Account,
   dinner: List<Serving>,
   opened: Size?,
 }
 
-pub fn Report.of(world: World, window: Vec2) -> Report {
-  (camp, camera) = (world.camp, view_for(window))
+// `pointer` is where that is in the board's units, if it's over the picture.
+pub fn Report.of(world: World, window: Vec2, pointer: Vec2?) -> Report {
+  (camp, shown, camera) = (world.camp, world.camp_shown(), view_for(window))
+
+  // During a look the hand stays where it was, so the pointer reads cells without it.
+  is_keyed = world.hand.is_keyed and (pointer is none or not world.is_looking_back())
+  probed = if is_keyed { some(world.hand.at) } else { pointer }
+  can_probe = world.is_looking_back() or (world.hand.grip == :empty and not camp.has_sun_set())
   Report {
     afternoon: camp.afternoon,
     tool: world.hand.tool,
@@ -40,25 +49,23 @@ pub fn Report.of(world: World, window: Vec2) -> Report {
     is_following: camp.is_following,
     is_camper_cooking: world.cook is not none,
     words: world.cook?.words else advice_for(camp, world.hand).words,
-    probe: if world.hand.grip == :empty and not camp.has_sun_set() {
-      probe.describe(camp.hearth, world.hand.at)
-    } else {
-      none
-    },
-    keyed_hand: if world.hand.is_keyed {
+    probe: if can_probe and probed is some(at) { probe.describe(shown.hearth, at) } else { none },
+    keyed_hand: if is_keyed {
       (world.hand.at - camera.top_left) / camera.size
     } else {
       none
     },
     pace: world.pace,
-    seconds: camp.seconds(),
-    account: Account.of(camp.hearth.heat),
-    dinner: camp.dinner(),
+    is_looking_back: world.is_looking_back(),
+    present_seconds: camp.seconds(),
+    seconds: shown.seconds(),
+    account: Account.of(shown.hearth.heat),
+    dinner: shown.dinner(),
     opened: count_opened(world),
   }
 }
 
 fn count_opened(world: World) -> Size? {
-  if not world.camp.has_sun_set() { return none }
+  if not world.camp_shown().has_sun_set() { return none }
   dinner.portions(world.camp, world.stage.since_sunset).count(portion => portion.open > 0.5)
 }

@@ -93,6 +93,10 @@ pub fn World.is_asking(self) -> Bool { @asked_for is not none }
 
 pub fn World.is_looking_back(self) -> Bool { @looking_at is not none }
 
+pub fn World.camp_shown(self) -> read Camp {
+  if @looking_at is some(mark) { @marks[mark].camp } else { @camp }
+}
+
 pub fn World.obey(edit self, command: Command) {
   spec before = old self
 
@@ -224,5 +228,12 @@ fn World.cooks_hand(self) -> Vec2? {
 }
 
 pub fn World.draw(self, canvas: HTMLCanvasElement, shows_heat: Bool) {
-  picture.draw(canvas, @camp, @hand, @cooks_hand(), @stage, shows_heat)
+  if @looking_at is some(number) {
+    mark = @marks[number]
+    var hand = @hand.emptied()
+    hand.tool = :hand  // There's no brush to show, where nothing can be strewn or raked.
+    picture.draw(canvas, mark.camp, hand, mark.cooks_hand, mark.stage, shows_heat)
+  } else {
+    picture.draw(canvas, @camp, @hand, @cooks_hand(), @stage, shows_heat)
+  }
 }

@@ -11,10 +11,12 @@ type Key =
   | reach(x: F32, y: F32)
   | grab
   | bend(F32)
-  | drop
+  | escape
   | choose(Tool)
   | follow
   | toggle(Pace)
+  | look_back
+  | look_forward
   | heat
   | help
 
@@ -30,13 +32,15 @@ const keys: List<Command<Key>> = [
   Command { id: :grab, label: "Grab, strew or rake, or stop", keys: "g" },
   Command { id: :bend(0.2), label: "Bend the dish", keys: "]" },
   Command { id: :bend(-0.2), label: "Flatten the dish", keys: "[" },
-  Command { id: :drop, label: "Let go", keys: "escape" },
+  Command { id: :escape, label: "Let go, or go back to now", keys: "escape" },
   Command { id: :choose(:hand), label: "Hand", keys: "1" },
   Command { id: :choose(:straw), label: "Straw", keys: "2" },
   Command { id: :choose(:rake), label: "Rake", keys: "3" },
   Command { id: :follow, label: "Follow the sun", keys: "f" },
   Command { id: :toggle(:paused), label: "Pause", keys: "p" },
   Command { id: :toggle(:hurried), label: "Hurry", keys: "." },
+  Command { id: :look_back, label: "Look back", keys: "z" },
+  Command { id: :look_forward, label: "Step forward", keys: "x" },
   Command { id: :heat, label: "Heat view", keys: "h" },
   Command { id: :help, label: "How to cook", keys: "?" },
 ]
@@ -52,11 +56,13 @@ pub fn hear(event: KeyEvent) {
     // A key that's held down repeats, which would drop what it had just taken.
     :grab => if not event.repeat { send(:press_or_release) }
     // So would the Escape that has just closed a dialog.
-    :drop => if not event.repeat { send(:release) }
+    :escape => if not event.repeat { send(:escape) }
     :bend(pull) => send(:bend(pull))
     :choose(tool) => send(:choose(tool))
     :follow => send(:follow(not report.is_following))
     :toggle(pace) => send(:set_pace(if report.pace == pace { :steady } else { pace }))
+    :look_back => send(:look_back)
+    :look_forward => send(:look_forward)
     :heat => session.toggle_heat_view()
     :help => session.show_help(true)
   }

@@ -1,18 +1,7 @@
 import test_tabs { BrowserTab, css, role, wait }
-import ../looking { choose_afternoon, drag, open_camp, point_at, watch_camper }
+import ../looking { choose_afternoon, click, clock, drag, open_camp, point_at, press, watch_camper }
 
 with test_tabs
-
-// The page acts on a press at its next frame.
-fn click(tab: BrowserTab, target: Str) {
-  tab.click(target)
-  wait(250ms)
-}
-
-fn press(tab: BrowserTab, keys: [Str]) {
-  for key in keys { tab.press(key) }
-  wait(250ms)
-}
 
 fn choose(tab: BrowserTab, title: Str) {
   choose_afternoon(tab, title)
@@ -20,9 +9,6 @@ fn choose(tab: BrowserTab, title: Str) {
 }
 
 fn is_asked(tab: BrowserTab) -> Bool { tab.is_visible("Throw this dinner away?") }
-
-// A dialog hides the rest of the page from roles and labels, so these go by CSS.
-fn clock(tab: BrowserTab) -> Text { tab.texts(css(".clock"))[0] }
 
 fn afternoon(tab: BrowserTab) -> Text { tab.texts(css(".afternoon"))[0] }
 

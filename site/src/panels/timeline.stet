@@ -1,4 +1,4 @@
-// The camper's watch, the forecast, and how fast the afternoon goes by.
+// The camper's watch, the forecast, how fast the afternoon goes by, and the way back through it.
 import icons { Icon }
 import ../report { Report }
 import ../rules/weather { clock_text, passing_seconds, progress }
@@ -9,18 +9,21 @@ pub view Timeline(report: Report) {
   forecast = report.afternoon.weather()
 
   <div class="timeline">
-    <div class="segmented" role="group" aria-label="Pace">
-      for pace in Pace.all {
-        <button
-          aria-label={pace.label}
-          data-tip={pace.label}
-          aria-pressed={report.pace == pace}
-          on.click={session.send(:set_pace(pace))}
-        >
-          <Icon name={icon_for(pace)}/>
-        </button>
-      }
+    <div class="pace">
+      if not report.is_looking_back and report.opened is none { <Paces chosen={report.pace}/> }
     </div>
+    <button data-tip="Look back" data-tip-keys="Z" on.click={session.send(:look_back)}>
+      <Icon name={icons.step_back}/><span>"Look back"</span>
+    </button>
+    <button
+      aria-label="Step forward"
+      aria-disabled={not report.is_looking_back}
+      data-tip="Step forward"
+      data-tip-keys="X"
+      on.click={session.send(:look_forward)}
+    >
+      <Icon name={icons.step_forward}/>
+    </button>
     <span class="clock number" role="timer">{clock_text(report.seconds)}</span>
     <div
       class="forecast"
@@ -47,6 +50,21 @@ pub view Timeline(report: Report) {
     >
       <Icon name={icons.thermometer}/><span>"Heat view"</span>
     </button>
+  </div>
+}
+
+view Paces(chosen: Pace) {
+  <div class="segmented" role="group" aria-label="Pace">
+    for pace in Pace.all {
+      <button
+        aria-label={pace.label}
+        data-tip={pace.label}
+        aria-pressed={chosen == pace}
+        on.click={session.send(:set_pace(pace))}
+      >
+        <Icon name={icon_for(pace)}/>
+      </button>
+    }
   </div>
 }
 

@@ -39,6 +39,9 @@ pub type Hand {
 
 pub fn Hand.new() -> Hand { Hand {} }
 
+// A hand that's in the same place, with the same tool, and has hold of nothing.
+pub fn Hand.emptied(self) -> Hand { Hand { ..self, grip: :empty } }
+
 // What a press would take hold of now. Anywhere that has nothing else, it's the focus.
 pub fn Hand.within_reach(self, camp: Camp) -> Grip {
   if @grip != :empty { return @grip }
