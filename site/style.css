@@ -66,12 +66,16 @@ main > aside { inset: 10px 12px auto auto; display: grid; gap: 7px; width: 290px
 .sunlight b { font-weight: normal; color: var(--gold); }
 .sunlight em { font-style: normal; color: #a9c2e2; }
 
-.timeline { display: flex; gap: 10px; align-items: center; width: min(100%, 900px); white-space: nowrap; }
-.pace { flex: none; width: 132px; }
+.timeline { display: flex; gap: 10px; align-items: center; width: min(100%, 900px); height: 32px; white-space: nowrap; }
+/* It keeps its room when it's empty, so that the bar never moves under a finger. */
+.pace { flex: none; width: 114px; }
 .timeline button { min-height: 26px; padding-block: 0; }
 .timeline button[aria-pressed="true"] { color: var(--gold); }
-.clock { width: 4em; white-space: nowrap; }
-.forecast { position: relative; flex: 1; height: 8px; border-radius: 4px; background: linear-gradient(90deg, #ffe08a, #ffab3d); }
+.timeline button[aria-disabled="true"] { opacity: 0.4; }
+.clock { flex: none; width: 4em; white-space: nowrap; }
+.forecast { position: relative; flex: 1; height: 8px; border-radius: 4px; background: linear-gradient(90deg, #ffe08a, #ffab3d); cursor: pointer; touch-action: none; }
+.forecast::before { content: ""; position: absolute; inset: -13px -5px; } /* It's easier to press than it looks. */
+.forecast .present { position: absolute; top: -4px; width: 2px; height: 16px; margin-left: -1px; background: var(--cream); }
 .forecast i { position: absolute; height: 100%; background: #76809a; }
 .forecast .front { right: 0; border-radius: 0 4px 4px 0; background: linear-gradient(90deg, #76809a, #5a4674 70%, #c2583c); }
 .forecast .now { position: absolute; top: -4px; width: 16px; height: 16px; margin-left: -8px; border: 2px solid #2a1a08; border-radius: 50%; background: var(--cream); }
@@ -105,8 +109,8 @@ main > aside { inset: 10px 12px auto auto; display: grid; gap: 7px; width: 290px
   .brief { max-width: 15em; font-size: 11px; }
   main > aside { width: 250px; padding: 5px 9px; font-size: 10.5px; }
   main > footer { display: flex; flex-wrap: wrap; gap: 2px 14px; justify-content: center; padding-bottom: 4px; }
-  .words { width: 100%; }
-  .timeline { width: 290px; gap: 5px; }
+  .words { flex: 1 1 250px; align-self: center; line-height: 1.05; }
+  .timeline { width: 100%; }
   .verdicts { margin-inline: 16vw; }
   .verdicts li { min-height: 38px; }
   .verdicts small { display: none; }

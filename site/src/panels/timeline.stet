@@ -1,13 +1,11 @@
 // The camper's watch, the forecast, how fast the afternoon goes by, and the way back through it.
 import icons { Icon }
 import ../report { Report }
-import ../rules/weather { clock_text, passing_seconds, progress }
+import ../rules/weather { clock_text, day_ticks, passing_seconds, progress }
 import ../session
 import ../world { Pace }
 
 pub view Timeline(report: Report) {
-  forecast = report.afternoon.weather()
-
   <div class="timeline">
     <div class="pace">
       if not report.is_looking_back and report.opened is none { <Paces chosen={report.pace}/> }
@@ -25,23 +23,7 @@ pub view Timeline(report: Report) {
       <Icon name={icons.step_forward}/>
     </button>
     <span class="clock number" role="timer">{clock_text(report.seconds)}</span>
-    <div
-      class="forecast"
-      role="img"
-      tabindex="0"
-      aria-label="Clouds from {clock_text(forecast.clouds_arrive)}"
-      data-tip="Clouds from {clock_text(forecast.clouds_arrive)}, and sunset at 7:00 pm"
-    >
-      <i class="front" style.left="{percent_at(forecast.clouds_arrive)}%"></i>
-      for number, moment in forecast.passing key number {
-        <i
-          class="passing"
-          style.left="{percent_at(moment - passing_seconds * 0.75)}%"
-          style.width="{percent_at(passing_seconds * 1.5)}%"
-        ></i>
-      }
-      <b class="now" style.left="{percent_at(report.seconds)}%"></b>
-    </div>
+    <Forecast report={report}/>
     <Icon name={icons.utensils}/>
     <button
       aria-pressed={session.shows_heat}
@@ -66,6 +48,53 @@ view Paces(chosen: Pace) {
       </button>
     }
   </div>
+}
+
+view Forecast(report: Report) {
+  // This is the pointer that's being dragged along the bar.
+  var dragging: Int? = none
+
+  fn let_go(event: PointerEvent) {
+    if @dragging == event.id { @dragging = none }
+  }
+
+  forecast = report.afternoon.weather()
+  clouds = "Clouds from {clock_text(forecast.clouds_arrive)}"
+
+  <div
+    class="forecast"
+    role="img"
+    tabindex="0"
+    aria-label={clouds}
+    data-tip="{clouds}, and sunset at 7:00 pm. Drag to look back."
+    on.pointerdown={
+      if event.button != 0 { return }
+      @dragging = event.id
+      look_under(event)
+    }
+    on.pointermove={if @dragging == event.id { look_under(event) }}
+    on.pointerup={let_go(event)}
+    on.pointercancel={let_go(event)}
+  >
+    <i class="front" style.left="{percent_at(forecast.clouds_arrive)}%"></i>
+    for number, moment in forecast.passing key number {
+      <i
+        class="passing"
+        style.left="{percent_at(moment - passing_seconds * 0.75)}%"
+        style.width="{percent_at(passing_seconds * 1.5)}%"
+      ></i>
+    }
+    if report.is_looking_back {
+      <b class="present" style.left="{percent_at(report.present_seconds)}%"></b>
+    }
+    <b class="now" style.left="{percent_at(report.seconds)}%"></b>
+  </div>
+}
+
+// A drag can go on beyond either end of the bar.
+fn look_under(event: PointerEvent) {
+  tick = event.x / event.width * F64(day_ticks)
+  session.send(:look_near(tick.round().to_int_clamped(0, day_ticks + 1)))
 }
 
 fn percent_at(seconds: F32) -> F64 { F64(progress(seconds) * 1000.0).round() / 10.0 }

@@ -6,7 +6,7 @@ import ./hearth { Hearth, ticks_per_second }
 import ./layout { PieceId }
 import ./light { Ray, are_traced_on }
 import ./serving { Serving }
-import ./weather { Sun, Weather, day_seconds }
+import ./weather { Sun, Weather, day_ticks }
 
 const first_target = vec2(52.0, 56.0)
 
@@ -47,7 +47,7 @@ pub fn Camp.sun(self) -> Sun { @weather.sun_at(@seconds()) }
 
 pub fn Camp.have_clouds_come(self) -> Bool { @seconds() >= @weather.clouds_arrive }
 
-pub fn Camp.has_sun_set(self) -> Bool { @ticks >= day_seconds * ticks_per_second }
+pub fn Camp.has_sun_set(self) -> Bool { @ticks >= day_ticks }
 
 pub spec fn Camp.is_same_moment_as(self, other: Camp) -> Bool {
   @afternoon == other.afternoon and @ticks == other.ticks

@@ -7,6 +7,7 @@ import ./material { Percent }
 pub const day_seconds = 200
 const first_hour = 14
 const seconds_per_hour = 40
+pub const day_ticks = day_seconds * ticks_per_second
 pub const ticks_per_minute = ticks_per_second * seconds_per_hour / 60
 
 const first_elevation: F32 = 0.92
