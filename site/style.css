@@ -10,6 +10,10 @@
   --gold: #ffc14d;
   --past: #ffdca0;
   --panel: rgb(24 18 20 / 0.72);
+
+  /* Where the board is in the window. These follow `view_for`, in art/scene.stet. */
+  --cell: min(100vw / 208, 100dvh / 126);
+  --board-left: calc(50vw - 36 * var(--cell));
 }
 
 html, body { margin: 0; height: 100%; overflow: hidden; background: #16110f; }
@@ -83,6 +87,36 @@ main > aside { inset: 10px 12px auto auto; display: grid; gap: 7px; width: 290px
 /* The past has a border, like an old photograph. */
 .past canvas { cursor: default; outline: 5px solid var(--past); outline-offset: -5px; }
 .past :is(.words, .clock) { color: var(--past); }
+.past > footer > :is(.words, .toolbar) { margin-left: var(--board-left); }
+
+/* The log lies to the left of the board, where no food can be. */
+.log { position: fixed; inset: auto auto 52px 14px; display: grid; grid-template-rows: auto 1fr; gap: 5px; width: min(var(--board-left) - 22px, 440px); height: min(100vh - 136px, 40vh + 40px, 320px); margin: 0; padding: 7px 10px 6px 8px; border-radius: var(--radius); background: rgb(24 18 20 / 0.95); font-size: 12px; line-height: 1.2; user-select: none; }
+.log ul { margin: 0; padding: 0; list-style: none; font-variant-numeric: tabular-nums; white-space: nowrap; }
+.log li { display: flex; flex-wrap: wrap; margin: 0; }
+.log b { width: 3.7em; }
+.log li .heart { width: 7.8em; }
+.log li span::before { content: ""; display: inline-block; width: 11px; margin-right: 3px; border-top: 2px solid; vertical-align: middle; }
+.log li .hottest::before { border-top-style: dotted; }
+.food-0 { color: #ff9d7a; }
+.food-1 { color: #8fd8ff; }
+.food-2 { color: #c4ee8a; }
+.plot { position: relative; margin: 2px 0 14px 36px; color: var(--faint); font-size: 10px; }
+.plot > *, .sunny i { position: absolute; }
+.plot svg { inset: 0; width: 100%; height: 100%; overflow: visible; fill: none; stroke-linejoin: round; }
+.plot :is(polyline, line) { stroke: currentColor; stroke-width: 2px; vector-effect: non-scaling-stroke; }
+.plot polyline.hottest { stroke-width: 1.5px; stroke-dasharray: 2 2.5; }
+.plot line.dot { stroke-width: 7px; stroke-linecap: round; }
+.plot line.mark { stroke: var(--cream); stroke-width: 1px; }
+.sunny { inset: 0; background: rgb(255 193 77 / 0.24); }
+.sunny i { height: 100%; background: #26222c; }
+.sunny .front { right: 0; }
+.sunny span { position: absolute; left: 3px; color: var(--gold); }
+.level { inset-inline: 0; border-top: 1px solid rgb(255 255 255 / 0.12); }
+.level span { position: absolute; right: calc(100% + 3px); translate: 0 -50%; white-space: nowrap; }
+.level.boiling { border-color: rgb(255 255 255 / 0.6); color: var(--cream); }
+.level.boiling::after { content: "boiling"; position: absolute; right: 2px; bottom: 1px; }
+.hours { inset: 100% -8px auto; display: flex; justify-content: space-between; padding-top: 2px; }
+.hours span { width: 16px; display: flex; justify-content: center; white-space: nowrap; }
 
 .legend { display: flex; justify-content: space-between; padding-top: 11px; background: linear-gradient(90deg, #25306e, #8428a0, #e23c48, #ffa01e, #fff8d8) top / 100% 9px no-repeat; }
 .probe { position: fixed; translate: -80% -190%; padding: 2px 8px; border-radius: 10px; background: var(--panel); font-size: 12px; white-space: nowrap; pointer-events: none; }
@@ -111,6 +145,9 @@ main > aside { inset: 10px 12px auto auto; display: grid; gap: 7px; width: 290px
   main > footer { display: flex; flex-wrap: wrap; gap: 2px 14px; justify-content: center; padding-bottom: 4px; }
   .words { flex: 1 1 250px; align-self: center; line-height: 1.05; }
   .timeline { width: 100%; }
+  .past > footer > .words { flex-basis: 0; }
+  .past > footer > .toolbar { margin-left: 0; }
+  .log { bottom: 40px; font-size: 10.5px; }
   .verdicts { margin-inline: 16vw; }
   .verdicts li { min-height: 38px; }
   .verdicts small { display: none; }

@@ -3,6 +3,7 @@ import browser
 import shading { Vec2, vec2 }
 import widgets/tooltips
 import ./art/scene { view_for }
+import ./panels/chart { Chart }
 import ./panels/gauges { Gauges }
 import ./panels/header { Header }
 import ./panels/keys
@@ -20,6 +21,7 @@ view Page() {
     if session.latest is some(report) {
       <Header report={report}/>
       <Gauges report={report}/>
+      if report.log is some(log) { <Chart log={log} afternoon={report.afternoon}/> }
       <footer>
         if report.is_looking_back {
           <Past report={report}/>

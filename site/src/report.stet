@@ -6,6 +6,7 @@ import ./rules/account { Account }
 import ./rules/advice { advice_for }
 import ./rules/afternoon { Afternoon, gear }
 import ./rules/hand { Grip, Tool }
+import ./rules/log { Entry }
 import ./rules/probe
 import ./rules/serving { Serving }
 import ./world { Pace, World }
@@ -31,7 +32,11 @@ pub data Report {
   account: Account,
   dinner: List<Serving>,
   opened: Size?,
+  log: Log?,
 }
+
+// `foods` has each one's entry at every mark so far, and `mark` is the one that's being looked at.
+pub data Log { foods: List<List<Entry>>, mark: Size }
 
 // `pointer` is where that is in the board's units, if it's over the picture.
 pub fn Report.of(world: World, window: Vec2, pointer: Vec2?) -> Report {
@@ -62,7 +67,12 @@ pub fn Report.of(world: World, window: Vec2, pointer: Vec2?) -> Report {
     account: Account.of(shown.hearth.heat),
     dinner: shown.dinner(),
     opened: count_opened(world),
+    log: world.looking_at.map(mark => Log { foods: log_of(world), mark }),
   }
+}
+
+fn log_of(world: World) -> List<List<Entry>> {
+  List.filled_by(world.camp.food().size, food => world.marks.map(mark => mark.log[food]))
 }
 
 fn count_opened(world: World) -> Size? {

@@ -74,7 +74,7 @@ pub type World {
 
 pub fn World.new(afternoon: Afternoon) -> World {
   camp = Camp.new(afternoon)
-  World { camp, marks: [Mark { camp, stage: Stage.new(), cooks_hand: none }] }
+  World { camp, marks: [Mark.of(camp, Stage.new(), none)] }
 }
 
 // An afternoon on which the camper does the cooking.
@@ -219,7 +219,7 @@ fn World.tick(edit self) {
   if edit @cook is some(cook) { cook.tick(edit @camp) }
   @camp.tick()
   if @camp.ticks % ticks_per_mark == 0 and not @camp.has_sun_set() {
-    @marks.push(Mark { camp: @camp, stage: @stage, cooks_hand: @cooks_hand() })
+    @marks.push(Mark.of(@camp, @stage, @cooks_hand()))
   }
 }
 

@@ -1,7 +1,7 @@
 // The camper's watch, the forecast, how fast the afternoon goes by, and the way back through it.
 import icons { Icon }
 import ../report { Report }
-import ../rules/weather { clock_text, day_ticks, passing_seconds, progress }
+import ../rules/weather { Weather, clock_text, day_ticks, passing_seconds, progress }
 import ../session
 import ../world { Pace }
 
@@ -76,19 +76,24 @@ view Forecast(report: Report) {
     on.pointerup={let_go(event)}
     on.pointercancel={let_go(event)}
   >
-    <i class="front" style.left="{percent_at(forecast.clouds_arrive)}%"></i>
-    for number, moment in forecast.passing key number {
-      <i
-        class="passing"
-        style.left="{percent_at(moment - passing_seconds * 0.75)}%"
-        style.width="{percent_at(passing_seconds * 1.5)}%"
-      ></i>
-    }
+    <Clouds forecast={forecast}/>
     if report.is_looking_back {
       <b class="present" style.left="{percent_at(report.present_seconds)}%"></b>
     }
     <b class="now" style.left="{percent_at(report.seconds)}%"></b>
   </div>
+}
+
+// The cloudy spells, to lay over a strip that stands for the whole afternoon.
+pub view Clouds(forecast: Weather) {
+  <i class="front" style.left="{percent_at(forecast.clouds_arrive)}%"></i>
+  for number, moment in forecast.passing key number {
+    <i
+      class="passing"
+      style.left="{percent_at(moment - passing_seconds * 0.75)}%"
+      style.width="{percent_at(passing_seconds * 1.5)}%"
+    ></i>
+  }
 }
 
 // A drag can go on beyond either end of the bar.
