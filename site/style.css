@@ -47,10 +47,13 @@ h1 { margin: 0; font-size: 24px; font-style: italic; text-shadow: 0 1px 6px rgb(
 .words { margin: 0; font: italic 18px/1.25 var(--font-heading); text-align: center; }
 
 /* The columns are as wide as the places on the cutting board above them. */
-.verdicts { display: flex; width: min(66vw, 108vh); margin: 0; padding: 0; list-style: none; }
-.verdicts li { flex: 1; display: grid; min-height: 72px; margin: 0; align-content: start; text-align: center; }
+.verdicts { display: flex; width: min(66vw, 108vh); margin: 0; padding: 0; list-style: none; text-shadow: 0 0 4px #000, 0 1px 2px #000; }
+.verdicts li { flex: 1; display: grid; min-height: 104px; margin: 0; align-content: start; text-align: center; }
 .verdicts strong { font: italic 18px/1.25 var(--font-heading); }
 .verdicts small { color: var(--faint); }
+.times { display: flex; flex-wrap: wrap; gap: 0 10px; justify-content: center; font-size: 13px; line-height: 20px; }
+.times button { min-height: 0; padding: 0; font: inherit; color: var(--gold); text-decoration: underline; white-space: normal; }
+.verdicts + .toolbar { position: absolute; right: 12px; bottom: 54px; flex-direction: column; }
 .stars { font-size: 22px; line-height: 1.2; letter-spacing: 3px; color: var(--gold); }
 
 main > aside { inset: 10px 12px auto auto; display: grid; gap: 7px; width: 290px; padding: 9px 12px; border-radius: var(--radius); background: var(--panel); font-size: 12px; }
@@ -152,6 +155,8 @@ main > aside { inset: 10px 12px auto auto; display: grid; gap: 7px; width: 290px
   .verdicts li { min-height: 38px; }
   .verdicts small { display: none; }
   .stars { font-size: 15px; }
+  .times { font-size: 11px; line-height: 17px; }
+  .verdicts + .toolbar { bottom: 42px; }
 }
 
 @media (max-width: 640px) {

@@ -2,11 +2,12 @@
 import shading { Vec2 }
 import ./art/dinner
 import ./art/scene { view_for }
+import ./marks { times_over }
 import ./rules/account { Account }
 import ./rules/advice { advice_for }
 import ./rules/afternoon { Afternoon, gear }
 import ./rules/hand { Grip, Tool }
-import ./rules/log { Entry }
+import ./rules/log { Entry, Times }
 import ./rules/probe
 import ./rules/serving { Serving }
 import ./world { Pace, World }
@@ -14,7 +15,8 @@ import ./world { Pace, World }
 // `is_unpacked` has an entry for each piece of gear. `opened` is how many pieces of dinner have
 // been sliced open, or none before sunset. `keyed_hand` is where the keys have put the hand, from
 // (0, 0) at the top left of the window to (1, 1). `probe`, `seconds`, `account`, `dinner` and
-// `opened` are of the camp that's shown, and the rest are always of the present.
+// `opened` are of the camp that's shown, and the rest are always of the present. `times` is empty
+// except at sunset, and there's a `log` only during a look.
 pub data Report {
   afternoon: Afternoon,
   tool: Tool,
@@ -32,6 +34,7 @@ pub data Report {
   account: Account,
   dinner: List<Serving>,
   opened: Size?,
+  times: List<Times>,
   log: Log?,
 }
 
@@ -67,6 +70,7 @@ pub fn Report.of(world: World, window: Vec2, pointer: Vec2?) -> Report {
     account: Account.of(shown.hearth.heat),
     dinner: shown.dinner(),
     opened: count_opened(world),
+    times: if shown.has_sun_set() { times_over(world.marks, camp) } else { [] },
     log: world.looking_at.map(mark => Log { foods: log_of(world), mark }),
   }
 }

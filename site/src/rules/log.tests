@@ -22,3 +22,21 @@ test "each food's heart is the cell at its middle, or just right of or below it"
 
 // A food that's added later needs a case above.
 expect Kind.all.count(kind => kind.is_food()) == 5
+
+// Each mark is given as its raw percent, its burnt percent and its temperature.
+fn times_of(marks: [(Int, Int, Int)]) -> (Size?, Size?, Size?) {
+  times = Times.of(marks.map(((raw_percent, burnt_percent, celsius)) => {
+    Serving { kind: :potato, raw_percent, burnt_percent, celsius }
+  }))
+
+  (times.cooked_by, times.burnt_by, times.cold_from)
+}
+
+expect times_of([(100, 0, 20), (4, 6, 54)]) == (none, none, none)
+expect times_of([(100, 0, 20), (4, 6, 55), (3, 6, 90), (0, 7, 55), (0, 9, 54)]) == (2, 3, 4)
+
+test "a food that cooled and was warmed again is cold only from the last time" {
+  rewarmed: List<(Int, Int, Int)> = [(100, 0, 20), (50, 0, 60), (50, 0, 40), (9, 0, 70)]
+  expect times_of(rewarmed) == (none, none, none)
+  expect times_of(rewarmed + [(9, 0, 50), (9, 0, 30)]) == (none, none, 4)
+}

@@ -62,12 +62,18 @@ pub fn Serving.of(hearth: Hearth, id: PieceId) -> Serving {
   }
 }
 
+pub fn Serving.is_cooked_through(self) -> Bool { @raw_percent <= most_raw_percent }
+
+pub fn Serving.is_burnt(self) -> Bool { @burnt_percent > most_burnt_percent }
+
+pub fn Serving.is_hot(self) -> Bool { @celsius >= hot_celsius }
+
 pub fn Serving.verdict(self) -> Verdict {
   // Full marks are for a dinner that anyone would be glad to eat, and for no other.
   claim (result.stars == 3) == (@raw_percent <= 3 and @burnt_percent <= 6 and @celsius >= 55)
 
-  has_raw = @raw_percent > most_raw_percent
-  if @burnt_percent > most_burnt_percent {
+  has_raw = not @is_cooked_through()
+  if @is_burnt() {
     return if has_raw { :charred_and_raw } else { :burnt }
   }
 
@@ -75,7 +81,7 @@ pub fn Serving.verdict(self) -> Verdict {
     return if @raw_percent > 60 { :raw } else { :underdone }
   }
 
-  if @celsius >= hot_celsius { :perfect } else { :cold }
+  if @is_hot() { :perfect } else { :cold }
 }
 
 proof fn within_limit(count: Int, whole: Int, percent: Int) {
