@@ -38,7 +38,7 @@ view Page() {
       <p role="alert">"This page needs a browser that has WebGPU."</p>
     }
     if session.shows_help { <keys.Help/> }
-    if session.is_asking { <Question/> }
+    if session.asked_for is some(restart) { <Question restart={restart}/> }
     <tooltips.Tooltips/>
   </main>
 }

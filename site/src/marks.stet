@@ -22,10 +22,15 @@ pub fn Mark.of(camp: Camp, stage: Stage, cooks_hand: Vec2?) -> Mark {
 }
 
 // The time on the camper's watch at a mark, given by its number.
-pub fn time_of(mark: Size) -> Text { clock_text(F32(mark * ticks_per_mark) / F32(ticks_per_second)) }
+pub fn time_of(mark: Size) -> Text {
+  clock_text(F32(mark * ticks_per_mark) / F32(ticks_per_second))
+}
 
 // When each food was cooked, burnt and cold, over an afternoon that has reached its sunset.
 pub fn times_over(marks: [Mark], sunset: Camp) -> List<Times> {
   dinner = sunset.dinner()
-  List.filled_by(dinner.size, food => Times.of(marks.map(mark => mark.log[food].serving) + [dinner[food]]))
+  List.filled_by(
+    dinner.size,
+    food => Times.of(marks.map(mark => mark.log[food].serving) + [dinner[food]]),
+  )
 }

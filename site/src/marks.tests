@@ -1,4 +1,5 @@
 import shading { vec2 }
+import ./rules/account { Account }
 import ./rules/cook { Cook }
 import ./rules/recipes { recipe_for }
 import ./rules/weather { clock_text }
@@ -59,6 +60,8 @@ test "a fresh start forgets the marks" {
   expect world.marks.size == 1 and is_same(world.marks[0].camp, Camp.new(world.camp.afternoon))
 }
 
+const dome = 2
+const slab = 3
 const first_potato = 6
 
 pub fn obey_all(edit world: World, commands: [Command]) {
@@ -166,4 +169,88 @@ test "a fresh start acts or asks during a look as it would now, and either way t
   answer = each(Command.keep_cooking, :throw_away)
   expect after(edit world, answer) == "now"
   expect world.camp.ticks == if answer == :keep_cooking { 120 } else { 0 }
+}
+
+fn cook_on_from(edit world: World, time: Str) {
+  mark = world.marks.find_where(it => clock_text(it.camp.seconds()) == time) else panic("no mark")
+  obey_all(edit world, [:look_near(mark * ticks_per_mark), :cook_on])
+}
+
+fn play_to_sunset(edit world: World) {
+  world.obey(:set_pace(:steady))
+  world.advance(200.1 - world.camp.seconds())
+}
+
+fn kilojoules_stored(world: World) -> Int {
+  Account.of(world.camp.hearth.heat).stored() / 1_000_000
+}
+
+// The times at which the only food was cooked through, burnt and cold.
+fn times_said(world: World) -> List<Text> {
+  times = times_over(world.marks, world.camp)[0]
+  [times.cooked_by, times.burnt_by, times.cold_from].map(time => time.map(time_of) else "never")
+}
+
+test "an early front can be cooked on from 3:30 pm without the dome, and then again with it" {
+  set_time_limit(5m)
+  var world = World.watching(:early_front)
+  play_to_sunset(edit world)
+  cook_on_from(edit world, "3:30 pm")
+  expect not world.is_asking() and not world.is_looking_back() and world.marks.size == 19
+  expect world.pace == :paused and world.camp.is_following and world.cook is none
+
+  obey_all(edit world, [:fetch(dome), :point(vec2(50.0, 70.0)), :release])
+  expect kilojoules_stored(world) == 1866
+  play_to_sunset(edit world)
+  yam = world.camp.dinner()[0]
+  expect (yam.verdict().stars, yam.raw_percent, yam.burnt_percent, yam.celsius) == (2, 0, 4, 35)
+  expect times_said(world) == ["4:25 pm", "never", "5:35 pm"]
+
+  cook_on_from(edit world, "3:30 pm")
+  expect world.camp.hearth.celsius_of(dome) > 30 and kilojoules_stored(world) == 1958
+  play_to_sunset(edit world)
+  expect world.camp.dinner().map(it => (it.verdict().stars, it.celsius)) == [(3, 62)]
+  expect kilojoules_stored(world) == 655 and times_said(world)[2] == "never"
+
+  untouched = copy world.camp
+  cook_on_from(edit world, "2:55 pm")
+  play_to_sunset(edit world)
+  expect is_same(world.camp, untouched) and world.marks.size == 60
+}
+
+test "a potato that the camper was carrying is let go in the air, and her later marks are gone" {
+  set_time_limit(5m)
+  var world = World.watching(:potatoes)
+  play_until(edit world, "4:00 pm")
+  expect world.marks[12].camp.hearth.layout.held == [first_potato]
+  cook_on_from(edit world, "3:00 pm")
+  world.advance(1.0)
+  layout = copy world.camp.hearth.layout
+  expect layout.held.is_empty() and layout.pieces == world.marks[12].camp.hearth.layout.pieces
+  expect (layout.pieces[first_potato].place?.y else 60) < 15
+
+  expect after(edit world, :look_back) == "3:00 pm" and after(edit world, :look_forward) == "now"
+  expect after(edit world, :look_near(1300)) == "now"
+
+  var falling = copy world
+  play_until(edit falling, "3:02 pm")
+  expect (falling.camp.hearth.layout.pieces[first_potato].place?.y else 0) > 30
+
+  world.obey(:start(:potatoes))
+  expect world.asked_for == :start(:potatoes)
+  obey_all(edit world, [:throw_away, :set_pace(:paused)])
+  for _ in 0..3 { expect after(edit world, :look_back) == "2:00 pm" }
+}
+
+test "gear that was held below the ground isn't packed, and the hand keeps only its tool" {
+  var world = World.new(:potatoes)
+  obey_all(edit world, [:fetch(slab), :point(vec2(56.0, 70.0))])
+  play_until(edit world, "2:06 pm")
+  if each(false, true) { world.obey(:release) }
+  world.obey(:choose(:rake))
+  cook_on_from(edit world, "2:05 pm")
+  obey_all(edit world, [:throw_away, :release])
+  expect world.camp.hearth.heat == world.marks[1].camp.hearth.heat
+  expect world.camp.hearth.layout.pieces[slab].place is not none
+  expect world.hand.grip == :empty and world.hand.tool == :rake
 }

@@ -4,7 +4,7 @@ import gpu
 import graphics
 import shading { Vec2, vec2 }
 import ./report { Report }
-import ./world { Command, World }
+import ./world { Command, Restart, World }
 
 // A hidden tab gets no frames, so a longer gap than this counts as no more.
 const longest_frame_ms = 250.0
@@ -17,7 +17,7 @@ pub var shows_heat = false
 pub var shows_help = false
 
 // This isn't in the report, since there are no reports while the GPU is lost.
-pub var is_asking = false
+pub var asked_for: Restart? = none
 
 var screen: HTMLCanvasElement? = none
 var pointer: Vec2? = none
@@ -40,7 +40,7 @@ pub fn point_at(at: Vec2?) {
 // The question closes at once, so that the very next key is the game's again.
 pub fn answer(command: Command) {
   send(command)
-  @is_asking = false
+  @asked_for = none
 }
 
 // A browser may take its GPU away, as after a long sleep, and then have none for a while.
@@ -65,7 +65,7 @@ task play {
     seconds = F32(min(now - last_frame, longest_frame_ms) / 1000.0)
     last_frame = now
     for command in replace(edit @commands, []) { world.obey(command) }
-    @is_asking = world.is_asking()
+    @asked_for = world.asked_for
 
     canvas = @screen else continue
     if @has_gpu != true { continue }

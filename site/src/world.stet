@@ -43,11 +43,13 @@ pub type Command =
   | look_forward
   | look_near(tick: Int)
   | back_to_now
+  | cook_on
   | keep_cooking
   | throw_away
 
-// An afternoon to begin from cold, and whether the camper is to cook it.
-data FreshStart { afternoon: Afternoon, is_watched: Bool }
+// What can take a dinner's place: an afternoon from cold, for the player or the camper to cook, or
+// this one from a mark.
+pub type Restart = start(Afternoon) | watch | cook_on(mark: Size)
 
 // `cook` is the camper, for as long as she's doing the cooking. `owed` is the time that has passed
 // and hasn't yet been made into ticks. `asked_for` is what will take this dinner's place, if the
@@ -61,10 +63,10 @@ pub type World {
   pub readonly stage: Stage = Stage.new(),
   pub readonly pace: Pace = :steady,
   pub readonly looking_at: Size? = none,
+  pub readonly asked_for: Restart? = none,
   is_press_ignored: Bool = false,
   owed: F32 = 0.0,
   has_player_acted: Bool = false,
-  asked_for: FreshStart? = none,
 }
   // The camper never has a hand in the player's dinner, so she can't move on from it.
   claim @cook is none or not @has_player_acted
@@ -80,10 +82,6 @@ pub fn World.new(afternoon: Afternoon) -> World {
 // An afternoon on which the camper does the cooking.
 pub fn World.watching(afternoon: Afternoon) -> World {
   World { ..World.new(afternoon), cook: Cook.new(recipe_for(afternoon)) }
-}
-
-fn FreshStart.world(self) -> World {
-  if @is_watched { World.watching(@afternoon) } else { World.new(@afternoon) }
 }
 
 fn World.is_dinner_under_way(self) -> Bool { @has_player_acted and not @camp.has_sun_set() }
@@ -105,9 +103,11 @@ pub fn World.obey(edit self, command: Command) {
     @is_dinner_under_way() and @camp.is_same_moment_as(before.camp)
   }
 
-  // The question is put just when a fresh start would end one.
+  // The question is put just when a fresh start, or cooking on from a mark, would end one.
+  spec is_restart =
+    command is :start(_) | :watch or (command == :cook_on and before.is_looking_back())
   claim if not before.is_asking() {
-    @is_asking() == (before.is_dinner_under_way() and command is :start(_) | :watch)
+    @is_asking() == (before.is_dinner_under_way() and is_restart)
   }
 
   // The question changes nothing else, and nor does a key while it's open.
@@ -125,10 +125,11 @@ pub fn World.obey(edit self, command: Command) {
   if @is_asking() and command is not :keep_cooking | :throw_away | :release { return }
 
   match command {
-    :start(afternoon) => @start_or_ask(FreshStart { afternoon, is_watched: false })
-    :watch => @start_or_ask(FreshStart { afternoon: @camp.afternoon, is_watched: true })
+    :start(afternoon) => @restart_or_ask(:start(afternoon))
+    :watch => @restart_or_ask(:watch)
+    :cook_on => if @looking_at is some(mark) { @restart_or_ask(:cook_on(mark)) }
     :keep_cooking => if @asked_for.take() is not none { @looking_at = none }
-    :throw_away => if @asked_for is some(start) { self = start.world() }
+    :throw_away => if @asked_for is some(restart) { @restart(restart) }
     :look_back => @looking_at = max((@looking_at else @marks.size) - 1, 0)
     :look_forward => if @looking_at is some(mark) {
       @looking_at = if mark + 1 < @marks.size { mark + 1 } else { none }
@@ -180,8 +181,32 @@ fn World.mark_near(self, tick: Int) -> Size? {
   ((tick + ticks_per_mark / 2) / ticks_per_mark).clamp(0, @marks.size - 1)
 }
 
-fn World.start_or_ask(edit self, start: FreshStart) {
-  if @is_dinner_under_way() { @asked_for = start } else { self = start.world() }
+fn World.restart_or_ask(edit self, restart: Restart) {
+  if @is_dinner_under_way() { @asked_for = restart } else { @restart(restart) }
+}
+
+fn World.restart(edit self, restart: Restart) {
+  match restart {
+    :start(afternoon) => self = World.new(afternoon)
+    :watch => self = World.watching(@camp.afternoon)
+    :cook_on(mark) => @cook_on_from(mark)
+  }
+}
+
+fn World.cook_on_from(edit self, mark: Size) {
+  @marks.truncate(mark + 1)
+  @camp = @marks[mark].camp
+  @stage = @marks[mark].stage
+
+  // Letting go of nothing would still stir the hearth, and the dinner would come out differently.
+  if not @camp.hearth.layout.held.is_empty() { @camp.let_go() }
+  @hand = @hand.emptied()
+  @cook = none
+  @has_player_acted = true
+  @pace = :paused
+  @owed = 0.0
+  @looking_at = none
+  @asked_for = none
 }
 
 pub fn World.advance(edit self, seconds: F32) {

@@ -286,6 +286,7 @@ test "each act on the camp puts a dinner under way, and nothing else does" {
     :look_forward,
     :look_near(0),
     :back_to_now,
+    :cook_on,
     :keep_cooking,
     :throw_away,
   ]
@@ -355,5 +356,41 @@ test "whatever a player does, and tries to do to the past, looking back changes 
     looker.advance(0.05)
     expect looker.camp.hearth == plain.camp.hearth and looker.camp.dish == plain.camp.dish
     expect (looker.hand, looker.cook, looker.pace) == (plain.hand, plain.cook, plain.pace)
+  }
+}
+
+test "whatever a player did after a mark, doing it again from there cooks the same dinner" (
+  before: Deeds,
+  after: Deeds,
+) {
+  set_time_limit(5m)
+  var first = World.new(:potatoes)
+  first.advance(2.0 + tick_seconds / 2.0)
+  play(edit first, before)
+  first.obey(:release)
+  while first.marks.size < 2 { first.advance(tick_seconds) }
+
+  // Cooking on leaves the hand where it is, and with the tool that it has.
+  after_mark: List<Deed> = [:sweep(:rake, 0, 99, 0), :release] + after
+  var again = copy first
+  play(edit first, after_mark)
+  play(edit again, before)
+  for command in [Command.look_near(100), :cook_on, :throw_away, :set_pace(:steady)] {
+    again.obey(command)
+  }
+
+  expect again.camp.ticks == 100 and again.camp.hearth.layout.held.is_empty()
+  expect_in_order(again.camp.hearth)
+  again.advance(tick_seconds / 2.0)
+  play(edit again, after_mark)
+  expect again.camp.hearth == first.camp.hearth and again.camp.dish == first.camp.dish
+}
+
+// Each deed takes two ticks, whatever the pace.
+fn play(edit world: World, deeds: [Deed]) {
+  for deed in deeds {
+    for command in commands_for(deed, world.camp.hearth.layout.pieces.size) { world.obey(command) }
+    world.obey(:set_pace(:steady))
+    world.advance(2.0 * tick_seconds)
   }
 }

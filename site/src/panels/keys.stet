@@ -48,7 +48,7 @@ const keys: List<Command<Key>> = [
 var listener = shortcuts.Listener()
 
 pub fn hear(event: KeyEvent) {
-  if session.is_asking { return }
+  if session.asked_for is not none { return }
   report = session.latest else return
   match (@listener.press(event, keys) else return) {
     :nudge(x, y) => send(:nudge(vec2(x, y)))

@@ -7,5 +7,6 @@ pub view Past(report: Report) {
   <p class="words" role="status">"Looking back at {clock_text(report.seconds)}"</p>
   <div class="toolbar">
     <button on.click={send(:back_to_now)}>"Back to now"</button>
+    <button on.click={send(:cook_on)}>"Cook on from here"</button>
   </div>
 }

@@ -86,3 +86,54 @@ test "the buttons step back and forward, the help can be read meanwhile, and the
   press(tab, ["escape"])
   expect not is_past(tab)
 }
+
+test "cooking on asks first during a dinner, and either question's Keep cooking returns to now" {
+  set_time_limit(20m)
+  tab = open_camp()
+  press(tab, ["f", "2", "h", "."])
+  wait(19750ms)
+  expect clock(tab) == "4:00 pm"
+  for answer in ["Keep cooking", "Throw it away"] {
+    press(tab, List.filled(7, "z"))
+    click(tab, "Cook on from here")
+    expect tab.is_visible("Throw away everything after 3:30 pm?") and tab.is_focused("Keep cooking")
+    expect tab.texts(css("dialog button")) == ["Keep cooking", "Throw it away"]
+    press(tab, ["z", "x", "x"])
+    expect clock(tab) == "3:30 pm"
+
+    // One hurried frame goes by after the answer.
+    click(tab, answer)
+    (time, pace) = if answer == "Keep cooking" {
+      ("4:01 pm", "Hurry")
+    } else {
+      ("3:30 pm", "Pause")
+    }
+
+    expect not is_past(tab) and clock(tab) == time and tab.attribute(pace, "aria-pressed") == "true"
+  }
+
+  expect tab.texts(css("button[aria-pressed=true] span"))
+    == ["Straw", "Follow the sun", "Heat view"]
+  press(tab, List.filled(13, "z"))
+  expect clock(tab) == "2:30 pm"
+  click(tab, "Show me")
+  expect tab.is_visible("Throw this dinner away?")
+  press(tab, ["escape"])
+  expect not is_past(tab) and clock(tab) == "3:30 pm"
+}
+
+test "cooking on takes over from the camper unasked, with her pack as it was" {
+  set_time_limit(10m)
+  tab = watch_camper()
+  tab.press(".")
+  wait(4s)
+  expect tab.texts(css(".pack .out")) == ["Big pot", "Glass dome", "Slab"]
+  press(tab, List.filled(5, "z"))
+  click(tab, "Cook on from here")
+  expect clock(tab) == "2:00 pm" and not is_past(tab) and not tab.is_visible("My turn")
+  expect tab.texts(css(".pack .out")) == ["Slab"]
+  expect tab.attribute("Follow the sun", "aria-pressed") == "false"
+
+  click(tab, "Start over")
+  expect tab.is_visible("Throw this dinner away?")
+}
