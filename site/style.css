@@ -14,6 +14,8 @@
   /* Where the board is in the window. These follow `view_for`, in art/scene.stet. */
   --cell: min(100vw / 208, 100dvh / 126);
   --board-left: calc(50vw - 36 * var(--cell));
+  --board-top: calc(55dvh - 27.3 * var(--cell));
+  --ground: calc(var(--board-top) + 60 * var(--cell));
 }
 
 html, body { margin: 0; height: 100%; overflow: hidden; background: #16110f; }
@@ -48,11 +50,11 @@ h1 { margin: 0; font-size: 24px; font-style: italic; text-shadow: 0 1px 6px rgb(
 
 /* The columns are as wide as the places on the cutting board above them. */
 .verdicts { display: flex; width: min(66vw, 108vh); margin: 0; padding: 0; list-style: none; text-shadow: 0 0 4px #000, 0 1px 2px #000; }
-.verdicts li { flex: 1; display: grid; min-height: 104px; margin: 0; align-content: start; text-align: center; }
+.verdicts li { flex: 1; display: grid; grid-template-columns: 100%; min-width: 0; min-height: 104px; margin: 0; align-content: start; text-align: center; }
 .verdicts strong { font: italic 18px/1.25 var(--font-heading); }
 .verdicts small { color: var(--faint); }
 .times { display: flex; flex-wrap: wrap; gap: 0 10px; justify-content: center; font-size: 13px; line-height: 20px; }
-.times button { min-height: 0; padding: 0; font: inherit; color: var(--gold); text-decoration: underline; white-space: normal; }
+.times button { max-width: 100%; min-height: 0; padding: 0; font: inherit; color: var(--gold); text-decoration: underline; white-space: normal; }
 .verdicts + .toolbar { position: absolute; right: 12px; bottom: 54px; flex-direction: column; }
 .stars { font-size: 22px; line-height: 1.2; letter-spacing: 3px; color: var(--gold); }
 
@@ -74,8 +76,8 @@ main > aside { inset: 10px 12px auto auto; display: grid; gap: 7px; width: 290px
 .sunlight em { font-style: normal; color: #a9c2e2; }
 
 .timeline { display: flex; gap: 10px; align-items: center; width: min(100%, 900px); height: 32px; white-space: nowrap; }
-/* It keeps its room when it's empty, so that the bar never moves under a finger. */
-.pace { flex: none; width: 114px; }
+.timeline .idle { visibility: hidden; } /* It keeps its room, so that the bar never moves under a finger. */
+.timeline > button { height: 100%; }
 .timeline button { min-height: 26px; padding-block: 0; }
 .timeline button[aria-pressed="true"] { color: var(--gold); }
 .timeline button[aria-disabled="true"] { opacity: 0.4; }
@@ -93,7 +95,7 @@ main > aside { inset: 10px 12px auto auto; display: grid; gap: 7px; width: 290px
 .past > footer > :is(.words, .toolbar) { margin-left: var(--board-left); }
 
 /* The log lies to the left of the board, where no food can be. */
-.log { position: fixed; inset: auto auto 52px 14px; display: grid; grid-template-rows: auto 1fr; gap: 5px; width: min(var(--board-left) - 22px, 440px); height: min(100vh - 136px, 40vh + 40px, 320px); margin: 0; padding: 7px 10px 6px 8px; border-radius: var(--radius); background: rgb(24 18 20 / 0.95); font-size: 12px; line-height: 1.2; user-select: none; }
+.log { position: fixed; inset: auto auto 52px 14px; display: grid; grid-template-rows: auto 1fr; gap: 5px; width: min(var(--board-left) - 22px, 440px); height: min(100vh - 136px, 40vh + 60px, 300px); margin: 0; padding: 7px 10px 6px 8px; border-radius: var(--radius); background: rgb(24 18 20 / 0.95); font-size: 12px; line-height: 1.2; user-select: none; }
 .log ul { margin: 0; padding: 0; list-style: none; font-variant-numeric: tabular-nums; white-space: nowrap; }
 .log li { display: flex; flex-wrap: wrap; margin: 0; }
 .log b { width: 3.7em; }
@@ -138,6 +140,7 @@ main > aside { inset: 10px 12px auto auto; display: grid; gap: 7px; width: 290px
 @media (max-width: 1010px), (max-height: 560px) {
   .pack span, .toolbar .segmented span, .timeline button span { position: absolute; width: 1px; height: 1px; overflow: hidden; clip-path: inset(50%); }
   .words, .verdicts strong { font-size: 15px; }
+  .verdicts + .toolbar { position: fixed; top: 64px; bottom: auto; }
 }
 
 @media (max-height: 560px) {
@@ -149,20 +152,60 @@ main > aside { inset: 10px 12px auto auto; display: grid; gap: 7px; width: 290px
   .words { flex: 1 1 250px; align-self: center; line-height: 1.05; }
   .timeline { width: 100%; }
   .past > footer > .words { flex-basis: 0; }
-  .past > footer > .toolbar { margin-left: 0; }
+  .past > footer > .toolbar { margin-left: auto; }
   .log { bottom: 40px; font-size: 10.5px; }
-  .verdicts { margin-inline: 16vw; }
-  .verdicts li { min-height: 38px; }
+  .verdicts { width: min(100%, 620px); }
+  .verdicts li { min-height: 72px; }
+  .verdicts li:has(.stars) { background: rgb(24 18 20 / 0.8); }
   .verdicts small { display: none; }
   .stars { font-size: 15px; }
   .times { font-size: 11px; line-height: 17px; }
-  .verdicts + .toolbar { bottom: 42px; }
 }
 
 @media (max-width: 640px) {
-  main > aside { inset: 124px 12px auto 14px; width: auto; }
+  main > header .row { --gap: 4px; }
+  main > header .row button:not(.icon) { padding-inline: 8px; font-size: 14px; }
   main > header button:not(.icon) svg { display: none; }
-  main > footer { gap: 12px; padding-bottom: 20px; }
+
+  /* The help button goes up beside the title, where there's room. */
+  main > header .row > .icon { position: absolute; top: -5px; right: 0; width: 36px; min-width: 0; height: 36px; min-height: 0; }
+  h1 { min-height: 28px; padding-right: 44px; }
+}
+
+@media (max-width: 640px) and (orientation: portrait) {
+  main > header { inset-inline: 10px; }
+  main > aside { inset: 130px 10px auto; width: auto; }
+  main > footer { gap: 6px; padding: 0 10px 10px; }
   .brief { max-width: none; }
+  .toolbar { gap: 6px 10px; }
+  .toolbar > button { font-size: 14px; }
+  .pack { order: 1; }
+  .probe { left: 50% !important; translate: -50% -190%; } /* Anywhere else, it could run off the screen. */
+  .probe.keyed { translate: -50% 70%; }
+
+  /* The pace has a row of its own, and the clock is over the bar, so that the bar can be long. */
+  .timeline { position: relative; gap: 6px; }
+  .timeline:not(:has(.idle)) { margin-top: 40px; }
+  .timeline > button { width: 36px; min-width: 0; padding: 0; }
+  .timeline > svg { display: none; }
+  .timeline .segmented { position: absolute; bottom: calc(100% + 6px); left: 50%; translate: -50%; }
+  .clock { position: absolute; top: -3px; left: 50%; width: auto; translate: -25%; }
+  .forecast { margin: 20px 6px 0; }
+  .forecast::before { top: -22px; }
+
   .verdicts { width: 100%; }
+  .verdicts li { min-height: 150px; padding-inline: 2px; line-height: 1.15; }
+  .verdicts strong { font-size: 13px; line-height: 1.1; }
+  .verdicts small, .times { font-size: 11px; line-height: 1.15; }
+  .verdicts + .toolbar { position: fixed; inset: 186px 0 auto; flex-direction: row; }
+  .stars { font-size: 16px; }
+  .times button { min-height: 24px; }
+
+  /* The log takes the sky, clear of the board and of a finger on the bar, so the gauges go below. */
+  .log { inset: 92px 10px auto; width: auto; height: min(var(--board-top) - 94px, 300px); padding-block: 5px 3px; font-size: 11px; gap: 2px; }
+  .past :is(h1, .brief) { visibility: hidden; }
+  .past > footer > .words { position: fixed; top: 12px; left: 12px; margin: 0; font-size: 20px; font-weight: bold; text-shadow: 0 1px 4px #000; }
+  .past > footer > .toolbar { margin: 0; }
+  .past > footer > .toolbar > button { min-height: 38px; }
+  .past > aside { top: calc(var(--ground) + 2px); gap: 3px; padding-block: 3px; font-size: 11px; line-height: 1.1; }
 }

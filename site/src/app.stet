@@ -16,7 +16,11 @@ import ./rules/hand { Grip }
 import ./session { send }
 
 view Page() {
-  <main class="dark" class.past={session.latest?.is_looking_back else false} on.keydown={keys.hear(event)}>
+  <main
+    class="dark"
+    class.past={session.latest?.is_looking_back else false}
+    on.keydown={keys.hear(event)}
+  >
     <Picture/>
     if session.latest is some(report) {
       <Header report={report}/>

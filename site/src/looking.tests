@@ -6,8 +6,9 @@ const window_width = 832
 const window_height = 504
 
 // Drawing is slow without a real GPU, so it's off except while a test looks.
-pub fn watch_camper() -> BrowserTab {
+pub fn watch_camper(has_touch_screen: Bool = false) -> BrowserTab {
   tab = open_blank_tab()
+  if has_touch_screen { tab.add_touch_screen() }
   tab.add_gpu()
   tab.resize(window_width, window_height)
   tab.set_frame_rate(4)

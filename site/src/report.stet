@@ -58,11 +58,7 @@ pub fn Report.of(world: World, window: Vec2, pointer: Vec2?) -> Report {
     is_camper_cooking: world.cook is not none,
     words: world.cook?.words else advice_for(camp, world.hand).words,
     probe: if can_probe and probed is some(at) { probe.describe(shown.hearth, at) } else { none },
-    keyed_hand: if is_keyed {
-      (world.hand.at - camera.top_left) / camera.size
-    } else {
-      none
-    },
+    keyed_hand: if is_keyed { (world.hand.at - camera.top_left) / camera.size } else { none },
     pace: world.pace,
     is_looking_back: world.is_looking_back(),
     present_seconds: camp.seconds(),

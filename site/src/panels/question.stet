@@ -7,7 +7,11 @@ import ../world { Restart }
 pub view Question(restart: Restart) {
   <dialog.AlertDialog class="question" aria-labelledby="question" on.close={answer(:keep_cooking)}>
     <h2 id="question">
-      if restart is :cook_on(mark) { "Throw away everything after {time_of(mark)}?" } else { "Throw this dinner away?" }
+      if restart is :cook_on(mark) {
+        "Throw away everything after {time_of(mark)}?"
+      } else {
+        "Throw this dinner away?"
+      }
     </h2>
     <footer>
       <button class="primary" autofocus on.click={answer(:keep_cooking)}>"Keep cooking"</button>

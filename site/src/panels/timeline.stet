@@ -7,8 +7,22 @@ import ../world { Pace }
 
 pub view Timeline(report: Report) {
   <div class="timeline">
-    <div class="pace">
-      if not report.is_looking_back and report.opened is none { <Paces chosen={report.pace}/> }
+    <div
+      class="segmented"
+      class.idle={report.is_looking_back or report.opened is not none}
+      role="group"
+      aria-label="Pace"
+    >
+      for pace in Pace.all {
+        <button
+          aria-label={pace.label}
+          data-tip={pace.label}
+          aria-pressed={report.pace == pace}
+          on.click={session.send(:set_pace(pace))}
+        >
+          <Icon name={icon_for(pace)}/>
+        </button>
+      }
     </div>
     <button data-tip="Look back" data-tip-keys="Z" on.click={session.send(:look_back)}>
       <Icon name={icons.step_back}/><span>"Look back"</span>
@@ -32,21 +46,6 @@ pub view Timeline(report: Report) {
     >
       <Icon name={icons.thermometer}/><span>"Heat view"</span>
     </button>
-  </div>
-}
-
-view Paces(chosen: Pace) {
-  <div class="segmented" role="group" aria-label="Pace">
-    for pace in Pace.all {
-      <button
-        aria-label={pace.label}
-        data-tip={pace.label}
-        aria-pressed={chosen == pace}
-        on.click={session.send(:set_pace(pace))}
-      >
-        <Icon name={icon_for(pace)}/>
-      </button>
-    }
   </div>
 }
 

@@ -1,0 +1,133 @@
+// Looking back on screens of several sizes, by finger and by keyboard.
+import shading { vec2 }
+import test_tabs { BoundingBox, BrowserTab, css, wait }
+import ../art/scene { view_for }
+import ../looking { clock, press, watch_camper }
+import ../rules/board { columns, rows }
+import ./verdicts { watch_until_sunset }
+
+with test_tabs
+
+const controls = "button, aside, .forecast"
+
+fn expect_all_in_view(tab: BrowserTab, parts: Str, size: (Int, Int)) {
+  boxes = tab.bounding_boxes(css(parts))
+  for number, box in boxes {
+    expect box.x >= 0.0 and box.x + box.width <= F64(size.0)
+    expect box.y >= 0.0 and box.y + box.height <= F64(size.1)
+    expect not boxes[..number].any(other => other.overlaps(box))
+  }
+}
+
+// Food can be anywhere on the board, and nowhere else.
+fn board_in(size: (Int, Int)) -> BoundingBox {
+  camera = view_for(vec2(F32(size.0), F32(size.1)))
+  cell = F64(size.0) / F64(camera.size.x)
+  BoundingBox {
+    x: F64(-camera.top_left.x) * cell,
+    y: F64(-camera.top_left.y) * cell,
+    width: F64(columns) * cell,
+    height: F64(rows) * cell,
+  }
+}
+
+fn resize(tab: BrowserTab, size: (Int, Int)) {
+  tab.resize(size.0, size.1)
+  wait(250ms)
+}
+
+// A quick second tap in the same place would be taken for a double one.
+fn tap(tab: BrowserTab, target: Str) {
+  tab.tap(target)
+  wait(1s)
+}
+
+test "the verdicts and the log fit any screen, and the log never lies over the board" {
+  set_time_limit(20m)
+  tab = watch_camper(has_touch_screen: each(false, true))
+  watch_until_sunset(tab)
+  for size in [(320, 568), (375, 553), (390, 800), (800, 390), (768, 1024), (1100, 660)] {
+    resize(tab, size)
+    expect_all_in_view(tab, "{controls}, .verdicts strong, .times span", size)
+    expect tab.texts(css(".times > *")).size == 5
+    expect not tab.overflows_horizontally(css(".verdicts li"))
+    bar = tab.bounding_box(css(".forecast"))
+
+    press(tab, ["z", "h"])
+    expect_all_in_view(tab, "{controls}, .log, .words", size)
+    expect not tab.bounding_box(css(".log")).overlaps(board_in(size))
+    expect tab.bounding_box(css(".plot")).height > 90.0
+    expect tab.bounding_box(css(".forecast")) == bar
+    press(tab, ["h", "escape"])
+  }
+}
+
+test "on a phone 320 pixels wide, a finger runs the afternoon back and cooks on" {
+  set_time_limit(20m)
+  phone = (320, 568)
+  tab = watch_camper(has_touch_screen: true)
+  watch_until_sunset(tab)
+  resize(tab, phone)
+  tap(tab, "Cold from 4:30 pm")
+  expect clock(tab) == "4:25 pm"
+  tap(tab, "Back to now")
+  expect clock(tab) == "7:00 pm"
+
+  // Each move is on the screen at the very next frame.
+  width = tab.bounding_box(css(".forecast")).width
+  tab.finger_down(css(".forecast"), width - 1.0, 4.0)
+  for (share, time) in [(0.99, "6:55 pm"), (0.5, "4:30 pm"), (0.2, "3:00 pm"), (0.0, "2:00 pm")] {
+    tab.finger_move(css(".forecast"), width * share, 4.0)
+    wait(250ms)
+    expect clock(tab) == time
+  }
+
+  tab.finger_up()
+  expect not tab.bounding_boxes(css("{controls}, .log")).any(box => box.overlaps(board_in(phone)))
+
+  // A finger that's held on the third potato reads it.
+  board = board_in(phone)
+  cell = board.width / F64(columns)
+  tab.finger_down(css("canvas"), board.x + 127.0 * cell, board.y + 55.0 * cell)
+  wait(250ms)
+  expect tab.texts(css(".probe")) == ["Potato, 20 °C, 0% cooked, 100% wet"]
+  expect_all_in_view(tab, ".probe", phone)
+  tab.finger_up()
+
+  tap(tab, "Cook on from here")
+  expect clock(tab) == "2:00 pm" and tab.is_visible("Show me")
+  expect_all_in_view(tab, controls, phone)
+  tap(tab, "How to cook")
+  expect tab.is_visible("Back to the camp")
+}
+
+// Presses Tab until a button has the focus, and then Enter.
+fn press_by_keys(tab: BrowserTab, button: Str) {
+  for _ in 0..40 {
+    if not tab.is_focused(button) { tab.press("tab") }
+  }
+
+  expect tab.is_focused(button)
+  press(tab, ["enter"])
+}
+
+test "with the keys alone, a player runs the afternoon back and cooks on" {
+  set_time_limit(20m)
+  tab = watch_camper()
+  watch_until_sunset(tab)
+  resize(tab, (1100, 660))
+  press_by_keys(tab, "Cooked through by 5:25 pm")
+  expect clock(tab) == "5:20 pm"
+  press_by_keys(tab, "Back to now")
+  expect clock(tab) == "7:00 pm"
+
+  tab.key_down("z")
+  for _ in 0..60 { tab.key_repeat("z") }
+  tab.key_up("z")
+  press(tab, ["x"])
+  expect clock(tab) == "2:05 pm"
+  press_by_keys(tab, "Cook on from here")
+  press(tab, ["p"])
+  wait(1s)
+  expect clock(tab) == "2:06 pm" and tab.is_visible("Start over")
+}
