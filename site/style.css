@@ -128,7 +128,8 @@ main > aside { inset: 10px 12px auto auto; display: grid; gap: 7px; width: 290px
 .probe.keyed { translate: -80% 70%; } /* The mitt is above the cell. */
 .brief { margin: 0; max-width: 22em; font-size: 13px; line-height: 1.3; text-shadow: 0 1px 4px rgb(10 20 60 / 0.9); }
 
-.help { width: min(46rem, 92vw); max-width: none; }
+.help { width: min(46rem, 92vw); max-width: none; padding-bottom: 6px; }
+.help > button { position: sticky; bottom: 0; width: 100%; } /* It has the focus, so it would scroll a long sheet to its end. */
 .help dl { columns: 2 16rem; display: block; margin-block: 12px; }
 
 /* Its sizes are fixed, since a small window shrinks everything else. */

@@ -82,6 +82,18 @@ pub view Help() {
       <li>"Iron spreads heat, and stone stores it. Glass lets light in and keeps the wind out."</li>
       <li>"Straw holds heat in long after the clouds have come."</li>
     </ul>
+    <h3>"Looking back"</h3>
+    <ul>
+      <li>
+        "The camp is remembered every five minutes. Drag along the forecast bar, or press Look back, to see it as it was. The afternoon waits until you press Back to now."
+      </li>
+      <li>
+        "The chart follows each food's heart and its hottest cell. At sunset, press a time in a verdict to see the camp just before it."
+      </li>
+      <li>
+        "Cook on from here makes that moment the present, paused, and forgets what came after. Stars are earned as ever."
+      </li>
+    </ul>
     <shortcuts.Sheet commands={keys}/>
     <button class="primary" on.click={session.show_help(false)}>"Back to the camp"</button>
   </dialog.Dialog>

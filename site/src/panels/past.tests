@@ -67,7 +67,10 @@ test "the buttons step back and forward, the help can be read meanwhile, and the
   }
 
   press(tab, ["?"])
-  expect tab.has_text(css("dialog"), "Step forward")
+  for words in ["Step forward", "every five minutes", "Cook on from here"] {
+    expect tab.has_text(css("dialog"), words)
+  }
+
   press(tab, ["escape"])
   expect is_past(tab) and tab.count(css("dialog")) == 0
 

@@ -98,7 +98,7 @@ test "on a phone 320 pixels wide, a finger runs the afternoon back and cooks on"
   expect clock(tab) == "2:00 pm" and tab.is_visible("Show me")
   expect_all_in_view(tab, controls, phone)
   tap(tab, "How to cook")
-  expect tab.is_visible("Back to the camp")
+  expect_all_in_view(tab, "dialog :is(h2, button)", phone)
 }
 
 // Presses Tab until a button has the focus, and then Enter.
