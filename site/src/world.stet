@@ -74,7 +74,19 @@ pub type World {
   // The question is only ever about a dinner that's under way.
   claim @asked_for is none or (@has_player_acted and not @camp.has_sun_set())
 
+  // There's a mark for every five minutes that the clock has reached, from 2:00 pm to 6:55 pm.
+  claim @marks.size == min(@camp.ticks / 100 + 1, 60)
+  claim every number, mark in @marks {
+    mark.camp.ticks == number * 100 and mark.camp.afternoon == @camp.afternoon
+  }
+
+  // Only a mark that's there can be looked at, and the question names the one that's shown.
+  claim if @looking_at is some(mark) { mark < @marks.size }
+  claim if @asked_for is some(:cook_on(mark)) { @looking_at == mark }
+
 pub fn World.new(afternoon: Afternoon) -> World {
+  claim result.marks.size == 1 and identical(result.marks[0].camp, result.camp)
+
   camp = Camp.new(afternoon)
   World { camp, marks: [Mark.of(camp, Stage.new(), none)] }
 }
@@ -119,6 +131,36 @@ pub fn World.obey(edit self, command: Command) {
   claim if command == :keep_cooking {
     looking_at = if before.is_asking() { none } else { before.looking_at }
     identical(self, World { ..before, asked_for: none, looking_at })
+  }
+
+  // Going to a mark, or back to now, changes nothing but what's shown.
+  claim if command is :look_back | :look_forward | :look_near(_) | :back_to_now {
+    identical(self, World { ..before, looking_at: @looking_at })
+  }
+
+  // Nor does anything else during a look, short of a restart or the end of a drag that began before
+  // it.
+  spec restarts = if before.is_asking() {
+    command == :throw_away
+  } else {
+    is_restart and not before.is_dinner_under_way()
+  }
+
+  claim if before.is_looking_back()
+      and not restarts
+      and (command != :release or before.is_press_ignored) {
+    identical(self, World {
+      ..before,
+      looking_at: @looking_at,
+      asked_for: @asked_for,
+      is_press_ignored: @is_press_ignored,
+    })
+  }
+
+  // Only a restart forgets a mark, and cooking on goes from the one that's shown.
+  claim restarts or identical(@marks, before.marks)
+  claim if restarts and (before.asked_for is some(:cook_on(_)) or command == :cook_on) {
+    before.looking_at is some(mark) and @cooks_on_from(before, mark)
   }
 
   // A finger that's lifted during the question won't be lifted again, so that has to be heard.
@@ -182,10 +224,14 @@ fn World.mark_near(self, tick: Int) -> Size? {
 }
 
 fn World.restart_or_ask(edit self, restart: Restart) {
+  proved require if restart is :cook_on(mark) { @looking_at == mark }
+
   if @is_dinner_under_way() { @asked_for = restart } else { @restart(restart) }
 }
 
 fn World.restart(edit self, restart: Restart) {
+  proved require if restart is :cook_on(mark) { mark < @marks.size }
+
   match restart {
     :start(afternoon) => self = World.new(afternoon)
     :watch => self = World.watching(@camp.afternoon)
@@ -193,7 +239,24 @@ fn World.restart(edit self, restart: Restart) {
   }
 }
 
+spec fn World.cooks_on_from(self, before: World, mark: Size) -> Bool {
+  then = before.marks[mark].camp
+  (if then.hearth.layout.held.is_empty() {
+    identical(@camp, then)
+  } else {
+    @camp.is_let_go_from(then)
+  })
+    and identical(@marks[..], before.marks[..=mark])
+    and @is_dinner_under_way()
+    and @pace == :paused
+    and not @is_looking_back()
+    and @hand.grip == :empty
+    and @hand.tool == before.hand.tool
+}
+
 fn World.cook_on_from(edit self, mark: Size) {
+  proved require mark < @marks.size
+
   @marks.truncate(mark + 1)
   @camp = @marks[mark].camp
   @stage = @marks[mark].stage
@@ -217,6 +280,9 @@ pub fn World.advance(edit self, seconds: F32) {
     @camp.afternoon == old @camp.afternoon and (@is_dinner_under_way() or @camp.has_sun_set())
   }
 
+  // It never changes a mark, unless the camper has moved on to her next afternoon.
+  claim @camp.afternoon != old @camp.afternoon or @keeps_marks_of(old self)
+
   if @is_asking() or @is_looking_back() { return }
   if @cook is not none and @stage.since_sunset > dinner_seconds {
     self = World.watching(@camp.afternoon.next())
@@ -235,16 +301,26 @@ pub fn World.advance(edit self, seconds: F32) {
   if @hand.grip != :empty or @pace == :paused { @camp.relight() }
 }
 
+spec fn World.keeps_marks_of(self, before: World) -> Bool {
+  @marks.size >= before.marks.size
+    and every number, mark in before.marks { identical(@marks[number], mark) }
+}
+
 // A hand that's held still goes on strewing, or holding the focus where it is.
 fn World.tick(edit self) {
   proved require not @is_asking()
 
+  // A new mark is the whole camp, just as it is when the clock gets there.
+  claim @keeps_marks_of(old self)
+  claim every number in (old @marks.size)..@marks.size { identical(@marks[number].camp, @camp) }
+
   if @camp.has_sun_set() { return }
   if @hand.grip is :strewing | :raking | :focus { @hand.move_to(edit @camp, @hand.at) }
   if edit @cook is some(cook) { cook.tick(edit @camp) }
+  cooks_hand = @cooks_hand()
   @camp.tick()
   if @camp.ticks % ticks_per_mark == 0 and not @camp.has_sun_set() {
-    @marks.push(Mark.of(@camp, @stage, @cooks_hand()))
+    @marks.push(Mark.of(@camp, @stage, cooks_hand))
   }
 }
 

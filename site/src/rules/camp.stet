@@ -26,6 +26,9 @@ pub type Camp {
   // Nothing that a hand does brings in heat.
   claim every pub method except [tick] { @hearth.heat.absorbed == old @hearth.heat.absorbed }
 
+  // Only a tick moves the clock.
+  claim every pub method except [tick] { @is_same_moment_as(old self) }
+
 // The slab and the food are set out, and the rest of the gear is in the pack.
 pub fn Camp.new(afternoon: Afternoon) -> Camp {
   weather = afternoon.weather()
@@ -51,6 +54,16 @@ pub fn Camp.has_sun_set(self) -> Bool { @ticks >= day_ticks }
 
 pub spec fn Camp.is_same_moment_as(self, other: Camp) -> Bool {
   @afternoon == other.afternoon and @ticks == other.ticks
+}
+
+// Whether this is just the other camp, with whatever was held there let go where it was.
+pub spec fn Camp.is_let_go_from(self, other: Camp) -> Bool {
+  identical(self, Camp { ..other, hearth: @hearth })
+    and identical(@hearth.heat, other.hearth.heat)
+    and identical(@hearth.doneness, other.hearth.doneness)
+    and identical(@hearth.layout.pieces, other.hearth.layout.pieces)
+    and identical(@hearth.layout.board, other.hearth.layout.board)
+    and @hearth.layout.held.is_empty()
 }
 
 pub fn Camp.food(self) -> List<PieceId> {
@@ -99,6 +112,9 @@ pub fn Camp.is_turning_dish(self) -> Bool { @is_following and not @have_clouds_c
 // ## Time passing
 
 pub fn Camp.tick(edit self) {
+  claim @afternoon == old @afternoon
+  claim @ticks == old @ticks + if (old self).has_sun_set() { 0 } else { 1 }
+
   // No more is absorbed than the rays brought.
   claim @hearth.heat.absorbed - old @hearth.heat.absorbed
     <= @dish_rays.sum(ray => Int(ray.energy)) + @sky_rays.sum(ray => Int(ray.energy))
