@@ -59,3 +59,34 @@ test "without the straw, none of her recipes earns full marks" {
   steps = recipe_for(afternoon).filter(step => step != :press(:straw))
   expect not verdicts_at_sunset(afternoon, steps).all(verdict => verdict == :perfect)
 }
+
+// These figures were taken before there was any basting.
+test "her dinners, which are never basted, come out the same to the last unit" {
+  set_time_limit(5m)
+  (afternoon, account, cooked, charred) = each(
+    (
+      Afternoon.potatoes,
+      [5_821_383_784, 1_723_356_578, 814_859_502, 1_320_920_626],
+      10_909_346,
+      1_563_829,
+    ),
+    (Afternoon.patchy, [3_721_934_417, 1_918_685_502, 580_277_788, 224_839_949], 7_359_000, 1545),
+    (
+      Afternoon.windy,
+      [6_797_133_124, 3_590_656_538, 1_229_618_473, 239_513_191],
+      11_451_000,
+      11_005,
+    ),
+    (
+      Afternoon.early_front,
+      [3_307_664_963, 770_332_451, 770_856_793, 790_828_825],
+      8_250_000,
+      606_175,
+    ),
+  )
+  hearth = cooked_until(200.0, afternoon, recipe_for(afternoon)).hearth
+  heat = hearth.heat
+  expect [heat.absorbed, heat.lost_to_air, heat.lost_to_ground, heat.lost_as_steam] == account
+  expect hearth.doneness.sum(it => it.cooked) == cooked
+  expect hearth.doneness.sum(it => it.charred) == charred
+}
