@@ -10,6 +10,9 @@ import ./weather { Sun, Weather, day_ticks }
 
 const first_target = vec2(52.0, 56.0)
 
+// How many times dinner can still be basted.
+pub type Spoonfuls = Int where 0 <= it <= 3
+
 // While `is_following`, the camper turns the dish to keep its focus on `target`. The rays are kept
 // only to be looked at, since each tick follows its own.
 pub type Camp {
@@ -21,6 +24,7 @@ pub type Camp {
   pub readonly dish_rays: List<Ray> = [],
   pub readonly sky_rays: List<Ray> = [],
   pub readonly ticks: Size = 0,
+  pub readonly spoonfuls: Spoonfuls = 3,
   target: Vec2,
 }
   // Nothing that a hand does brings in heat.
@@ -85,6 +89,13 @@ pub fn Camp.pack(edit self, id: PieceId) { @hearth.pack(id) }
 pub fn Camp.strew(edit self, point: Vec2) { @hearth.strew(point) }
 
 pub fn Camp.rake(edit self, point: Vec2) { @hearth.rake(point) }
+
+// Pours a spoonful over a piece, if there's one left and it's a food that has lost water.
+pub fn Camp.baste(edit self, id: PieceId) {
+  if @spoonfuls == 0 or not @hearth.can_baste(id) { return }
+  @spoonfuls -= 1
+  @hearth.baste(id)
+}
 
 // ## The dish
 

@@ -157,8 +157,49 @@ test "the camper keeps the light where she finds it, or where it's bent to, unti
   expect camp.dish == left
 }
 
+test "basting a potato in the beam cools its crust as steam, and it's as burnt as it was" {
+  var camp = potato_in_the_beam(true)
+  run_until(edit camp, 40.0)
+  before = copy camp.hearth
+  camp.baste(first_potato)
+
+  var steam = 0
+  parts = camp.hearth.layout.pieces[first_potato].parts
+  for id, cell in camp.hearth.heat.cells {
+    was = before.heat.cells[id]
+    if not parts.any(part => part.cell == id) {
+      expect cell == was
+      continue
+    }
+
+    expect cell.celsius()
+      == if was.celsius() > 350 { was.celsius() - 250 } else { min(was.celsius(), 100) }
+    expect cell.water == 9_000_000 - (was.heat - cell.heat)
+    steam += was.heat - cell.heat
+  }
+
+  expect steam > 0 and camp.hearth.heat.lost_as_steam == before.heat.lost_as_steam + steam
+  expect camp.dinner()[0].burnt_percent > 6 and camp.hearth.doneness == before.doneness
+  expect camp.spoonfuls == 2 and camp.hearth.layout == before.layout
+}
+
+test "nothing is poured on gear, on a food that has lost no water, or after the third spoonful" {
+  var camp = potato_in_the_beam(true)
+  for left in [2, 1, 0, 0] {
+    run_until(edit camp, camp.seconds() + 10.0)
+    (before, had) = (copy camp.hearth, copy camp.spoonfuls)
+    for id in camp.hearth.layout.ids() {
+      if id != first_potato { camp.baste(id) }
+    }
+
+    expect camp.hearth == before and camp.spoonfuls == had and before.can_baste(first_potato)
+    camp.baste(first_potato)
+    expect camp.spoonfuls == left and (camp.hearth == before) == (had == 0)
+  }
+}
+
 // What a player might do, at a point anywhere in the picture.
-type Deed = put(u8) | pack(u8) | strew | rake | aim | pull_rims
+type Deed = put(u8) | pack(u8) | baste(u8) | strew | rake | aim | pull_rims
 
 test "whatever a player does, the account balances, and no wet cell passes boiling" (
   deeds: List<(Deed, u8, u8)>,
@@ -170,6 +211,7 @@ test "whatever a player does, the account balances, and no wet cell passes boili
     match deed {
       :put(id) => camp.hearth.put(Int(id) % piece_count, point)
       :pack(id) => camp.hearth.pack(Int(id) % piece_count)
+      :baste(id) => camp.baste(Int(id) % piece_count)
       :strew => camp.hearth.strew(point)
       :rake => camp.hearth.rake(point)
       :aim => camp.aim(point)

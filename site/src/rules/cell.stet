@@ -49,3 +49,13 @@ pub fn Cell.cool(edit self, amount: Size) {
 
   @heat -= amount
 }
+
+pub fn Cell.has_lost_water(self) -> Bool { @water < @material.water }
+
+// Gives back all the water that's been lost, and returns the heat that left as steam. A wet cell
+// can't pass boiling, so in a crust that's hotter than that, the new water boils at once.
+pub fn Cell.baste(edit self) -> Size {
+  heat = @heat
+  self = Cell.new(@material)
+  @warm(heat)
+}

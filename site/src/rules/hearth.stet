@@ -123,6 +123,16 @@ pub fn Hearth.rake(edit self, point: Vec2) {
   @chill_what_is_gone()
 }
 
+// Whether this is a food that has lost any water.
+pub fn Hearth.can_baste(self, id: PieceId) -> Bool {
+  piece = @layout.pieces[id]
+  piece.kind.is_food() and piece.parts.any(part => @heat.cells[part.cell].has_lost_water())
+}
+
+pub fn Hearth.baste(edit self, id: PieceId) {
+  for part in @layout.pieces[id].parts { @heat.baste(part.cell) }
+}
+
 // ## Time passing
 
 pub fn Hearth.shine(edit self, path: [CellId], energy: u32) { @heat.shine(path, energy) }

@@ -9,18 +9,21 @@ pub type CellId = Size
 
 pub type Sink = air | ground
 
+// `poured` is the water that basting has given back, measured as a cell's is.
 pub type Heat {
   pub readonly cells: List<Cell> = [],
   pub readonly absorbed: Int = 0,
   pub readonly lost_to_air: Int = 0,
   pub readonly lost_to_ground: Int = 0,
   pub readonly lost_as_steam: Int = 0,
+  pub readonly poured: Int = 0,
 }
   // Every unit of sunlight absorbed is stored or counted as lost.
   claim @absorbed == @cells.sum(cell => cell.heat) + @lost_to_air + @lost_to_ground + @lost_as_steam
 
-  // The heat that's counted as steam is just what boiled away the water that's gone.
-  claim @lost_as_steam == @cells.sum(cell => cell.material.water - cell.water)
+  // The heat that's counted as steam is just what boiled away the water that's gone, whether it was
+  // there from the start or was poured on.
+  claim @lost_as_steam == @poured + @cells.sum(cell => cell.material.water - cell.water)
 
   // Nothing is ever borrowed from the surroundings, so no more is stored than the sun gave.
   claim @lost_to_air >= 0 and @lost_to_ground >= 0 and @lost_as_steam >= 0
@@ -154,4 +157,11 @@ pub fn Heat.chill(edit self, id: CellId) {
   amount = @cells[id].heat
   @cells[id].cool(amount)
   @lost_to_air += amount
+}
+
+// Gives a cell back the water that it has lost.
+pub fn Heat.baste(edit self, id: CellId) {
+  edit basted = @cells[id]
+  @poured += basted.material.water - basted.water
+  @lost_as_steam += basted.baste()
 }
