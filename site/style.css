@@ -36,6 +36,7 @@ main > footer { inset: auto 0 0; display: grid; gap: 8px; justify-items: center;
 .toolbar button { background: rgb(66 50 42 / 0.92); color: var(--cream); }
 .toolbar button:hover { background: rgb(100 74 56); }
 .toolbar button[aria-pressed="true"] { background: var(--gold); color: #2a1a08; }
+.spoonfuls { min-width: 16px; border-radius: 8px; background: var(--cream); color: #2a1a08; font-size: 12px; line-height: 16px; text-align: center; }
 .pack button.little svg { scale: 0.75; }
 .pack button.out { color: var(--gold); }
 

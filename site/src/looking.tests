@@ -68,6 +68,12 @@ pub fn point_at(tab: BrowserTab, x: F64, y: F64) {
   tab.point_at(css("canvas"), (x + 68.0) * 4.0, (y + 42.0) * 4.0)
 }
 
+pub fn reading_at(tab: BrowserTab, x: F64, y: F64) -> Text {
+  point_at(tab, x, y)
+  wait(250ms)
+  tab.texts(css(".probe")).join("")
+}
+
 // Presses at one point, and lets go at another a moment later.
 pub fn drag(tab: BrowserTab, from: (F64, F64), to: (F64, F64), hold: Duration = 250ms) {
   point_at(tab, from.0, from.1)

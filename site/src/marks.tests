@@ -13,8 +13,8 @@ pub fn play_until(edit world: World, time: Str) {
 
 // A camp has no `==`, because of its rays. They're only kept to be looked at.
 pub fn is_same(camp: Camp, other: Camp) -> Bool {
-  (camp.afternoon, camp.ticks, camp.is_following)
-      == (other.afternoon, other.ticks, other.is_following)
+  (camp.afternoon, camp.ticks, camp.is_following, camp.spoonfuls)
+      == (other.afternoon, other.ticks, other.is_following, other.spoonfuls)
     and camp.hearth == other.hearth
     and camp.dish == other.dish
 }
@@ -171,17 +171,17 @@ test "a fresh start acts or asks during a look as it would now, and either way t
   expect world.camp.ticks == if answer == :keep_cooking { 120 } else { 0 }
 }
 
-fn cook_on_from(edit world: World, time: Str) {
+pub fn cook_on_from(edit world: World, time: Str) {
   mark = world.marks.find_where(it => clock_text(it.camp.seconds()) == time) else panic("no mark")
   obey_all(edit world, [:look_near(mark * ticks_per_mark), :cook_on])
 }
 
-fn play_to_sunset(edit world: World) {
+pub fn play_to_sunset(edit world: World) {
   world.obey(:set_pace(:steady))
   world.advance(200.1 - world.camp.seconds())
 }
 
-fn kilojoules_stored(world: World) -> Int {
+pub fn kilojoules_stored(world: World) -> Int {
   Account.of(world.camp.hearth.heat).stored() / 1_000_000
 }
 

@@ -6,6 +6,7 @@ import ./marks { times_over }
 import ./rules/account { Account }
 import ./rules/advice { advice_for }
 import ./rules/afternoon { Afternoon, gear }
+import ./rules/camp { Spoonfuls }
 import ./rules/hand { Grip, Tool }
 import ./rules/log { Entry, Times }
 import ./rules/probe
@@ -20,6 +21,7 @@ import ./world { Pace, World }
 pub data Report {
   afternoon: Afternoon,
   tool: Tool,
+  spoonfuls: Spoonfuls,
   within_reach: Grip,
   is_unpacked: List<Bool>,
   is_following: Bool,
@@ -52,6 +54,7 @@ pub fn Report.of(world: World, window: Vec2, pointer: Vec2?) -> Report {
   Report {
     afternoon: camp.afternoon,
     tool: world.hand.tool,
+    spoonfuls: camp.spoonfuls,
     within_reach: world.hand.within_reach(camp),
     is_unpacked: camp.hearth.layout.pieces[..gear.size].map(piece => piece.place is not none),
     is_following: camp.is_following,

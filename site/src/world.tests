@@ -281,6 +281,7 @@ test "each act on the camp puts a dinner under way, and nothing else does" {
     :release,
     :escape,
     :choose(:straw),
+    :choose(:baste),
     :set_pace(:hurried),
     :look_back,
     :look_forward,

@@ -1,5 +1,5 @@
 import test_tabs { BrowserTab, css, wait }
-import ../looking { choose_afternoon, click, clock, color, look, point_at, press, watch_camper }
+import ../looking { choose_afternoon, click, clock, color, look, press, reading_at, watch_camper }
 
 with test_tabs
 
@@ -11,12 +11,6 @@ expect y_of(100) > y_of(101) > y_of(372) > y_of(2000) > 0.0
 
 fn points_of(tab: BrowserTab, part: Str) -> List<Text> {
   (tab.attribute(css("polyline.{part}"), "points") else "").words().list().map(point => Text(point))
-}
-
-fn reading_at(tab: BrowserTab, x: F64, y: F64) -> Text {
-  point_at(tab, x, y)
-  wait(250ms)
-  tab.texts(css(".probe")).join("")
 }
 
 test "the log of an early front has the yam's two temperatures, and runs on to the last mark" {

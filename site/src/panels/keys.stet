@@ -29,13 +29,14 @@ const keys: List<Command<Key>> = [
   Command { id: :reach(1.0, 0.0), label: "Move the hand right", keys: "shift+right" },
   Command { id: :reach(0.0, -1.0), label: "Move the hand up", keys: "shift+up" },
   Command { id: :reach(0.0, 1.0), label: "Move the hand down", keys: "shift+down" },
-  Command { id: :grab, label: "Grab, strew or rake, or stop", keys: "g" },
+  Command { id: :grab, label: "Grab, strew, rake or baste, or stop", keys: "g" },
   Command { id: :bend(0.2), label: "Bend the dish", keys: "]" },
   Command { id: :bend(-0.2), label: "Flatten the dish", keys: "[" },
   Command { id: :escape, label: "Let go, or go back to now", keys: "escape" },
   Command { id: :choose(:hand), label: "Hand", keys: "1" },
   Command { id: :choose(:straw), label: "Straw", keys: "2" },
   Command { id: :choose(:rake), label: "Rake", keys: "3" },
+  Command { id: :choose(:baste), label: "Baste", keys: "4" },
   Command { id: :follow, label: "Follow the sun", keys: "f" },
   Command { id: :toggle(:paused), label: "Pause", keys: "p" },
   Command { id: :toggle(:hurried), label: "Hurry", keys: "." },

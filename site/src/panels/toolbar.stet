@@ -11,11 +11,14 @@ pub view Toolbar(report: Report) {
     <div class="segmented" role="group" aria-label="Tools">
       for tool in Tool.all {
         <button
+          aria-label={tool.label}
+          aria-description={if tool == :baste { "{report.spoonfuls} left" } else { none }}
           aria-pressed={report.tool == tool}
           data-tip={tip_for_tool(tool)}
           on.click={send(:choose(tool))}
         >
           <Icon name={icon_for_tool(tool)}/><span>{tool.label}</span>
+          if tool == :baste { <b class="spoonfuls">"{report.spoonfuls}"</b> }
         </button>
       }
     </div>
@@ -46,12 +49,14 @@ table tip_for_tool(tool: Tool) -> Str {
   :hand  => "Drag things about. Drag in the open air to aim, or pull a red grip to bend the dish."
   :straw => "Hold to strew straw. It keeps heat in, and sunlight out."
   :rake  => "Drag to rake straw up."
+  :baste => "Press a food to give back the water it has lost. There are three spoonfuls an afternoon."
 }
 
 table icon_for_tool(tool: Tool) -> icons.Drawing {
   :hand  => icons.hand
   :straw => icons.wheat
   :rake  => icons.brush_cleaning
+  :baste => icons.droplets
 }
 
 table tip_for_gear(kind: Kind) -> Str {

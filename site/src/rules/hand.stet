@@ -8,6 +8,7 @@ pub table Tool | label: Str {
   hand         | "Hand"
   straw        | "Straw"
   rake         | "Rake"
+  baste        | "Baste"
 }
 
 // How near a press has to be to the ring at the focus, or to a rim, to take hold of it.
@@ -48,6 +49,9 @@ pub fn Hand.within_reach(self, camp: Camp) -> Grip {
   if @tool == :straw { return :strewing }
   if @tool == :rake { return :raking }
 
+  // A spoonful is poured all at once, so there's nothing to drag or to let go of.
+  if @tool == :baste { return :empty }
+
   // The ring fades away with the sun, and then mustn't get in the way of what's behind it.
   if not camp.have_clouds_come() and (camp.focus() - @at).length() < ring_reach { return :focus }
   if camp.dish.rims().find_where(rim => (rim - @at).length() < rim_reach) is some(rim) {
@@ -60,6 +64,7 @@ pub fn Hand.within_reach(self, camp: Camp) -> Grip {
 
 pub fn Hand.press(edit self, edit camp: Camp) {
   if @grip != :empty { return }
+  if @tool == :baste and camp.hearth.layout.piece_at(@at) is some(id) { camp.baste(id) }
   @grip = @within_reach(camp)
   if @grip is :piece(id, _) { camp.pick_up(id) }
   @move_to(edit camp, @at)
