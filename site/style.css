@@ -36,7 +36,8 @@ main > footer { inset: auto 0 0; display: grid; gap: 8px; justify-items: center;
 .toolbar button { background: rgb(66 50 42 / 0.92); color: var(--cream); }
 .toolbar button:hover { background: rgb(100 74 56); }
 .toolbar button[aria-pressed="true"] { background: var(--gold); color: #2a1a08; }
-.spoonfuls { min-width: 16px; border-radius: 8px; background: var(--cream); color: #2a1a08; font-size: 12px; line-height: 16px; text-align: center; }
+.toolbar .segmented button { position: relative; }
+.spoonfuls { position: absolute; top: -8px; right: -6px; width: 18px; border-radius: 9px; background: var(--cream); color: #2a1a08; font-size: 13px; line-height: 18px; text-align: center; box-shadow: 0 0 0 1.5px #2a1a08; }
 .pack button.little svg { scale: 0.75; }
 .pack button.out { color: var(--gold); }
 
@@ -138,6 +139,12 @@ main > aside { inset: 10px 12px auto auto; display: grid; gap: 7px; width: 290px
 .question footer { gap: 12px; }
 .question button { flex: 1; min-height: 44px; font-size: 16px; }
 
+/* The buttons close up, since another row of them would lie over the food. */
+@media (min-width: 1011px) and (max-width: 1230px) {
+  .toolbar { column-gap: 10px; }
+  .toolbar :is(.segmented, .pack) button { padding-inline: 8px; }
+}
+
 /* A small window gets icons without their words. */
 @media (max-width: 1010px), (max-height: 560px) {
   .pack span, .toolbar .segmented span, .timeline button span { position: absolute; width: 1px; height: 1px; overflow: hidden; clip-path: inset(50%); }
@@ -182,6 +189,7 @@ main > aside { inset: 10px 12px auto auto; display: grid; gap: 7px; width: 290px
   .toolbar { gap: 6px 10px; }
   .toolbar > button { font-size: 14px; }
   .pack { order: 1; }
+  .pack + button { padding-inline: 8px; }
   .probe { left: 50% !important; translate: -50% -190%; } /* Anywhere else, it could run off the screen. */
   .probe.keyed { translate: -50% 70%; }
 
@@ -210,4 +218,8 @@ main > aside { inset: 10px 12px auto auto; display: grid; gap: 7px; width: 290px
   .past > footer > .toolbar { margin: 0; }
   .past > footer > .toolbar > button { min-height: 38px; }
   .past > aside { top: calc(var(--ground) + 2px); gap: 3px; padding-block: 3px; font-size: 11px; line-height: 1.1; }
+}
+
+@media (max-width: 350px) {
+  .pack + button svg { display: none; } /* That leaves room for it beside the four tools. */
 }

@@ -1,9 +1,10 @@
-// Looking back on screens of several sizes, by finger and by keyboard.
+// Looking back and basting on screens of several sizes, by finger and by keyboard.
 import shading { vec2 }
 import test_tabs { BoundingBox, BrowserTab, css, wait }
 import ../art/scene { view_for }
 import ../looking { clock, press, watch_camper }
 import ../rules/board { columns, rows }
+import ./toolbar { cook_on_before_sunset, have_her_cook, spoonfuls }
 import ./verdicts { watch_until_sunset }
 
 with test_tabs
@@ -99,6 +100,37 @@ test "on a phone 320 pixels wide, a finger runs the afternoon back and cooks on"
   expect_all_in_view(tab, controls, phone)
   tap(tab, "How to cook")
   expect_all_in_view(tab, "dialog :is(h2, button)", phone)
+}
+
+test "on a phone 320 pixels wide, the four tools are clear of the food, and a tap bastes the yam" {
+  set_time_limit(20m)
+  phone = (320, 568)
+  tab = watch_camper(has_touch_screen: true)
+  have_her_cook(tab, "An early front")
+  cook_on_before_sunset(tab, 270)
+  resize(tab, phone)
+  tap(tab, "Baste")
+  expect clock(tab) == "2:30 pm" and tab.count(css("[aria-label=Tools] button")) == 4
+  expect_all_in_view(tab, controls, phone)
+  expect_all_in_view(tab, ".spoonfuls, .pack button, .pack + button", phone)
+  expect spoonfuls(tab) == "3" and tab.bounding_box(css(".spoonfuls")).height >= 16.0
+
+  board = board_in(phone)
+  expect not tab.bounding_boxes(css(controls)).any(box => box.overlaps(board))
+  cell = board.width / F64(columns)
+  tab.finger_down(css("canvas"), board.x + 52.0 * cell, board.y + 52.0 * cell)
+  tab.finger_up()
+  wait(250ms)
+  expect spoonfuls(tab) == "2"
+}
+
+test "the tools and the pack keep to one row on a small laptop, and on a phone held sideways" {
+  set_time_limit(10m)
+  (size, has_touch_screen) = each(((1024, 660), false), ((667, 375), true))
+  tab = watch_camper(has_touch_screen: has_touch_screen)
+  resize(tab, size)
+  expect_all_in_view(tab, controls, size)
+  expect tab.bounding_box(css(".toolbar")).height < 50.0
 }
 
 // Presses Tab until a button has the focus, and then Enter.
