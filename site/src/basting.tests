@@ -153,3 +153,19 @@ test "a press with Baste takes over from the camper, whether or not it pours" {
   obey_all(edit world, [:point(point), each(Command.press, :press_or_release), :watch])
   expect world.cook is none and world.is_asking() and world.camp.spoonfuls == left
 }
+
+test "a splash comes only of a spoonful, ends even in a pause, and is never cooked on from" {
+  var world = potato_under_the_ring()
+  press_at(edit world, vec2(70.0, 44.0))
+  expect world.splashes.is_empty()
+
+  world.obey(:set_pace(each(:paused, :hurried)))
+  press_at(edit world, vec2(14.0, 54.0))
+  world.advance(0.85)
+  expect world.splashes.size == 1
+
+  var later = copy world
+  later.advance(0.1)
+  obey_all(edit world, [:look_back, :cook_on, :throw_away])
+  expect later.splashes.is_empty() and world.splashes.is_empty()
+}

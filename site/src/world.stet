@@ -2,6 +2,7 @@
 import browser
 import shading { Vec2 }
 import ./art/picture
+import ./art/splash { Splash }
 import ./art/stage { Stage }
 import ./marks { Mark, ticks_per_mark }
 import ./rules/afternoon { Afternoon }
@@ -54,7 +55,8 @@ pub type Restart = start(Afternoon) | watch | cook_on(mark: Size)
 // `cook` is the camper, for as long as she's doing the cooking. `owed` is the time that has passed
 // and hasn't yet been made into ticks. `asked_for` is what will take this dinner's place, if the
 // player agrees to throw it away. `looking_at` is the mark that's shown in place of the present.
-// `is_press_ignored` is whether the pointer is down, and went down on the past.
+// `is_press_ignored` is whether the pointer is down, and went down on the past. `splashes` aren't
+// on the stage, since they play out even in a pause, and no mark should bring one back.
 pub type World {
   pub readonly camp: Camp,
   pub readonly marks: List<Mark>,
@@ -64,6 +66,7 @@ pub type World {
   pub readonly pace: Pace = :steady,
   pub readonly looking_at: Size? = none,
   pub readonly asked_for: Restart? = none,
+  pub readonly splashes: List<Splash> = [],
   is_press_ignored: Bool = false,
   owed: F32 = 0.0,
   has_player_acted: Bool = false,
@@ -198,6 +201,7 @@ fn World.play(edit self, command: Command) {
     if @cook.take() is some(cook) { cook.stop(edit @camp) }
   }
 
+  spoonfuls = @camp.spoonfuls
   match command {
     :point(at) => {
       @hand.is_keyed = false
@@ -215,6 +219,13 @@ fn World.play(edit self, command: Command) {
     :follow(is_following) => @camp.set_following(is_following)
     else => {}
   }
+
+  if @camp.spoonfuls < spoonfuls and @splash_at_hand() is some(poured) { @splashes.push(poured) }
+}
+
+fn World.splash_at_hand(self) -> Splash? {
+  layout = @camp.hearth.layout
+  Splash.over(layout.pieces[try layout.piece_at(@hand.at)])
 }
 
 // This is none for any time that's past the present.
@@ -264,6 +275,7 @@ fn World.cook_on_from(edit self, mark: Size) {
   // Letting go of nothing would still stir the hearth, and the dinner would come out differently.
   if not @camp.hearth.layout.held.is_empty() { @camp.let_go() }
   @hand = @hand.emptied()
+  @splashes.clear()
   @cook = none
   @has_player_acted = true
   @pace = :paused
@@ -291,6 +303,7 @@ pub fn World.advance(edit self, seconds: F32) {
   // Dinner is never hurried.
   played = if @camp.has_sun_set() { seconds } else { seconds * @pace.speed }
   @stage.advance(@camp, played)
+  splash.advance(edit @splashes, seconds)
   @owed += played
   while @owed >= tick_seconds {
     @tick()
@@ -333,8 +346,8 @@ pub fn World.draw(self, canvas: HTMLCanvasElement, shows_heat: Bool) {
     mark = @marks[number]
     var hand = @hand.emptied()
     hand.tool = :hand  // There's no brush to show, where nothing can be strewn or raked.
-    picture.draw(canvas, mark.camp, hand, mark.cooks_hand, mark.stage, shows_heat)
+    picture.draw(canvas, mark.camp, hand, mark.cooks_hand, mark.stage, [], shows_heat)
   } else {
-    picture.draw(canvas, @camp, @hand, @cooks_hand(), @stage, shows_heat)
+    picture.draw(canvas, @camp, @hand, @cooks_hand(), @stage, @splashes, shows_heat)
   }
 }

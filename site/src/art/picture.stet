@@ -16,6 +16,7 @@ import ./props
 import ./readings { Square }
 import ./scene { Scene }
 import ./sky { Clouds }
+import ./splash { Splash }
 import ./stage { Stage }
 import ./thermal
 import ./wisps
@@ -33,6 +34,7 @@ pub fn draw(
   hand: Hand,
   cooks_hand: Vec2?,
   stage: Stage,
+  splashes: [Splash],
   shows_heat: Bool,
 ) {
   var frame = Frame.new(canvas)
@@ -50,6 +52,7 @@ pub fn draw(
       dinner.draw(edit pass, camp, squares, stage.since_sunset, scene)
     } else {
       markers.draw(edit pass, camp, hand, cooks_hand, scene)
+      splash.draw(edit pass, splashes, scene)
     }
 
     stage.vapor.draw(edit pass, scene)

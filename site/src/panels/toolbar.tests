@@ -1,5 +1,7 @@
 import test_tabs { BrowserTab, css, wait }
-import ../looking { choose_afternoon, click, clock, drag, press, reading_at, watch_camper }
+import ../looking {
+  choose_afternoon, click, clock, color, drag, look, look_away_for, press, reading_at, watch_camper,
+}
 import ./verdicts { watch_until_sunset }
 
 with test_tabs
@@ -35,6 +37,26 @@ test "a press with Baste wets a burnt potato, uses one spoonful, and leaves the 
     expect tab.texts(css(".sunlight p")) == ["5,790 kJ caught = 3,253 stored + 2,537 lost"]
     expect tab.attribute(css(".as-steam"), "data-tip") == "Lost as steam: 910 kJ"
   }
+}
+
+// Nothing else is blue in the air just over the first potato, while it's in the beam.
+fn count_blue(tab: BrowserTab) -> Int {
+  List
+    .filled_by(60, at => color(tab, F64(8 + at % 12), F64(42 + at / 12)))
+    .count(seen => seen.b > seen.r + 40 and seen.b > 200)
+}
+
+test "a splash is drawn over the food though the clock is paused, and is soon gone" {
+  set_time_limit(20m)
+  tab = watch_camper()
+  wait(15s)
+  press(tab, ["p", "4"])
+  drag(tab, (14.0, 55.0), (14.0, 55.0))
+  look(tab)
+  expect spoonfuls(tab) == "2" and count_blue(tab) > 5
+
+  look_away_for(tab, 500ms)
+  expect count_blue(tab) == 0
 }
 
 // Moves the hand by the keys, and reads the cell that it comes to.
