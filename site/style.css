@@ -107,6 +107,7 @@ main > aside { inset: 10px 12px auto auto; display: grid; gap: 7px; width: 290px
 .food-0 { color: #ff9d7a; }
 .food-1 { color: #8fd8ff; }
 .food-2 { color: #c4ee8a; }
+.food-tag { position: fixed; width: max(3.2 * var(--cell), 9px); aspect-ratio: 1; translate: -50% -50%; border-radius: 50%; background: currentColor; box-shadow: 0 0 0 2px #16110f; pointer-events: none; }
 .plot { position: relative; margin: 2px 0 14px 36px; color: var(--faint); font-size: 10px; }
 .plot > *, .sunny i { position: absolute; }
 .plot svg { inset: 0; width: 100%; height: 100%; overflow: visible; fill: none; stroke-linejoin: round; }

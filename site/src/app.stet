@@ -3,7 +3,7 @@ import browser
 import shading { Vec2, vec2 }
 import widgets/tooltips
 import ./art/scene { view_for }
-import ./panels/chart { Chart }
+import ./panels/chart { Chart, Tags }
 import ./panels/gauges { Gauges }
 import ./panels/header { Header }
 import ./panels/keys
@@ -85,6 +85,7 @@ view Picture() {
     on.pointerup={let_go(event)}
     on.pointercancel={let_go(event)}
   ></canvas>
+  if session.latest?.log is some(log) { <Tags log={log}/> }
   if session.latest?.probe is some(reading) {
     if session.latest?.keyed_hand is some(at) {
       <div class="probe keyed" style.left="{F64(at.x) * 100.0}%" style.top="{F64(at.y) * 100.0}%">

@@ -1,12 +1,12 @@
 // What the page's panels show, read off the world at each frame.
-import shading { Vec2 }
+import shading { Camera2d, Vec2, vec2 }
 import ./art/dinner
 import ./art/scene { view_for }
 import ./marks { times_over }
 import ./rules/account { Account }
 import ./rules/advice { advice_for }
 import ./rules/afternoon { Afternoon, gear }
-import ./rules/camp { Spoonfuls }
+import ./rules/camp { Camp, Spoonfuls }
 import ./rules/hand { Grip, Tool }
 import ./rules/log { Entry, Times }
 import ./rules/probe
@@ -41,7 +41,8 @@ pub data Report {
 }
 
 // `foods` has each one's entry at every mark so far, and `mark` is the one that's being looked at.
-pub data Log { foods: List<List<Entry>>, mark: Size }
+// `tags` is a point on each food at that mark, measured as `keyed_hand` is.
+pub data Log { foods: List<List<Entry>>, mark: Size, tags: List<Vec2> }
 
 // `pointer` is where that is in the board's units, if it's over the picture.
 pub fn Report.of(world: World, window: Vec2, pointer: Vec2?) -> Report {
@@ -61,7 +62,7 @@ pub fn Report.of(world: World, window: Vec2, pointer: Vec2?) -> Report {
     is_camper_cooking: world.cook is not none,
     words: world.cook?.words else advice_for(camp, world.hand).words,
     probe: if can_probe and probed is some(at) { probe.describe(shown.hearth, at) } else { none },
-    keyed_hand: if is_keyed { (world.hand.at - camera.top_left) / camera.size } else { none },
+    keyed_hand: if is_keyed { in_window(world.hand.at, camera) } else { none },
     pace: world.pace,
     is_looking_back: world.is_looking_back(),
     present_seconds: camp.seconds(),
@@ -70,13 +71,29 @@ pub fn Report.of(world: World, window: Vec2, pointer: Vec2?) -> Report {
     dinner: shown.dinner(),
     opened: count_opened(world),
     times: if shown.has_sun_set() { times_over(world.marks, camp) } else { [] },
-    log: world.looking_at.map(mark => Log { foods: log_of(world), mark }),
+    log: world.looking_at.map(mark => Log {
+      foods: log_of(world),
+      mark,
+      tags: tags_of(shown, camera),
+    }),
   }
 }
 
 fn log_of(world: World) -> List<List<Entry>> {
   List.filled_by(world.camp.food().size, food => world.marks.map(mark => mark.log[food]))
 }
+
+// A tag is on a food's far shoulder, so it hides neither the heart nor the side that the beam
+// burns.
+fn tags_of(camp: Camp, camera: Camera2d) -> List<Vec2> {
+  camp.food().map(id => {
+    food = camp.hearth.layout.pieces[id]
+    center = food.center() else panic("a food is in the pack")
+    in_window(center + food.kind.half_size() * vec2(0.5, -0.55), camera)
+  })
+}
+
+fn in_window(point: Vec2, camera: Camera2d) -> Vec2 { (point - camera.top_left) / camera.size }
 
 fn count_opened(world: World) -> Size? {
   if not world.camp_shown().has_sun_set() { return none }

@@ -43,8 +43,7 @@ fn Splash.drop(self, number: Int) -> Drop {
   across = F32(number) / F32(drop_count - 1) * 2.0 - 1.0
   leap = 12.0 + random(number) * 48.0
   Drop {
-    at: @at
-      + vec2(across * (@half_width * 0.4 + @age * 13.0), (@age * 1.1 - 1.0) * @age * leap),
+    at: @at + vec2(across * (@half_width * 0.4 + @age * 13.0), (@age * 1.1 - 1.0) * @age * leap),
     radius: 0.7 + random(number + drop_count) * 0.6,
     opacity: smoothstep(1.0, 0.7, @age),
   }

@@ -50,6 +50,17 @@ pub view Chart(log: Log, afternoon: Afternoon) {
   </figure>
 }
 
+// Tags each food in the scene with the color of its line.
+pub view Tags(log: Log) {
+  for number, at in log.tags key number {
+    <i
+      class="food-tag food-{number}"
+      style.left="{F64(at.x) * 100.0}%"
+      style.top="{F64(at.y) * 100.0}%"
+    ></i>
+  }
+}
+
 // The dot is a line with no length, since a circle would be stretched along with the chart.
 view Line(part: Literal, degrees: List<Int>, mark: Size) {
   points = List.filled_by(degrees.size, at => "{x_of(at)},{y_of(degrees[at])}")

@@ -1,5 +1,6 @@
 import test_tabs { BrowserTab, css, wait }
 import ../looking { choose_afternoon, click, clock, color, look, press, reading_at, watch_camper }
+import ./verdicts { watch_until_sunset }
 
 with test_tabs
 
@@ -50,4 +51,38 @@ test "the log of an early front has the yam's two temperatures, and runs on to t
   expect points_of(tab, "heart") == hearts and points_of(tab, "hottest") == hottest
   expect tab.attribute(css("line.mark"), "x1") == "48.3"
   expect reading_at(tab, 50.0, 35.0).starts_with("Straw") and color(tab, 74.0, 56.0).r > bare.r + 20
+}
+
+// The middle of a food's tag, in the board's units. A tag and its line get their color from one
+// class.
+fn tag_of(tab: BrowserTab, food: Int) -> (F64, F64) {
+  box = tab.bounding_box(css(".food-tag.food-{food}"))
+  ((box.x + box.width / 2.0) / 4.0 - 68.0, (box.y + box.height / 2.0) / 4.0 - 42.0)
+}
+
+test "during a look each potato is tagged with its line's color, wherever it was then" {
+  set_time_limit(20m)
+  tab = watch_camper()
+  watch_until_sunset(tab)
+  expect tab.count(css(".food-tag")) == 0
+  press(tab, ["z"])
+  expect tag_of(tab, 0).0 > 126.5
+
+  press(tab, List.filled(51, "z"))
+  expect clock(tab) == "2:40 pm" and tab.count(css(".food-tag")) == 3
+  for food, (middle, hottest) in [
+    ((14.5, 54.5), 372),
+    ((70.5, 44.5), 33),
+    ((86.5, 44.5), 36),
+  ] {
+    expect tab.texts(css(".log li.food-{food} .hottest")) == ["hottest {hottest} °C"]
+    (x, y) = tag_of(tab, food)
+    expect (x - middle.0).abs() < 5.0 and (y - middle.1).abs() < 4.0
+
+    // The cell under a tag can still be read.
+    expect reading_at(tab, x, y).starts_with("Potato")
+  }
+
+  press(tab, ["escape"])
+  expect clock(tab) == "7:00 pm" and tab.count(css(".food-tag")) == 0
 }
