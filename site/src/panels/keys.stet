@@ -82,6 +82,9 @@ pub view Help() {
       </li>
       <li>"Iron spreads heat, and stone stores it. Glass lets light in and keeps the wind out."</li>
       <li>"Straw holds heat in long after the clouds have come."</li>
+      <li>
+        "Food browns only once it's dry. With Baste, press a food to give back the water it has lost, even in a pot or under straw. There are three spoonfuls an afternoon. They undo no burning, and a scorching crust boils its share away, so baste early."
+      </li>
     </ul>
     <h3>"Looking back"</h3>
     <ul>
@@ -89,7 +92,7 @@ pub view Help() {
         "The camp is remembered every five minutes. Drag along the forecast bar, or press Look back, to see it as it was. The afternoon waits until you press Back to now."
       </li>
       <li>
-        "The chart follows each food's heart and its hottest cell. At sunset, press a time in a verdict to see the camp just before it."
+        "The chart follows each food's heart and its hottest cell, and the food is tagged with its line's color. At sunset, press a time in a verdict to see the camp just before it."
       </li>
       <li>
         "Cook on from here makes that moment the present, paused, and forgets what came after. Stars are earned as ever."

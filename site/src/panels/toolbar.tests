@@ -90,3 +90,12 @@ test "with the keys alone, a player bastes an apple in a buried pot, and nothing
   click(tab, "Throw it away")
   expect spoonfuls(tab) == "3"
 }
+
+test "How to cook explains basting and the tags" {
+  set_time_limit(10m)
+  tab = watch_camper()
+  press(tab, ["?"])
+  for words in ["three spoonfuls", "rake or baste", "tagged with its line's color"] {
+    expect tab.has_text(css("dialog"), words)
+  }
+}
