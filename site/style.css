@@ -37,6 +37,7 @@ main > footer { inset: auto 0 0; display: grid; gap: 8px; justify-items: center;
 .toolbar button:hover { background: rgb(100 74 56); }
 .toolbar button[aria-pressed="true"] { background: var(--gold); color: #2a1a08; }
 .toolbar .segmented button { position: relative; }
+button:has(.spoonfuls) span { margin-right: 5px; }
 .spoonfuls { position: absolute; top: -8px; right: -6px; width: 18px; border-radius: 9px; background: var(--cream); color: #2a1a08; font-size: 13px; line-height: 18px; text-align: center; box-shadow: 0 0 0 1.5px #2a1a08; }
 .pack button.little svg { scale: 0.75; }
 .pack button.out { color: var(--gold); }
