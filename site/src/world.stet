@@ -74,6 +74,9 @@ pub type World {
   // The camper never has a hand in the player's dinner, so she can't move on from it.
   claim @cook is none or not @has_player_acted
 
+  // She never bastes.
+  claim @cook is none or @camp.spoonfuls == 3
+
   // The question is only ever about a dinner that's under way.
   claim @asked_for is none or (@has_player_acted and not @camp.has_sun_set())
 
@@ -164,6 +167,13 @@ pub fn World.obey(edit self, command: Command) {
   claim restarts or identical(@marks, before.marks)
   claim if restarts and (before.asked_for is some(:cook_on(_)) or command == :cook_on) {
     before.looking_at is some(mark) and @cooks_on_from(before, mark)
+  }
+
+  // Short of a restart, no spoonful comes back. One goes only by a press with Baste in hand.
+  claim if not restarts and @camp.spoonfuls != before.camp.spoonfuls {
+    @camp.spoonfuls == before.camp.spoonfuls - 1
+      and before.hand.tool == :baste
+      and command is :press | :press_or_release
   }
 
   // A finger that's lifted during the question won't be lifted again, so that has to be heard.
@@ -292,6 +302,9 @@ pub fn World.advance(edit self, seconds: F32) {
     @camp.afternoon == old @camp.afternoon and (@is_dinner_under_way() or @camp.has_sun_set())
   }
 
+  // It uses no spoonful and gives none back, however long a press is held.
+  claim @camp.spoonfuls == old @camp.spoonfuls
+
   // It never changes a mark, unless the camper has moved on to her next afternoon.
   claim @camp.afternoon != old @camp.afternoon or @keeps_marks_of(old self)
 
@@ -306,6 +319,8 @@ pub fn World.advance(edit self, seconds: F32) {
   splash.advance(edit @splashes, seconds)
   @owed += played
   while @owed >= tick_seconds {
+    invariant @camp.afternoon != old @camp.afternoon or @keeps_marks_of(old self)
+
     @tick()
     @owed -= tick_seconds
   }

@@ -33,8 +33,15 @@ pub type Camp {
   // Only a tick moves the clock.
   claim every pub method except [tick] { @is_same_moment_as(old self) }
 
+  // Water comes only by the spoonful, and no spoonful ever comes back.
+  claim every pub method except [baste] {
+    @spoonfuls == old @spoonfuls and @hearth.heat.poured == old @hearth.heat.poured
+  }
+
 // The slab and the food are set out, and the rest of the gear is in the pack.
 pub fn Camp.new(afternoon: Afternoon) -> Camp {
+  claim result.spoonfuls == 3
+
   weather = afternoon.weather()
   var hearth = Hearth.new(gear + afternoon.menu(), weather.wind)
   if gear.find(:slab) is some(slab) { hearth.put(slab, vec2(56.0, 60.0)) }
@@ -92,6 +99,25 @@ pub fn Camp.rake(edit self, point: Vec2) { @hearth.rake(point) }
 
 // Pours a spoonful over a piece, if there's one left and it's a food that has lost water.
 pub fn Camp.baste(edit self, id: PieceId) {
+  spec before = old self
+  spec pours = before.spoonfuls > 0
+    and before.hearth.layout.pieces[id].kind is :potato | :yam | :apple | :loaf | :egg
+    and any part in before.hearth.layout.pieces[id].parts {
+      before.hearth.heat.cells[part.cell].water
+        != before.hearth.heat.cells[part.cell].material.water
+    }
+
+  claim if pours {
+    @spoonfuls == before.spoonfuls - 1
+      and @hearth.is_basted_from(before.hearth, id)
+      and identical(self, Camp { ..before, hearth: @hearth, spoonfuls: @spoonfuls })
+  } else {
+    identical(self, before)
+  }
+
+  // It never undoes any cooking or burning.
+  claim identical(@hearth.doneness, before.hearth.doneness)
+
   if @spoonfuls == 0 or not @hearth.can_baste(id) { return }
   @spoonfuls -= 1
   @hearth.baste(id)

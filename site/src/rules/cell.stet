@@ -14,6 +14,9 @@ pub type Cell { pub readonly material: Material, pub readonly heat: Size, pub re
   // A wet cell cannot pass boiling.
   claim @water == 0 or @heat <= @material.capacity * boiling_warmth
 
+  // However it's basted, it never holds more water than it began with.
+  claim @water <= @material.water
+
 pub fn Cell.new(material: Material) -> Cell { Cell { material, heat: 0, water: material.water } }
 
 pub fn Cell.warmth(self) -> Size { @heat / @material.capacity }
@@ -55,7 +58,18 @@ pub fn Cell.has_lost_water(self) -> Bool { @water < @material.water }
 // Gives back all the water that's been lost, and returns the heat that left as steam. A wet cell
 // can't pass boiling, so in a crust that's hotter than that, the new water boils at once.
 pub fn Cell.baste(edit self) -> Size {
+  claim @is_basted_from(old self) and result == old @heat - @heat
+
   heat = @heat
   self = Cell.new(@material)
   @warm(heat)
+}
+
+// All its water is back and its heat is as it was, except that heat past boiling has boiled some
+// away.
+pub spec fn Cell.is_basted_from(self, before: Cell) -> Bool {
+  steam = before.heat - @heat
+  @material == before.material
+    and @water == @material.water - steam
+    and (steam == 0 or (steam > 0 and @celsius() >= 100))
 }

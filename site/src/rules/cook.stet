@@ -28,8 +28,14 @@ pub type Cook {
   steps: List<Step>,
   next: Size = 0,
 }
+  // She never bastes.
+  claim @hand.tool != :baste and not @steps.has(:press(:baste))
 
-pub fn Cook.new(take steps: List<Step>) -> Cook { Cook { steps } }
+pub fn Cook.new(take steps: List<Step>) -> Cook {
+  proved require not steps.has(:press(:baste))
+
+  Cook { steps }
+}
 
 // Whether her hand has anything to do just now.
 pub fn Cook.is_busy(self) -> Bool { (@steps.get(@next) else return false) is not :wait_until(_) }
@@ -44,6 +50,8 @@ pub fn Cook.stop(take self, edit camp: Camp) { @hand.release(edit camp) }
 
 // Returns whether the step is finished.
 fn Cook.work_on(edit self, step: Step, edit camp: Camp) -> Bool {
+  proved require step != :press(:baste)
+
   match step {
     :say(words) => @words = words
     :wait_until(seconds) => return camp.seconds() >= seconds

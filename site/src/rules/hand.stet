@@ -63,6 +63,13 @@ pub fn Hand.within_reach(self, camp: Camp) -> Grip {
 }
 
 pub fn Hand.press(edit self, edit camp: Camp) {
+  // A press with Baste takes hold of nothing, so no drag or wait can follow from it.
+  claim if @tool == :baste {
+    identical(self, old self)
+      and identical(camp.hearth.layout, old camp.hearth.layout)
+      and identical(camp.dish, old camp.dish)
+  }
+
   if @grip != :empty { return }
   if @tool == :baste and camp.hearth.layout.piece_at(@at) is some(id) { camp.baste(id) }
   @grip = @within_reach(camp)

@@ -49,6 +49,7 @@ pub type Hearth {
   }
 
   claim every pub method except [shine] { @heat.absorbed == old @heat.absorbed }
+  claim every pub method except [baste] { @heat.poured == old @heat.poured }
 
 // Everything begins in the pack, at the air's temperature.
 pub fn Hearth.new(kinds: [Kind], wind: Percent = 0) -> Hearth {
@@ -130,7 +131,24 @@ pub fn Hearth.can_baste(self, id: PieceId) -> Bool {
 }
 
 pub fn Hearth.baste(edit self, id: PieceId) {
+  claim @is_basted_from(old self, id)
+
   for part in @layout.pieces[id].parts { @heat.baste(part.cell) }
+}
+
+// Each of the piece's cells is basted, and no other has changed. Nothing has moved, and nothing is
+// any less cooked or burnt.
+pub spec fn Hearth.is_basted_from(self, before: Hearth, id: PieceId) -> Bool {
+  identical(self, Hearth { ..before, heat: @heat })
+    and @heat.lost_to_air == before.heat.lost_to_air
+    and @heat.lost_to_ground == before.heat.lost_to_ground
+    and every cell, was in before.heat.cells {
+      if any part in before.layout.pieces[id].parts { part.cell == cell } {
+        @heat.cells[cell].is_basted_from(was)
+      } else {
+        @heat.cells[cell] == was
+      }
+    }
 }
 
 // ## Time passing

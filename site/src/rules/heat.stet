@@ -36,6 +36,9 @@ pub type Heat {
       and @lost_as_steam >= old @lost_as_steam
   }
 
+  // Only basting brings water in.
+  claim every pub method except [baste] { @poured == old @poured }
+
 pub fn Heat.new() -> Heat { Heat {} }
 
 // Adds a fresh cell, at the air's temperature.
@@ -161,6 +164,10 @@ pub fn Heat.chill(edit self, id: CellId) {
 
 // Gives a cell back the water that it has lost.
 pub fn Heat.baste(edit self, id: CellId) {
+  claim @cells[id].is_basted_from((old @cells)[id])
+  claim every other in 0..@cells.size { other == id or @cells[other] == (old @cells)[other] }
+  claim @lost_to_air == old @lost_to_air and @lost_to_ground == old @lost_to_ground
+
   edit basted = @cells[id]
   @poured += basted.material.water - basted.water
   @lost_as_steam += basted.baste()

@@ -9,6 +9,10 @@ pub data Part { offset: Spot, cell: CellId }
 
 // `place` is where its top left corner is on the board, or none while it's in the camper's pack.
 pub type Piece { pub readonly kind: Kind, pub readonly parts: List<Part>, pub place: Spot? = none }
+  // No cell is in it twice, so one spoonful can't wet a cell twice.
+  claim every later, part in @parts {
+    every earlier in 0..later { @parts[earlier].cell < part.cell }
+  }
 
 // Cuts a piece from its outline, and adds its cells to the camp's heat.
 pub fn Piece.new(kind: Kind, edit heat: Heat) -> Piece {

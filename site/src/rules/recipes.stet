@@ -14,6 +14,8 @@ const food = gear.size
 const strewing_y: F32 = 4.0
 
 pub fn recipe_for(afternoon: Afternoon) -> List<Step> {
+  claim not result.has(:press(:baste))
+
   match afternoon {
     :potatoes => potatoes()
     :patchy => patchy()
