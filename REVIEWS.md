@@ -56,3 +56,66 @@ phone or GPU was tried.
 - **A double click on Back to now presses the button that appears under it.** At 1280 by 720 that's
   Slab. While the camper is cooking, this takes over from her for good, and the slab then follows the
   mouse out from under her pot.
+
+## 2027-01-09, a second look
+
+**What I tried.** What the first review left: whether the verdicts, gauges and advice tell the truth,
+over 60 dinners cooked on from the camper's marks; the pack's buttons; closing the list of afternoons
+and How to cook; help during a drag; modifier keys; wide fingertips and swipes; and about 50 window
+sizes, in play, in a look and at sunset. In the built page, about 10,000 random steps by mouse, keys
+and two fingers gave no error, and memory stayed near 32 MB over eight afternoons. On the world alone,
+I dropped pieces in 1,800 random heaps, and the dome on two cobbles at each of 32 spacings. I found no
+proved rule broken. It was all in Chromium, with no real phone or GPU.
+
+### Bugs, worst first
+
+**1. The verdict says that the heart is raw when it's fully cooked.**
+
+- Input: let the camper cook Three potatoes until sunset, and cook on from 2:30 pm. Press Play, and
+  touch nothing until sunset.
+- Right answer: words that fit the potato, whose middle is cooked and whose far side is raw. README.md
+  says that the heart is the cell at the food's middle, and the log charts it under that name.
+- What it did: the first potato's verdict is "Charred around a raw heart". The slice just above those
+  words is golden in the middle. Press Z and point at its heart, and it reads "Potato, 51 °C, 100%
+  cooked, dry". So the player is told that the heat never got in, when the potato needed turning.
+
+**2. After the sun has gone, the camper says to widen the beam.**
+
+- Input: the same dinner. Read her advice once the clouds have come, at 4:45 pm.
+- Right answer: advice that can be followed. There's no beam now, and it's time to bury dinner.
+- What it did: it says "Something's scorching! Widen the beam, or put iron in its way." with the dish
+  dark, and still does at 4:55 pm. "That's the last of the sun. Bury everything in straw" comes about
+  a dozen minutes late, while stored heat drains away.
+
+**The first review's bug 2 isn't only on the smallest phones.** The advice lies across the food or
+the slab at 375 by 553 and 360 by 560 too. It also does on a touch tablet held sideways, at 1024 by
+698 and 1080 by 740. At the first of those, Follow the sun takes a row to itself.
+
+### For the owner to decide
+
+- **Closing the list of afternoons by a press beside it also presses the camp.** Take over her Three
+  potatoes at 3:22 pm by pressing F twice, open the list, and click or tap the sky to close it. The
+  dish swings to the sky. Left so, the two potatoes in the pot end raw, where after Escape they get
+  three stars each. While she's cooking, it takes over from her. Closing How to cook that way does
+  no harm.
+- **A finger that's dragged from a button can leave the page.** On a touch screen of 1280 by 720,
+  drag from Big pot 400 pixels right and 120 up, as if to carry it to the slab. Chromium takes that
+  as a swipe to go back. Nothing is asked, and after Forward the camper was starting at 2:00 pm.
+  README.md warns only of a reload.
+- **With a mouse, a pack button can pack hot gear that was never dragged.** The buttons lie below the
+  ground, so the mouse counts as carrying the piece there. Pause her Three potatoes at 4:15 pm, click
+  Slab, slide along the row and click Cobble. The slab is gone, and what's stored drops from 2,860 kJ
+  to 1,809. Big pot, a small move and Escape does the same to the pot. On a fresh afternoon, Big pot
+  and then Glass dome leaves no pot out.
+- **The gauge and the verdict mean different things by "cooked".** Cook on from 2:15 pm of her Patchy
+  sky, and touch nothing. At 6:59 pm the egg's gauge says "70% cooked". At 7:00 pm it's "Raw", "100%
+  raw", with no stars. Nothing tells the player that a cell counts only once it's wholly cooked.
+- **Straw does nothing in the upper sky.** In the top 30% of a window of 1280 by 720, the brush is
+  drawn as usual, but holding it over the potatoes strews nothing. No line shows where that begins.
+- **Things don't always stop falling,** which README.md says is only tested. With the cobbles on the
+  ground at columns 30 and 97, a dome that's dropped between columns 55 and 72 slides one cell to and
+  fro for ever. It's back in place at each tick, so I found no harm in it.
+
+The first review's double click on Back to now didn't press Slab when I sent a true double click.
+Two separate clicks in one place do press whatever has appeared there. After sunset, under "Cooked
+through by 5:25 pm", that's Cook on from here, which asks nothing then.
