@@ -32,6 +32,12 @@ pub fn click(tab: BrowserTab, target: Str) {
   wait(250ms)
 }
 
+// A quick second tap in the same place would be taken for a double one.
+pub fn tap(tab: BrowserTab, target: Str) {
+  tab.tap(target)
+  wait(1s)
+}
+
 pub fn press(tab: BrowserTab, keys: [Str]) {
   for key in keys { tab.press(key) }
   wait(250ms)

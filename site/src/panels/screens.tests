@@ -2,7 +2,7 @@
 import shading { vec2 }
 import test_tabs { BoundingBox, BrowserTab, css, wait }
 import ../art/scene { view_for }
-import ../looking { clock, press, watch_camper }
+import ../looking { clock, press, tap, watch_camper }
 import ../rules/board { columns, rows }
 import ./toolbar { cook_on_before_sunset, have_her_cook, spoonfuls }
 import ./verdicts { watch_until_sunset }
@@ -35,12 +35,6 @@ fn board_in(size: (Int, Int)) -> BoundingBox {
 fn resize(tab: BrowserTab, size: (Int, Int)) {
   tab.resize(size.0, size.1)
   wait(250ms)
-}
-
-// A quick second tap in the same place would be taken for a double one.
-fn tap(tab: BrowserTab, target: Str) {
-  tab.tap(target)
-  wait(1s)
 }
 
 test "the verdicts and the log fit any screen, and the log never lies over the board" {
