@@ -57,3 +57,28 @@ test "on a phone 320 pixels wide, a finger scrolls How to cook to its end" {
   for _ in 0..8 { swipe(tab, (160.0, 440.0), (0.0, -380.0)) }
   expect 0.0 < tab.bounding_box(last_line).y < tab.bounding_box("Back to the camp").y
 }
+
+type Screen = cooking | list | past | help | question
+
+test "on no screen does a drag from anything, right, left or down, leave or reload the page" {
+  set_time_limit(20m)
+  screen = each(Screen.all)
+  tab = cook_between_other_pages()
+  tap(tab, "Pause")
+  (opener, parts) = match screen {
+    :cooking => ("Pause", "button, h1, aside, [data-tip]")
+    :list => (css(".afternoon"), ".floating-panel, .floating-panel button")
+    :past => ("Look back", ".log, .toolbar button")
+    :help => ("How to cook", "dialog, dialog :is(h2, button)")
+    :question => ("Start over", "dialog, dialog :is(h2, button)")
+  }
+
+  // The last point is on the picture, or beside a dialog. A reload would bring back My turn.
+  tap(tab, opener)
+  for from in middles_of(tab, css(parts)) + [(100.0, 300.0)] {
+    for by in [(1279.0 - from.0, 0.0), (1.0 - from.0, 0.0), (0.0, 719.0 - from.1)] {
+      swipe(tab, from, by)
+      expect (tab.address(), tab.count(css("header .primary"))) == ("/?game", 0)
+    }
+  }
+}
