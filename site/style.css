@@ -19,6 +19,13 @@
 }
 
 html, body { margin: 0; height: 100%; overflow: hidden; background: #16110f; }
+
+/* A browser takes a drag that has nowhere to scroll for Back, Forward or Reload, unless the page
+   refuses it. Chromium does so regardless if a box inside keeps the drag to itself, as the look's
+   dialogs would, so every box passes it on. */
+html, body { overscroll-behavior: none; }
+body * { overscroll-behavior: auto; }
+
 main { color: var(--cream); }
 [role="alert"] { position: fixed; inset: 40% 0 auto; text-align: center; }
 

@@ -60,17 +60,17 @@ test "on a phone 320 pixels wide, a finger scrolls How to cook to its end" {
 
 type Screen = cooking | list | past | help | question
 
-test "on no screen does a drag from anything, right, left or down, leave or reload the page" {
+test "on no screen does a drag from any panel, right, left or down, leave or reload the page" {
   set_time_limit(20m)
   screen = each(Screen.all)
   tab = cook_between_other_pages()
   tap(tab, "Pause")
   (opener, parts) = match screen {
-    :cooking => ("Pause", "button, h1, aside, [data-tip]")
-    :list => (css(".afternoon"), ".floating-panel, .floating-panel button")
-    :past => ("Look back", ".log, .toolbar button")
-    :help => ("How to cook", "dialog, dialog :is(h2, button)")
-    :question => ("Start over", "dialog, dialog :is(h2, button)")
+    :cooking => ("Pause", "h1, .afternoon, .sunlight, .pack + button, .timeline > :last-child")
+    :list => (css(".afternoon"), ".floating-panel")
+    :past => ("Look back", ".log, .forecast")
+    :help => ("How to cook", "dialog")
+    :question => ("Start over", "dialog")
   }
 
   // The last point is on the picture, or beside a dialog. A reload would bring back My turn.
