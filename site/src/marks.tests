@@ -60,6 +60,7 @@ test "a fresh start forgets the marks" {
   expect world.marks.size == 1 and is_same(world.marks[0].camp, Camp.new(world.camp.afternoon))
 }
 
+const pot = 0
 const dome = 2
 const slab = 3
 const first_potato = 6
@@ -253,4 +254,14 @@ test "gear that was held below the ground isn't packed, and the hand keeps only 
   expect world.camp.hearth.heat == world.marks[1].camp.hearth.heat
   expect world.camp.hearth.layout.pieces[slab].place is not none
   expect world.hand.grip == :empty and world.hand.tool == :rake
+}
+
+test "a pot that's let go by Escape below the ground keeps its potatoes and its heat" {
+  set_time_limit(5m)
+  var world = World.watching(:potatoes)
+  play_until(edit world, "4:15 pm")
+  cook_on_from(edit world, "4:15 pm")
+  obey_all(edit world, [:fetch(pot), :point(vec2(30.0, 72.0)), :escape])
+  pieces = world.camp.hearth.layout.pieces
+  expect pieces.count(piece => pieces[pot].holds(piece)) == 2 and kilojoules_stored(world) == 2860
 }

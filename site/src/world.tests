@@ -170,6 +170,15 @@ test "the camper lets go of what she's carrying when the player takes over, and 
   expect world.cook is none and world.camp.hearth.layout.pieces[slab].place?.y == 52
 }
 
+test "taking over doesn't pack what the camper has carried below the ground" {
+  var world = World.watching(:patchy)
+  while (world.cooks_hand()?.y else 0.0) <= 65.0 { world.advance(0.02) }
+  expect world.camp.hearth.layout.held == [slab]
+
+  world.obey(each(Command.fetch(pot), :press, :follow(true)))
+  expect world.cook is none and world.camp.hearth.layout.pieces[slab].place is not none
+}
+
 test "a hand that's held still goes on strewing" {
   var world = World.new(:potatoes)
   for command in [Command.choose(:straw), :point(vec2(20.0, 10.0)), :press] { world.obey(command) }

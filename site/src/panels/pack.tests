@@ -1,0 +1,84 @@
+// What puts gear back in the pack, and what doesn't. The pack's buttons lie below the ground.
+import test_tabs { BrowserTab, css, wait }
+import ../looking { click, clock, drag, press, watch_camper }
+import ./toolbar { cook_on_before_sunset }
+
+with test_tabs
+
+const with_slab = "4,776 kJ caught = 2,860 stored + 1,916 lost"
+const without_slab = "4,776 kJ caught = 1,809 stored + 2,967 lost"
+
+fn cook_on_from_a_quarter_past_four() -> BrowserTab {
+  tab = watch_camper()
+  cook_on_before_sunset(tab, 165)
+  expect clock(tab) == "4:15 pm" and account(tab) == with_slab
+  tab
+}
+
+// The latest mark is the one that was cooked on from.
+fn begin_again(tab: BrowserTab) {
+  press(tab, ["z"])
+  for button in ["Cook on from here", "Throw it away"] { click(tab, button) }
+}
+
+fn account(tab: BrowserTab) -> Text { tab.texts(css(".sunlight p"))[0] }
+
+fn gear_out(tab: BrowserTab) -> List<Text> { tab.texts(css(".pack .out")) }
+
+fn is_carrying(tab: BrowserTab) -> Bool { tab.has_text(css(".words"), "Set it down anywhere.") }
+
+// Clicks a button, and slides off it into the gap before the next, where the picture shows through.
+fn fetch_and_slide(tab: BrowserTab, button: Str) {
+  click(tab, button)
+  box = tab.bounding_box(button)
+  tab.point_at(css("canvas"), box.x + box.width + 2.0, box.y + box.height / 2.0)
+  wait(250ms)
+}
+
+test "neither another button of the pack nor Escape packs what the mouse has carried along it" {
+  set_time_limit(20m)
+  tab = cook_on_from_a_quarter_past_four()
+  fetch_and_slide(tab, "Slab")
+  click(tab, css(".pack button:nth-child(5)"))
+  expect gear_out(tab) == ["Big pot", "Glass dome", "Slab", "Cobble"]
+  expect is_carrying(tab) and account(tab) == with_slab
+
+  begin_again(tab)
+  fetch_and_slide(tab, "Slab")
+  click(tab, "Slab")
+  expect is_carrying(tab) and account(tab) == with_slab
+
+  begin_again(tab)
+  fetch_and_slide(tab, "Big pot")
+  press(tab, ["escape"])
+  expect gear_out(tab) == ["Big pot", "Glass dome", "Slab"]
+  expect not is_carrying(tab) and account(tab) == with_slab
+}
+
+test "a slab that's dropped below the ground is packed, but not one that's only let go there" {
+  set_time_limit(20m)
+  tab = cook_on_from_a_quarter_past_four()
+  drag(tab, (85.5, 56.5), (85.5, 66.0))
+  wait(250ms)
+  expect account(tab) == without_slab and gear_out(tab) == ["Big pot", "Glass dome"]
+
+  for (key, left) in [("g", without_slab), ("escape", with_slab)] {
+    begin_again(tab)
+    tab.press_in("Slab", "enter")
+    press(tab, List.filled(6, "down") + [key])
+    expect not is_carrying(tab) and account(tab) == left
+  }
+}
+
+test "a touch that's interrupted below the ground lets go of the slab, and only a lift packs it" {
+  set_time_limit(10m)
+  tab = watch_camper()
+  click(tab, "My turn")
+  for is_lifted in [false, true] {
+    tab.finger_down(css("canvas"), 544.0, 392.0)
+    tab.finger_move(css("canvas"), 544.0, 440.0)
+    if is_lifted { tab.finger_up() } else { tab.cancel_touch() }
+    wait(250ms)
+    expect not is_carrying(tab) and gear_out(tab).is_empty() == is_lifted
+  }
+}
