@@ -176,6 +176,18 @@ pub fn World.obey(edit self, command: Command) {
       and command is :press | :press_or_release
   }
 
+  // Short of a restart, gear goes back in the pack only if the player drops it below the ground.
+  claim every id, piece in before.camp.hearth.layout.pieces {
+    if not restarts and piece.place is not none and @camp.hearth.layout.pieces[id].place is none {
+      command is :release | :press_or_release and before.hand.holds_below_ground(id)
+    }
+  }
+
+  // Escape lets go where it is, and no heat is lost.
+  claim if command == :escape {
+    identical(@camp, before.camp) or @camp.is_let_go_from(before.camp)
+  }
+
   // A finger that's lifted during the question won't be lifted again, so that has to be heard.
   if @is_asking() and command is not :keep_cooking | :throw_away | :release { return }
 
@@ -305,6 +317,9 @@ pub fn World.advance(edit self, seconds: F32) {
   // It uses no spoonful and gives none back, however long a press is held.
   claim @camp.spoonfuls == old @camp.spoonfuls
 
+  // It packs nothing, unless the camper is cooking.
+  claim (old self).cook is not none or @camp.has_packed_nothing_since(old @camp)
+
   // It never changes a mark, unless the camper has moved on to her next afternoon.
   claim @camp.afternoon != old @camp.afternoon or @keeps_marks_of(old self)
 
@@ -320,6 +335,8 @@ pub fn World.advance(edit self, seconds: F32) {
   @owed += played
   while @owed >= tick_seconds {
     invariant @camp.afternoon != old @camp.afternoon or @keeps_marks_of(old self)
+    invariant (old self).cook is not none
+      or (@cook is none and @camp.has_packed_nothing_since(old @camp))
 
     @tick()
     @owed -= tick_seconds
@@ -337,6 +354,8 @@ spec fn World.keeps_marks_of(self, before: World) -> Bool {
 // A hand that's held still goes on strewing, or holding the focus where it is.
 fn World.tick(edit self) {
   proved require not @is_asking()
+
+  claim (old self).cook is not none or (@cook is none and @camp.has_packed_nothing_since(old @camp))
 
   // A new mark is the whole camp, just as it is when the clock gets there.
   claim @keeps_marks_of(old self)

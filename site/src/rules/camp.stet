@@ -38,6 +38,9 @@ pub type Camp {
     @spoonfuls == old @spoonfuls and @hearth.heat.poured == old @hearth.heat.poured
   }
 
+  // Nothing goes back in the pack by being carried, let go or left to fall.
+  claim every pub method except [pack] { @has_packed_nothing_since(old self) }
+
 // The slab and the food are set out, and the rest of the gear is in the pack.
 pub fn Camp.new(afternoon: Afternoon) -> Camp {
   claim result.spoonfuls == 3
@@ -65,6 +68,10 @@ pub fn Camp.has_sun_set(self) -> Bool { @ticks >= day_ticks }
 
 pub spec fn Camp.is_same_moment_as(self, other: Camp) -> Bool {
   @afternoon == other.afternoon and @ticks == other.ticks
+}
+
+pub spec fn Camp.has_packed_nothing_since(self, before: Camp) -> Bool {
+  layout.are_still_out(before.hearth.layout.pieces, @hearth.layout.pieces)
 }
 
 // Whether this is just the other camp, with whatever was held there let go where it was.

@@ -43,6 +43,10 @@ pub fn Hand.new() -> Hand { Hand {} }
 // A hand that's in the same place, with the same tool, and has hold of nothing.
 pub fn Hand.emptied(self) -> Hand { Hand { ..self, grip: :empty } }
 
+pub spec fn Hand.holds_below_ground(self, id: PieceId) -> Bool {
+  @grip is :piece(held, _) and held == id and @at.y > 65.0
+}
+
 // What a press would take hold of now. Anywhere that has nothing else, it's the focus.
 pub fn Hand.within_reach(self, camp: Camp) -> Grip {
   if @grip != :empty { return @grip }
@@ -88,6 +92,8 @@ pub fn Hand.fetch(edit self, edit camp: Camp, id: PieceId) {
 }
 
 pub fn Hand.move_to(edit self, edit camp: Camp, point: Vec2) {
+  claim camp.has_packed_nothing_since(old camp)
+
   from = replace(edit @at, point)
   match @grip {
     :empty => {}

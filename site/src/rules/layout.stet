@@ -23,6 +23,9 @@ pub type Layout {
       and every id, piece in @pieces { piece.parts == (old @pieces)[id].parts }
   }
 
+  // Only packing takes a piece off the board.
+  claim every method except [pack] { are_still_out(old @pieces, @pieces) }
+
 pub fn Layout.new(take pieces: List<Piece>) -> Layout { Layout { pieces } }
 
 // No two pieces share a square, and each fills its own.
@@ -30,6 +33,13 @@ pub spec fn Layout.is_in_order(self) -> Bool {
   are_apart(@pieces)
     and (every piece in @pieces { piece.is_whole_on(@board) })
     and is_group(@held, @pieces)
+}
+
+// Whether every piece that was out of the pack still is.
+pub spec fn are_still_out(before: [Piece], after: [Piece]) -> Bool {
+  every id, piece in before {
+    piece.place is none or (id < after.size and after[id].place is not none)
+  }
 }
 
 spec fn are_apart(pieces: [Piece]) -> Bool {
