@@ -14,6 +14,7 @@ import ./panels/toolbar { Toolbar }
 import ./panels/verdicts { Verdicts }
 import ./rules/hand { Grip }
 import ./session { send }
+import ./world { Command }
 
 view Page() {
   <main
@@ -57,10 +58,10 @@ view Picture() {
     session.point_at(point_of(event))
   }
 
-  fn let_go(event: PointerEvent) {
+  fn end_press(event: PointerEvent, command: Command) {
     if @pressing != event.id { return }
     @pressing = none
-    send(:release)
+    send(command)
   }
 
   <canvas
@@ -82,8 +83,8 @@ view Picture() {
       @hovering = none
       session.point_at(none)
     }
-    on.pointerup={let_go(event)}
-    on.pointercancel={let_go(event)}
+    on.pointerup={end_press(event, :release)}
+    on.pointercancel={end_press(event, :cancel)}
   ></canvas>
   if session.latest?.log is some(log) { <Tags log={log}/> }
   if session.latest?.probe is some(reading) {

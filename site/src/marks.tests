@@ -132,7 +132,7 @@ test "a dinner with a look in the middle comes out the same, and the keys keep t
   looker.advance(10.0)
 
   // This drag begins on the past, and ends after the return.
-  obey_all(edit looker, [:press, :escape, :release])
+  obey_all(edit looker, [:press, :escape, each(Command.release, :cancel)])
   expect looker.pace == :hurried and looker.camp.hearth.layout.held == [first_potato]
 
   plain.advance(50.0)
@@ -149,6 +149,15 @@ test "a drag that began in the present ends when the pointer is lifted, where it
   obey_all(edit looker, [:look_back, :point(vec2(20.0, 70.0)), :release])
   expect looker.is_looking_back() and looker.hand.grip == :empty
   expect is_same(looker.camp, plain.camp)
+}
+
+test "a drag that ends below the ground during a look or a question packs, unless it's interrupted" {
+  var world = World.new(:potatoes)
+  obey_all(edit world, [:point(vec2(68.0, 56.0)), :press, :point(vec2(68.0, 70.0))])
+  end = each(Command.release, :cancel)
+  obey_all(edit world, [each(Command.look_back, :watch), end])
+  expect world.hand.grip == :empty
+  expect (world.camp.hearth.layout.pieces[slab].place is none) == (end == :release)
 }
 
 test "a fresh start acts or asks during a look as it would now, and either way the look ends" {

@@ -24,11 +24,13 @@ pub table Pace | label: Str | speed: F32 {
   hurried      | "Hurry"    | 4.0
 }
 
-// Points are in the board's units. `escape` returns to now, or else lets go.
+// Points are in the board's units. A press ends with `release` if the pointer is lifted, and with
+// `cancel` if the device interrupts it. `escape` returns to now, or else lets go.
 pub type Command =
   | point(Vec2)
   | press
   | release
+  | cancel
   | escape
   | reach(Vec2)
   | press_or_release
@@ -129,7 +131,7 @@ pub fn World.obey(edit self, command: Command) {
   }
 
   // The question changes nothing else, and nor does a key while it's open.
-  claim if @is_asking() and command != :release {
+  claim if @is_asking() and command is not :release | :cancel {
     identical(self, World { ..before, asked_for: @asked_for })
   }
 
@@ -154,7 +156,7 @@ pub fn World.obey(edit self, command: Command) {
 
   claim if before.is_looking_back()
       and not restarts
-      and (command != :release or before.is_press_ignored) {
+      and (command is not :release | :cancel or before.is_press_ignored) {
     identical(self, World {
       ..before,
       looking_at: @looking_at,
@@ -189,7 +191,7 @@ pub fn World.obey(edit self, command: Command) {
   }
 
   // A finger that's lifted during the question won't be lifted again, so that has to be heard.
-  if @is_asking() and command is not :keep_cooking | :throw_away | :release { return }
+  if @is_asking() and command is not :keep_cooking | :throw_away | :release | :cancel { return }
 
   match command {
     :start(afternoon) => @restart_or_ask(:start(afternoon))
@@ -208,8 +210,8 @@ pub fn World.obey(edit self, command: Command) {
     // A drag across the past mustn't drop what the keys are holding, but one that began in the
     // present has to end.
     :press if @is_looking_back() => @is_press_ignored = true
-    :release if @is_press_ignored => @is_press_ignored = false
-    else => if command == :release or not @is_looking_back() { @play(command) }
+    :release | :cancel if @is_press_ignored => @is_press_ignored = false
+    else => if command is :release | :cancel or not @is_looking_back() { @play(command) }
   }
 }
 
@@ -230,7 +232,8 @@ fn World.play(edit self, command: Command) {
       @hand.move_to(edit @camp, at)
     }
     :press => @hand.press(edit @camp)
-    :release | :escape => @hand.release(edit @camp)
+    :release => @hand.release(edit @camp)
+    :cancel | :escape => @hand.let_go(edit @camp)
     :reach(by) => @hand.reach(edit @camp, by)
     :press_or_release => @hand.press_or_release(edit @camp)
     :nudge(by) => @hand.nudge(edit @camp, by)

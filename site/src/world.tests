@@ -288,6 +288,7 @@ test "each act on the camp puts a dinner under way, and nothing else does" {
     :point(vec2(89.0, 55.0)),
     :reach(vec2(1.0, 0.0)),
     :release,
+    :cancel,
     :escape,
     :choose(:straw),
     :choose(:baste),

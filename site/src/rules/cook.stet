@@ -46,7 +46,7 @@ pub fn Cook.tick(edit self, edit camp: Camp) {
 }
 
 // She puts down whatever she's holding.
-pub fn Cook.stop(take self, edit camp: Camp) { @hand.release(edit camp) }
+pub fn Cook.stop(take self, edit camp: Camp) { @hand.let_go(edit camp) }
 
 // Returns whether the step is finished.
 fn Cook.work_on(edit self, step: Step, edit camp: Camp) -> Bool {

@@ -18,7 +18,7 @@ const rim_reach: F32 = 6.0
 // The dish is stiff, and its rims give only this share of a pull.
 const rim_give: F32 = 0.2
 
-// Gear that's let go this far below the ground goes back in the pack.
+// Gear that's dropped this far below the ground goes back in the pack.
 const pack_depth: F32 = 5.0
 
 // Keys move the hand over the board, and just far enough below it to pack things.
@@ -84,7 +84,7 @@ pub fn Hand.press(edit self, edit camp: Camp) {
 // Takes a piece by its middle, from the pack or from wherever it is.
 pub fn Hand.fetch(edit self, edit camp: Camp, id: PieceId) {
   if not camp.afternoon.has(camp.hearth.layout.pieces[id].kind) { return }
-  @release(edit camp)
+  @let_go(edit camp)
   @at = place_to_fetch(camp, id)
   @grip = :piece(id, Vec2.zero())
   camp.pick_up(id)
@@ -124,10 +124,16 @@ pub fn Hand.nudge(edit self, edit camp: Camp, step: Vec2) {
   if @grip is :empty | :rim(_) { camp.aim(camp.focus() + step) } else { @reach(edit camp, step) }
 }
 
+// Leaves what's held where it is, even if the hand is below the ground.
+pub fn Hand.let_go(edit self, edit camp: Camp) {
+  if replace(edit @grip, :empty) is :piece(_, _) { camp.let_go() }
+}
+
+// Drops what's held, which packs it if the hand is below the ground.
 pub fn Hand.release(edit self, edit camp: Camp) {
-  if replace(edit @grip, :empty) is not :piece(id, _) { return }
-  camp.let_go()
-  if @at.y > F32(rows) + pack_depth { camp.pack(id) }
+  held = copy @grip
+  @let_go(edit camp)
+  if held is :piece(id, _) and @at.y > F32(rows) + pack_depth { camp.pack(id) }
 }
 
 pub fn place_to_fetch(camp: Camp, id: PieceId) -> Vec2 {

@@ -80,12 +80,12 @@ test "gear comes out of the pack into the hand, and goes back if it's let go und
   expect camp.hearth.layout.pieces[slab].place is none
 }
 
-test "fetching one piece lets go of the last, which is packed if it's under the ground" {
+test "fetching one piece lets go of the last, which isn't packed even if it's under the ground" {
   var camp = Camp.new(:potatoes), hand = Hand.new()
   hand.fetch(edit camp, slab)
   hand.move_to(edit camp, vec2(56.0, 70.0))
   hand.fetch(edit camp, pot)
-  expect camp.hearth.layout.pieces[slab].place is none and camp.hearth.layout.held == [pot]
+  expect camp.hearth.layout.pieces[slab].place is not none and camp.hearth.layout.held == [pot]
 }
 
 test "a second press doesn't pick up the potato that the pot in the hand has been put around" {
