@@ -46,6 +46,9 @@ pub fn press(tab: BrowserTab, keys: [Str]) {
 // A dialog hides the rest of the page from roles and labels, so this goes by CSS.
 pub fn clock(tab: BrowserTab) -> Text { tab.texts(css(".clock"))[0] }
 
+// Whether there's a piece of gear in the player's hand.
+pub fn is_carrying(tab: BrowserTab) -> Bool { tab.has_text(css(".words"), "Set it down anywhere.") }
+
 pub fn choose_afternoon(tab: BrowserTab, title: Str) {
   tab.click(css(".afternoon"))
   tab.click(css(".afternoons button", text: title))

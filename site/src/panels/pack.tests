@@ -1,6 +1,6 @@
 // What puts gear back in the pack, and what doesn't. The pack's buttons lie below the ground.
 import test_tabs { BrowserTab, css, wait }
-import ../looking { click, clock, drag, press, watch_camper }
+import ../looking { click, clock, drag, is_carrying, press, watch_camper }
 import ./toolbar { cook_on_before_sunset }
 
 with test_tabs
@@ -24,8 +24,6 @@ fn begin_again(tab: BrowserTab) {
 fn account(tab: BrowserTab) -> Text { tab.texts(css(".sunlight p"))[0] }
 
 fn gear_out(tab: BrowserTab) -> List<Text> { tab.texts(css(".pack .out")) }
-
-fn is_carrying(tab: BrowserTab) -> Bool { tab.has_text(css(".words"), "Set it down anywhere.") }
 
 // Clicks a button, and slides off it into the gap before the next, where the picture shows through.
 fn fetch_and_slide(tab: BrowserTab, button: Str) {

@@ -1,5 +1,7 @@
 import test_tabs { BrowserTab, css, role, wait }
-import ../looking { choose_afternoon, click, clock, drag, open_camp, point_at, press, watch_camper }
+import ../looking {
+  choose_afternoon, click, clock, drag, is_carrying, open_camp, point_at, press, watch_camper,
+}
 
 with test_tabs
 
@@ -11,8 +13,6 @@ fn choose(tab: BrowserTab, title: Str) {
 fn is_asked(tab: BrowserTab) -> Bool { tab.is_visible("Throw this dinner away?") }
 
 fn afternoon(tab: BrowserTab) -> Text { tab.texts(css(".afternoon"))[0] }
-
-fn is_carrying(tab: BrowserTab) -> Bool { tab.has_text(css(".words"), "Set it down anywhere.") }
 
 test "a stray Space on Start over asks first, the clock waits, and another Space keeps cooking" {
   set_time_limit(10m)

@@ -1,0 +1,63 @@
+// Closing the list of afternoons by a press on the scene.
+import test_tabs { BrowserTab, css, wait }
+import ../looking { click, clock, drag, press, tap, watch_camper }
+import ./toolbar { cook_on_before_sunset, spoonfuls }
+
+with test_tabs
+
+const sky = (30.0, -10.0)
+
+fn is_list_open(tab: BrowserTab) -> Bool { tab.count(css(".afternoons")) == 1 }
+
+fn open_list(tab: BrowserTab) {
+  click(tab, css(".afternoon"))
+  expect is_list_open(tab)
+}
+
+fn click_at(tab: BrowserTab, point: (F64, F64)) {
+  drag(tab, point, point)
+  wait(250ms)
+}
+
+test "a click on the sky that closes the list leaves the dish on the dinner" {
+  set_time_limit(20m)
+  tab = watch_camper()
+  cook_on_before_sunset(tab, 215)
+  expect clock(tab) == "3:25 pm"
+  open_list(tab)
+  click_at(tab, sky)
+  expect not is_list_open(tab)
+
+  tab.resize(1200, 800)  // A small window leaves out the figures under each verdict.
+  click(tab, "Hurry")
+  wait(43s)
+  expect tab.texts(css(".sunlight p"))[0].starts_with("5,821 kJ caught")
+  expect tab.texts(css(".stars"))[1..] == ["★★★", "★★★"]
+  expect tab.texts(css(".verdicts small"))[1..]
+    == ["0% raw, 0% burnt, 89 °C", "0% raw, 0% burnt, 88 °C"]
+}
+
+test "a tap that closes the list leaves the camper cooking, and the next takes over" {
+  set_time_limit(10m)
+  tab = watch_camper(has_touch_screen: true)
+  tap(tab, css(".afternoon"))
+  expect is_list_open(tab)
+  for button in ["My turn", "Start over"] {
+    tab.finger_down(css("canvas"), 392.0, 128.0)
+    tab.finger_up()
+    wait(1s)
+    expect not is_list_open(tab) and tab.is_visible(button)
+  }
+}
+
+test "with Baste in hand, a press on a food that closes the list pours nothing, and the next does" {
+  set_time_limit(20m)
+  tab = watch_camper()
+  cook_on_before_sunset(tab, 205)
+  press(tab, ["4"])
+  open_list(tab)
+  for left in ["3", "2"] {
+    click_at(tab, (126.0, 55.0))
+    expect not is_list_open(tab) and spoonfuls(tab) == left
+  }
+}
