@@ -1,6 +1,9 @@
 // Closing the list of afternoons by a press on the scene.
 import test_tabs { BrowserTab, css, wait }
-import ../looking { click, clock, drag, press, tap, watch_camper }
+import ../looking {
+  click, clock, drag, is_carrying, open_camp, point_at, press, reading_at, tap, watch_camper,
+}
+import ../rules/hand { Tool }
 import ./toolbar { cook_on_before_sunset, spoonfuls }
 
 with test_tabs
@@ -60,4 +63,55 @@ test "with Baste in hand, a press on a food that closes the list pours nothing, 
     click_at(tab, (126.0, 55.0))
     expect not is_list_open(tab) and spoonfuls(tab) == left
   }
+}
+
+// A press that's held for a while, dragged across the board, and lifted below the ground.
+fn close_list_by_a_drag(tab: BrowserTab, from: (F64, F64), is_touch: Bool) {
+  open_list(tab)
+  if is_touch {
+    tab.finger_down(css("canvas"), (from.0 + 68.0) * 4.0, (from.1 + 42.0) * 4.0)
+  } else {
+    point_at(tab, from.0, from.1)
+    tab.pointer_down()
+  }
+
+  for (x, y) in [(110.0, 20.0), (20.0, 67.0)] {
+    wait(500ms)
+    if is_touch {
+      tab.finger_move(css("canvas"), (x + 68.0) * 4.0, (y + 42.0) * 4.0)
+    } else {
+      point_at(tab, x, y)
+    }
+  }
+
+  if is_touch { tab.finger_up() } else { tab.pointer_up() }
+  wait(250ms)
+  expect not is_list_open(tab)
+}
+
+// Any act on the camp would take over from her.
+test "no press that closes the list is an act, with any tool, by mouse or finger" {
+  set_time_limit(20m)
+  is_touch = each(false, true)
+  tab = watch_camper()
+  for tool in Tool.all {
+    click(tab, tool.label)
+    for from in [sky, (127.0, 55.0)] {
+      close_list_by_a_drag(tab, from, is_touch)
+      expect tab.is_visible("My turn")
+    }
+  }
+}
+
+test "no press that closes the list moves, drops or packs what's held" {
+  set_time_limit(20m)
+  is_touch = each(false, true)
+  tab = open_camp()
+  for button in ["Pause", "Slab"] { click(tab, button) }
+
+  // A mouse carries the slab wherever it goes before the press, so that's at the slab's middle.
+  close_list_by_a_drag(tab, if is_touch { sky } else { (56.0, 56.0) }, is_touch)
+  expect is_carrying(tab)
+  press(tab, ["escape"])
+  expect [40.0, 72.0].all(x => reading_at(tab, x, 56.0).starts_with("Slab"))
 }
