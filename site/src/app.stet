@@ -53,6 +53,9 @@ view Picture() {
   var pressing: Int? = none
   var hovering: PointerEvent? = none
 
+  // The camp hears nothing of a press that closes the list of afternoons, until it's over.
+  var is_closing_list = false
+
   fn point(event: PointerEvent) {
     @hovering = event
     session.point_at(point_of(event))
@@ -61,7 +64,7 @@ view Picture() {
   fn end_press(event: PointerEvent, command: Command) {
     if @pressing != event.id { return }
     @pressing = none
-    send(command)
+    if @is_closing_list { @is_closing_list = false } else { send(command) }
   }
 
   <canvas
@@ -72,11 +75,13 @@ view Picture() {
     on.pointerdown={
       if event.button != 0 or @pressing is not none { return }
       @pressing = event.id
+      @is_closing_list = header.has_press_closed_list
+      if @is_closing_list { return }
       point(event)
       send(:press)
     }
     on.pointermove={
-      if (@pressing else event.id) != event.id { return }
+      if (@pressing else event.id) != event.id or @is_closing_list { return }
       point(event)
     }
     on.pointerleave={

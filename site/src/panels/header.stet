@@ -1,9 +1,22 @@
 // The title, and the choice of afternoon and of who cooks.
 import icons { Icon }
+import page
 import widgets/menus
 import ../report { Report }
 import ../rules/afternoon { Afternoon }
 import ../session { send }
+
+// Whether the latest press was one that closed the list of afternoons.
+pub var has_press_closed_list = false
+
+// The list has gone by the time that a press reaches the picture. This hears the press sooner,
+// since it was waiting before the list was.
+task watch_presses {
+  loop {
+    await Window.wait_for_press_outside(".afternoons")
+    @has_press_closed_list = page.exists(".afternoons")
+  }
+}
 
 pub view Header(report: Report) {
   <header>
