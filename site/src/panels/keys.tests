@@ -1,5 +1,6 @@
 import test_tabs { BrowserTab, css, role, wait }
-import ../looking { choose_afternoon, open_camp }
+import ../looking { choose_afternoon, open_camp, point_at, press, reading_at, watch_camper }
+import ./toolbar { cook_on_before_sunset, spoonfuls }
 
 with test_tabs
 
@@ -85,4 +86,49 @@ test "whatever a tooltip tells the pointer, Tab can reach too" {
   for start in ["0% cooked", "Stored in the food", "Lost as steam", "Clouds from 4:45 pm"] {
     expect any tip in told { tip.starts_with(start) }
   }
+}
+
+fn reading(tab: BrowserTab) -> Text { tab.texts(css(".probe")).join("") }
+
+test "after a look, G bastes the potato that's being read, and not the one from before it" {
+  set_time_limit(20m)
+  tab = watch_camper()
+  cook_on_before_sunset(tab, 205)
+  press(tab, ["4"])
+  expect reading_at(tab, 124.5, 49.5) == "Potato, 82 °C, burnt, dry"
+  press(tab, ["z"])
+  point_at(tab, 68.5, 49.5)
+  press(tab, ["escape"])
+  expect reading(tab) == "Potato, 99 °C, 26% cooked, 51% wet"
+
+  press(tab, ["g"])
+  expect reading(tab) == "Potato, 99 °C, 26% cooked, 100% wet" and spoonfuls(tab) == "2"
+  expect reading_at(tab, 124.5, 49.5) == "Potato, 82 °C, burnt, dry"
+}
+
+test "a potato that the keys hold stays put, though the mouse moves during a look" {
+  set_time_limit(20m)
+  tab = watch_camper()
+  cook_on_before_sunset(tab, 205)
+  press_often(tab, "shift+right", 56)
+  press_often(tab, "shift+down", 39)
+  expect reading(tab) == "Potato, 82 °C, burnt, dry"
+  press(tab, ["g", "z"])
+  for x in [100.0, 60.0, 20.0] { point_at(tab, x, 20.0) }
+  press(tab, ["escape"])
+
+  // A hand that's full reads nothing.
+  expect reading(tab) == ""
+  press(tab, ["g"])
+  expect reading(tab) == "Potato, 82 °C, burnt, dry"
+  expect reading_at(tab, 124.5, 49.5) == "Potato, 82 °C, burnt, dry"
+}
+
+test "after a fresh start by the keys, G strews where the mouse is resting" {
+  set_time_limit(10m)
+  tab = watch_camper()
+  expect reading_at(tab, 20.0, 30.0) == ""
+  tab.press_in("My turn", "enter")
+  press(tab, ["p", "2", "g", "g"])
+  expect reading_at(tab, 20.0, 30.0) == "Straw, 20 °C"
 }
