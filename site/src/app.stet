@@ -58,7 +58,7 @@ view Picture() {
 
   fn point(event: PointerEvent) {
     @hovering = event
-    session.point_at(point_of(event))
+    send(:point(point_of(event)))
   }
 
   fn end_press(event: PointerEvent, command: Command) {
@@ -86,7 +86,7 @@ view Picture() {
     }
     on.pointerleave={
       @hovering = none
-      session.point_at(none)
+      send(:leave)
     }
     on.pointerup={end_press(event, :release)}
     on.pointercancel={end_press(event, :cancel)}

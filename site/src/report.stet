@@ -44,13 +44,9 @@ pub data Report {
 // `tags` is a point on each food at that mark, measured as `keyed_hand` is.
 pub data Log { foods: List<List<Entry>>, mark: Size, tags: List<Vec2> }
 
-// `pointer` is where that is in the board's units, if it's over the picture.
-pub fn Report.of(world: World, window: Vec2, pointer: Vec2?) -> Report {
+pub fn Report.of(world: World, window: Vec2) -> Report {
   (camp, shown, camera) = (world.camp, world.camp_shown(), view_for(window))
-
-  // During a look the hand stays where it was, so the pointer reads cells without it.
-  is_keyed = world.hand.is_keyed and (pointer is none or not world.is_looking_back())
-  probed = if is_keyed { some(world.hand.at) } else { pointer }
+  probed = world.point_read()
   can_probe = world.is_looking_back() or (world.hand.grip == :empty and not camp.has_sun_set())
   Report {
     afternoon: camp.afternoon,
@@ -62,7 +58,7 @@ pub fn Report.of(world: World, window: Vec2, pointer: Vec2?) -> Report {
     is_camper_cooking: world.cook is not none,
     words: world.cook?.words else advice_for(camp, world.hand).words,
     probe: if can_probe and probed is some(at) { probe.describe(shown.hearth, at) } else { none },
-    keyed_hand: if is_keyed { in_window(world.hand.at, camera) } else { none },
+    keyed_hand: if world.is_read_by_keys() { in_window(world.hand.at, camera) } else { none },
     pace: world.pace,
     is_looking_back: world.is_looking_back(),
     present_seconds: camp.seconds(),

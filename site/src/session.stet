@@ -2,7 +2,7 @@
 import browser
 import gpu
 import graphics
-import shading { Vec2, vec2 }
+import shading { vec2 }
 import ./report { Report }
 import ./world { Command, Restart, World }
 
@@ -20,7 +20,6 @@ pub var shows_help = false
 pub var asked_for: Restart? = none
 
 var screen: HTMLCanvasElement? = none
-var pointer: Vec2? = none
 var commands: List<Command> = []
 
 pub fn show_on(canvas: HTMLCanvasElement) { @screen = canvas }
@@ -30,12 +29,6 @@ pub fn toggle_heat_view() { @shows_heat = not @shows_heat }
 pub fn show_help(is_shown: Bool) { @shows_help = is_shown }
 
 pub fn send(command: Command) { @commands.push(command) }
-
-// This is none once the pointer has left the picture.
-pub fn point_at(at: Vec2?) {
-  @pointer = at
-  if at is some(point) { send(:point(point)) }
-}
 
 // The question closes at once, so that the very next key is the game's again.
 pub fn answer(command: Command) {
@@ -73,7 +66,7 @@ task play {
     // The afternoon waits while the player reads.
     if not @shows_help { world.advance(seconds) }
     graphics.resize_to_display(canvas, most_pixels: most_pixels)
-    @latest = Report.of(world, vec2(F32(canvas.width), F32(canvas.height)), @pointer)
+    @latest = Report.of(world, vec2(F32(canvas.width), F32(canvas.height)))
     world.draw(canvas, @shows_heat)
   }
 }

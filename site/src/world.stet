@@ -24,10 +24,12 @@ pub table Pace | label: Str | speed: F32 {
   hurried      | "Hurry"    | 4.0
 }
 
-// Points are in the board's units. A press ends with `release` if the pointer is lifted, and with
-// `cancel` if the device interrupts it. `escape` returns to now, or else lets go.
+// Points are in the board's units, and `leave` is the pointer leaving the picture. A press ends
+// with `release` if the pointer is lifted, and with `cancel` if the device interrupts it. `escape`
+// returns to now, or else lets go.
 pub type Command =
   | point(Vec2)
+  | leave
   | press
   | release
   | cancel
@@ -57,6 +59,7 @@ pub type Restart = start(Afternoon) | watch | cook_on(mark: Size)
 // `cook` is the camper, for as long as she's doing the cooking. `owed` is the time that has passed
 // and hasn't yet been made into ticks. `asked_for` is what will take this dinner's place, if the
 // player agrees to throw it away. `looking_at` is the mark that's shown in place of the present.
+// `pointer` is where that is, if it's over the picture, even while it can't move the hand.
 // `is_press_ignored` is whether the pointer is down, and went down on the past. `splashes` aren't
 // on the stage, since they play out even in a pause, and no mark should bring one back.
 pub type World {
@@ -69,6 +72,7 @@ pub type World {
   pub readonly looking_at: Size? = none,
   pub readonly asked_for: Restart? = none,
   pub readonly splashes: List<Splash> = [],
+  pointer: Vec2? = none,
   is_press_ignored: Bool = false,
   owed: F32 = 0.0,
   has_player_acted: Bool = false,
@@ -115,8 +119,25 @@ pub fn World.camp_shown(self) -> read Camp {
   if @looking_at is some(mark) { @marks[mark].camp } else { @camp }
 }
 
+// During a look the hand stays where it was, so the pointer reads cells without it.
+pub fn World.is_read_by_keys(self) -> Bool {
+  @hand.is_keyed and (@pointer is none or not @is_looking_back())
+}
+
+// Where the cell is that the page reads out.
+pub fn World.point_read(self) -> Vec2? {
+  if @is_read_by_keys() { @hand.at } else { @pointer }
+}
+
 pub fn World.obey(edit self, command: Command) {
   spec before = old self
+
+  // Whatever else is going on, the pointer is known to be where it last went.
+  claim match command {
+    :point(at) => identical(@pointer, some(at))
+    :leave => @pointer is none
+    else => identical(@pointer, before.pointer)
+  }
 
   // Only "Throw it away", in answer to the question, ends a dinner that's under way.
   claim if before.is_dinner_under_way() and not (before.is_asking() and command == :throw_away) {
@@ -132,7 +153,7 @@ pub fn World.obey(edit self, command: Command) {
 
   // The question changes nothing else, and nor does a key while it's open.
   claim if @is_asking() and command is not :release | :cancel {
-    identical(self, World { ..before, asked_for: @asked_for })
+    identical(self, World { ..before, asked_for: @asked_for, pointer: @pointer })
   }
 
   // "Keep cooking" only closes it, and returns to now.
@@ -161,6 +182,7 @@ pub fn World.obey(edit self, command: Command) {
       ..before,
       looking_at: @looking_at,
       asked_for: @asked_for,
+      pointer: @pointer,
       is_press_ignored: @is_press_ignored,
     })
   }
@@ -189,6 +211,9 @@ pub fn World.obey(edit self, command: Command) {
   claim if command == :escape {
     identical(@camp, before.camp) or @camp.is_let_go_from(before.camp)
   }
+
+  if command is :point(at) { @pointer = at }
+  if command == :leave { @pointer = none }
 
   // A finger that's lifted during the question won't be lifted again, so that has to be heard.
   if @is_asking() and command is not :keep_cooking | :throw_away | :release | :cancel { return }
@@ -269,8 +294,8 @@ fn World.restart(edit self, restart: Restart) {
   proved require if restart is :cook_on(mark) { mark < @marks.size }
 
   match restart {
-    :start(afternoon) => self = World.new(afternoon)
-    :watch => self = World.watching(@camp.afternoon)
+    :start(afternoon) => self = World { ..World.new(afternoon), pointer: @pointer }
+    :watch => self = World { ..World.watching(@camp.afternoon), pointer: @pointer }
     :cook_on(mark) => @cook_on_from(mark)
   }
 }
@@ -320,6 +345,8 @@ pub fn World.advance(edit self, seconds: F32) {
   // It uses no spoonful and gives none back, however long a press is held.
   claim @camp.spoonfuls == old @camp.spoonfuls
 
+  claim identical(@pointer, old @pointer)
+
   // It packs nothing, unless the camper is cooking.
   claim (old self).cook is not none or @camp.has_packed_nothing_since(old @camp)
 
@@ -328,7 +355,7 @@ pub fn World.advance(edit self, seconds: F32) {
 
   if @is_asking() or @is_looking_back() { return }
   if @cook is not none and @stage.since_sunset > dinner_seconds {
-    self = World.watching(@camp.afternoon.next())
+    self = World { ..World.watching(@camp.afternoon.next()), pointer: @pointer }
   }
 
   // Dinner is never hurried.

@@ -286,6 +286,7 @@ test "each act on the camp puts a dinner under way, and nothing else does" {
   ]
   others: List<Command> = [
     :point(vec2(89.0, 55.0)),
+    :leave,
     :reach(vec2(1.0, 0.0)),
     :release,
     :cancel,
