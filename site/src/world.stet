@@ -207,6 +207,21 @@ pub fn World.obey(edit self, command: Command) {
     }
   }
 
+  // With nothing held, G acts on the cell that the page is reading, whatever the tool. So it spends
+  // a spoonful on no food but the one that's there.
+  spec is_in_play =
+    not (before.is_asking() or before.is_looking_back() or before.camp.has_sun_set())
+  claim if command == :press_or_release
+      and is_in_play
+      and before.hand.grip == :empty
+      and before.point_read() is some(at) {
+    identical(@hand.at, at)
+      and if before.cook is none and @camp.spoonfuls != before.camp.spoonfuls {
+        before.camp.hearth.layout.piece_at(at) is some(id)
+          and @camp.hearth.is_basted_from(before.camp.hearth, id)
+      }
+  }
+
   // Escape lets go where it is, and no heat is lost.
   claim if command == :escape {
     identical(@camp, before.camp) or @camp.is_let_go_from(before.camp)

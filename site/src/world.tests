@@ -1,4 +1,6 @@
 import shading { vec2 }
+import ./marks { is_same, obey_all }
+import ./report { Report }
 import ./rules/board { columns, rows, spot }
 import ./rules/hearth { Hearth }
 import ./rules/straw
@@ -157,6 +159,45 @@ test "the keys can do whatever a drag on the board does" (tool: Tool, path: [(u8
       and by_keys.camp.dish == by_pointer.camp.dish
     expect by_keys.cook is none
   }
+}
+
+// The ways in which the hand and the pointer could come apart.
+type Detour = look | question | fresh_start | cook_on | fetch | keys
+
+type Detours = List<(Detour, u8, u8)> where it.size <= 4
+
+fn commands_around(detour: Detour, move: Command) -> List<Command> {
+  match detour {
+    :look => [:look_back, move, :escape]
+    :question => [:bend(0.0), :watch, move, :keep_cooking]
+    :fresh_start => [move, :start(:potatoes), :throw_away]
+    :cook_on => [:look_back, move, :cook_on, :throw_away]
+    :fetch => [move, :fetch(slab), :escape]
+    :keys => [move, :reach(vec2(1.0, 0.0))]
+  }
+}
+
+test "whatever came before, G does what a press does on the cell that's being read" (
+  tool: Tool,
+  detours: Detours,
+) {
+  set_time_limit(5m)
+  var by_key = World.new(:potatoes)
+  for (detour, x, y) in detours {
+    obey_all(edit by_key, commands_around(detour, :point(point_at(x, y))))
+  }
+
+  by_key.obey(:choose(tool))
+  at = by_key.point_read() else return
+
+  var by_pointer = copy by_key
+  by_pointer.obey(:point(at))
+  window = vec2(832.0, 504.0)
+  expect Report.of(by_key, window).within_reach == Report.of(by_pointer, window).within_reach
+
+  by_pointer.obey(:press)
+  by_key.obey(:press_or_release)
+  expect is_same(by_key.camp, by_pointer.camp) and by_key.hand.grip == by_pointer.hand.grip
 }
 
 test "the camper lets go of what she's carrying when the player takes over, and it falls" {
