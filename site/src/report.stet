@@ -52,7 +52,7 @@ pub fn Report.of(world: World, window: Vec2) -> Report {
     afternoon: camp.afternoon,
     tool: world.hand.tool,
     spoonfuls: camp.spoonfuls,
-    within_reach: world.hand.within_reach(camp),
+    within_reach: world.hand_shown().within_reach(camp),
     is_unpacked: camp.hearth.layout.pieces[..gear.size].map(piece => piece.place is not none),
     is_following: camp.is_following,
     is_camper_cooking: world.cook is not none,

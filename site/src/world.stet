@@ -129,6 +129,13 @@ pub fn World.point_read(self) -> Vec2? {
   if @is_read_by_keys() { @hand.at } else { @pointer }
 }
 
+// The hand doesn't follow the pointer during a look, a question or a sunset, and a fresh start or
+// the pack puts it elsewhere. An empty one is still shown where the page is reading, and the keys
+// take it from there.
+pub fn World.hand_shown(self) -> Hand {
+  if @hand.grip == :empty and @point_read() is some(at) { @hand.emptied_at(at) } else { @hand }
+}
+
 pub fn World.obey(edit self, command: Command) {
   spec before = old self
 
@@ -201,10 +208,8 @@ pub fn World.obey(edit self, command: Command) {
   }
 
   // Short of a restart, gear goes back in the pack only if the player drops it below the ground.
-  claim every id, piece in before.camp.hearth.layout.pieces {
-    if not restarts and piece.place is not none and @camp.hearth.layout.pieces[id].place is none {
-      command is :release | :press_or_release and before.hand.holds_below_ground(id)
-    }
+  claim if not restarts and not @camp.has_packed_nothing_since(before.camp) {
+    command is :release | :press_or_release and before.hand.accounts_for_packing(before.camp, @camp)
   }
 
   // With nothing held, G acts on the cell that the page is reading, whatever the tool. So it spends
@@ -217,8 +222,7 @@ pub fn World.obey(edit self, command: Command) {
       and before.point_read() is some(at) {
     identical(@hand.at, at)
       and if before.cook is none and @camp.spoonfuls != before.camp.spoonfuls {
-        before.camp.hearth.layout.piece_at(at) is some(id)
-          and @camp.hearth.is_basted_from(before.camp.hearth, id)
+        @camp.is_basted_at(at, before.camp)
       }
   }
 
@@ -264,6 +268,8 @@ fn World.play(edit self, command: Command) {
     @has_player_acted = true
     if @cook.take() is some(cook) { cook.stop(edit @camp) }
   }
+
+  if command is :reach(_) | :press_or_release { @hand = @hand_shown() }
 
   spoonfuls = @camp.spoonfuls
   match command {
@@ -427,6 +433,6 @@ pub fn World.draw(self, canvas: HTMLCanvasElement, shows_heat: Bool) {
     hand.tool = :hand  // There's no brush to show, where nothing can be strewn or raked.
     picture.draw(canvas, mark.camp, hand, mark.cooks_hand, mark.stage, [], shows_heat)
   } else {
-    picture.draw(canvas, @camp, @hand, @cooks_hand(), @stage, @splashes, shows_heat)
+    picture.draw(canvas, @camp, @hand_shown(), @cooks_hand(), @stage, @splashes, shows_heat)
   }
 }

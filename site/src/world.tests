@@ -200,6 +200,13 @@ test "whatever came before, G does what a press does on the cell that's being re
   expect is_same(by_key.camp, by_pointer.camp) and by_key.hand.grip == by_pointer.hand.grip
 }
 
+test "after a look, Shift and an arrow move the hand on from the cell that's being read" {
+  var world = World.new(:potatoes)
+  obey_all(edit world, [:point(vec2(120.0, 50.0)), :look_back, :point(vec2(20.0, 30.0)), :escape])
+  world.obey(:reach(vec2(1.0, 0.0)))
+  expect world.point_read() == vec2(21.0, 30.0)
+}
+
 test "the camper lets go of what she's carrying when the player takes over, and it falls" {
   var world = World.watching(:potatoes)
   while world.camp.hearth.layout.pieces[slab].place?.y != 10 { world.advance(0.02) }

@@ -74,6 +74,10 @@ pub spec fn Camp.has_packed_nothing_since(self, before: Camp) -> Bool {
   layout.are_still_out(before.hearth.layout.pieces, @hearth.layout.pieces)
 }
 
+pub spec fn Camp.is_basted_at(self, point: Vec2, before: Camp) -> Bool {
+  before.hearth.layout.piece_at(point) is some(id) and @hearth.is_basted_from(before.hearth, id)
+}
+
 // Whether this is just the other camp, with whatever was held there let go where it was.
 pub spec fn Camp.is_let_go_from(self, other: Camp) -> Bool {
   identical(self, Camp { ..other, hearth: @hearth })

@@ -43,8 +43,15 @@ pub fn Hand.new() -> Hand { Hand {} }
 // A hand that's in the same place, with the same tool, and has hold of nothing.
 pub fn Hand.emptied(self) -> Hand { Hand { ..self, grip: :empty } }
 
-pub spec fn Hand.holds_below_ground(self, id: PieceId) -> Bool {
-  @grip is :piece(held, _) and held == id and @at.y > 65.0
+pub fn Hand.emptied_at(self, at: Vec2) -> Hand { Hand { ..self, at, grip: :empty } }
+
+// Whether nothing has left the board but a piece that this hand was holding below the ground.
+pub spec fn Hand.accounts_for_packing(self, before: Camp, after: Camp) -> Bool {
+  every id, piece in before.hearth.layout.pieces {
+    if piece.place is not none and after.hearth.layout.pieces[id].place is none {
+      @grip is :piece(held, _) and held == id and @at.y > 65.0
+    }
+  }
 }
 
 // What a press would take hold of now. Anywhere that has nothing else, it's the focus.
@@ -115,6 +122,10 @@ pub fn Hand.reach(edit self, edit camp: Camp, step: Vec2) {
 
 // One key both presses and lets go, so that it needn't be held down along with the arrows.
 pub fn Hand.press_or_release(edit self, edit camp: Camp) {
+  claim (old self).accounts_for_packing(old camp, camp)
+  claim identical(@at, old @at)
+  claim camp.spoonfuls == old camp.spoonfuls or camp.is_basted_at(@at, old camp)
+
   @is_keyed = true
   if @grip == :empty { @press(edit camp) } else { @release(edit camp) }
 }
@@ -131,6 +142,8 @@ pub fn Hand.let_go(edit self, edit camp: Camp) {
 
 // Drops what's held, which packs it if the hand is below the ground.
 pub fn Hand.release(edit self, edit camp: Camp) {
+  claim (old self).accounts_for_packing(old camp, camp)
+
   held = copy @grip
   @let_go(edit camp)
   if held is :piece(id, _) and @at.y > F32(rows) + pack_depth { camp.pack(id) }
