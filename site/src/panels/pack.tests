@@ -1,6 +1,6 @@
 // What puts gear back in the pack, and what doesn't. The pack's buttons lie below the ground.
 import test_tabs { BrowserTab, css, wait }
-import ../looking { click, clock, drag, is_carrying, press, watch_camper }
+import ../looking { click, clock, drag, is_carrying, open_camp, point_at, press, watch_camper }
 import ./toolbar { cook_on_before_sunset }
 
 with test_tabs
@@ -78,5 +78,20 @@ test "a touch that's interrupted below the ground lets go of the slab, and only 
     if is_lifted { tab.finger_up() } else { tab.cancel_touch() }
     wait(250ms)
     expect not is_carrying(tab) and gear_out(tab).is_empty() == is_lifted
+  }
+}
+
+test "a drag that has been below the ground packs nothing if it ends in the sky during a look" {
+  set_time_limit(10m)
+  tab = open_camp()
+  for last_y in [20.0, 66.0] {
+    point_at(tab, 62.0, 56.0)
+    tab.pointer_down()
+    point_at(tab, 62.0, 66.0)
+    press(tab, ["z"])
+    point_at(tab, 62.0, last_y)
+    tab.pointer_up()
+    press(tab, ["escape"])
+    expect not is_carrying(tab) and gear_out(tab).is_empty() == (last_y > 65.0)
   }
 }
