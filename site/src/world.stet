@@ -212,6 +212,11 @@ pub fn World.obey(edit self, command: Command) {
     command is :release | :press_or_release and before.hand.accounts_for_packing(before.camp, @camp)
   }
 
+  // A pointer that has the hand packs nothing by being lifted anywhere else.
+  claim if command == :release and not before.hand.is_keyed and before.pointer is some(at) {
+    at.y > 65.0 or @camp.has_packed_nothing_since(before.camp)
+  }
+
   // With nothing held, G acts on the cell that the page is reading, whatever the tool. So it spends
   // a spoonful on no food but the one that's there.
   spec is_in_play =
