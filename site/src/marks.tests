@@ -160,6 +160,15 @@ test "a drag that ends below the ground during a look or a question packs, unles
   expect (world.camp.hearth.layout.pieces[slab].place is none) == (end == :release)
 }
 
+test "a drag that goes back up during a look or a question packs nothing" {
+  var world = World.new(:potatoes)
+  obey_all(edit world, [:point(vec2(68.0, 56.0)), :press, :point(vec2(68.0, 70.0))])
+  obey_all(edit world, [each(Command.look_back, :watch), :point(vec2(68.0, 20.0))])
+  if each(false, true) { obey_all(edit world, [:keep_cooking, :back_to_now]) }
+  world.obey(:release)
+  expect world.hand.grip == :empty and world.camp.hearth.layout.pieces[slab].place is not none
+}
+
 test "a fresh start acts or asks during a look as it would now, and either way the look ends" {
   var world = World.watching(:potatoes)
   is_under_way = each(false, true)

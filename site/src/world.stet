@@ -8,7 +8,7 @@ import ./marks { Mark, ticks_per_mark }
 import ./rules/afternoon { Afternoon }
 import ./rules/camp { Camp }
 import ./rules/cook { Cook }
-import ./rules/hand { Hand, Tool }
+import ./rules/hand { Hand, Tool, is_below_ground }
 import ./rules/hearth { ticks_per_second }
 import ./rules/layout { PieceId }
 import ./rules/recipes { recipe_for }
@@ -283,8 +283,11 @@ fn World.play(edit self, command: Command) {
       @hand.move_to(edit @camp, at)
     }
     :press => @hand.press(edit @camp)
-    :release => @hand.release(edit @camp)
-    :cancel | :escape => @hand.let_go(edit @camp)
+
+    // The pointer may have gone up during a look or a question, and left the hand below the ground.
+    :release if @hand.is_keyed or is_below_ground(@pointer else @hand.at) =>
+      @hand.release(edit @camp)
+    :release | :cancel | :escape => @hand.let_go(edit @camp)
     :reach(by) => @hand.reach(edit @camp, by)
     :press_or_release => @hand.press_or_release(edit @camp)
     :nudge(by) => @hand.nudge(edit @camp, by)

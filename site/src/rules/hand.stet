@@ -146,8 +146,10 @@ pub fn Hand.release(edit self, edit camp: Camp) {
 
   held = copy @grip
   @let_go(edit camp)
-  if held is :piece(id, _) and @at.y > F32(rows) + pack_depth { camp.pack(id) }
+  if held is :piece(id, _) and is_below_ground(@at) { camp.pack(id) }
 }
+
+pub fn is_below_ground(point: Vec2) -> Bool { point.y > F32(rows) + pack_depth }
 
 pub fn place_to_fetch(camp: Camp, id: PieceId) -> Vec2 {
   camp.hearth.layout.pieces[id].center() else unpacked_at
