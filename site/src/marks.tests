@@ -1,6 +1,7 @@
 import shading { vec2 }
 import ./rules/account { Account }
 import ./rules/cook { Cook }
+import ./rules/probe
 import ./rules/recipes { recipe_for }
 import ./rules/weather { clock_text }
 import ./world { Command, World }
@@ -282,4 +283,16 @@ test "a pot that's let go by Escape below the ground keeps its potatoes and its 
   obey_all(edit world, [:fetch(pot), :point(vec2(30.0, 72.0)), :escape])
   pieces = world.camp.hearth.layout.pieces
   expect pieces.count(piece => pieces[pot].holds(piece)) == 2 and kilojoules_stored(world) == 2860
+}
+
+test "the camper's first potato is charred around a heart that's only partly cooked" {
+  set_time_limit(5m)
+  var world = World.watching(:potatoes)
+  play_to_sunset(edit world)
+  heart = world.camp.hearth.layout.pieces[first_potato].center() else panic("it's in the pack")
+  expect (probe.describe(world.camp.hearth, heart) else "nothing").contains(" 44% cooked")
+
+  potato = world.camp.dinner()[0]
+  expect (potato.verdict().words, potato.raw_percent, potato.burnt_percent, potato.celsius)
+    == ("Charred around a raw heart", 69, 16, 25)
 }

@@ -1,5 +1,6 @@
 import test_tabs { BrowserTab, css, wait }
 import ../looking { click, clock, press, watch_camper }
+import ./toolbar { cook_on_before_sunset }
 
 with test_tabs
 
@@ -40,4 +41,16 @@ test "each verdict says when, a time leads to the mark before it, and her sunset
 
   press(tab, ["escape"])
   expect clock(tab) == "7:00 pm" and times(tab) == said and tab.is_visible("My turn")
+}
+
+test "a potato that's left in the beam has a cooked heart, and isn't said to have a raw one" {
+  set_time_limit(20m)
+  tab = watch_camper()
+  tab.resize(1200, 800)  // A small window leaves out the figures under each verdict.
+  cook_on_before_sunset(tab, 270)
+  expect clock(tab) == "2:30 pm"
+  click(tab, "Hurry")
+  wait(51s)
+  expect tab.texts(css(".verdicts li:first-child > :is(.stars, strong, small)"))
+    == ["☆☆☆", "Part burnt, part raw", "23% raw, 41% burnt, 43 °C"]
 }
