@@ -10,11 +10,8 @@ pub data Entry { serving: Serving, heart: Int, hottest: Int }
 pub fn Entry.of(hearth: Hearth, id: PieceId) -> Entry {
   spec food = hearth.layout.pieces[id]
 
-  // The heart is the cell at the middle, or the one just right of or below that.
   claim any part in food.parts {
-    food.kind.width - 1 <= 2 * part.offset.x <= food.kind.width
-      and food.kind.height - 1 <= 2 * part.offset.y <= food.kind.height
-      and hearth.heat.cells[part.cell].celsius() == result.heart
+    food.has_at_heart(part) and hearth.heat.cells[part.cell].celsius() == result.heart
   }
 
   claim any part in food.parts { hearth.heat.cells[part.cell].celsius() == result.hottest }

@@ -52,6 +52,12 @@ pub fn Piece.is_within_reach(self, point: Vec2) -> Bool {
   @kind.distance(point - (@center() else return false)) < 1.5 or @encloses(point)
 }
 
+// The heart is the cell at the middle, or the one just right of or below that.
+pub spec fn Piece.has_at_heart(self, part: Part) -> Bool {
+  @kind.width - 1 <= 2 * part.offset.x <= @kind.width
+    and @kind.height - 1 <= 2 * part.offset.y <= @kind.height
+}
+
 // ## For claims about where a piece is. One that's in the pack is measured from the top left corner.
 
 pub spec fn Piece.x_of(self, part: Part) -> Int { (@place?.x else 0) + part.offset.x }

@@ -48,6 +48,19 @@ pub fn Serving.of(hearth: Hearth, id: PieceId) -> Serving {
       and burnt * 100 <= 6 * parts.size
       and degrees >= 55 * parts.size)
 
+  // Food that's burnt and not cooked through is said to have a raw heart just if it has, and no
+  // other food is.
+  spec is_burnt_and_raw = raw * 100 > 3 * parts.size and burnt * 100 > 6 * parts.size
+  claim any heart in parts {
+    is_heart_raw = hearth.doneness[heart.cell].is_raw()
+    words = result.verdict().words
+    hearth.layout.pieces[id].has_at_heart(heart)
+      and (words == "Charred around a raw heart") == (is_burnt_and_raw and is_heart_raw)
+      and (words == "Part burnt, part raw") == (is_burnt_and_raw and not is_heart_raw)
+  }
+
+  claim if is_burnt_and_raw { result.verdict().stars == 0 }
+
   piece = hearth.layout.pieces[id]
   cells = piece.parts.map(part => hearth.doneness[part.cell])
   proof within_limit(raw, parts.size, 3)
