@@ -1,5 +1,4 @@
 // The cook's log: how each food was doing at each mark.
-import ./board { spot }
 import ./hearth { Hearth }
 import ./layout { PieceId }
 import ./serving { Serving }
@@ -18,14 +17,13 @@ pub fn Entry.of(hearth: Hearth, id: PieceId) -> Entry {
   claim every part in food.parts { hearth.heat.cells[part.cell].celsius() <= result.hottest }
 
   piece = hearth.layout.pieces[id]
-  middle = spot(piece.kind.width / 2, piece.kind.height / 2)
-  heart = piece.parts.first_where(part => part.offset == middle) else panic("a food is hollow")
-  var hottest = hearth.heat.cells[heart.cell].celsius()
+  heart = hearth.heat.cells[piece.heart()].celsius()
+  var hottest = heart
   for part in piece.parts {
     hottest = max(hottest, hearth.heat.cells[part.cell].celsius())
   }
 
-  Entry { serving: Serving.of(hearth, id), heart: hearth.heat.cells[heart.cell].celsius(), hottest }
+  Entry { serving: Serving.of(hearth, id), heart, hottest }
 }
 
 // When things happened to one food. Each is the number of a mark, where sunset counts as the last.

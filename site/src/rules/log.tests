@@ -1,3 +1,4 @@
+import ./board { spot }
 import ./shape { Kind }
 
 test "each food's heart is the cell at its middle, or just right of or below it" {
@@ -26,7 +27,7 @@ expect Kind.all.count(kind => kind.is_food()) == 5
 // Each mark is given as its raw percent, its burnt percent and its temperature.
 fn times_of(marks: [(Int, Int, Int)]) -> (Size?, Size?, Size?) {
   times = Times.of(marks.map(((raw_percent, burnt_percent, celsius)) => {
-    Serving { kind: :potato, raw_percent, burnt_percent, celsius }
+    Serving { kind: :potato, raw_percent, burnt_percent, celsius, is_heart_raw: false }
   }))
 
   (times.cooked_by, times.burnt_by, times.cold_from)

@@ -31,6 +31,12 @@ pub fn Piece.new(kind: Kind, edit heat: Heat) -> Piece {
 
 pub fn Piece.center(self) -> Vec2? { (try @place).corner() + @kind.half_size() }
 
+// Only a solid piece has one, as every food is.
+pub fn Piece.heart(self) -> CellId {
+  middle = spot(@kind.width / 2, @kind.height / 2)
+  (@parts.first_where(part => part.offset == middle) else panic("a food is hollow")).cell
+}
+
 pub fn Piece.fills(self, square: Spot) -> Bool {
   corner = @place else return false
   @parts.any(part => corner.shifted(part.offset) == square)

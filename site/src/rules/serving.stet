@@ -17,6 +17,7 @@ pub table Verdict | stars: Int | words: Str {
   burnt           | 1          | "Cooked, but burnt"
   underdone       | 1          | "Still hard in places"
   charred_and_raw | 0          | "Charred around a raw heart"
+  burnt_and_raw   | 0          | "Part burnt, part raw"
   raw             | 0          | "Raw"
 }
 
@@ -28,6 +29,7 @@ pub data Serving {
   raw_percent: Int,
   burnt_percent: Int,
   celsius: Int,
+  is_heart_raw: Bool,
   progress_percent: Int = 0,
 }
 
@@ -71,6 +73,7 @@ pub fn Serving.of(hearth: Hearth, id: PieceId) -> Serving {
     raw_percent: (cells.count(cell => cell.is_raw()) * 100).ceil_div(cells.size),
     burnt_percent: (cells.count(cell => cell.is_burnt()) * 100).ceil_div(cells.size),
     celsius: hearth.celsius_of(id),
+    is_heart_raw: hearth.doneness[piece.heart()].is_raw(),
     progress_percent: cells.sum(cell => cell.cooked) * 100 / (cells.size * fully_cooked),
   }
 }
@@ -87,7 +90,8 @@ pub fn Serving.verdict(self) -> Verdict {
 
   has_raw = not @is_cooked_through()
   if @is_burnt() {
-    return if has_raw { :charred_and_raw } else { :burnt }
+    if not has_raw { return :burnt }
+    return if @is_heart_raw { :charred_and_raw } else { :burnt_and_raw }
   }
 
   if has_raw {

@@ -1,5 +1,10 @@
-fn verdict_of(raw_percent: Int, burnt_percent: Int, celsius: Int) -> Verdict {
-  Serving { kind: :potato, raw_percent, burnt_percent, celsius }.verdict()
+fn verdict_of(
+  raw_percent: Int,
+  burnt_percent: Int,
+  celsius: Int,
+  is_heart_raw: Bool = true,
+) -> Verdict {
+  Serving { kind: :potato, raw_percent, burnt_percent, celsius, is_heart_raw }.verdict()
 }
 
 expect verdict_of(3, 6, 55) == :perfect
@@ -9,6 +14,7 @@ expect verdict_of(4, 0, 90) == :underdone
 expect verdict_of(60, 0, 90) == :underdone
 expect verdict_of(61, 0, 90) == :raw
 expect verdict_of(4, 7, 90) == :charred_and_raw
+expect verdict_of(4, 7, 90, is_heart_raw: false) == :burnt_and_raw
 
 // Burns some of a potato's 135 cells, boils others and leaves the rest cold. It stays in the pack,
 // where no heat can spread.
@@ -32,6 +38,7 @@ test "a serving is measured cell by cell" {
     raw_percent: 20,
     burnt_percent: 40,
     celsius: 152,
+    is_heart_raw: false,
     progress_percent: 80,
   }
 
@@ -47,4 +54,11 @@ test "one cell past either limit costs the third star" {
   expect potato_with(cooked: 130, burnt: 0).verdict() == :underdone
 }
 
-expect Verdict.all.map(verdict => verdict.stars) == [3, 2, 1, 1, 0, 0]
+// The heart is the 67th of its cells.
+test "a heart that's cooked or burnt isn't raw, though the very next cell is" {
+  expect potato_with(cooked: 46, burnt: 20).verdict() == :charred_and_raw
+  expect potato_with(cooked: 47, burnt: 20).verdict() == :burnt_and_raw
+  expect potato_with(cooked: 0, burnt: 67).verdict() == :burnt_and_raw
+}
+
+expect Verdict.all.map(verdict => verdict.stars) == [3, 2, 1, 1, 0, 0, 0]
