@@ -220,7 +220,7 @@ fn Layout.straw_in(self, piece: Piece) -> List<(Spot, Square)> {
 }
 
 // A piece whose supports are all to one side of its middle slides away from them, but only if that
-// leads to a drop. So every slide ends lower than it began, and nothing rocks forever.
+// leads to a drop. Even so, the dome can slide to and fro for ever on two cobbles.
 fn Layout.way_down(self, group: [PieceId]) -> Spot? {
   claim if result is some(step) {
     every id in group {
