@@ -231,8 +231,8 @@ pub fn World.obey(edit self, command: Command) {
       }
   }
 
-  // Escape lets go where it is, and no heat is lost.
-  claim if command == :escape {
+  // Escape and an interrupted touch leave what's held where it is, and no heat is lost.
+  claim if command is :escape | :cancel {
     identical(@camp, before.camp) or @camp.is_let_go_from(before.camp)
   }
 
@@ -374,6 +374,7 @@ pub fn World.advance(edit self, seconds: F32) {
   // It uses no spoonful and gives none back, however long a press is held.
   claim @camp.spoonfuls == old @camp.spoonfuls
 
+  // It keeps track of the pointer, even into the camper's next afternoon.
   claim identical(@pointer, old @pointer)
 
   // It packs nothing, unless the camper is cooking.
