@@ -1,9 +1,10 @@
 // Closing the list of afternoons by a press on the scene.
-import test_tabs { BrowserTab, css, wait }
+import test_tabs { BrowserTab, css, role, wait }
 import ../looking {
   click, clock, drag, is_carrying, open_camp, point_at, press, reading_at, tap, watch_camper,
 }
 import ../rules/hand { Tool }
+import ./pack { account, with_slab }
 import ./toolbar { cook_on_before_sunset, spoonfuls }
 
 with test_tabs
@@ -22,6 +23,16 @@ fn click_at(tab: BrowserTab, point: (F64, F64)) {
   wait(250ms)
 }
 
+// From 3:25 pm, this is how the camper's dinner ends if the dish is left alone.
+fn expect_two_potatoes_cooked(tab: BrowserTab) {
+  click(tab, "Hurry")
+  wait(43s)
+  expect tab.texts(css(".sunlight p"))[0].starts_with("5,821 kJ caught")
+  expect tab.texts(css(".stars"))[1..] == ["★★★", "★★★"]
+  figures = tab.texts(css(".verdicts small"))
+  expect figures[1].ends_with(" 89 °C") and figures[2].ends_with(" 88 °C")
+}
+
 test "a click on the sky that closes the list leaves the dish on the dinner" {
   set_time_limit(20m)
   tab = watch_camper()
@@ -32,12 +43,7 @@ test "a click on the sky that closes the list leaves the dish on the dinner" {
   expect not is_list_open(tab)
 
   tab.resize(1200, 800)  // A small window leaves out the figures under each verdict.
-  click(tab, "Hurry")
-  wait(43s)
-  expect tab.texts(css(".sunlight p"))[0].starts_with("5,821 kJ caught")
-  expect tab.texts(css(".stars"))[1..] == ["★★★", "★★★"]
-  figures = tab.texts(css(".verdicts small"))
-  expect figures[1].ends_with(" 89 °C") and figures[2].ends_with(" 88 °C")
+  expect_two_potatoes_cooked(tab)
 }
 
 test "a tap that closes the list leaves the camper cooking, and the next takes over" {
@@ -114,4 +120,101 @@ test "no press that closes the list moves, drops or packs what's held" {
   expect is_carrying(tab)
   press(tab, ["escape"])
   expect [40.0, 72.0].all(x => reading_at(tab, x, 56.0).starts_with("Slab"))
+}
+
+// The tests from here on are at 1280 by 720, and their points are in pixels.
+const open_sky = (700.0, 150.0)
+const burnt_potato = (1154.0, 554.0)
+const soil_below_dish = (290.0, 625.0)
+
+// These two are from the list's top left corner. The margin is beside Patchy sky.
+const margin = (8.0, 69.0)
+const corner = (4.0, 4.0)
+
+fn watch_at_full_size(has_touch_screen: Bool = false) -> BrowserTab {
+  tab = watch_camper(has_touch_screen: has_touch_screen)
+  tab.resize(1280, 720)
+  tab
+}
+
+fn press_at(tab: BrowserTab, target: Str, point: (F64, F64), is_touch: Bool) {
+  if is_touch {
+    tab.finger_down(target, point.0, point.1)
+    tab.finger_up()
+    wait(1s)
+  } else {
+    tab.point_at(target, point.0, point.1)
+    tab.pointer_down()
+    tab.pointer_up()
+    wait(250ms)
+  }
+}
+
+fn press_list(tab: BrowserTab, point: (F64, F64), is_touch: Bool = false) {
+  press_at(tab, role(:dialog, "Afternoons"), point, is_touch)
+  expect is_list_open(tab)
+}
+
+fn press_scene(tab: BrowserTab, point: (F64, F64), is_touch: Bool = false) {
+  press_at(tab, css("canvas"), point, is_touch)
+  expect not is_list_open(tab)
+}
+
+test "after a click on the list's margin, closing it by the sky leaves the dish on the dinner" {
+  set_time_limit(20m)
+  tab = watch_at_full_size()
+  cook_on_before_sunset(tab, 215)
+  expect clock(tab) == "3:25 pm"
+  open_list(tab)
+  press_list(tab, margin)
+  press_scene(tab, open_sky)
+  expect_two_potatoes_cooked(tab)
+}
+
+test "after a tap on the list's corner, one on the sky only closes it, and the next takes over" {
+  set_time_limit(10m)
+  tab = watch_at_full_size(has_touch_screen: true)
+  tap(tab, css(".afternoon"))
+  press_list(tab, corner, is_touch: true)
+  for button in ["My turn", "Start over"] {
+    press_scene(tab, open_sky, is_touch: true)
+    expect tab.is_visible(button)
+  }
+}
+
+test "after three clicks on the list's margin, closing it by a food pours nothing" {
+  set_time_limit(20m)
+  tab = watch_at_full_size()
+  cook_on_before_sunset(tab, 205)
+  press(tab, ["4"])
+  open_list(tab)
+  for _ in 0..3 { press_list(tab, margin) }
+  for left in ["3", "2"] {
+    press_scene(tab, burnt_potato)
+    expect spoonfuls(tab) == left
+  }
+}
+
+test "after a click on the list's margin, closing it by the soil doesn't pack the slab" {
+  set_time_limit(20m)
+  tab = watch_at_full_size()
+  cook_on_before_sunset(tab, 165)
+  click(tab, "Slab")
+  open_list(tab)
+  press_list(tab, margin)
+  press_scene(tab, soil_below_dish)
+  expect account(tab) == with_slab and is_carrying(tab)
+}
+
+test "once Escape, its button or a choice has closed the list, the first click takes over" {
+  set_time_limit(10m)
+  button = each(none, some(css(".afternoon")), some(css(".afternoons [aria-current=true]")))
+  tab = watch_at_full_size()
+  open_list(tab)
+  press_list(tab, margin)
+  if button is some(target) { click(tab, target) } else { press(tab, ["escape"]) }
+  expect not is_list_open(tab) and tab.is_visible("My turn")
+
+  press_scene(tab, open_sky)
+  expect tab.is_visible("Start over")
 }

@@ -5,7 +5,7 @@ import ./toolbar { cook_on_before_sunset }
 
 with test_tabs
 
-const with_slab = "4,776 kJ caught = 2,860 stored + 1,916 lost"
+pub const with_slab = "4,776 kJ caught = 2,860 stored + 1,916 lost"
 const without_slab = "4,776 kJ caught = 1,809 stored + 2,967 lost"
 
 fn cook_on_from_a_quarter_past_four() -> BrowserTab {
@@ -21,7 +21,7 @@ fn begin_again(tab: BrowserTab) {
   for button in ["Cook on from here", "Throw it away"] { click(tab, button) }
 }
 
-fn account(tab: BrowserTab) -> Text { tab.texts(css(".sunlight p"))[0] }
+pub fn account(tab: BrowserTab) -> Text { tab.texts(css(".sunlight p"))[0] }
 
 fn gear_out(tab: BrowserTab) -> List<Text> { tab.texts(css(".pack .out")) }
 
