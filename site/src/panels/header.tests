@@ -1,4 +1,5 @@
 // Closing the list of afternoons by a press on the scene.
+import random
 import test_tabs { BrowserTab, css, role, wait }
 import ../looking {
   click, clock, drag, is_carrying, open_camp, point_at, press, reading_at, tap, watch_camper,
@@ -217,4 +218,111 @@ test "once Escape, its button or a choice has closed the list, the first click t
 
   press_scene(tab, open_sky)
   expect tab.is_visible("Start over")
+}
+
+// What a player can do while the list is open, short of acting on the camp.
+table Step           | closes: Bool {
+  corner             | false
+  margin             | false
+  between_choices    | false
+  slide_off_choice   | false
+  slide_off_button   | false
+  right_click_list   | false
+  right_click_button | false
+  game_key           | false
+  help               | false
+  scene              | true
+  right_click_scene  | true
+  escape             | true
+  button             | true
+  choice             | true
+  other_button       | true
+  focus_elsewhere    | true
+}
+
+// A touch screen has taller choices.
+fn below_first_choice(tab: BrowserTab) -> F64 {
+  choice = tab.bounding_box(css(".afternoons > :first-child"))
+  choice.y + choice.height + 2.0 - tab.bounding_box(role(:dialog, "Afternoons")).y
+}
+
+fn press_button(tab: BrowserTab, target: Str, is_touch: Bool) {
+  if is_touch { tab.tap(target) } else { tab.click(target) }
+}
+
+// A press that's lifted somewhere else isn't a click.
+fn slide_off(tab: BrowserTab, target: Str, is_touch: Bool) {
+  if is_touch {
+    tab.finger_down(target, 20.0, 16.0)
+    tab.finger_move(css("canvas"), open_sky.0, open_sky.1)
+    tab.finger_up()
+  } else {
+    tab.hover(target)
+    tab.pointer_down()
+    tab.point_at(css("canvas"), open_sky.0, open_sky.1)
+    tab.pointer_up()
+  }
+}
+
+fn take_step(tab: BrowserTab, step: Step, is_touch: Bool) {
+  (button, choice) = (css(".afternoon"), css(".afternoons [aria-current=true]"))
+  match step {
+    :corner => press_list(tab, corner, is_touch: is_touch)
+    :margin => press_list(tab, margin, is_touch: is_touch)
+
+    // This is always the mouse. A fingertip can't fit the gap, so it presses one of the choices.
+    :between_choices => press_list(tab, (150.0, below_first_choice(tab)))
+    :slide_off_choice => slide_off(tab, choice, is_touch)
+    :slide_off_button => slide_off(tab, button, is_touch)
+    :right_click_list => tab.right_click(choice)
+    :right_click_button => tab.right_click(button)
+    :game_key => tab.press("h")
+
+    // How to cook gives the focus back, and the list stays open only if that's to a part of it.
+    :help => {
+      tab.press_in(choice, "?")
+      press_button(tab, "Back to the camp", is_touch)
+    }
+    :scene => press_scene(tab, open_sky, is_touch: is_touch)
+    :right_click_scene => tab.right_click(css("canvas"))
+    :escape => tab.press("escape")
+    :button => press_button(tab, button, is_touch)
+    :choice => press_button(tab, choice, is_touch)
+    :other_button => press_button(tab, "Play", is_touch)
+    :focus_elsewhere => tab.focus("Follow the sun")
+  }
+}
+
+// The camper is cooking, so any act at all would take over from her. Every step has its turn at
+// being the last before the press, and up to three that are drawn come before it.
+test "whatever came before it, a press on the scene is an act just if the list was closed" {
+  set_time_limit(20m)
+  is_touch = each(false, true)
+  var rng = random.new(if is_touch { 1 } else { 2 })
+  tab = watch_at_full_size(has_touch_screen: is_touch)
+  var pressed_camp_after = List<List<Step>>(), lost_press_after = List<List<Step>>()
+  for last in Step.all {
+    steps = List.filled_by(rng.below(4), _ => Step.all[rng.below(Step.all.size)]) + [last]
+    for step in steps {
+      wait(500ms)
+      if not is_list_open(tab) {
+        if rng.chance(0.5) { open_list(tab) } else { tab.press_in(css(".afternoon"), "enter") }
+      }
+
+      take_step(tab, step, is_touch)
+      expect "{step.name} closes: {not is_list_open(tab)}" == "{step.name} closes: {step.closes}"
+    }
+
+    if not last.closes { press_scene(tab, open_sky, is_touch: is_touch) }
+    if not tab.is_visible("My turn") { pressed_camp_after.push(steps) }
+
+    press_scene(tab, open_sky, is_touch: is_touch)
+    if tab.is_visible("My turn") {
+      lost_press_after.push(steps)
+    } else {
+      for label in ["Show me", "Throw it away"] { click(tab, label) }
+    }
+  }
+
+  expect pressed_camp_after == [] and lost_press_after == []
 }
