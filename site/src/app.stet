@@ -55,6 +55,13 @@ view Picture() {
 
   // The camp hears nothing of a press that closes the list of afternoons, until it's over.
   var is_closing_list = false
+  var was_list_open_at_press = false
+
+  // The list has gone by the time that a press reaches the canvas. The window's first capturing
+  // listener hears it before all others, so this one is added just once, before there's any list.
+  fn watch_presses() {
+    window.on_pointerdown(_ => @was_list_open_at_press = header.is_list_drawn(), capture: true)
+  }
 
   fn point(event: PointerEvent) {
     @hovering = event
@@ -71,11 +78,14 @@ view Picture() {
     role="img"
     aria-label="A camp by a lake, where a satellite dish lined with foil throws sunlight on dinner."
     class={cursor_for(session.latest?.within_reach else :focus)}
-    on.mount={session.show_on(element)}
+    on.mount={
+      session.show_on(element)
+      watch_presses()
+    }
     on.pointerdown={
       if event.button != 0 or @pressing is not none { return }
       @pressing = event.id
-      @is_closing_list = header.has_press_closed_list
+      @is_closing_list = @was_list_open_at_press
       if @is_closing_list { return }
       point(event)
       send(:press)

@@ -6,17 +6,8 @@ import ../report { Report }
 import ../rules/afternoon { Afternoon }
 import ../session { send }
 
-// Whether the latest press was one that closed the list of afternoons.
-pub var has_press_closed_list = false
-
-// The list has gone by the time that a press reaches the picture. This hears the press sooner,
-// since it was waiting before the list was.
-task watch_presses {
-  loop {
-    await Window.wait_for_press_outside(".afternoons")
-    @has_press_closed_list = page.exists(".afternoons")
-  }
-}
+// The popover keeps to itself whether the list of afternoons is open, so this asks the page.
+pub fn is_list_drawn() -> Bool { page.exists(".afternoons") }
 
 pub view Header(report: Report) {
   <header>

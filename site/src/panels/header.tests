@@ -123,6 +123,22 @@ test "no press that closes the list moves, drops or packs what's held" {
   expect [40.0, 72.0].all(x => reading_at(tab, x, 56.0).starts_with("Slab"))
 }
 
+test "two fingers that close the list leave the camper cooking, and the next tap takes over" {
+  set_time_limit(10m)
+  tab = watch_camper(has_touch_screen: true)
+  tap(tab, css(".afternoon"))
+  for finger in 1..=2 {
+    tab.finger_down(css("canvas"), 300.0 + 100.0 * F64(finger), 128.0, finger: finger)
+  }
+
+  for finger in 1..=2 { tab.finger_up(finger: finger) }
+  wait(1s)
+  expect not is_list_open(tab) and tab.is_visible("My turn")
+
+  tap(tab, css("canvas"))
+  expect tab.is_visible("Start over")
+}
+
 // The tests from here on are at 1280 by 720, and their points are in pixels.
 const open_sky = (700.0, 150.0)
 const burnt_potato = (1154.0, 554.0)
