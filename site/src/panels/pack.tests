@@ -68,6 +68,17 @@ test "a slab that's dropped below the ground is packed, but not one that's only 
   }
 }
 
+test "a click in the gap between two of the pack's buttons is a drop below the ground" {
+  set_time_limit(20m)
+  tab = cook_on_from_a_quarter_past_four()
+  tab.resize(1280, 720)
+  fetch_and_slide(tab, "Slab")
+  tab.pointer_down()
+  tab.pointer_up()
+  wait(250ms)
+  expect account(tab) == without_slab and gear_out(tab) == ["Big pot", "Glass dome"]
+}
+
 test "a touch that's interrupted below the ground lets go of the slab, and only a lift packs it" {
   set_time_limit(10m)
   tab = watch_camper()
