@@ -3,8 +3,7 @@ import ./looking {
   brightness, choose_afternoon, color, drag, is_grass, look, look_away_for, open_camp, point_at,
   watch_camper,
 }
-import ./rules/camp { Camp }
-import ./rules/cook { Cook }
+import ./rules/camp_helpers { cooked_until }
 import ./rules/recipes { recipe_for }
 
 with test_tabs
@@ -265,12 +264,7 @@ test "the gauges show each potato's heat, and an account that adds up" {
 
 test "at sunset each figure on the page is the one that the rules give, under its own name" {
   set_time_limit(10m)
-  var camp = Camp.new(:potatoes), cook = Cook.new(recipe_for(:potatoes))
-  while not camp.has_sun_set() {
-    cook.tick(edit camp)
-    camp.tick()
-  }
-
+  camp = cooked_until(200.0, :potatoes, recipe_for(:potatoes))
   tab = watch_camper()
   tab.resize(1200, 800)  // A small window leaves out the figures under each verdict.
   tab.click("Hurry")

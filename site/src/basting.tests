@@ -1,12 +1,13 @@
 // Basting, as it's played on the world. panels/toolbar.tests has it on the page.
 import shading { Vec2, vec2 }
-import ./marks { cook_on_from, is_same, kilojoules_stored, obey_all, play_to_sunset, play_until }
-import ./rules/afternoon { Afternoon }
+import ./rules/afternoon { Afternoon, first_food }
+import ./rules/camp_helpers { is_same }
 import ./rules/log { Entry }
 import ./rules/probe
 import ./world { Command, World }
-
-const first_food = 6
+import ./world_helpers {
+  cook_on_from, kilojoules_stored, obey_all, play_to_sunset, play_until, press_at,
+}
 
 // The camper cooks until sunset, and the player cooks on from a mark with Baste in hand.
 fn basting_from(afternoon: Afternoon, time: Str) -> World {
@@ -15,10 +16,6 @@ fn basting_from(afternoon: Afternoon, time: Str) -> World {
   cook_on_from(edit world, time)
   world.obey(:choose(:baste))
   world
-}
-
-fn press_at(edit world: World, point: Vec2) {
-  obey_all(edit world, [:point(point), :press, :release])
 }
 
 fn reading_at(world: World, point: Vec2) -> Text {

@@ -1,24 +1,16 @@
 // A pot that's stuffed with straw, as the player carries it about.
 import shading { Vec2, vec2 }
 import ./rules/account { Account }
+import ./rules/afternoon { big_pot, cobble, dome, slab, small_pot }
 import ./rules/board { Spot, spot }
+import ./rules/camp_helpers { yam }
 import ./rules/heat { CellId }
 import ./rules/straw
-import ./world { Command, World }
-
-const pot = 0
-const small_pot = 1
-const dome = 2
-const slab = 3
-const cobble = 4
-const yam = 6
+import ./world { World }
+import ./world_helpers { obey_all, press_at }
 
 // A point on the big pot's lid, which is clear of the ring and of the yam.
 const lid = vec2(60.0, 41.0)
-
-fn obey_all(edit world: World, commands: [Command]) {
-  for command in commands { world.obey(command) }
-}
 
 fn put(edit world: World, id: Size, x: F32, y: F32) {
   obey_all(edit world, [:fetch(id), :point(vec2(x, y)), :release])
@@ -40,18 +32,16 @@ fn heat_in(world: World, wisps: [(Spot, CellId)]) -> Int {
 
 // The pot stands at column 50, and the big one has the yam in it. The handfuls are all far enough
 // from the walls that none spills. It's been in the beam for 20 seconds, and the clock is paused.
-fn haybox(id: Size = pot) -> World {
+fn haybox(id: Size = big_pot) -> World {
   var world = World.watching(:early_front)
   obey_all(edit world, [:start(:early_front), :follow(true)])
   put(edit world, slab, 56.0, 70.0)
   put(edit world, id, 50.0, 49.0)
-  if id == pot { put(edit world, yam, 50.0, 52.0) }
+  if id == big_pot { put(edit world, yam, 50.0, 52.0) }
 
   world.obey(:choose(:straw))
-  reach = if id == pot { 14 } else { 6 }
-  for x in 50 - reach..50 + reach {
-    obey_all(edit world, [:point(vec2(F32(x), 46.0)), :press, :release])
-  }
+  reach = if id == big_pot { 14 } else { 6 }
+  for x in 50 - reach..50 + reach { press_at(edit world, vec2(F32(x), 46.0)) }
 
   world.obey(:choose(:hand))
   world.advance(20.0)
@@ -73,14 +63,14 @@ test "a stuffed pot that's carried through clear air arrives with every wisp, an
     }
     :one_jump => obey_all(edit world, [:point(lid), :press, :point(lid + vec2(50.0, -20.0))])
     :keys => {
-      world.obey(:fetch(pot))
+      world.obey(:fetch(big_pot))
       for _ in 0..10 { world.obey(:nudge(vec2(0.0, -2.0))) }
       for _ in 0..25 { world.obey(:nudge(vec2(2.0, 0.0))) }
     }
   }
 
   world.obey(:release)
-  for id in [pot, yam] {
+  for id in [big_pot, yam] {
     expect place_of(world, id) == place_of(before, id).shifted(spot(50, -20))
   }
 
@@ -103,8 +93,8 @@ test "a pot that's put around a cobble loses just the wisps that would land on i
   put(edit before, yam, 120.0, 54.0)
 
   var world = copy before
-  put(edit world, pot, 100.0, 28.5)
-  expect place_of(world, pot) == place_of(before, pot).shifted(spot(50, -20))
+  put(edit world, big_pot, 100.0, 28.5)
+  expect place_of(world, big_pot) == place_of(before, big_pot).shifted(spot(50, -20))
   expect place_of(world, cobble) == place_of(before, cobble)
 
   stone = world.camp.hearth.layout.pieces[cobble]
@@ -122,7 +112,7 @@ test "a pot that's packed leaves its yam and its straw, which fall once the cloc
   obey_all(edit world, [:point(lid), :press])
   for down in 1..=26 { world.obey(:point(lid + vec2(0.0, F32(down)))) }
   world.obey(:release)
-  expect world.camp.hearth.layout.pieces[pot].place is none
+  expect world.camp.hearth.layout.pieces[big_pot].place is none
   expect place_of(world, yam) == place_of(before, yam) and wisps_of(world) == wisps_of(before)
 
   (heat, was) = (world.camp.hearth.heat, before.camp.hearth.heat)
@@ -148,7 +138,7 @@ test "straw on the lid is left behind" {
   on_lid = wisps_of(before).filter(wisp => not inside.has(wisp))
 
   var world = copy before
-  put(edit world, pot, 100.0, 48.5)
+  put(edit world, big_pot, 100.0, 48.5)
   expect wisps_of(world) == shifted(inside, 50, 0) + on_lid and on_lid.size == 57
 }
 
@@ -171,7 +161,7 @@ test "loose straw that a pot is put around goes on with it, unless a carried wis
   spared = loose.filter(((place, _)) => not carried.any(wisp => wisp.0 == place))
   expect 0 < spared.size < loose.size
 
-  obey_all(edit world, [:fetch(pot), :point(vec2(100.0, 28.5)), :point(vec2(30.0, 18.5))])
+  obey_all(edit world, [:fetch(big_pot), :point(vec2(100.0, 28.5)), :point(vec2(30.0, 18.5))])
   expect wisps_of(world).sorted_by(wisp => wisp.1)
     == shifted(carried + spared, -70, -10).sorted_by(wisp => wisp.1)
 }
@@ -180,15 +170,17 @@ test "in a pot that's held and moved while the clock runs, straw settles and pas
   var world = haybox()
   put(edit world, yam, 120.0, 54.0)
   before = copy world
-  obey_all(edit world, [:set_pace(:steady), :fetch(pot)])
+  obey_all(edit world, [:set_pace(:steady), :fetch(big_pot)])
   for up in 1..=20 {
     world.obey(:point(vec2(50.0, 48.5 - F32(up))))
     world.advance(0.1)
   }
 
   wisps = wisps_of(world)
-  expect wisps.size == wisps_of(before).size and world.camp.hearth.layout.held == [pot]
-  expect wisps.all(((place, _)) => world.camp.hearth.layout.pieces[pot].encloses(place.center()))
+  expect wisps.size == wisps_of(before).size and world.camp.hearth.layout.held == [big_pot]
+  expect wisps.all(
+    ((place, _)) => world.camp.hearth.layout.pieces[big_pot].encloses(place.center())
+  )
   expect wisps != shifted(wisps_of(before), 0, -20)
   expect wisps.all(
     ((place, _)) => world.camp.hearth.layout.board.at(place.shifted(spot(0, 1))) != :air

@@ -1,24 +1,11 @@
 import shading { vec2 }
-import ./rules/account { Account }
-import ./rules/cook { Cook }
+import ./rules/afternoon { big_pot, dome, slab }
+import ./rules/camp_helpers { Cooking, first_potato, is_same }
 import ./rules/probe
 import ./rules/recipes { recipe_for }
 import ./rules/weather { clock_text }
 import ./world { Command, World }
-
-// Plays on until the watch says this, a tick at a time.
-pub fn play_until(edit world: World, time: Str) {
-  if world.pace == :paused { world.obey(:set_pace(:steady)) }
-  while clock_text(world.camp.seconds()) != time { world.advance(0.008) }
-}
-
-// A camp has no `==`, because of its rays. They're only kept to be looked at.
-pub fn is_same(camp: Camp, other: Camp) -> Bool {
-  (camp.afternoon, camp.ticks, camp.is_following, camp.spoonfuls)
-      == (other.afternoon, other.ticks, other.is_following, other.spoonfuls)
-    and camp.hearth == other.hearth
-    and camp.dish == other.dish
-}
+import ./world_helpers { cook_on_from, kilojoules_stored, obey_all, play_to_sunset, play_until }
 
 test "each mark is the camp on the very tick of its time, however long the frames are" {
   set_time_limit(5m)
@@ -27,13 +14,10 @@ test "each mark is the camp on the very tick of its time, however long the frame
   for _ in 0..220 { world.advance(0.23) }
   expect world.camp.has_sun_set() and world.marks.size == 60
 
-  var camp = Camp.new(:early_front), cook = Cook.new(recipe_for(:early_front))
+  var cooking = Cooking.new(:early_front, recipe_for(:early_front))
   for mark in world.marks {
-    expect is_same(mark.camp, camp)
-    for _ in 0..100 {
-      cook.tick(edit camp)
-      camp.tick()
-    }
+    expect is_same(mark.camp, cooking.camp)
+    for _ in 0..100 { cooking.tick() }
   }
 }
 
@@ -59,15 +43,6 @@ test "a fresh start forgets the marks" {
 
   world.obey(each(Command.start(:potatoes), :start(:windy), :watch))
   expect world.marks.size == 1 and is_same(world.marks[0].camp, Camp.new(world.camp.afternoon))
-}
-
-const pot = 0
-const dome = 2
-const slab = 3
-const first_potato = 6
-
-pub fn obey_all(edit world: World, commands: [Command]) {
-  for command in commands { world.obey(command) }
 }
 
 // The time that's shown after a command.
@@ -191,20 +166,6 @@ test "a fresh start acts or asks during a look as it would now, and either way t
   expect world.camp.ticks == if answer == :keep_cooking { 120 } else { 0 }
 }
 
-pub fn cook_on_from(edit world: World, time: Str) {
-  mark = world.marks.find_where(it => clock_text(it.camp.seconds()) == time) else panic("no mark")
-  obey_all(edit world, [:look_near(mark * ticks_per_mark), :cook_on])
-}
-
-pub fn play_to_sunset(edit world: World) {
-  world.obey(:set_pace(:steady))
-  world.advance(200.1 - world.camp.seconds())
-}
-
-pub fn kilojoules_stored(world: World) -> Int {
-  Account.of(world.camp.hearth.heat).stored() / 1_000_000
-}
-
 // The times at which the only food was cooked through, burnt and cold.
 fn times_said(world: World) -> List<Text> {
   times = times_over(world.marks, world.camp)[0]
@@ -280,9 +241,10 @@ test "a pot that's let go by Escape below the ground keeps its potatoes and its 
   var world = World.watching(:potatoes)
   play_until(edit world, "4:15 pm")
   cook_on_from(edit world, "4:15 pm")
-  obey_all(edit world, [:fetch(pot), :point(vec2(30.0, 72.0)), :escape])
+  obey_all(edit world, [:fetch(big_pot), :point(vec2(30.0, 72.0)), :escape])
   pieces = world.camp.hearth.layout.pieces
-  expect pieces.count(piece => pieces[pot].holds(piece)) == 2 and kilojoules_stored(world) == 2860
+  expect pieces.count(piece => pieces[big_pot].holds(piece)) == 2
+    and kilojoules_stored(world) == 2860
 }
 
 test "the camper's first potato is charred around a heart that's only partly cooked" {

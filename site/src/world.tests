@@ -1,21 +1,11 @@
 import shading { vec2 }
-import ./marks { is_same, obey_all }
 import ./report { Report }
+import ./rules/afternoon { big_pot, slab }
 import ./rules/board { columns, rows, spot }
+import ./rules/camp_helpers { first_potato, is_same }
 import ./rules/hearth { Hearth }
 import ./rules/straw
-
-const pot = 0
-const slab = 3
-const first_potato = 6
-
-fn play_for(edit world: World, seconds: Int) {
-  for _ in 0..seconds * 4 { world.advance(0.25) }
-}
-
-fn drag(edit world: World, from: Vec2, to: Vec2) {
-  for command in [Command.point(from), :press, :point(to), :release] { world.obey(command) }
-}
+import ./world_helpers { drag, obey_all, play_for }
 
 // Each piece that's out is on the board just where it says it is, the rest of the board is air or
 // straw, no cell is in two places, and only what's on the board has any heat.
@@ -102,13 +92,13 @@ fn expect_order_throughout(deeds: [Deed], head_start: u8) {
   var world = World.watching(:potatoes)
   world.advance(F32(head_start % 8) * 0.25)
   for deed in deeds {
-    for command in commands_for(deed, world.camp.hearth.layout.pieces.size) { world.obey(command) }
+    obey_all(edit world, commands_for(deed, world.camp.hearth.layout.pieces.size))
     expect_in_order(world.camp.hearth)
     world.advance(0.1)
     expect_in_order(world.camp.hearth)
   }
 
-  for command in [Command.follow(false), :release] { world.obey(command) }
+  obey_all(edit world, [:follow(false), :release])
   var hearth = world.camp.hearth
   for _ in 0..200 { _ = hearth.settle() }
   expect not hearth.is_disturbed and hearth.layout.held.is_empty()
@@ -223,13 +213,13 @@ test "taking over doesn't pack what the camper has carried below the ground" {
   while (world.cooks_hand()?.y else 0.0) <= 65.0 { world.advance(0.02) }
   expect world.camp.hearth.layout.held == [slab]
 
-  world.obey(each(Command.fetch(pot), :press, :follow(true)))
+  world.obey(each(Command.fetch(big_pot), :press, :follow(true)))
   expect world.cook is none and world.camp.hearth.layout.pieces[slab].place is not none
 }
 
 test "a hand that's held still goes on strewing" {
   var world = World.new(:potatoes)
-  for command in [Command.choose(:straw), :point(vec2(20.0, 10.0)), :press] { world.obey(command) }
+  obey_all(edit world, [:choose(:straw), :point(vec2(20.0, 10.0)), :press])
   handful = straw.strewn(world.camp.hearth.layout.board).size
   play_for(edit world, 1)
   expect straw.strewn(world.camp.hearth.layout.board).size > 4 * handful > 0
@@ -244,7 +234,7 @@ test "while the clock is paused no heat moves, but the beam shows what's now in 
   play_for(edit world, 2)
   world.obey(:set_pace(:paused))
   before = copy world.camp.hearth.heat
-  world.obey(:fetch(pot))
+  world.obey(:fetch(big_pot))
   drag(edit world, vec2(68.0, 10.0), vec2(22.0, 42.0))
   play_for(edit world, 2)
 
@@ -300,7 +290,7 @@ test "whatever a player does, extra frames and pauses change nothing in the camp
 
 test "a potato that's held in the beam gets the same heat at any frame rate" {
   var slow = World.new(:potatoes)
-  for command in [Command.fetch(first_potato), :point(vec2(40.0, 46.0))] { slow.obey(command) }
+  obey_all(edit slow, [:fetch(first_potato), :point(vec2(40.0, 46.0))])
 
   var fast = copy slow
   slow.advance(2.01)
@@ -315,7 +305,7 @@ test "after sunset the dinner can't be touched, and starting again starts cold" 
   world.advance(201.0)
   at_sunset = copy world.camp.hearth
   drag(edit world, vec2(89.0, 55.0), vec2(20.0, 20.0))
-  world.obey(:fetch(pot))
+  world.obey(:fetch(big_pot))
   play_for(edit world, 30)
   expect world.camp.hearth == at_sunset
 
@@ -329,7 +319,7 @@ test "each act on the camp puts a dinner under way, and nothing else does" {
     :press_or_release,
     :nudge(vec2(2.0, 0.0)),
     :bend(0.2),
-    :fetch(pot),
+    :fetch(big_pot),
     :follow(true),
   ]
   others: List<Command> = [
@@ -435,9 +425,7 @@ test "whatever a player did after a mark, doing it again from there cooks the sa
   var again = copy first
   play(edit first, after_mark)
   play(edit again, before)
-  for command in [Command.look_near(100), :cook_on, :throw_away, :set_pace(:steady)] {
-    again.obey(command)
-  }
+  obey_all(edit again, [:look_near(100), :cook_on, :throw_away, :set_pace(:steady)])
 
   expect again.camp.ticks == 100 and again.camp.hearth.layout.held.is_empty()
   expect_in_order(again.camp.hearth)
@@ -449,7 +437,7 @@ test "whatever a player did after a mark, doing it again from there cooks the sa
 // Each deed takes two ticks, whatever the pace.
 fn play(edit world: World, deeds: [Deed]) {
   for deed in deeds {
-    for command in commands_for(deed, world.camp.hearth.layout.pieces.size) { world.obey(command) }
+    obey_all(edit world, commands_for(deed, world.camp.hearth.layout.pieces.size))
     world.obey(:set_pace(:steady))
     world.advance(2.0 * tick_seconds)
   }

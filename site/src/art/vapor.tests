@@ -1,12 +1,11 @@
-import ../rules/cook { Cook }
+import ../rules/camp_helpers { Cooking }
 import ../rules/recipes { recipe_for }
 
 fn puffs_at(seconds: F32) -> List<Puff> {
-  var camp = Camp.new(:potatoes), cook = Cook.new(recipe_for(:potatoes)), vapor = Vapor.new()
-  while camp.seconds() < seconds {
-    cook.tick(edit camp)
-    camp.tick()
-    vapor.advance(camp, 0.0, 1.0 / 30.0)
+  var cooking = Cooking.new(:potatoes, recipe_for(:potatoes)), vapor = Vapor.new()
+  while cooking.camp.seconds() < seconds {
+    cooking.tick()
+    vapor.advance(cooking.camp, 0.0, 1.0 / 30.0)
   }
 
   vapor.puffs

@@ -1,9 +1,11 @@
 import shading { vec2 }
+import ./afternoon { big_pot }
 import ./board { columns, rows, spot }
+import ./camp_helpers { run_until }
 import ./material { cooks_above }
 
 fn advice_at(edit camp: Camp, seconds: F32) -> Advice {
-  while camp.seconds() < seconds { camp.tick() }
+  run_until(edit camp, seconds)
   advice_for(camp, Hand.new())
 }
 
@@ -82,6 +84,6 @@ test "a passing cloud isn't taken for the front" {
 
 test "a player who's holding gear is told how to pack it" {
   var camp = Camp.new(:potatoes), hand = Hand.new()
-  hand.fetch(edit camp, 0)
+  hand.fetch(edit camp, big_pot)
   expect advice_for(camp, hand) == :carrying
 }

@@ -12,6 +12,17 @@ pub table Afternoon | title: Str       | brief: Str {
 // The list of pieces always begins with this gear, and the food comes after it.
 pub const gear: List<Kind> = [:pot, :small_pot, :dome, :slab, :cobble, :cobble]
 
+// These are positions in that list.
+pub const big_pot = 0
+pub const small_pot = 1
+pub const dome = 2
+pub const slab = 3
+pub const cobble = 4
+pub const first_food = gear.size
+
+expect [big_pot, small_pot, dome, slab, cobble].map(id => gear[id])
+  == [:pot, :small_pot, :dome, :slab, :cobble]
+
 pub fn Afternoon.menu(self) -> List<Kind> {
   match self {
     :potatoes => [:potato, :potato, :potato]

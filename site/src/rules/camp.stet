@@ -1,6 +1,6 @@
 // One afternoon at the camp, from two o'clock to sunset.
 import shading { Vec2, vec2 }
-import ./afternoon { Afternoon, gear }
+import ./afternoon { Afternoon, first_food, gear, slab }
 import ./dish { Dish }
 import ./hearth { Hearth, ticks_per_second }
 import ./layout { PieceId }
@@ -47,9 +47,9 @@ pub fn Camp.new(afternoon: Afternoon) -> Camp {
 
   weather = afternoon.weather()
   var hearth = Hearth.new(gear + afternoon.menu(), weather.wind)
-  if gear.find(:slab) is some(slab) { hearth.put(slab, vec2(56.0, 60.0)) }
+  hearth.put(slab, vec2(56.0, 60.0))
   for number, _ in afternoon.menu() {
-    hearth.put(gear.size + number, vec2(89.0 + F32(number) * 19.0, 60.0))
+    hearth.put(first_food + number, vec2(89.0 + F32(number) * 19.0, 60.0))
   }
 
   dish = Dish.focused_on(first_target, weather.sun_at(0.0).toward)

@@ -1,13 +1,8 @@
+import ./afternoon { big_pot }
 import ./board { spot }
+import ./camp_helpers { first_potato, run_until }
 import ./contacts { Contacts }
 import ./straw
-
-const slab = 3
-const first_potato = 6
-
-fn run_until(edit camp: Camp, seconds: F32) {
-  while camp.seconds() < seconds { camp.tick() }
-}
 
 // A potato sits alone, with its near side at (42, 54).
 fn potato_in_the_beam(is_following: Bool) -> Camp {
@@ -89,7 +84,7 @@ test "on the very tick that anything moves, the light lands on what's in its way
   for _ in 0..each(6, 7, 8) { camp.tick() }
 
   match each(Falling.all) {
-    :pot => camp.hearth.put(0, vec2(50.0, 10.0))
+    :pot => camp.hearth.put(big_pot, vec2(50.0, 10.0))
     :straw => camp.strew(vec2(38.0, 30.0))
     :potato => camp.hearth.put(first_potato, vec2(15.0, 10.0))
   }

@@ -1,10 +1,6 @@
+import ./afternoon { big_pot, cobble, slab }
+import ./camp_helpers { first_potato, run_until, yam }
 import ./straw
-
-const pot = 0
-const slab = 3
-const cobble = 4
-const first_potato = 6
-const yam = 6
 
 fn drag(edit hand: Hand, edit camp: Camp, from: Vec2, to: Vec2) {
   hand.move_to(edit camp, from)
@@ -32,12 +28,12 @@ test "the ring is taken before the slab that it's on" {
   hand.move_to(edit camp, camp.focus())
   expect hand.within_reach(camp) == :focus
   hand.move_to(edit camp, camp.focus() + vec2(8.0, 0.0))
-  expect hand.within_reach(camp) is :piece(3, _)
+  expect hand.within_reach(camp) is :piece(taken, _) and taken == slab
 }
 
 test "a yam can be picked up where the ring was, after the clouds have hidden it" {
   var camp = Camp.new(:early_front), hand = Hand.new()
-  while camp.seconds() < 80.0 { camp.tick() }
+  run_until(edit camp, 80.0)
 
   middle = place_to_fetch(camp, yam)
   camp.aim(middle)
@@ -47,7 +43,7 @@ test "a yam can be picked up where the ring was, after the clouds have hidden it
 
 test "once the clouds have come, a press on any cell of a piece takes it, wherever the dish points" {
   var camp = Camp.new(each(:potatoes, :patchy, :windy, :early_front)), hand = Hand.new()
-  while camp.seconds() < camp.weather.clouds_arrive { camp.tick() }
+  run_until(edit camp, camp.weather.clouds_arrive)
 
   for id, piece in copy camp.hearth.layout.pieces {
     corner = piece.place else continue
@@ -69,12 +65,12 @@ test "pulling either rim forward bends the dish" {
 
 test "gear comes out of the pack into the hand, and goes back if it's let go under the ground" {
   var camp = Camp.new(:potatoes), hand = Hand.new()
-  hand.fetch(edit camp, pot)
+  hand.fetch(edit camp, big_pot)
   for _ in 0..40 { camp.tick() }
-  expect camp.hearth.layout.pieces[pot].place?.y == 0
+  expect camp.hearth.layout.pieces[big_pot].place?.y == 0
 
   drag(edit hand, edit camp, vec2(30.0, 20.0), vec2(56.0, 30.0))
-  expect camp.hearth.layout.pieces[pot].center() == vec2(56.0, 40.5)
+  expect camp.hearth.layout.pieces[big_pot].center() == vec2(56.0, 40.5)
 
   drag(edit hand, edit camp, vec2(66.0, 56.0), vec2(66.0, 75.0))
   expect camp.hearth.layout.pieces[slab].place is none
@@ -84,20 +80,20 @@ test "fetching one piece lets go of the last, which isn't packed even if it's un
   var camp = Camp.new(:potatoes), hand = Hand.new()
   hand.fetch(edit camp, slab)
   hand.move_to(edit camp, vec2(56.0, 70.0))
-  hand.fetch(edit camp, pot)
-  expect camp.hearth.layout.pieces[slab].place is not none and camp.hearth.layout.held == [pot]
+  hand.fetch(edit camp, big_pot)
+  expect camp.hearth.layout.pieces[slab].place is not none and camp.hearth.layout.held == [big_pot]
 }
 
 test "a second press doesn't pick up the potato that the pot in the hand has been put around" {
   var camp = Camp.new(:potatoes), hand = Hand.new()
   hand.fetch(edit camp, first_potato)
   hand.move_to(edit camp, vec2(22.0, 22.0))
-  hand.fetch(edit camp, pot)
+  hand.fetch(edit camp, big_pot)
   hand.move_to(edit camp, vec2(22.0, 20.0))
-  expect camp.hearth.layout.pieces[pot].holds(camp.hearth.layout.pieces[first_potato])
+  expect camp.hearth.layout.pieces[big_pot].holds(camp.hearth.layout.pieces[first_potato])
 
   hand.press(edit camp)
-  expect camp.hearth.layout.held == [pot]
+  expect camp.hearth.layout.held == [big_pot]
 }
 
 test "one quick sweep of the rake clears all the straw in its way" {
@@ -114,8 +110,8 @@ test "one quick sweep of the rake clears all the straw in its way" {
 
 test "gear that was left at home can't be fetched" {
   var camp = Camp.new(:windy), hand = Hand.new()
-  hand.fetch(edit camp, pot)
-  expect camp.hearth.layout.pieces[pot].place is none and hand.grip == :empty
+  hand.fetch(edit camp, big_pot)
+  expect camp.hearth.layout.pieces[big_pot].place is none and hand.grip == :empty
 }
 
 test "a nudge moves the piece that's held, or else the focus" {
@@ -139,7 +135,7 @@ test "a cobble that's been pushed against the edge with the arrows comes back as
 
 test "however long the arrows are held, the hand stays by the board" (runs: [(u8, u8); 4]) {
   var camp = Camp.new(:potatoes), hand = Hand.new()
-  hand.fetch(edit camp, each(pot, first_potato))
+  hand.fetch(edit camp, each(big_pot, first_potato))
   for (way, presses) in runs {
     step = [vec2(2.0, 0.0), vec2(-2.0, 0.0), vec2(0.0, 2.0), vec2(0.0, -2.0)][Int(way) % 4]
     for _ in 0..Int(presses) % 64 {

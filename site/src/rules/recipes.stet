@@ -1,15 +1,8 @@
 // How the camper would cook each dinner.
 import shading { vec2 }
-import ./afternoon { Afternoon, gear }
+import ./afternoon { Afternoon, big_pot, cobble, dome, first_food, slab }
 import ./cook { Step, carrying_y }
 import ./layout { PieceId }
-
-// These are positions in the list of gear. The food comes after it.
-const big_pot = 0
-const dome = 2
-const slab = 3
-const cobble = 4
-const food = gear.size
 
 const strewing_y: F32 = 4.0
 
@@ -27,16 +20,16 @@ pub fn recipe_for(afternoon: Afternoon) -> List<Step> {
 // She spoils one potato on purpose, which leaves the player a score to beat.
 fn potatoes() -> List<Step> {
   say("I'll show you how. Take over whenever you like.")
-    + carry(food, 14.0, 54.0)
+    + carry(first_food, 14.0, 54.0)
     + aim(22.0, 60.0)
     + carry(slab, 76.0, 56.0)
     + carry(big_pot, 78.0, 40.0)
-    + carry(food + 1, 70.0, 44.0)
-    + carry(food + 2, 86.0, 44.0)
+    + carry(first_food + 1, 70.0, 44.0)
+    + carry(first_food + 2, 86.0, 44.0)
     + carry(dome, 77.0, 41.0)
     + at(12.0, "The quick way is to put a potato right in the beam…")
     + at(38.0, "…which burns the skin, and leaves the heart raw.")
-    + carry(food, 126.0, 54.0)
+    + carry(first_food, 126.0, 54.0)
     + aim(64.0, 54.0)
     + at(45.0, "Better to heat stone and iron. Glass lets the light in, and keeps the wind off.")
     + at(65.0, "The sun keeps moving, so I keep turning the dish.")
@@ -51,9 +44,9 @@ fn patchy() -> List<Step> {
   say("These cook at a low heat, so they go in the pot together.")
     + put_away(slab)
     + carry(big_pot, 50.0, 48.0)
-    + carry(food, 61.0, 53.0)
-    + carry(food + 1, 38.0, 52.0)
-    + carry(food + 2, 50.0, 52.0)
+    + carry(first_food, 61.0, 53.0)
+    + carry(first_food + 1, 38.0, 52.0)
+    + carry(first_food + 2, 50.0, 52.0)
     + aim(42.0, 52.0)
     + at(14.0, "With no glass, straw on the shady side will see us through the gaps.")
     + bury(56.0, 76.0, passes: 2)
@@ -71,8 +64,8 @@ fn windy() -> List<Step> {
     + put_away(dome)
     + carry(cobble, 30.0, 55.0)
     + carry(cobble + 1, 82.0, 55.0)
-    + carry(food + 1, 46.0, 46.0)
-    + carry(food, 64.0, 46.0)
+    + carry(first_food + 1, 46.0, 46.0)
+    + carry(first_food, 64.0, 46.0)
     + carry(cobble, 46.0, 36.0)
     + carry(cobble + 1, 64.0, 35.0)
     + bury(36.0, 76.0, passes: 3)
@@ -83,7 +76,7 @@ fn early_front() -> List<Step> {
   say("There's no time to cook it in the sun. I'll store all the heat I can.")
     + put_away(slab)
     + carry(big_pot, 50.0, 48.0)
-    + carry(food, 52.0, 50.0)
+    + carry(first_food, 52.0, 50.0)
     + aim(40.0, 52.0)
     + carry(dome, 50.0, 41.0)
     + at(62.0, "It's barely begun. Straw will have to do the rest.")

@@ -1,18 +1,7 @@
 import ./advice { advice_for }
-import ./camp { Camp }
-import ./cook { Cook }
+import ./camp_helpers { cooked_until }
 import ./hand { Hand }
 import ./serving { Verdict }
-
-fn cooked_until(seconds: F32, afternoon: Afternoon, steps: List<Step>) -> Camp {
-  var camp = Camp.new(afternoon), cook = Cook.new(steps)
-  while camp.seconds() < seconds {
-    cook.tick(edit camp)
-    camp.tick()
-  }
-
-  camp
-}
 
 fn verdicts_at_sunset(afternoon: Afternoon, steps: List<Step>) -> List<Verdict> {
   cooked_until(200.0, afternoon, steps).dinner().map(serving => serving.verdict())
@@ -24,13 +13,13 @@ test "the camper chars one potato to make her point, and cooks the other two" {
 
 test "all three potatoes can be cooked" {
   steps = carry(big_pot, 56.0, 40.0)
-    + carry(food, 47.0, 44.0)
-    + carry(food + 1, 64.0, 44.0)
+    + carry(first_food, 47.0, 44.0)
+    + carry(first_food + 1, 64.0, 44.0)
     + aim(44.0, 54.0)
     + carry(dome, 56.0, 41.0)
     + at(78.0, "One is done, so it makes room for the third.")
-    + carry(food, 110.0, 54.0)
-    + carry(food + 2, 47.0, 44.0)
+    + carry(first_food, 110.0, 54.0)
+    + carry(first_food + 2, 47.0, 44.0)
     + bury(102.0, 118.0, passes: 2)
     + at(108.0, "")
     + put_away(dome)
