@@ -1,7 +1,7 @@
 import test_tabs { css, open_tab, role, wait }
-import ./looking {
-  brightness, choose_afternoon, color, drag, is_grass, look, look_away_for, open_camp, point_at,
-  watch_camper,
+import ./page_helpers {
+  account, brightness, choose_afternoon, color, controls, drag, draw, draw_after,
+  expect_all_in_view, gear_out, is_grass, open_camp, reading_at, resize, watch_camper,
 }
 import ./rules/camp_helpers { cooked_until }
 import ./rules/recipes { recipe_for }
@@ -11,7 +11,7 @@ with test_tabs
 test "the first picture has a sun in a blue sky, over a lake, grass and soil" {
   set_time_limit(10m)
   tab = open_camp()
-  look(tab)
+  draw(tab)
   (sky, lake) = (color(tab, 70.0, -10.0), color(tab, 85.0, 30.0))
   (grass, soil) = (color(tab, 80.0, 41.0), color(tab, 30.0, 63.0))
   expect brightness(color(tab, 8.5, -29.5)) > 245
@@ -23,12 +23,12 @@ test "the first picture has a sun in a blue sky, over a lake, grass and soil" {
 test "gray clouds hide the sun, and at last it sets beneath them" {
   set_time_limit(20m)
   tab = open_camp()
-  look_away_for(tab, 135s)
+  draw_after(tab, 135s)
   cloud = color(tab, 30.0, -25.0)
   expect brightness(cloud) < 190 and cloud.b - cloud.r < 50
   expect brightness(color(tab, 82.0, -16.0)) < 225
 
-  look_away_for(tab, 60s)
+  draw_after(tab, 60s)
   glow = color(tab, 105.0, 13.0)
   expect brightness(color(tab, 124.5, 14.0)) > 220 and glow.r > glow.b + 80
 
@@ -49,7 +49,7 @@ test "a browser with no WebGPU is told so" {
 test "the dish stands at the left, and its beam narrows to a bright spot" {
   set_time_limit(10m)
   tab = open_camp()
-  look(tab)
+  draw(tab)
   (foil, beside_it) = (color(tab, -17.0, 38.0), color(tab, -30.0, 46.0))
   expect foil.b > beside_it.b + 80
 
@@ -60,7 +60,7 @@ test "the dish stands at the left, and its beam narrows to a bright spot" {
 test "the slab and three raw potatoes are set out, and the slab glows where the beam lands" {
   set_time_limit(10m)
   tab = open_camp()
-  look(tab)
+  draw(tab)
   cold = color(tab, 42.5, 57.5)
   expect (cold.r - cold.b).abs() < 25 and (cold.g - cold.b).abs() < 25
   for x in [89.0, 108.0, 127.0] {
@@ -68,7 +68,7 @@ test "the slab and three raw potatoes are set out, and the slab glows where the 
     expect flesh.r > 170 and flesh.g > 170 and flesh.b > 130
   }
 
-  look_away_for(tab, 12s)
+  draw_after(tab, 12s)
   (near_end, far_end) = (color(tab, 42.5, 57.5), color(tab, 71.5, 57.5))
   expect near_end.r > near_end.b + 40 and near_end.r > far_end.r + 25
 }
@@ -81,7 +81,7 @@ test "a pot and a dome come out of the pack, and a potato can be dragged inside 
   drag(tab, (89.0, 55.0), (65.0, 44.0))
   tab.click("Glass dome")
   drag(tab, (56.0, 10.0), (56.0, 45.0))
-  look_away_for(tab, 500ms)
+  draw_after(tab, 500ms)
 
   (hollow, glass) = (color(tab, 47.0, 38.0), color(tab, 85.0, 48.0))
   expect brightness(hollow) < 70 and brightness(color(tab, 65.0, 44.0)) > 170
@@ -94,13 +94,13 @@ test "straw is strewn where the pointer is held, and raked away again" {
   tab = open_camp()
   tab.click("Straw")
   drag(tab, (117.0, 36.0), (117.0, 36.0), hold: 1s)
-  look_away_for(tab, 1s)
+  draw_after(tab, 1s)
   heap = color(tab, 117.0, 46.0)
   expect heap.r > heap.g > heap.b + 20
 
   tab.click("Rake")
   for y in [26.0, 32.0, 38.0, 44.0, 48.0, 48.0] { drag(tab, (95.0, y), (135.0, y)) }
-  look(tab)
+  draw(tab)
   expect is_grass(color(tab, 117.0, 46.0))
 }
 
@@ -113,27 +113,22 @@ test "a pot that's dragged arrives with its straw, and leaves none where it was"
   drag(tab, (48.0, 42.0), (48.0, 42.0))
   tab.click("Hand")
   drag(tab, (66.0, 40.0), (116.0, 20.0))
-  look(tab)
+  draw(tab)
   (straw, hollow) = (color(tab, 98.0, 22.0), color(tab, 114.0, 22.0))
   expect straw.r > straw.g > straw.b + 20 and brightness(hollow) < 70
 
-  point_at(tab, 98.0, 22.0)
-  wait(250ms)
-  expect tab.texts(css(".probe")) == ["Straw, 20 °C"]
-
-  point_at(tab, 48.0, 42.0)
-  wait(250ms)
-  expect tab.count(css(".probe")) == 0
+  expect reading_at(tab, 98.0, 22.0) == "Straw, 20 °C"
+  expect reading_at(tab, 48.0, 42.0) == ""
 }
 
 test "a press in the open air sends the beam there, and marks it with a ring" {
   set_time_limit(10m)
   tab = open_camp()
-  look(tab)
+  draw(tab)
   before = color(tab, 80.0, 23.5)
   tab.click("Follow the sun")
   drag(tab, (80.0, 23.5), (80.0, 23.5))
-  look_away_for(tab, 10s)
+  draw_after(tab, 10s)
   expect brightness(before) < 90 and brightness(color(tab, 80.0, 23.5)) > 200
   expect brightness(color(tab, 80.0, 26.1)) > brightness(color(tab, 80.0, 28.0)) + 40
 }
@@ -141,13 +136,13 @@ test "a press in the open air sends the beam there, and marks it with a ring" {
 test "the camper sits by her tent and her pines, and takes the handle to follow the sun" {
   set_time_limit(10m)
   tab = open_camp()
-  look(tab)
+  draw(tab)
   (shirt, tent, pine) = (color(tab, -57.0, 43.0), color(tab, 121.0, 36.0), color(tab, 136.5, 20.0))
   expect shirt.r > shirt.g + 50 and tent.b > tent.r + 50 and pine.g > pine.b and pine.g < 110
 
   resting = color(tab, -42.6, 37.6)
   tab.click("Follow the sun")
-  look_away_for(tab, 1s)
+  draw_after(tab, 1s)
   expect color(tab, -42.6, 37.6).r > resting.r + 60
 }
 
@@ -157,7 +152,7 @@ test "the camper cooks until the player touches something" {
   expect tab.texts(css(".words")) == ["I'll show you how. Take over whenever you like."]
 
   // She's carrying the slab, with her red mitt.
-  look_away_for(tab, 4s)
+  draw_after(tab, 4s)
   expect [66.0, 68.0, 70.0, 72.0, 74.0].any(
     x => color(tab, x, 12.0).r > color(tab, x, 12.0).b + 120
   )
@@ -165,13 +160,13 @@ test "the camper cooks until the player touches something" {
   drag(tab, (30.0, 0.0), (30.0, 0.0))
   wait(10s)
   expect tab.is_visible("Start over") and not tab.is_visible("My turn")
-  expect tab.texts(css(".pack .out")) == ["Slab"]
+  expect gear_out(tab) == ["Slab"]
 
   tab.click("Show me")
   wait(250ms)
   tab.click("Throw it away")
   wait(15s)
-  expect tab.texts(css(".pack .out")) == ["Big pot", "Glass dome", "Slab"]
+  expect gear_out(tab) == ["Big pot", "Glass dome", "Slab"]
 }
 
 test "another afternoon has other food, and less gear" {
@@ -179,7 +174,7 @@ test "another afternoon has other food, and less gear" {
   tab = open_camp()
   expect tab.is_enabled("Glass dome")
   choose_afternoon(tab, "Patchy sky")
-  look_away_for(tab, 250ms)
+  draw(tab)
   expect tab.is_disabled("Glass dome")
   expect tab.has_text(css(".brief"), "An egg and two apples.")
   expect tab.has_text(css(".words"), "Drag things into place")
@@ -191,7 +186,7 @@ test "another afternoon has other food, and less gear" {
 test "at sunset the camper's dinner is sliced open and judged, and she goes on to the next" {
   set_time_limit(20m)
   tab = watch_camper()
-  look_away_for(tab, 201s)
+  draw_after(tab, 201s)
   skin = color(tab, 81.0, 43.0)
   expect skin.r > skin.g > skin.b and color(tab, 81.0, 12.0).b > color(tab, 81.0, 12.0).r
   expect tab.count(css(".verdicts strong")) == 0
@@ -199,7 +194,7 @@ test "at sunset the camper's dinner is sliced open and judged, and she goes on t
   // The knife is partway through the first potato, and is the only pale thing there.
   expect [34.0, 38.0, 42.0, 46.0, 50.0].any(y => color(tab, -4.0, y).b > 160)
 
-  look_away_for(tab, 5s)
+  draw_after(tab, 5s)
   (char, raw, cooked) = (color(tab, -20.0, 35.0), color(tab, -2.0, 45.0), color(tab, 81.0, 12.0))
   expect brightness(char) < 50 and raw.b > 140 and raw.g > 190
   expect cooked.r > 200 and cooked.b < 100
@@ -214,13 +209,13 @@ test "at sunset the camper's dinner is sliced open and judged, and she goes on t
 test "the potato that was in the beam is black on that side, and later the pot steams" {
   set_time_limit(10m)
   tab = watch_camper()
-  look_away_for(tab, 50s)
+  draw_after(tab, 50s)
   expect brightness(color(tab, 122.5, 51.5)) < 60 and brightness(color(tab, 129.0, 56.0)) > 130
 
   // These points are above the edge of the lid, against the dark trees across the lake.
   above_lid = [93.0, 95.0, 97.0, 99.0, 101.0]
   (before, cool_air) = (above_lid.sum(x => color(tab, x, 24.5).r), color(tab, 78.0, 36.5))
-  look_away_for(tab, 50s)
+  draw_after(tab, 50s)
   expect above_lid.sum(x => color(tab, x, 24.5).r) > before + 150
 
   // The air in the pot has begun to glow too.
@@ -257,8 +252,7 @@ test "the gauges show each potato's heat, and an account that adds up" {
     rows.flat_map(row => numbers_in(row)) else panic("a temperature is missing")
   expect 85 < in_beam < 105 and 25 < in_pot < 35
 
-  [caught, stored, lost] =
-    numbers_in(tab.texts(css(".sunlight p"))[0]) else panic("a figure is missing")
+  [caught, stored, lost] = numbers_in(account(tab)) else panic("a figure is missing")
   expect caught == stored + lost and stored > 300 and lost > 300
 }
 
@@ -294,8 +288,7 @@ test "at sunset each figure on the page is the one that the rules give, under it
     expect tab.attribute(share, "style") == "width: {F64(amount * 1000 / heat.absorbed) / 10.0}%;"
   }
 
-  expect numbers_in(tab.texts(css(".sunlight p"))[0])[..2]
-    == [heat.absorbed / 1_000_000, stored / 1_000_000]
+  expect numbers_in(account(tab))[..2] == [heat.absorbed / 1_000_000, stored / 1_000_000]
 }
 
 test "the heat view dims the scene, and shows the slab's hot end and its cold one" {
@@ -303,7 +296,7 @@ test "the heat view dims the scene, and shows the slab's hot end and its cold on
   tab = open_camp()
   tab.click("Follow the sun")
   tab.click("Heat view")
-  look_away_for(tab, 10s)
+  draw_after(tab, 10s)
   (hot, cold) = (color(tab, 42.5, 55.5), color(tab, 73.5, 57.5))
   expect hot.r > hot.b + 60 and cold.b > cold.r + 30
   expect brightness(color(tab, 70.0, -10.0)) < 70
@@ -313,13 +306,8 @@ test "the heat view dims the scene, and shows the slab's hot end and its cold on
 test "the pointer reads the cell that it's over" {
   set_time_limit(10m)
   tab = open_camp()
-  point_at(tab, 108.0, 55.0)
-  wait(250ms)
-  expect tab.texts(css(".probe")) == ["Potato, 20 °C, 0% cooked, 100% wet"]
-
-  point_at(tab, 108.0, 20.0)
-  wait(250ms)
-  expect tab.count(css(".probe")) == 0
+  expect reading_at(tab, 108.0, 55.0) == "Potato, 20 °C, 0% cooked, 100% wet"
+  expect reading_at(tab, 108.0, 20.0) == ""
 }
 
 test "keys work the controls, and the afternoon waits while the help is open" {
@@ -347,32 +335,27 @@ test "the afternoon goes on from where it was after the GPU is lost" {
   tab.lose_gpu()
   wait(10s)
   tab.set_gpu_drawing(false)
-  look(tab)
+  draw(tab)
   expect tab.texts(role(:timer))[0].starts_with("2:2") and is_grass(color(tab, 80.0, 41.0))
 }
 
 test "on a phone, every control is on the screen and clear of the others" {
   set_time_limit(10m)
   tab = open_camp()
-  (width, height) = each((390, 800), (800, 390))
-  tab.resize(width, height)
-  wait(250ms)
-  boxes = tab.bounding_boxes(css("button, aside, .forecast"))
-  for number, box in boxes {
-    expect box.x >= 0.0 and box.x + box.width <= F64(width) and box.y + box.height <= F64(height)
-    expect not boxes[..number].any(other => other.overlaps(box))
-  }
+  window = each((390, 800), (800, 390))
+  resize(tab, window)
+  expect_all_in_view(tab, controls, window)
 }
 
 test "pushing a red grip back flattens the dish, and spreads the beam past the slab" {
   set_time_limit(10m)
   tab = open_camp()
-  look(tab)
+  draw(tab)
   (grip, beyond_slab) = (color(tab, -33.0, -17.3), color(tab, 70.0, 49.0))
   expect grip.r > grip.b + 100
 
   drag(tab, (-33.0, -17.3), (-45.0, -14.0))
-  look(tab)
+  draw(tab)
   expect color(tab, 70.0, 49.0).r > beyond_slab.r + 30
 }
 
@@ -381,9 +364,9 @@ test "a passing cloud covers the sun, and the beam goes out" {
   tab = open_camp()
   choose_afternoon(tab, "Patchy sky")
   tab.click("Follow the sun")
-  look_away_for(tab, 12s)
+  draw_after(tab, 12s)
   (beam, sky) = (color(tab, 15.0, 42.0), color(tab, 4.0, -23.0))
-  look_away_for(tab, 12s)
+  draw_after(tab, 12s)
   expect color(tab, 15.0, 42.0).r < beam.r - 60 and color(tab, 4.0, -23.0).r > sky.r + 20
 }
 
@@ -394,7 +377,7 @@ test "a second finger doesn't snatch what the first is carrying" {
   tab.finger_down(css("canvas"), 400.0, 200.0, finger: 2)
   tab.finger_up(finger: 2)
   tab.finger_move(css("canvas"), 628.0, 220.0)
-  look_away_for(tab, 1s)
+  draw_after(tab, 1s)
   expect color(tab, 89.0, 13.0).r > color(tab, 89.0, 13.0).b + 15
   expect is_grass(color(tab, 92.0, 52.0))
 }

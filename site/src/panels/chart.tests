@@ -1,6 +1,7 @@
 import test_tabs { BrowserTab, css, wait }
-import ../looking { choose_afternoon, click, clock, color, look, press, reading_at, watch_camper }
-import ./verdicts { watch_until_sunset }
+import ../page_helpers {
+  account, clock, color, draw, have_her_cook, press, reading_at, watch_camper, watch_until_sunset,
+}
 
 with test_tabs
 
@@ -17,9 +18,7 @@ fn points_of(tab: BrowserTab, part: Str) -> List<Text> {
 test "the log of an early front has the yam's two temperatures, and runs on to the last mark" {
   set_time_limit(20m)
   tab = watch_camper()
-  choose_afternoon(tab, "An early front")
-  wait(250ms)
-  click(tab, "Show me")
+  have_her_cook(tab, "An early front")
   tab.press(".")
   wait(5s)
   press(tab, ["z", "z"])
@@ -29,10 +28,10 @@ test "the log of an early front has the yam's two temperatures, and runs on to t
 
   wait(46s)
   for _ in 0..42 { tab.press("z") }
-  look(tab)
+  draw(tab)
   expect clock(tab) == "3:30 pm"
   expect tab.texts(css(".log li > *")) == ["Yam", "heart 88 °C", "hottest 217 °C"]
-  expect tab.texts(css(".sunlight p")) == ["3,307 kJ caught = 1,958 stored + 1,349 lost"]
+  expect account(tab) == "3,307 kJ caught = 1,958 stored + 1,349 lost"
   (hearts, hottest) = (points_of(tab, "heart"), points_of(tab, "hottest"))
   expect hearts.size == 60 and hottest.size == 60 and hearts[59].starts_with("98.3,")
   expect hearts[18] == "30,45.6" and hottest[18] == "30,16.6"
@@ -45,7 +44,7 @@ test "the log of an early front has the yam's two temperatures, and runs on to t
   bare = color(tab, 74.0, 56.0)
 
   for _ in 0..11 { tab.press("x") }
-  look(tab)
+  draw(tab)
   expect clock(tab) == "4:25 pm"
   expect tab.texts(css(".log li span")) == ["heart 99 °C", "hottest 104 °C"]
   expect points_of(tab, "heart") == hearts and points_of(tab, "hottest") == hottest
@@ -68,7 +67,7 @@ test "during a look each potato is tagged with its line's color, wherever it was
   press(tab, ["z"])
   expect tag_of(tab, 0).0 > 126.5
 
-  press(tab, List.filled(51, "z"))
+  press(tab, ["z"], times: 51)
   expect clock(tab) == "2:40 pm" and tab.count(css(".food-tag")) == 3
   for food, (middle, hottest) in [
     ((14.5, 54.5), 372),

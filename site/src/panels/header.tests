@@ -1,12 +1,8 @@
 // Closing the list of afternoons by a press on the scene.
 import random
 import test_tabs { BrowserTab, css, role, wait }
-import ../looking {
-  click, clock, drag, is_carrying, open_camp, point_at, press, reading_at, tap, watch_camper,
-}
+import ../page_helpers { account, click, clock, cook_on_before_sunset, drag, is_carrying, open_camp, point_at, press, reading_at, spoonfuls, tap, watch_camper, with_slab }
 import ../rules/hand { Tool }
-import ./pack { account, with_slab }
-import ./toolbar { cook_on_before_sunset, spoonfuls }
 
 with test_tabs
 
@@ -28,7 +24,7 @@ fn click_at(tab: BrowserTab, point: (F64, F64)) {
 fn expect_two_potatoes_cooked(tab: BrowserTab) {
   click(tab, "Hurry")
   wait(43s)
-  expect tab.texts(css(".sunlight p"))[0].starts_with("5,821 kJ caught")
+  expect account(tab).starts_with("5,821 kJ caught")
   expect tab.texts(css(".stars"))[1..] == ["★★★", "★★★"]
   figures = tab.texts(css(".verdicts small"))
   expect figures[1].ends_with(" 89 °C") and figures[2].ends_with(" 88 °C")

@@ -1,6 +1,8 @@
 import test_tabs { BrowserTab, css, role, wait }
-import ../looking { choose_afternoon, open_camp, point_at, press, reading_at, watch_camper }
-import ./toolbar { cook_on_before_sunset, spoonfuls }
+import ../page_helpers {
+  choose_afternoon, cook_on_before_sunset, open_camp, point_at, press, reading, reading_at,
+  spoonfuls, watch_camper,
+}
 
 with test_tabs
 
@@ -39,34 +41,29 @@ test "wherever the focus is, the keys are heard, and none of them starts the aft
   }
 }
 
-fn press_often(tab: BrowserTab, key: Str, times: Int) {
-  for _ in 0..times { tab.press(key) }
-  wait(250ms)
-}
-
 // The hand begins at (68, 10), and the first potato is at (89, 54).
 test "with the keys alone, a player reads a potato, carries it to the slab and covers it" {
   set_time_limit(20m)
   tab = open_camp()
   tab.press("p")
-  press_often(tab, "shift+right", 21)
-  press_often(tab, "shift+down", 44)
-  expect tab.texts(css(".probe")) == ["Potato, 20 °C, 0% cooked, 100% wet"]
+  press(tab, ["shift+right"], times: 21)
+  press(tab, ["shift+down"], times: 44)
+  expect reading(tab) == "Potato, 20 °C, 0% cooked, 100% wet"
 
   tab.press("g")
-  press_often(tab, "up", 4)
-  press_often(tab, "left", 12)
-  press_often(tab, "g", 1)
-  expect tab.texts(css(".probe")) == ["Potato, 20 °C, 0% cooked, 100% wet"]
-  press_often(tab, "shift+down", 8)
+  press(tab, ["up"], times: 4)
+  press(tab, ["left"], times: 12)
+  press(tab, ["g"])
+  expect reading(tab) == "Potato, 20 °C, 0% cooked, 100% wet"
+  press(tab, ["shift+down"], times: 8)
   expect tab.has_text(css(".probe"), "Slab")
 
-  press_often(tab, "shift+up", 16)
-  expect tab.count(css(".probe")) == 0
-  for key in ["2", "g", "left", "g"] { press_often(tab, key, 1) }
-  expect tab.texts(css(".probe")) == ["Straw, 20 °C"]
-  for key in ["3", "g", "g"] { press_often(tab, key, 1) }
-  expect tab.count(css(".probe")) == 0
+  press(tab, ["shift+up"], times: 16)
+  expect reading(tab) == ""
+  for key in ["2", "g", "left", "g"] { press(tab, [key]) }
+  expect reading(tab) == "Straw, 20 °C"
+  for key in ["3", "g", "g"] { press(tab, [key]) }
+  expect reading(tab) == ""
 }
 
 test "whatever a tooltip tells the pointer, Tab can reach too" {
@@ -88,8 +85,6 @@ test "whatever a tooltip tells the pointer, Tab can reach too" {
   }
 }
 
-fn reading(tab: BrowserTab) -> Text { tab.texts(css(".probe")).join("") }
-
 test "after a look, G bastes the potato that's being read, and not the one from before it" {
   set_time_limit(20m)
   tab = watch_camper()
@@ -110,8 +105,8 @@ test "a potato that the keys hold stays put, though the mouse moves during a loo
   set_time_limit(20m)
   tab = watch_camper()
   cook_on_before_sunset(tab, 205)
-  press_often(tab, "shift+right", 56)
-  press_often(tab, "shift+down", 39)
+  press(tab, ["shift+right"], times: 56)
+  press(tab, ["shift+down"], times: 39)
   expect reading(tab) == "Potato, 82 °C, burnt, dry"
   press(tab, ["g", "z"])
   for x in [100.0, 60.0, 20.0] { point_at(tab, x, 20.0) }

@@ -1,12 +1,8 @@
 // What puts gear back in the pack, and what doesn't. The pack's buttons lie below the ground.
 import test_tabs { BrowserTab, css, wait }
-import ../looking { click, clock, drag, is_carrying, open_camp, point_at, press, watch_camper }
-import ./toolbar { cook_on_before_sunset }
+import ../page_helpers { account, click, clock, cook_on_before_sunset, drag, gear_out, is_carrying, open_camp, point_at, press, watch_camper, with_slab, without_slab }
 
 with test_tabs
-
-pub const with_slab = "4,776 kJ caught = 2,860 stored + 1,916 lost"
-const without_slab = "4,776 kJ caught = 1,809 stored + 2,967 lost"
 
 fn cook_on_from_a_quarter_past_four() -> BrowserTab {
   tab = watch_camper()
@@ -20,10 +16,6 @@ fn begin_again(tab: BrowserTab) {
   press(tab, ["z"])
   for button in ["Cook on from here", "Throw it away"] { click(tab, button) }
 }
-
-pub fn account(tab: BrowserTab) -> Text { tab.texts(css(".sunlight p"))[0] }
-
-fn gear_out(tab: BrowserTab) -> List<Text> { tab.texts(css(".pack .out")) }
 
 // Clicks a button, and slides off it into the gap before the next, where the picture shows through.
 fn fetch_and_slide(tab: BrowserTab, button: Str) {

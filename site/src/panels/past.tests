@@ -1,6 +1,6 @@
 import shading { vec2 }
 import test_tabs { BrowserTab, css, wait }
-import ../looking { click, clock, color, drag, look, open_camp, point_at, press, watch_camper }
+import ../page_helpers { click, clock, color, drag, draw, gear_out, open_camp, point_at, press, reading, watch_camper }
 import ../rules/camp { Camp }
 import ../rules/probe
 
@@ -34,13 +34,13 @@ test "a look shows the slab as it was, nothing can be touched, and Escape keeps 
   expect tab.texts(css(".probe")).first() == probe.describe(camp.hearth, vec2(42.5, 55.5))
 
   // The heat view is of the mark too, and at two o'clock the slab was cold.
-  look(tab)
+  draw(tab)
   warm = color(tab, 42.5, 55.5)
   for _ in 0..11 { tab.press("z") }
-  look(tab)
+  draw(tab)
   cold = color(tab, 42.5, 55.5)
   expect warm.r > cold.r + 40 and cold.b > cold.r + 30
-  expect tab.texts(css(".probe")) == ["Slab, 20 °C"]
+  expect reading(tab) == "Slab, 20 °C"
   expect gauges(tab).last() == "0 kJ caught = 0 stored + 0 lost"
 
   // It goes on from 3:01 and a half, by one hurried frame.
@@ -50,7 +50,7 @@ test "a look shows the slab as it was, nothing can be touched, and Escape keeps 
   expect tab.texts(css("button[aria-pressed=true] span")) == ["Hand", "Heat view"]
 
   // A hand that's full reads nothing.
-  expect tab.count(css(".probe")) == 0
+  expect reading(tab) == ""
   press(tab, ["p", "g"])
   expect tab.has_text(css(".probe"), "Potato")
 }
@@ -97,7 +97,7 @@ test "cooking on asks first during a dinner, and either question's Keep cooking 
   wait(19750ms)
   expect clock(tab) == "4:00 pm"
   for answer in ["Keep cooking", "Throw it away"] {
-    press(tab, List.filled(7, "z"))
+    press(tab, ["z"], times: 7)
     click(tab, "Cook on from here")
     expect tab.is_visible("Throw away everything after 3:30 pm?") and tab.is_focused("Keep cooking")
     expect tab.texts(css("dialog button")) == ["Keep cooking", "Throw it away"]
@@ -117,7 +117,7 @@ test "cooking on asks first during a dinner, and either question's Keep cooking 
 
   expect tab.texts(css("button[aria-pressed=true] span"))
     == ["Straw", "Follow the sun", "Heat view"]
-  press(tab, List.filled(13, "z"))
+  press(tab, ["z"], times: 13)
   expect clock(tab) == "2:30 pm"
   click(tab, "Show me")
   expect tab.is_visible("Throw this dinner away?")
@@ -130,11 +130,11 @@ test "cooking on takes over from the camper unasked, with her pack as it was" {
   tab = watch_camper()
   tab.press(".")
   wait(4s)
-  expect tab.texts(css(".pack .out")) == ["Big pot", "Glass dome", "Slab"]
-  press(tab, List.filled(5, "z"))
+  expect gear_out(tab) == ["Big pot", "Glass dome", "Slab"]
+  press(tab, ["z"], times: 5)
   click(tab, "Cook on from here")
   expect clock(tab) == "2:00 pm" and not is_past(tab) and not tab.is_visible("My turn")
-  expect tab.texts(css(".pack .out")) == ["Slab"]
+  expect gear_out(tab) == ["Slab"]
   expect tab.attribute("Follow the sun", "aria-pressed") == "false"
 
   click(tab, "Start over")

@@ -1,14 +1,10 @@
 import test_tabs { BrowserTab, css, role, wait }
-import ../looking {
-  choose_afternoon, click, clock, drag, is_carrying, open_camp, point_at, press, watch_camper,
+import ../page_helpers {
+  choose_afternoon, click, clock, drag, expect_all_in_view, is_carrying, open_camp, point_at, press,
+  reading, resize, watch_camper,
 }
 
 with test_tabs
-
-fn choose(tab: BrowserTab, title: Str) {
-  choose_afternoon(tab, title)
-  wait(250ms)
-}
 
 fn is_asked(tab: BrowserTab) -> Bool { tab.is_visible("Throw this dinner away?") }
 
@@ -41,7 +37,7 @@ test "no key reaches the game during the question, and Escape keeps the pace and
   for _ in 0..21 { tab.press("shift+right") }
   for _ in 0..44 { tab.press("shift+down") }
   press(tab, ["g", "up", "up", "up", "up", "up", "up", "up", "up"])
-  choose(tab, "Patchy sky")
+  choose_afternoon(tab, "Patchy sky")
   expect is_asked(tab) and tab.is_focused("Keep cooking")
 
   stopped_at = clock(tab)
@@ -64,11 +60,11 @@ test "no key reaches the game during the question, and Escape keeps the pace and
   expect tab.texts(css("button[aria-pressed=true] span")) == ["Hand"]
 
   // Only a potato that's still held can be up here in the hand, to be read once it's let go.
-  expect tab.count(css(".probe")) == 0
+  expect reading(tab) == ""
   press(tab, ["p", "g"])
   expect tab.has_text(css(".probe"), "Potato")
 
-  choose(tab, "Patchy sky")
+  choose_afternoon(tab, "Patchy sky")
   click(tab, "Throw it away")
   expect not is_asked(tab) and afternoon(tab) == "Patchy sky" and clock(tab) == "2:00 pm"
   click(tab, "Start over")
@@ -108,7 +104,7 @@ test "taking over from the camper puts a dinner under way, and her own dinners a
 
   click(tab, "Show me")
   expect tab.is_visible("My turn")
-  choose(tab, "A stiff breeze")
+  choose_afternoon(tab, "A stiff breeze")
   expect not is_asked(tab) and afternoon(tab) == "A stiff breeze"
 }
 
@@ -117,7 +113,7 @@ test "choosing the afternoon that's being played asks nothing, and changes nothi
   tab = open_camp()
   tab.press("f")
   wait(10s)
-  choose(tab, "Three potatoes")
+  choose_afternoon(tab, "Three potatoes")
   expect not is_asked(tab) and clock(tab) == "2:15 pm"
 }
 
@@ -135,7 +131,7 @@ test "after sunset, every way to begin again acts at once" {
     wait(50250ms)
     expect tab.is_visible("Cook this one")
 
-    if way == next { choose(tab, way) } else { click(tab, way) }
+    if way == next { choose_afternoon(tab, way) } else { click(tab, way) }
     expect not is_asked(tab) and clock(tab) == "2:00 pm" and afternoon(tab) == next
     expect tab.is_visible("My turn") == (way == "Show me")
   }
@@ -181,19 +177,16 @@ test "the question can be asked and answered while the GPU is lost" {
 test "on a phone, the question is all on the screen, and a finger can press either answer" {
   set_time_limit(10m)
   tab = open_camp()
-  for (width, height) in [(320, 568), (390, 800), (800, 390)] {
-    tab.resize(width, height)
+  parts = "dialog :is(h2, button)"
+  for window in [(320, 568), (390, 800), (800, 390)] {
+    resize(tab, window)
     press(tab, ["f"])
     for answer in ["Keep cooking", "Throw it away"] {
       click(tab, "Start over")
       wait(500ms)
-      boxes = tab.bounding_boxes(css("dialog :is(h2, button)"))
+      boxes = tab.bounding_boxes(css(parts))
       expect boxes.size == 3 and boxes[1..].all(box => box.height >= 44.0 and box.width >= 100.0)
-      for number, box in boxes {
-        expect box.x >= 0.0 and box.x + box.width <= F64(width)
-        expect box.y >= 0.0 and box.y + box.height <= F64(height)
-        expect not boxes[..number].any(other => other.overlaps(box))
-      }
+      expect_all_in_view(tab, parts, window)
 
       tab.tap(answer)
       wait(250ms)

@@ -2,23 +2,10 @@
 import shading { vec2 }
 import test_tabs { BoundingBox, BrowserTab, css, wait }
 import ../art/scene { view_for }
-import ../looking { clock, press, tap, watch_camper }
+import ../page_helpers { clock, controls, cook_on_before_sunset, expect_all_in_view, have_her_cook, press, reading, resize, spoonfuls, tap, watch_camper, watch_until_sunset }
 import ../rules/board { columns, rows }
-import ./toolbar { cook_on_before_sunset, have_her_cook, spoonfuls }
-import ./verdicts { watch_until_sunset }
 
 with test_tabs
-
-const controls = "button, aside, .forecast"
-
-fn expect_all_in_view(tab: BrowserTab, parts: Str, size: (Int, Int)) {
-  boxes = tab.bounding_boxes(css(parts))
-  for number, box in boxes {
-    expect box.x >= 0.0 and box.x + box.width <= F64(size.0)
-    expect box.y >= 0.0 and box.y + box.height <= F64(size.1)
-    expect not boxes[..number].any(other => other.overlaps(box))
-  }
-}
 
 // Food can be anywhere on the board, and nowhere else.
 fn board_in(size: (Int, Int)) -> BoundingBox {
@@ -30,11 +17,6 @@ fn board_in(size: (Int, Int)) -> BoundingBox {
     width: F64(columns) * cell,
     height: F64(rows) * cell,
   }
-}
-
-fn resize(tab: BrowserTab, size: (Int, Int)) {
-  tab.resize(size.0, size.1)
-  wait(250ms)
 }
 
 test "the verdicts and the log fit any screen, and the log never lies over the board" {
@@ -85,7 +67,7 @@ test "on a phone 320 pixels wide, a finger runs the afternoon back and cooks on"
   cell = board.width / F64(columns)
   tab.finger_down(css("canvas"), board.x + 127.0 * cell, board.y + 55.0 * cell)
   wait(250ms)
-  expect tab.texts(css(".probe")) == ["Potato, 20 °C, 0% cooked, 100% wet"]
+  expect reading(tab) == "Potato, 20 °C, 0% cooked, 100% wet"
   expect_all_in_view(tab, ".probe", phone)
   tab.finger_up()
 

@@ -1,6 +1,6 @@
 // A finger that's dragged over the page, which a browser might take for Back, Forward or Reload.
 import test_tabs { BrowserTab, css, wait }
-import ../looking { clock, tap, watch_camper }
+import ../page_helpers { clock, tap, watch_camper }
 
 with test_tabs
 

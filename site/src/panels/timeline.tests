@@ -1,5 +1,5 @@
 import test_tabs { BrowserTab, css, wait }
-import ../looking { clock, open_camp, press }
+import ../page_helpers { clock, open_camp, press }
 
 with test_tabs
 

@@ -1,25 +1,10 @@
 import test_tabs { BrowserTab, css, wait }
-import ../looking {
-  choose_afternoon, click, clock, color, drag, look, look_away_for, press, reading_at, watch_camper,
+import ../page_helpers {
+  account, click, clock, color, cook_on_before_sunset, drag, draw, draw_after, have_her_cook, press,
+  reading, reading_at, spoonfuls, watch_camper,
 }
-import ./verdicts { watch_until_sunset }
 
 with test_tabs
-
-pub fn spoonfuls(tab: BrowserTab) -> Text { tab.texts(css(".spoonfuls"))[0] }
-
-// From sunset, Z goes to 6:55 pm and then back by five minutes at a time.
-pub fn cook_on_before_sunset(tab: BrowserTab, minutes: Int) {
-  watch_until_sunset(tab)
-  press(tab, List.filled(minutes / 5, "z"))
-  click(tab, "Cook on from here")
-}
-
-pub fn have_her_cook(tab: BrowserTab, afternoon: Str) {
-  choose_afternoon(tab, afternoon)
-  wait(250ms)
-  click(tab, "Show me")
-}
 
 test "a press with Baste wets a burnt potato, uses one spoonful, and leaves the account alone" {
   set_time_limit(20m)
@@ -34,7 +19,7 @@ test "a press with Baste wets a burnt potato, uses one spoonful, and leaves the 
     drag(tab, (126.0, 55.0), (126.0, 55.0))
     expect reading_at(tab, 124.5, 49.5) == "Potato, 48 °C, burnt, 100% wet"
     expect spoonfuls(tab) == "2" and tab.attribute("Baste", "aria-description") == "2 left"
-    expect tab.texts(css(".sunlight p")) == ["5,790 kJ caught = 3,253 stored + 2,537 lost"]
+    expect account(tab) == "5,790 kJ caught = 3,253 stored + 2,537 lost"
     expect tab.attribute(css(".as-steam"), "data-tip") == "Lost as steam: 910 kJ"
   }
 }
@@ -52,10 +37,10 @@ test "a splash is drawn over the food though the clock is paused, and is soon go
   wait(15s)
   press(tab, ["p", "4"])
   drag(tab, (14.0, 55.0), (14.0, 55.0))
-  look(tab)
+  draw(tab)
   expect spoonfuls(tab) == "2" and count_blue(tab) > 5
 
-  look_away_for(tab, 500ms)
+  draw_after(tab, 500ms)
   expect count_blue(tab) == 0
 }
 
@@ -63,7 +48,7 @@ test "a splash is drawn over the food though the clock is paused, and is soon go
 fn reach(tab: BrowserTab, across: Int, down: Int) -> Text {
   press(tab, List.filled(across.abs(), if across < 0 { "shift+left" } else { "shift+right" }))
   press(tab, List.filled(down.abs(), if down < 0 { "shift+up" } else { "shift+down" }))
-  tab.texts(css(".probe")).join("")
+  reading(tab)
 }
 
 // The hand begins at (68, 10). The apple has a dry cell at (34, 52), and the egg's driest is at

@@ -1,21 +1,14 @@
 import test_tabs { BrowserTab, css, wait }
-import ../looking { click, clock, press, watch_camper }
-import ./toolbar { cook_on_before_sunset }
+import ../page_helpers { account, click, clock, cook_on_before_sunset, press, watch_camper, watch_until_sunset }
 
 with test_tabs
 
 // Each verdict's times, in the order of the dinner.
-pub fn times(tab: BrowserTab) -> List<List<Text>> {
+fn times(tab: BrowserTab) -> List<List<Text>> {
   List.filled_by(
     tab.count(css(".verdicts li")),
     food => tab.texts(css(".verdicts li:nth-child({food + 1}) .times > *")),
   )
-}
-
-// The camper cooks her three potatoes, and slices them all open.
-pub fn watch_until_sunset(tab: BrowserTab) {
-  tab.press(".")
-  wait(56s)
 }
 
 test "each verdict says when, a time leads to the mark before it, and her sunset waits" {
@@ -32,7 +25,7 @@ test "each verdict says when, a time leads to the mark before it, and her sunset
   click(tab, "Burnt by 2:45 pm")
   expect clock(tab) == "2:40 pm" and tab.count(css(".verdicts")) == 0
   expect tab.texts(css(".log li:first-child span")) == ["heart 62 °C", "hottest 372 °C"]
-  expect tab.texts(css(".sunlight p")) == ["1,191 kJ caught = 652 stored + 539 lost"]
+  expect account(tab) == "1,191 kJ caught = 652 stored + 539 lost"
 
   press(tab, ["z", "z", "z"])
   expect clock(tab) == "2:25 pm"
