@@ -1,7 +1,8 @@
 import test_tabs { css, open_tab, role, wait }
 import ./page_helpers {
   account, brightness, choose_afternoon, color, controls, drag, draw, draw_after,
-  expect_all_in_view, gear_out, is_grass, open_camp, reading_at, resize, watch_camper,
+  expect_all_in_view, gear_out, is_grass, lift, move, open_camp, put_down, reading_at, resize,
+  watch_camper,
 }
 import ./rules/camp_helpers { cooked_until }
 import ./rules/recipes { recipe_for }
@@ -373,10 +374,10 @@ test "a passing cloud covers the sun, and the beam goes out" {
 test "a second finger doesn't snatch what the first is carrying" {
   set_time_limit(10m)
   tab = open_camp()
-  tab.finger_down(css("canvas"), 628.0, 388.0)
-  tab.finger_down(css("canvas"), 400.0, 200.0, finger: 2)
-  tab.finger_up(finger: 2)
-  tab.finger_move(css("canvas"), 628.0, 220.0)
+  put_down(tab, (89.0, 55.0), pointer: :finger)
+  put_down(tab, (32.0, 8.0), pointer: :second_finger)
+  lift(tab, pointer: :second_finger)
+  move(tab, (89.0, 13.0), pointer: :finger)
   draw_after(tab, 1s)
   expect color(tab, 89.0, 13.0).r > color(tab, 89.0, 13.0).b + 15
   expect is_grass(color(tab, 92.0, 52.0))

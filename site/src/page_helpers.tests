@@ -1,18 +1,22 @@
 // Helpers for the tests that open the page.
-import test_tabs { BrowserTab, TestColor, css, open_blank_tab, wait }
+import test_tabs { BoundingBox, BrowserTab, TestColor, css, open_blank_tab, wait }
+import ./rules/board { columns, rows }
 
 // ## Opening it
 
-// At this size the window is just the stage, with four pixels to a cell.
-const window_width = 832
-const window_height = 504
+// The small window shows the least that any does, with four pixels to a cell.
+pub const small_window = (832, 504)
+pub const full_window = (1280, 720)
 
 // Drawing is slow without a real GPU, so it's off until a test asks for a picture.
-pub fn watch_camper(has_touch_screen: Bool = false) -> BrowserTab {
+pub fn watch_camper(
+  window: (Int, Int) = small_window,
+  has_touch_screen: Bool = false,
+) -> BrowserTab {
   tab = open_blank_tab()
   if has_touch_screen { tab.add_touch_screen() }
   tab.add_gpu()
-  tab.resize(window_width, window_height)
+  tab.resize(window.0, window.1)
   tab.set_frame_rate(4)
   tab.visit("/")
   tab.set_gpu_drawing(false)
@@ -21,8 +25,8 @@ pub fn watch_camper(has_touch_screen: Bool = false) -> BrowserTab {
 }
 
 // The camper is sent back to her log, and the afternoon begins again.
-pub fn open_camp() -> BrowserTab {
-  tab = watch_camper()
+pub fn open_camp(window: (Int, Int) = small_window) -> BrowserTab {
+  tab = watch_camper(window: window)
   click(tab, "My turn")
   tab
 }
@@ -82,19 +86,61 @@ pub fn cook_on_before_sunset(tab: BrowserTab, minutes: Int) {
 pub const with_slab = "4,776 kJ caught = 2,860 stored + 1,916 lost"
 pub const without_slab = "4,776 kJ caught = 1,809 stored + 2,967 lost"
 
-// ## The scene. Points are in the board's units.
+// ## The pointer. A point is in the board's units, in a window of any size.
 
-pub fn point_at(tab: BrowserTab, x: F64, y: F64) {
-  tab.point_at(css("canvas"), (x + 68.0) * 4.0, (y + 42.0) * 4.0)
+pub type Pointer = mouse | finger | second_finger
+
+fn finger_number(pointer: Pointer) -> Int {
+  if pointer == :second_finger { 2 } else { 1 }
+}
+
+pub fn point_at(tab: BrowserTab, x: F64, y: F64) { move(tab, (x, y)) }
+
+// A finger has to be down to be moved.
+pub fn move(tab: BrowserTab, point: (F64, F64), pointer: Pointer = :mouse) {
+  (x, y) = pixel_at(tab, point)
+  if pointer == :mouse {
+    tab.point_at(css("canvas"), x, y)
+  } else {
+    tab.finger_move(css("canvas"), x, y, finger: finger_number(pointer))
+  }
+}
+
+pub fn put_down(tab: BrowserTab, point: (F64, F64), pointer: Pointer = :mouse) {
+  put_down_on(tab, css("canvas"), pixel_at(tab, point), pointer: pointer)
+}
+
+// The pixel is counted from the target's top left corner.
+pub fn put_down_on(tab: BrowserTab, target: Str, pixel: (F64, F64), pointer: Pointer = :mouse) {
+  if pointer == :mouse {
+    tab.point_at(target, pixel.0, pixel.1)
+    tab.pointer_down()
+  } else {
+    tab.finger_down(target, pixel.0, pixel.1, finger: finger_number(pointer))
+  }
+}
+
+pub fn lift(tab: BrowserTab, pointer: Pointer = :mouse) {
+  if pointer == :mouse { tab.pointer_up() } else { tab.finger_up(finger: finger_number(pointer)) }
+}
+
+pub fn press_at(tab: BrowserTab, point: (F64, F64), pointer: Pointer = :mouse) {
+  press_on(tab, css("canvas"), pixel_at(tab, point), pointer: pointer)
+}
+
+// It waits afterward, as `click` and `tap` do.
+pub fn press_on(tab: BrowserTab, target: Str, pixel: (F64, F64), pointer: Pointer = :mouse) {
+  put_down_on(tab, target, pixel, pointer: pointer)
+  lift(tab, pointer: pointer)
+  wait(if pointer == :mouse { 250ms } else { 1s })
 }
 
 // Presses at one point, and lets go at another a moment later.
 pub fn drag(tab: BrowserTab, from: (F64, F64), to: (F64, F64), hold: Duration = 250ms) {
-  point_at(tab, from.0, from.1)
-  tab.pointer_down()
-  point_at(tab, to.0, to.1)
+  put_down(tab, from)
+  move(tab, to)
   wait(hold)
-  tab.pointer_up()
+  lift(tab)
 }
 
 // ## What the page says
@@ -139,7 +185,8 @@ pub fn draw_after(tab: BrowserTab, time: Duration) {
 
 // The color at a point, in the picture that was last drawn.
 pub fn color(tab: BrowserTab, x: F64, y: F64) -> TestColor {
-  tab.color_at(css("canvas"), (x + 68.0) * 4.0, (y + 42.0) * 4.0)
+  pixel = pixel_at(tab, (x, y))
+  tab.color_at(css("canvas"), pixel.0, pixel.1)
 }
 
 pub fn brightness(seen: TestColor) -> Int { (seen.r + seen.g + seen.b) / 3 }
@@ -147,6 +194,35 @@ pub fn brightness(seen: TestColor) -> Int { (seen.r + seen.g + seen.b) / 3 }
 pub fn is_grass(seen: TestColor) -> Bool { seen.g > seen.r + 15 and seen.g > seen.b + 10 }
 
 // ## Where things are
+
+// The board's place in the window, in pixels. It's worked out apart from the page's own
+// `view_for`, and screens.tests compares the two.
+pub fn board_in(tab: BrowserTab) -> BoundingBox {
+  window = tab.bounding_box(css("canvas"))
+  cell = min(window.width / 208.0, window.height / 126.0)
+  BoundingBox {
+    x: 68.0 * cell + (window.width - 208.0 * cell) * 0.5,
+    y: 42.0 * cell + (window.height - 126.0 * cell) * 0.55,
+    width: F64(columns) * cell,
+    height: F64(rows) * cell,
+  }
+}
+
+fn pixel_at(tab: BrowserTab, point: (F64, F64)) -> (F64, F64) {
+  board = board_in(tab)
+  cell = board.width / F64(columns)
+  (board.x + point.0 * cell, board.y + point.1 * cell)
+}
+
+pub fn point_under(tab: BrowserTab, pixel: (F64, F64)) -> (F64, F64) {
+  board = board_in(tab)
+  cell = board.width / F64(columns)
+  ((pixel.0 - board.x) / cell, (pixel.1 - board.y) / cell)
+}
+
+pub fn middle_of(box: BoundingBox) -> (F64, F64) {
+  (box.x + box.width / 2.0, box.y + box.height / 2.0)
+}
 
 pub const controls = "button, aside, .forecast"
 

@@ -1,6 +1,7 @@
 import test_tabs { BrowserTab, css, wait }
 import ../page_helpers {
-  account, clock, color, draw, have_her_cook, press, reading_at, watch_camper, watch_until_sunset,
+  account, clock, color, draw, have_her_cook, middle_of, point_under, press, reading_at,
+  watch_camper, watch_until_sunset,
 }
 
 with test_tabs
@@ -55,8 +56,7 @@ test "the log of an early front has the yam's two temperatures, and runs on to t
 // The middle of a food's tag, in the board's units. A tag and its line get their color from one
 // class.
 fn tag_of(tab: BrowserTab, food: Int) -> (F64, F64) {
-  box = tab.bounding_box(css(".food-tag.food-{food}"))
-  ((box.x + box.width / 2.0) / 4.0 - 68.0, (box.y + box.height / 2.0) / 4.0 - 42.0)
+  point_under(tab, middle_of(tab.bounding_box(css(".food-tag.food-{food}"))))
 }
 
 test "during a look each potato is tagged with its line's color, wherever it was then" {

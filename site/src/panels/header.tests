@@ -1,7 +1,10 @@
 // Closing the list of afternoons by a press on the scene.
 import random
 import test_tabs { BrowserTab, css, role, wait }
-import ../page_helpers { account, click, clock, cook_on_before_sunset, drag, is_carrying, open_camp, point_at, press, reading_at, spoonfuls, tap, watch_camper, with_slab }
+import ../page_helpers {
+  account, click, clock, cook_on_before_sunset, drag, is_carrying, open_camp, point_at, press,
+  reading_at, spoonfuls, tap, watch_camper, with_slab,
+}
 import ../rules/hand { Tool }
 
 with test_tabs

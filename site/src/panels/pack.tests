@@ -1,6 +1,9 @@
 // What puts gear back in the pack, and what doesn't. The pack's buttons lie below the ground.
 import test_tabs { BrowserTab, css, wait }
-import ../page_helpers { account, click, clock, cook_on_before_sunset, drag, gear_out, is_carrying, open_camp, point_at, press, watch_camper, with_slab, without_slab }
+import ../page_helpers {
+  account, click, clock, cook_on_before_sunset, drag, full_window, gear_out, is_carrying, lift,
+  move, open_camp, point_at, press, put_down, resize, watch_camper, with_slab, without_slab,
+}
 
 with test_tabs
 
@@ -63,7 +66,7 @@ test "a slab that's dropped below the ground is packed, but not one that's only 
 test "a click in the gap between two of the pack's buttons is a drop below the ground" {
   set_time_limit(20m)
   tab = cook_on_from_a_quarter_past_four()
-  tab.resize(1280, 720)
+  resize(tab, full_window)
   fetch_and_slide(tab, "Slab")
   tab.pointer_down()
   tab.pointer_up()
@@ -73,12 +76,11 @@ test "a click in the gap between two of the pack's buttons is a drop below the g
 
 test "a touch that's interrupted below the ground lets go of the slab, and only a lift packs it" {
   set_time_limit(10m)
-  tab = watch_camper()
-  click(tab, "My turn")
+  tab = open_camp()
   for is_lifted in [false, true] {
-    tab.finger_down(css("canvas"), 544.0, 392.0)
-    tab.finger_move(css("canvas"), 544.0, 440.0)
-    if is_lifted { tab.finger_up() } else { tab.cancel_touch() }
+    put_down(tab, (68.0, 56.0), pointer: :finger)
+    move(tab, (68.0, 68.0), pointer: :finger)
+    if is_lifted { lift(tab, pointer: :finger) } else { tab.cancel_touch() }
     wait(250ms)
     expect not is_carrying(tab) and gear_out(tab).is_empty() == is_lifted
   }
@@ -88,12 +90,11 @@ test "a drag that has been below the ground packs nothing if it ends in the sky 
   set_time_limit(10m)
   tab = open_camp()
   for last_y in [20.0, 66.0] {
-    point_at(tab, 62.0, 56.0)
-    tab.pointer_down()
+    put_down(tab, (62.0, 56.0))
     point_at(tab, 62.0, 66.0)
     press(tab, ["z"])
     point_at(tab, 62.0, last_y)
-    tab.pointer_up()
+    lift(tab)
     press(tab, ["escape"])
     expect not is_carrying(tab) and gear_out(tab).is_empty() == (last_y > 65.0)
   }

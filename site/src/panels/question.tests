@@ -1,7 +1,7 @@
 import test_tabs { BrowserTab, css, role, wait }
 import ../page_helpers {
-  choose_afternoon, click, clock, drag, expect_all_in_view, is_carrying, open_camp, point_at, press,
-  reading, resize, watch_camper,
+  Pointer, choose_afternoon, click, clock, drag, expect_all_in_view, is_carrying, lift, open_camp,
+  press, put_down, reading, resize, watch_camper,
 }
 
 with test_tabs
@@ -140,24 +140,18 @@ test "after sunset, every way to begin again acts at once" {
 test "a drag that ends during the question is over, and the next one works" {
   set_time_limit(10m)
   tab = open_camp()
-  is_touch = each(false, true)
-  if is_touch {
-    tab.finger_down(css("canvas"), 544.0, 392.0)
-  } else {
-    point_at(tab, 68.0, 56.0)
-    tab.pointer_down()
-  }
-
+  pointer = each(Pointer.mouse, :finger)
+  put_down(tab, (68.0, 56.0), pointer: pointer)
   wait(250ms)
   expect is_carrying(tab)
   tab.press_in("Start over", "space")
   wait(250ms)
   expect is_asked(tab)
-  if is_touch { tab.finger_up() } else { tab.pointer_up() }
+  lift(tab, pointer: pointer)
 
   click(tab, "Keep cooking")
   expect not is_carrying(tab)
-  tab.finger_down(css("canvas"), 544.0, 392.0, finger: 2)
+  put_down(tab, (68.0, 56.0), pointer: :second_finger)
   wait(250ms)
   expect is_carrying(tab)
 }

@@ -1,21 +1,33 @@
 // Looking back and basting on screens of several sizes, by finger and by keyboard.
 import shading { vec2 }
-import test_tabs { BoundingBox, BrowserTab, css, wait }
+import test_tabs { BrowserTab, css, wait }
 import ../art/scene { view_for }
-import ../page_helpers { clock, controls, cook_on_before_sunset, expect_all_in_view, have_her_cook, press, reading, resize, spoonfuls, tap, watch_camper, watch_until_sunset }
-import ../rules/board { columns, rows }
+import ../page_helpers {
+  board_in, clock, controls, cook_on_before_sunset, expect_all_in_view, full_window, have_her_cook,
+  lift, press, press_at, put_down, reading, resize, small_window, spoonfuls, tap, watch_camper,
+  watch_until_sunset,
+}
+import ../rules/board { columns }
 
 with test_tabs
 
+const screens = [(320, 568), (375, 553), (390, 800), (800, 390), (768, 1024), (1100, 660)]
+
 // Food can be anywhere on the board, and nowhere else.
-fn board_in(size: (Int, Int)) -> BoundingBox {
-  camera = view_for(vec2(F32(size.0), F32(size.1)))
-  cell = F64(size.0) / F64(camera.size.x)
-  BoundingBox {
-    x: F64(-camera.top_left.x) * cell,
-    y: F64(-camera.top_left.y) * cell,
-    width: F64(columns) * cell,
-    height: F64(rows) * cell,
+fn expect_clear_of_board(tab: BrowserTab, parts: Str) {
+  board = board_in(tab)
+  expect not tab.bounding_boxes(css(parts)).any(box => box.overlaps(board))
+}
+
+test "on every screen, the board is where the tests look for it" {
+  set_time_limit(10m)
+  tab = watch_camper()
+  for size in screens[..] + [small_window, full_window] {
+    resize(tab, size)
+    (board, camera) = (board_in(tab), view_for(vec2(F32(size.0), F32(size.1))))
+    cell = F32(size.0) / camera.size.x
+    expect (camera.top_left * cell + vec2(F32(board.x), F32(board.y))).length() < 0.01
+    expect (F64(cell) * F64(columns) - board.width).abs() < 0.01
   }
 }
 
@@ -23,7 +35,7 @@ test "the verdicts and the log fit any screen, and the log never lies over the b
   set_time_limit(20m)
   tab = watch_camper(has_touch_screen: each(false, true))
   watch_until_sunset(tab)
-  for size in [(320, 568), (375, 553), (390, 800), (800, 390), (768, 1024), (1100, 660)] {
+  for size in screens {
     resize(tab, size)
     expect_all_in_view(tab, "{controls}, .verdicts strong, .times span", size)
     expect tab.texts(css(".times > *")).size == 5
@@ -32,7 +44,8 @@ test "the verdicts and the log fit any screen, and the log never lies over the b
 
     press(tab, ["z", "h"])
     expect_all_in_view(tab, "{controls}, .log, .words", size)
-    expect not tab.bounding_box(css(".log")).overlaps(board_in(size))
+    expect tab.count(css(".log")) == 1
+    expect_clear_of_board(tab, ".log")
     expect tab.bounding_box(css(".plot")).height > 90.0
     expect tab.bounding_box(css(".forecast")) == bar
     press(tab, ["h", "escape"])
@@ -60,16 +73,14 @@ test "on a phone 320 pixels wide, a finger runs the afternoon back and cooks on"
   }
 
   tab.finger_up()
-  expect not tab.bounding_boxes(css("{controls}, .log")).any(box => box.overlaps(board_in(phone)))
+  expect_clear_of_board(tab, "{controls}, .log")
 
   // A finger that's held on the third potato reads it.
-  board = board_in(phone)
-  cell = board.width / F64(columns)
-  tab.finger_down(css("canvas"), board.x + 127.0 * cell, board.y + 55.0 * cell)
+  put_down(tab, (127.0, 55.0), pointer: :finger)
   wait(250ms)
   expect reading(tab) == "Potato, 20 °C, 0% cooked, 100% wet"
   expect_all_in_view(tab, ".probe", phone)
-  tab.finger_up()
+  lift(tab, pointer: :finger)
 
   tap(tab, "Cook on from here")
   expect clock(tab) == "2:00 pm" and tab.is_visible("Show me")
@@ -91,12 +102,8 @@ test "on a phone 320 pixels wide, the four tools are clear of the food, and a ta
   expect_all_in_view(tab, ".spoonfuls, .pack button, .pack + button", phone)
   expect spoonfuls(tab) == "3" and tab.bounding_box(css(".spoonfuls")).height >= 16.0
 
-  board = board_in(phone)
-  expect not tab.bounding_boxes(css(controls)).any(box => box.overlaps(board))
-  cell = board.width / F64(columns)
-  tab.finger_down(css("canvas"), board.x + 52.0 * cell, board.y + 52.0 * cell)
-  tab.finger_up()
-  wait(250ms)
+  expect_clear_of_board(tab, controls)
+  press_at(tab, (52.0, 52.0), pointer: :finger)
   expect spoonfuls(tab) == "2"
 }
 

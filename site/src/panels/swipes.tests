@@ -1,13 +1,12 @@
 // A finger that's dragged over the page, which a browser might take for Back, Forward or Reload.
 import test_tabs { BrowserTab, css, wait }
-import ../page_helpers { clock, tap, watch_camper }
+import ../page_helpers { clock, full_window, middle_of, tap, watch_camper }
 
 with test_tabs
 
 // The tab has a page to go back to and one to go forward to, and a dinner is under way.
 fn cook_between_other_pages() -> BrowserTab {
-  tab = watch_camper(has_touch_screen: true)
-  tab.resize(1280, 720)
+  tab = watch_camper(window: full_window, has_touch_screen: true)
   for address in ["/?game", "/?next"] { tab.visit(address) }
   tab.back()
   tab.set_gpu_drawing(false)
@@ -28,7 +27,7 @@ fn swipe(tab: BrowserTab, from: (F64, F64), by: (F64, F64)) {
 }
 
 fn middles_of(tab: BrowserTab, target: Str) -> List<(F64, F64)> {
-  tab.bounding_boxes(target).map(box => (box.x + box.width / 2.0, box.y + box.height / 2.0))
+  tab.bounding_boxes(target).map(box => middle_of(box))
 }
 
 test "a finger dragged from a button or the title leaves the dinner cooking" {
