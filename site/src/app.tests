@@ -1,9 +1,5 @@
 import test_tabs { css, open_tab, role, wait }
-import ./page_helpers {
-  account, brightness, choose_afternoon, color, controls, drag, draw, draw_after,
-  expect_all_in_view, gear_out, is_grass, lift, move, open_camp, put_down, reading_at, resize,
-  watch_camper,
-}
+import ./page_helpers { account, brightness, choose_afternoon, color, controls, drag, draw, draw_after, expect_all_in_view, gear_out, is_grass, lift, move, open_camp, put_down, reading_at, resize, watch_camper }
 import ./rules/camp_helpers { cooked_until }
 import ./rules/recipes { recipe_for }
 

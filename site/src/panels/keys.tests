@@ -1,8 +1,5 @@
 import test_tabs { BrowserTab, css, role, wait }
-import ../page_helpers {
-  choose_afternoon, cook_on_before_sunset, open_camp, point_at, press, reading, reading_at,
-  spoonfuls, watch_camper,
-}
+import ../page_helpers { choose_afternoon, cook_on_before_sunset, open_camp, point_at, press, reading, reading_at, spoonfuls, watch_camper }
 
 with test_tabs
 

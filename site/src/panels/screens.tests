@@ -2,11 +2,7 @@
 import shading { vec2 }
 import test_tabs { BrowserTab, css, wait }
 import ../art/scene { view_for }
-import ../page_helpers {
-  board_in, clock, controls, cook_on_before_sunset, expect_all_in_view, full_window, have_her_cook,
-  lift, press, press_at, put_down, reading, resize, small_window, spoonfuls, tap, watch_camper,
-  watch_until_sunset,
-}
+import ../page_helpers { board_in, clock, controls, cook_on_before_sunset, expect_all_in_view, full_window, have_her_cook, lift, press, press_at, put_down, reading, resize, small_window, spoonfuls, tap, watch_camper, watch_until_sunset }
 import ../rules/board { columns }
 
 with test_tabs

@@ -1,8 +1,5 @@
 import test_tabs { BrowserTab, css, wait }
-import ../page_helpers {
-  account, click, clock, color, cook_on_before_sunset, drag, draw, draw_after, have_her_cook, press,
-  reading, reading_at, spoonfuls, watch_camper,
-}
+import ../page_helpers { account, click, clock, color, cook_on_before_sunset, drag, draw, draw_after, have_her_cook, press, reading, reading_at, spoonfuls, watch_camper }
 
 with test_tabs
 
