@@ -1,5 +1,8 @@
 import test_tabs { css, open_tab, role, wait }
-import ./page_helpers { account, brightness, choose_afternoon, color, controls, drag, draw, draw_after, expect_all_in_view, gear_out, is_grass, lift, move, open_camp, put_down, reading_at, resize, watch_camper }
+import ./page_helpers {
+  account, brightness, choose_afternoon, color, drag, draw, draw_after, gear_out, is_grass, lift,
+  move, open_camp, put_down, reading_at, watch_camper,
+}
 import ./rules/camp_helpers { cooked_until }
 import ./rules/recipes { recipe_for }
 
@@ -334,14 +337,6 @@ test "the afternoon goes on from where it was after the GPU is lost" {
   tab.set_gpu_drawing(false)
   draw(tab)
   expect tab.texts(role(:timer))[0].starts_with("2:2") and is_grass(color(tab, 80.0, 41.0))
-}
-
-test "on a phone, every control is on the screen and clear of the others" {
-  set_time_limit(10m)
-  tab = open_camp()
-  window = each((390, 800), (800, 390))
-  resize(tab, window)
-  expect_all_in_view(tab, controls, window)
 }
 
 test "pushing a red grip back flattens the dish, and spreads the beam past the slab" {

@@ -1,4 +1,4 @@
-// Basting, as it's played on the world. panels/toolbar.tests has it on the page.
+// Basting, as it's played on the world. panels/basting.tests has it on the page.
 import shading { Vec2, vec2 }
 import ./rules/afternoon { Afternoon, first_food }
 import ./rules/camp_helpers { is_same }

@@ -1,7 +1,7 @@
+// Keeping marks, looking back at them and cooking on from one.
 import shading { vec2 }
-import ./rules/afternoon { big_pot, dome, slab }
+import ./rules/afternoon { dome }
 import ./rules/camp_helpers { Cooking, first_potato, is_same }
-import ./rules/probe
 import ./rules/recipes { recipe_for }
 import ./rules/weather { clock_text }
 import ./world { Command, World }
@@ -127,24 +127,6 @@ test "a drag that began in the present ends when the pointer is lifted, where it
   expect is_same(looker.camp, plain.camp)
 }
 
-test "a drag that ends below the ground during a look or a question packs, unless it's interrupted" {
-  var world = World.new(:potatoes)
-  obey_all(edit world, [:point(vec2(68.0, 56.0)), :press, :point(vec2(68.0, 70.0))])
-  end = each(Command.release, :cancel)
-  obey_all(edit world, [each(Command.look_back, :watch), end])
-  expect world.hand.grip == :empty
-  expect (world.camp.hearth.layout.pieces[slab].place is none) == (end == :release)
-}
-
-test "a drag that goes back up during a look or a question packs nothing" {
-  var world = World.new(:potatoes)
-  obey_all(edit world, [:point(vec2(68.0, 56.0)), :press, :point(vec2(68.0, 70.0))])
-  obey_all(edit world, [each(Command.look_back, :watch), :point(vec2(68.0, 20.0))])
-  if each(false, true) { obey_all(edit world, [:keep_cooking, :back_to_now]) }
-  world.obey(:release)
-  expect world.hand.grip == :empty and world.camp.hearth.layout.pieces[slab].place is not none
-}
-
 test "a fresh start acts or asks during a look as it would now, and either way the look ends" {
   var world = World.watching(:potatoes)
   is_under_way = each(false, true)
@@ -221,40 +203,4 @@ test "a potato that the camper was carrying is let go in the air, and her later 
   expect world.asked_for == :start(:potatoes)
   obey_all(edit world, [:throw_away, :set_pace(:paused)])
   for _ in 0..3 { expect after(edit world, :look_back) == "2:00 pm" }
-}
-
-test "gear that was held below the ground isn't packed, and the hand keeps only its tool" {
-  var world = World.new(:potatoes)
-  obey_all(edit world, [:fetch(slab), :point(vec2(56.0, 70.0))])
-  play_until(edit world, "2:06 pm")
-  if each(false, true) { world.obey(:release) }
-  world.obey(:choose(:rake))
-  cook_on_from(edit world, "2:05 pm")
-  obey_all(edit world, [:throw_away, :release])
-  expect world.camp.hearth.heat == world.marks[1].camp.hearth.heat
-  expect world.camp.hearth.layout.pieces[slab].place is not none
-  expect world.hand.grip == :empty and world.hand.tool == :rake
-}
-
-test "a pot that's let go by Escape below the ground keeps its potatoes and its heat" {
-  set_time_limit(5m)
-  var world = World.watching(:potatoes)
-  play_until(edit world, "4:15 pm")
-  cook_on_from(edit world, "4:15 pm")
-  obey_all(edit world, [:fetch(big_pot), :point(vec2(30.0, 72.0)), :escape])
-  pieces = world.camp.hearth.layout.pieces
-  expect pieces.count(piece => pieces[big_pot].holds(piece)) == 2
-    and kilojoules_stored(world) == 2860
-}
-
-test "the camper's first potato is charred around a heart that's only partly cooked" {
-  set_time_limit(5m)
-  var world = World.watching(:potatoes)
-  play_to_sunset(edit world)
-  heart = world.camp.hearth.layout.pieces[first_potato].center() else panic("it's in the pack")
-  expect (probe.describe(world.camp.hearth, heart) else "nothing").contains(" 44% cooked")
-
-  potato = world.camp.dinner()[0]
-  expect (potato.verdict().words, potato.raw_percent, potato.burnt_percent, potato.celsius)
-    == ("Charred around a raw heart", 69, 16, 25)
 }

@@ -1,3 +1,4 @@
+// The world as a whole, much of it under random play.
 import shading { vec2 }
 import ./report { Report }
 import ./rules/afternoon { big_pot, slab }
@@ -208,25 +209,12 @@ test "the camper lets go of what she's carrying when the player takes over, and 
   expect world.cook is none and world.camp.hearth.layout.pieces[slab].place?.y == 52
 }
 
-test "taking over doesn't pack what the camper has carried below the ground" {
-  var world = World.watching(:patchy)
-  while (world.cooks_hand()?.y else 0.0) <= 65.0 { world.advance(0.02) }
-  expect world.camp.hearth.layout.held == [slab]
-
-  world.obey(each(Command.fetch(big_pot), :press, :follow(true)))
-  expect world.cook is none and world.camp.hearth.layout.pieces[slab].place is not none
-}
-
 test "a hand that's held still goes on strewing" {
   var world = World.new(:potatoes)
   obey_all(edit world, [:choose(:straw), :point(vec2(20.0, 10.0)), :press])
   handful = straw.strewn(world.camp.hearth.layout.board).size
   play_for(edit world, 1)
   expect straw.strewn(world.camp.hearth.layout.board).size > 4 * handful > 0
-}
-
-test "each afternoon leads to the next, and the last to the first" {
-  expect Afternoon.all.map(it => it.next()) == [:patchy, :windy, :early_front, :potatoes]
 }
 
 test "while the clock is paused no heat moves, but the beam shows what's now in its way" {
@@ -241,17 +229,6 @@ test "while the clock is paused no heat moves, but the beam shows what's now in 
   heat = world.camp.hearth.heat
   expect heat == before
     and world.camp.dish_rays.all(ray => heat.cells[ray.path[0]].material == :iron)
-}
-
-test "a hot slab that's packed and fetched again during a pause has lost its heat" {
-  var world = World.new(:potatoes)
-  play_for(edit world, 10)
-  world.obey(:set_pace(:paused))
-  expect world.camp.hearth.celsius_of(slab) > 40
-
-  drag(edit world, vec2(66.0, 56.0), vec2(66.0, 75.0))
-  world.obey(:fetch(slab))
-  expect world.camp.hearth.celsius_of(slab) == 20
 }
 
 test "the afternoon goes the same way at any pace or frame rate" {

@@ -1,5 +1,8 @@
 import test_tabs { BrowserTab, css, wait }
-import ../page_helpers { account, clock, color, draw, have_her_cook, middle_of, point_under, press, reading_at, watch_camper, watch_until_sunset }
+import ../page_helpers {
+  account, clock, color, draw, have_her_cook, middle_of, point_under, press, reading_at,
+  watch_camper, watch_until_sunset,
+}
 
 with test_tabs
 

@@ -1,5 +1,9 @@
+// Playing by the keys, and the sheet that explains the game.
 import test_tabs { BrowserTab, css, role, wait }
-import ../page_helpers { choose_afternoon, cook_on_before_sunset, open_camp, point_at, press, reading, reading_at, spoonfuls, watch_camper }
+import ../page_helpers {
+  choose_afternoon, clock, cook_on_before_sunset, open_camp, point_at, press, reading, reading_at,
+  resize, spoonfuls, watch_camper, watch_until_sunset,
+}
 
 with test_tabs
 
@@ -123,4 +127,44 @@ test "after a fresh start by the keys, G strews where the mouse is resting" {
   tab.press_in("My turn", "enter")
   press(tab, ["p", "2", "g", "g"])
   expect reading_at(tab, 20.0, 30.0) == "Straw, 20 °C"
+}
+
+// Presses Tab until a button has the focus, and then Enter.
+fn press_by_keys(tab: BrowserTab, button: Str) {
+  for _ in 0..40 {
+    if not tab.is_focused(button) { tab.press("tab") }
+  }
+
+  expect tab.is_focused(button)
+  press(tab, ["enter"])
+}
+
+test "with the keys alone, a player runs the afternoon back and cooks on" {
+  set_time_limit(20m)
+  tab = watch_camper()
+  watch_until_sunset(tab)
+  resize(tab, (1100, 660))
+  press_by_keys(tab, "Cooked through by 5:25 pm")
+  expect clock(tab) == "5:20 pm"
+  press_by_keys(tab, "Back to now")
+  expect clock(tab) == "7:00 pm"
+
+  tab.key_down("z")
+  for _ in 0..60 { tab.key_repeat("z") }
+  tab.key_up("z")
+  press(tab, ["x"])
+  expect clock(tab) == "2:05 pm"
+  press_by_keys(tab, "Cook on from here")
+  press(tab, ["p"])
+  wait(1s)
+  expect clock(tab) == "2:06 pm" and tab.is_visible("Start over")
+}
+
+test "How to cook explains basting and the tags" {
+  set_time_limit(10m)
+  tab = watch_camper()
+  press(tab, ["?"])
+  for words in ["three spoonfuls", "rake or baste", "tagged with its line's color"] {
+    expect tab.has_text(css("dialog"), words)
+  }
 }

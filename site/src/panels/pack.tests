@@ -1,6 +1,9 @@
 // What puts gear back in the pack, and what doesn't. The pack's buttons lie below the ground.
 import test_tabs { BrowserTab, css, wait }
-import ../page_helpers { account, click, clock, cook_on_before_sunset, drag, full_window, gear_out, is_carrying, lift, move, open_camp, point_at, press, put_down, resize, watch_camper, with_slab, without_slab }
+import ../page_helpers {
+  account, click, clock, cook_on_before_sunset, drag, full_window, gear_out, is_carrying, lift,
+  move, open_camp, point_at, press, put_down, resize, watch_camper, with_slab, without_slab,
+}
 
 with test_tabs
 

@@ -1,6 +1,8 @@
 import shading { vec2 }
 import test_tabs { BrowserTab, css, wait }
-import ../page_helpers { click, clock, color, drag, draw, gear_out, open_camp, point_at, press, reading, watch_camper }
+import ../page_helpers {
+  click, clock, color, drag, draw, gear_out, open_camp, point_at, press, reading, watch_camper,
+}
 import ../rules/camp { Camp }
 import ../rules/probe
 

@@ -1,5 +1,8 @@
 import test_tabs { BrowserTab, css, role, wait }
-import ../page_helpers { Pointer, choose_afternoon, click, clock, drag, expect_all_in_view, is_carrying, lift, open_camp, press, put_down, reading, resize, watch_camper }
+import ../page_helpers {
+  Pointer, choose_afternoon, click, clock, drag, expect_all_in_view, is_carrying, lift, open_camp,
+  press, put_down, reading, resize, watch_camper,
+}
 
 with test_tabs
 

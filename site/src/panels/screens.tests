@@ -1,8 +1,12 @@
-// Looking back and basting on screens of several sizes, by finger and by keyboard.
+// What fits where on screens of several sizes, and playing by finger on the smallest.
 import shading { vec2 }
 import test_tabs { BrowserTab, css, wait }
 import ../art/scene { view_for }
-import ../page_helpers { board_in, clock, controls, cook_on_before_sunset, expect_all_in_view, full_window, have_her_cook, lift, press, press_at, put_down, reading, resize, small_window, spoonfuls, tap, watch_camper, watch_until_sunset }
+import ../page_helpers {
+  board_in, clock, controls, cook_on_before_sunset, expect_all_in_view, full_window, have_her_cook,
+  lift, open_camp, press, press_at, put_down, reading, resize, small_window, spoonfuls, tap,
+  watch_camper, watch_until_sunset,
+}
 import ../rules/board { columns }
 
 with test_tabs
@@ -25,6 +29,14 @@ test "on every screen, the board is where the tests look for it" {
     expect (camera.top_left * cell + vec2(F32(board.x), F32(board.y))).length() < 0.01
     expect (F64(cell) * F64(columns) - board.width).abs() < 0.01
   }
+}
+
+test "on a phone, every control is on the screen and clear of the others" {
+  set_time_limit(10m)
+  tab = open_camp()
+  window = each((390, 800), (800, 390))
+  resize(tab, window)
+  expect_all_in_view(tab, controls, window)
 }
 
 test "the verdicts and the log fit any screen, and the log never lies over the board" {
@@ -110,35 +122,4 @@ test "the tools and the pack keep to one row on a small laptop, and on a phone h
   resize(tab, size)
   expect_all_in_view(tab, controls, size)
   expect tab.bounding_box(css(".toolbar")).height < 50.0
-}
-
-// Presses Tab until a button has the focus, and then Enter.
-fn press_by_keys(tab: BrowserTab, button: Str) {
-  for _ in 0..40 {
-    if not tab.is_focused(button) { tab.press("tab") }
-  }
-
-  expect tab.is_focused(button)
-  press(tab, ["enter"])
-}
-
-test "with the keys alone, a player runs the afternoon back and cooks on" {
-  set_time_limit(20m)
-  tab = watch_camper()
-  watch_until_sunset(tab)
-  resize(tab, (1100, 660))
-  press_by_keys(tab, "Cooked through by 5:25 pm")
-  expect clock(tab) == "5:20 pm"
-  press_by_keys(tab, "Back to now")
-  expect clock(tab) == "7:00 pm"
-
-  tab.key_down("z")
-  for _ in 0..60 { tab.key_repeat("z") }
-  tab.key_up("z")
-  press(tab, ["x"])
-  expect clock(tab) == "2:05 pm"
-  press_by_keys(tab, "Cook on from here")
-  press(tab, ["p"])
-  wait(1s)
-  expect clock(tab) == "2:06 pm" and tab.is_visible("Start over")
 }

@@ -1,5 +1,7 @@
 import test_tabs { BrowserTab, css, wait }
-import ../page_helpers { account, click, clock, cook_on_before_sunset, press, watch_camper, watch_until_sunset }
+import ../page_helpers {
+  account, click, clock, cook_on_before_sunset, press, watch_camper, watch_until_sunset,
+}
 
 with test_tabs
 

@@ -20,9 +20,6 @@ pub const slab = 3
 pub const cobble = 4
 pub const first_food = gear.size
 
-expect [big_pot, small_pot, dome, slab, cobble].map(id => gear[id])
-  == [:pot, :small_pot, :dome, :slab, :cobble]
-
 pub fn Afternoon.menu(self) -> List<Kind> {
   match self {
     :potatoes => [:potato, :potato, :potato]

@@ -110,13 +110,15 @@ test "each tick's light comes from where the sun and the dish are on that tick" 
   }
 }
 
-test "the light follows the dish within three ticks, though nothing else has moved" {
+test "the light follows the dish from the very next tick, though nothing else has moved" {
   var camp = potato_in_the_beam(false)
   for _ in 0..each(6, 7, 8) { camp.tick() }
 
   camp.aim(vec2(50.0, 5.0))
-  for _ in 0..3 { camp.tick() }
-  expect camp.dish_rays.size == 56 and camp.dish_rays.all(ray => ray.path.is_empty())
+  for _ in 0..3 {
+    camp.tick()
+    expect camp.dish_rays.size == 56 and camp.dish_rays.all(ray => ray.path.is_empty())
+  }
 }
 
 test "a tick shines each ray once, and then passes heat once, in the afternoon's wind" {

@@ -1,5 +1,9 @@
+// Basting on the page. ../basting.tests has it as it's played on the world.
 import test_tabs { BrowserTab, css, wait }
-import ../page_helpers { account, click, clock, color, cook_on_before_sunset, drag, draw, draw_after, have_her_cook, press, reading, reading_at, spoonfuls, watch_camper }
+import ../page_helpers {
+  account, click, clock, color, cook_on_before_sunset, drag, draw, draw_after, have_her_cook, press,
+  reading, reading_at, spoonfuls, watch_camper,
+}
 
 with test_tabs
 
@@ -71,13 +75,4 @@ test "with the keys alone, a player bastes an apple in a buried pot, and nothing
   click(tab, "Start over")
   click(tab, "Throw it away")
   expect spoonfuls(tab) == "3"
-}
-
-test "How to cook explains basting and the tags" {
-  set_time_limit(10m)
-  tab = watch_camper()
-  press(tab, ["?"])
-  for words in ["three spoonfuls", "rake or baste", "tagged with its line's color"] {
-    expect tab.has_text(css("dialog"), words)
-  }
 }
