@@ -1,7 +1,7 @@
 import test_tabs { css, open_tab, role, wait }
 import ./page_helpers {
   account, brightness, choose_afternoon, color, drag, draw, draw_after, gear_out, is_grass, lift,
-  move, open_camp, put_down, reading_at, watch_camper,
+  move, open_camp, put_down, reading_at, switched_on, watch_camper,
 }
 import ./rules/camp_helpers { cooked_until }
 import ./rules/recipes { recipe_for }
@@ -315,7 +315,7 @@ test "keys work the controls, and the afternoon waits while the help is open" {
   tab = watch_camper()
   for key in ["2", "h", "up"] { tab.press(key) }
   wait(250ms)
-  expect tab.texts(css("button[aria-pressed=true] span")) == ["Straw", "Heat view"]
+  expect switched_on(tab) == ["Straw", "Heat view"]
   expect tab.is_visible("Start over")
 
   tab.press("?")

@@ -154,6 +154,11 @@ pub fn spoonfuls(tab: BrowserTab) -> Text { tab.texts(css(".spoonfuls"))[0] }
 
 pub fn gear_out(tab: BrowserTab) -> List<Text> { tab.texts(css(".pack .out")) }
 
+// The tool that's in hand, and then the switches that are on.
+pub fn switched_on(tab: BrowserTab) -> List<Text> {
+  tab.texts(css("button[aria-pressed=true] span"))
+}
+
 // Whether there's a piece of gear in the player's hand.
 pub fn is_carrying(tab: BrowserTab) -> Bool { tab.has_text(css(".words"), "Set it down anywhere.") }
 

@@ -217,6 +217,17 @@ test "a hand that's held still goes on strewing" {
   expect straw.strewn(world.camp.hearth.layout.board).size > 4 * handful > 0
 }
 
+test "G goes on strewing after a look, until Escape stops it" {
+  var world = World.new(:potatoes)
+  obey_all(edit world, [:choose(:straw), :point(vec2(20.0, 10.0)), :press_or_release, :look_back])
+  for is_strewing in [true, false] {
+    world.obey(:escape)
+    before = straw.strewn(world.camp.hearth.layout.board).size
+    play_for(edit world, 1)
+    expect (straw.strewn(world.camp.hearth.layout.board).size > before) == is_strewing
+  }
+}
+
 test "while the clock is paused no heat moves, but the beam shows what's now in its way" {
   var world = World.new(:potatoes)
   play_for(edit world, 2)

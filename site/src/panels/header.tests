@@ -2,9 +2,9 @@
 import random
 import test_tabs { BrowserTab, css, role, wait }
 import ../page_helpers {
-  Pointer, account, click, clock, cook_on_before_sunset, full_window, is_carrying, lift, move,
-  open_camp, press, press_at, press_on, put_down, put_down_on, reading_at, resize, small_window,
-  spoonfuls, tap, watch_camper, with_slab,
+  Pointer, account, click, clock, cook_on_before_sunset, full_window, gear_out, is_carrying, lift,
+  move, open_camp, press, press_at, press_on, put_down, put_down_on, reading_at, resize,
+  small_window, spoonfuls, tap, watch_camper, with_slab,
 }
 import ../rules/hand { Tool }
 
@@ -160,6 +160,14 @@ test "once Escape, its button or a choice has closed the list, the first click t
 
   press_scene(tab, sky)
   expect tab.is_visible("Start over")
+}
+
+test "with the list closed, a right click on the scene leaves the camper cooking" {
+  set_time_limit(10m)
+  tab = watch_camper(window: full_window)
+  tab.right_click(css("canvas"))
+  wait(15s)
+  expect tab.is_visible("My turn") and gear_out(tab) == ["Big pot", "Glass dome", "Slab"]
 }
 
 // What a player can do while the list is open, short of acting on the camp.

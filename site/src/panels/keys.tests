@@ -1,8 +1,9 @@
 // Playing by the keys, and the sheet that explains the game.
 import test_tabs { BrowserTab, css, role, wait }
 import ../page_helpers {
-  choose_afternoon, clock, cook_on_before_sunset, open_camp, point_at, press, reading, reading_at,
-  resize, spoonfuls, watch_camper, watch_until_sunset,
+  choose_afternoon, click, clock, cook_on_before_sunset, full_window, is_carrying, lift, move,
+  open_camp, point_at, press, press_at, put_down, reading, reading_at, resize, spoonfuls,
+  switched_on, watch_camper, watch_until_sunset,
 }
 
 with test_tabs
@@ -17,6 +18,71 @@ test "P pauses the afternoon that has just been chosen, and doesn't choose anoth
   wait(5s)
   expect tab.has_text(css(".brief"), "A loaf and a potato")
     and tab.texts(role(:timer)) == ["2:15 pm"]
+}
+
+fn pace(tab: BrowserTab) -> Text? {
+  tab.attribute(css("[aria-label=Pace] [aria-pressed=true]"), "aria-label")
+}
+
+test "a pace's key turns it on or goes back to Play, and a fresh start keeps only the heat view" {
+  set_time_limit(10m)
+  tab = open_camp(window: full_window)
+  expect pace(tab) == "Play"
+  for (key, next) in [
+    (".", "Hurry"), ("p", "Pause"), ("p", "Play"), ("p", "Pause"), (".", "Hurry"), (".", "Play"),
+  ] {
+    press(tab, [key])
+    expect pace(tab) == next
+  }
+
+  for button in ["Straw", "Heat view", "Follow the sun", "Hurry"] { click(tab, button) }
+  expect switched_on(tab) == ["Straw", "Follow the sun", "Heat view"] and pace(tab) == "Hurry"
+  for button in ["Start over", "Throw it away"] { click(tab, button) }
+  expect switched_on(tab) == ["Hand", "Heat view"] and pace(tab) == "Play"
+}
+
+test "a tool that's chosen in the middle of a drag is only used by the next press" {
+  set_time_limit(10m)
+  tab = open_camp(window: full_window)
+  click(tab, "Pause")
+  put_down(tab, (62.0, 56.0))
+  move(tab, (62.0, 40.0))
+  press(tab, ["2"])
+  move(tab, (62.0, 20.0))
+  wait(250ms)
+  expect switched_on(tab) == ["Straw"] and is_carrying(tab)
+
+  lift(tab)
+  expect reading_at(tab, 62.0, 20.0) == "Slab, 20 °C" and not is_carrying(tab)
+  expect [14.5, 25.5, 40.0].all(y => reading_at(tab, 62.0, y) == "")
+
+  press_at(tab, (100.0, 20.0))
+  expect reading(tab) == "Straw, 20 °C"
+}
+
+// A hand that's strewing reads nothing, even over the slab.
+fn is_strewing(tab: BrowserTab) -> Bool {
+  point_at(tab, 20.0, 10.0)
+  wait(2s)
+  reading_at(tab, 62.0, 56.0) == ""
+}
+
+test "G goes on strewing until Escape, and during a look the first Escape only returns to now" {
+  set_time_limit(10m)
+  tab = open_camp(window: full_window)
+  point_at(tab, 20.0, 10.0)
+  press(tab, ["2", "g"])
+  expect is_strewing(tab)
+  press(tab, ["escape"])
+  expect not is_strewing(tab) and reading_at(tab, 20.0, 59.5).starts_with("Straw")
+
+  point_at(tab, 20.0, 10.0)
+  press(tab, ["g", "z"])
+  expect tab.is_visible("Back to now")
+  press(tab, ["escape"])
+  expect not tab.is_visible("Back to now") and is_strewing(tab)
+  press(tab, ["escape"])
+  expect not is_strewing(tab)
 }
 
 test "wherever the focus is, the keys are heard, and none of them starts the afternoon again" {

@@ -2,7 +2,8 @@
 import test_tabs { BrowserTab, css, wait }
 import ../page_helpers {
   account, click, clock, cook_on_before_sunset, drag, full_window, gear_out, is_carrying, lift,
-  move, open_camp, point_at, press, put_down, resize, watch_camper, with_slab, without_slab,
+  move, open_camp, point_at, press, put_down, reading_at, resize, watch_camper, with_slab,
+  without_slab,
 }
 
 with test_tabs
@@ -61,6 +62,20 @@ test "a slab that's dropped below the ground is packed, but not one that's only 
     press(tab, List.filled(6, "down") + [key])
     expect not is_carrying(tab) and account(tab) == left
   }
+}
+
+test "a drop has to be more than five cells below the ground to pack, and food is never packed" {
+  set_time_limit(10m)
+  tab = open_camp(window: full_window)
+  click(tab, "Pause")
+  for (depth, left_out) in [(4.0, true), (6.0, false)] {
+    drag(tab, (56.0, 56.0), (56.0, 60.0 + depth))
+    wait(250ms)
+    expect gear_out(tab).has("Slab") == left_out
+  }
+
+  drag(tab, (89.0, 54.5), (20.0, 67.0))
+  expect reading_at(tab, 20.0, 59.5).starts_with("Potato") and reading_at(tab, 89.0, 54.5) == ""
 }
 
 test "a click in the gap between two of the pack's buttons is a drop below the ground" {

@@ -1,7 +1,8 @@
 import shading { vec2 }
 import test_tabs { BrowserTab, css, wait }
 import ../page_helpers {
-  click, clock, color, drag, draw, gear_out, open_camp, point_at, press, reading, watch_camper,
+  click, clock, color, drag, draw, gear_out, open_camp, point_at, press, reading, switched_on,
+  watch_camper,
 }
 import ../rules/camp { Camp }
 import ../rules/probe
@@ -49,7 +50,7 @@ test "a look shows the slab as it was, nothing can be touched, and Escape keeps 
   press(tab, ["escape"])
   expect clock(tab) == "3:03 pm" and not is_past(tab)
   expect tab.attribute("Hurry", "aria-pressed") == "true"
-  expect tab.texts(css("button[aria-pressed=true] span")) == ["Hand", "Heat view"]
+  expect switched_on(tab) == ["Hand", "Heat view"]
 
   // A hand that's full reads nothing.
   expect reading(tab) == ""
@@ -117,8 +118,7 @@ test "cooking on asks first during a dinner, and either question's Keep cooking 
     expect not is_past(tab) and clock(tab) == time and tab.attribute(pace, "aria-pressed") == "true"
   }
 
-  expect tab.texts(css("button[aria-pressed=true] span"))
-    == ["Straw", "Follow the sun", "Heat view"]
+  expect switched_on(tab) == ["Straw", "Follow the sun", "Heat view"]
   press(tab, ["z"], times: 13)
   expect clock(tab) == "2:30 pm"
   click(tab, "Show me")

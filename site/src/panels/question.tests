@@ -1,7 +1,7 @@
 import test_tabs { BrowserTab, css, role, wait }
 import ../page_helpers {
   Pointer, choose_afternoon, click, clock, drag, expect_all_in_view, is_carrying, lift, open_camp,
-  press, put_down, reading, resize, watch_camper,
+  press, put_down, reading, resize, switched_on, watch_camper,
 }
 
 with test_tabs
@@ -57,7 +57,7 @@ test "no key reaches the game during the question, and Escape keeps the pace and
   wait(1s)
   expect not is_asked(tab) and afternoon(tab) == "Three potatoes" and clock(tab) > stopped_at
   expect tab.attribute("Hurry", "aria-pressed") == "true"
-  expect tab.texts(css("button[aria-pressed=true] span")) == ["Hand"]
+  expect switched_on(tab) == ["Hand"]
 
   // Only a potato that's still held can be up here in the hand, to be read once it's let go.
   expect reading(tab) == ""

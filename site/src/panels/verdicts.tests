@@ -1,6 +1,7 @@
 import test_tabs { BrowserTab, css, wait }
 import ../page_helpers {
-  account, click, clock, cook_on_before_sunset, press, watch_camper, watch_until_sunset,
+  account, click, clock, cook_on_before_sunset, full_window, have_her_cook, press, watch_camper,
+  watch_until_sunset,
 }
 
 with test_tabs
@@ -48,4 +49,21 @@ test "a potato that's left in the beam has a cooked heart, and isn't said to hav
   wait(51s)
   expect tab.texts(css(".verdicts li:first-child > :is(.stars, strong, small)"))
     == ["☆☆☆", "Part burnt, part raw", "23% raw, 41% burnt, 43 °C"]
+}
+
+test "a dinner that's cooked through and hot has no time for burnt or cold" {
+  set_time_limit(20m)
+  afternoon = each("Patchy sky", "A stiff breeze")
+  tab = watch_camper(window: full_window)
+  have_her_cook(tab, afternoon)
+  watch_until_sunset(tab)
+  if afternoon == "Patchy sky" {
+    expect times(tab) == [
+      ["Cooked through by 4:40 pm"],
+      ["Cooked through by 4:10 pm"],
+      ["Cooked through by 4:35 pm"],
+    ]
+  } else {
+    expect times(tab) == [["Cooked through by 6:45 pm"], ["Cooked through by 6:50 pm"]]
+  }
 }
