@@ -286,8 +286,8 @@ fn World.play(edit self, command: Command) {
 
     // The pointer may have gone up during a look or a question, and left the hand below the ground.
     :release if @hand.is_keyed or is_below_ground(@pointer else @hand.at) =>
-      @hand.release(edit @camp)
-    :release | :cancel | :escape => @hand.let_go(edit @camp)
+      @hand.let_go_or_pack(edit @camp)
+    :release | :cancel | :escape => @hand.let_go_in_place(edit @camp)
     :reach(by) => @hand.reach(edit @camp, by)
     :press_or_release => @hand.press_or_release(edit @camp)
     :nudge(by) => @hand.nudge(edit @camp, by)

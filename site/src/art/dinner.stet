@@ -9,7 +9,7 @@ import ../rules/shape { box_distance }
 import ./food
 import ./paint { coat, rough }
 import ./pieces { Figure }
-import ./readings { Square }
+import ./readings { SquareReading }
 import ./scene { Scene }
 
 // The board is driftwood, and gray enough to show up both a brown skin and a black one.
@@ -54,7 +54,7 @@ fn center_at(since_sunset: F32) -> Vec2 {
 pub fn draw(
   edit pass: RenderPass,
   camp: Camp,
-  squares: gpu.Buffer<Square>,
+  squares: gpu.Buffer<SquareReading>,
   since_sunset: F32,
   scene: Scene,
 ) {
@@ -95,7 +95,7 @@ fn cutting_board(at: Vec2, scene: Scene) -> Rgba {
   coat(shadow, wood * lamplight * (shading * pool_of_light), scene.inside(distance))
 }
 
-fn Portion.color_at(self, point: Vec2, squares: gpu.Buffer<Square>, scene: Scene) -> Rgba {
+fn Portion.color_at(self, point: Vec2, squares: gpu.Buffer<SquareReading>, scene: Scene) -> Rgba {
   (offset, swing) = ((point - @hinge) / @scale, cos(@open * 3.14159))
   down = vec2(0.0, @figure.kind.half_size().y + 0.2)
   lower = @half_at(offset - down, true, squares, scene)
@@ -110,7 +110,7 @@ fn Portion.half_at(
   self,
   at: Vec2,
   is_face_up: Bool,
-  squares: gpu.Buffer<Square>,
+  squares: gpu.Buffer<SquareReading>,
   scene: Scene,
 ) -> Rgba {
   distance = @figure.kind.distance(at) * @scale

@@ -13,7 +13,7 @@ import ./markers
 import ./mirror
 import ./pieces
 import ./props
-import ./readings { Square }
+import ./readings { SquareReading }
 import ./scene { Scene }
 import ./sky { Clouds }
 import ./splash { Splash }
@@ -74,7 +74,12 @@ fn draw_camp(edit pass: RenderPass, camp: Camp, stage: Stage, scene: Scene) {
   camper.draw(edit pass, mirror.handle_of(camp.dish), stage.effort, scene)
 }
 
-fn draw_hearth(edit pass: RenderPass, camp: Camp, squares: gpu.Buffer<Square>, scene: Scene) {
+fn draw_hearth(
+  edit pass: RenderPass,
+  camp: Camp,
+  squares: gpu.Buffer<SquareReading>,
+  scene: Scene,
+) {
   figures = gpu.Buffer.of(
     pieces.figures_of(camp.hearth.layout)
       .filter(figure => not (camp.has_sun_set() and figure.kind.is_food()))

@@ -9,7 +9,7 @@ import ../rules/layout { Layout }
 import ../rules/shape { Kind, dome_body_distance, pot_body_distance }
 import ./food
 import ./paint { coat, oval, rough }
-import ./readings { Reading, Square, cell_lines, glow }
+import ./readings { Reading, SquareReading, cell_lines, glow }
 import ./scene { Scene, ground_y }
 
 const iron = srgb(0x33363e)
@@ -34,7 +34,7 @@ pub fn Figure.quad(self) -> Quad { Quad.rectangle(@center, @kind.half_size() * 2
 pub fn draw_hollows(
   edit pass: RenderPass,
   figures: gpu.Buffer<Figure>,
-  squares: gpu.Buffer<Square>,
+  squares: gpu.Buffer<SquareReading>,
   scene: Scene,
 ) {
   pass.draw_quads(
@@ -56,7 +56,7 @@ pub fn draw_hollows(
 pub fn draw(
   edit pass: RenderPass,
   figures: gpu.Buffer<Figure>,
-  squares: gpu.Buffer<Square>,
+  squares: gpu.Buffer<SquareReading>,
   scene: Scene,
 ) {
   pass.draw_quads(
@@ -90,7 +90,7 @@ fn Figure.far_side(self, point: Vec2, scene: Scene) -> Rgba {
   coat(transparent, scene.lit(glass, 0.7), cover)
 }
 
-fn warm_air(at: Vec2, squares: gpu.Buffer<Square>, scene: Scene) -> Rgba {
+fn warm_air(at: Vec2, squares: gpu.Buffer<SquareReading>, scene: Scene) -> Rgba {
   (reading, cover) = readings.sample(squares, at, readings.trapped_air)
   swirl = noise(vec2(at.x * 0.25 + sin(at.y * 0.3 + scene.time), at.y * 0.2 + scene.time * 0.9))
   glow(reading.celsius).with_alpha(smoothstep(0.0, 0.5, cover) * (0.05 + swirl * swirl * 0.3))

@@ -16,10 +16,10 @@ const buttercup = srgb(0xf8d040)
 const daisy = srgb(0xe8e0f8)
 const lantern = rgb(1.9, 0.95, 0.25)
 
-type Kind = tent | pine | flower | bird
+type PropKind = tent | pine | flower | bird
 
 // A prop stands with its foot `at`, and fits in a square that's `size` high.
-data Prop { kind: Kind, at: Vec2, size: F32 }
+data Prop { kind: PropKind, at: Vec2, size: F32 }
 
 const pine_places: [F32; _] = [-150, -128, -112, -96, -79, -68, 143, 136, 158, 176, 190, 215]
 const flower_count = 150

@@ -14,9 +14,9 @@ pub Reading is vector
 pub const nobody: F32 = -1.0
 pub const trapped_air: F32 = -2.0
 
-pub data Square { owner: F32, reading: Reading }
+pub data SquareReading { owner: F32, reading: Reading }
 
-const outdoors = Square { owner: nobody, reading: Reading { celsius: 20.0 } }
+const outdoors = SquareReading { owner: nobody, reading: Reading { celsius: 20.0 } }
 
 pub fn of_cell(hearth: Hearth, id: CellId) -> Reading {
   (cell, doneness) = (hearth.heat.cells[id], hearth.doneness[id])
@@ -28,12 +28,12 @@ pub fn of_cell(hearth: Hearth, id: CellId) -> Reading {
   }
 }
 
-pub fn of_board(hearth: Hearth) -> gpu.Buffer<Square> {
+pub fn of_board(hearth: Hearth) -> gpu.Buffer<SquareReading> {
   var squares = List.filled(columns * rows, outdoors)
   for id, piece in hearth.layout.pieces {
     corner = piece.place else continue
     for part in piece.parts {
-      squares[corner.shifted(part.offset).index()] = Square {
+      squares[corner.shifted(part.offset).index()] = SquareReading {
         owner: F32(id),
         reading: of_cell(hearth, part.cell),
       }
@@ -45,7 +45,7 @@ pub fn of_board(hearth: Hearth) -> gpu.Buffer<Square> {
 }
 
 // Trapped air has no temperature in the rules. It's shown going from one wall's to the other's.
-fn add_trapped_air(edit squares: List<Square>, hearth: Hearth, y: Int) {
+fn add_trapped_air(edit squares: List<SquareReading>, hearth: Hearth, y: Int) {
   var left = 0
   for right in 1..columns {
     if hearth.contacts.is_trapped(spot(right, y))
@@ -57,7 +57,10 @@ fn add_trapped_air(edit squares: List<Square>, hearth: Hearth, y: Int) {
       (from, to) = (celsius_at(hearth, spot(left, y)), celsius_at(hearth, spot(right, y)))
       for x in left + 1..right {
         celsius = from + (to - from) * F32(x - left) / F32(right - left)
-        squares[spot(x, y).index()] = Square { owner: trapped_air, reading: Reading { celsius } }
+        squares[spot(x, y).index()] = SquareReading {
+          owner: trapped_air,
+          reading: Reading { celsius },
+        }
       }
     }
 
@@ -71,7 +74,7 @@ fn celsius_at(hearth: Hearth, place: Spot) -> F32 {
 
 // Blends the nearest squares that belong to one owner, so that a hot stone doesn't bleed into the
 // potato beside it. It also gives how much of the point that owner covers.
-pub fn sample(squares: gpu.Buffer<Square>, at: Vec2, owner: F32) -> (Reading, F32) {
+pub fn sample(squares: gpu.Buffer<SquareReading>, at: Vec2, owner: F32) -> (Reading, F32) {
   (left, top) = ((at.x - 0.5).floor(), (at.y - 0.5).floor())
   var sum = outdoors.reading * 0.00001, cover: F32 = 0.00001
   for corner in 0..4 {

@@ -17,10 +17,10 @@ const water_per_puff: F32 = 450_000.0
 const smoking_celsius = 260
 
 // Dinner is seen from closer than the rest, so its steam is larger.
-type Kind = steam | smoke | dinner_steam
+type PuffKind = steam | smoke | dinner_steam
 
 // `age` runs from 0.0 to 1.0.
-data Puff { at: Vec2, kind: Kind, seed: F32, age: F32 = 0.0 }
+data Puff { at: Vec2, kind: PuffKind, seed: F32, age: F32 = 0.0 }
 
 // `water` is what each piece held when it was last looked at.
 pub type Vapor { puffs: List<Puff> = [], water: List<Int> = [], rolls: Int = 0 }
@@ -93,7 +93,7 @@ fn Vapor.roll(edit self) -> F32 {
   random(@rolls)
 }
 
-fn Vapor.maybe_add(edit self, at: Vec2, kind: Kind, likelihood: F32) {
+fn Vapor.maybe_add(edit self, at: Vec2, kind: PuffKind, likelihood: F32) {
   if @roll() >= likelihood or @puffs.size >= most_puffs { return }
   @puffs.push(Puff { at, kind, seed: @roll() * 50.0 })
 }

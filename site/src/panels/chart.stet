@@ -4,7 +4,7 @@ import ../report { Log }
 import ../rules/afternoon { Afternoon }
 import ../rules/log { Entry }
 import ../rules/weather { day_ticks }
-import ./timeline { Clouds }
+import ./timeline { CloudySpells }
 
 // The range from the air's temperature to boiling gets this percent of the height.
 const below_boiling = 64.0
@@ -26,7 +26,7 @@ pub view Chart(log: Log, afternoon: Afternoon) {
       role="img"
       aria-label="Each food's heart and hottest cell, at every mark so far"
     >
-      <div class="sunny"><Clouds forecast={afternoon.weather()}/><span>"sun"</span></div>
+      <div class="sunny"><CloudySpells forecast={afternoon.weather()}/><span>"sun"</span></div>
       for celsius in [20, 40, 60, 80, 100, 200, 400] {
         <div class="level" class.boiling={celsius == 100} style.top="{y_of(celsius)}%">
           <span>

@@ -75,7 +75,7 @@ view Forecast(report: Report) {
     on.pointerup={let_go(event)}
     on.pointercancel={let_go(event)}
   >
-    <Clouds forecast={forecast}/>
+    <CloudySpells forecast={forecast}/>
     if report.is_looking_back {
       <b class="present" style.left="{percent_at(report.present_seconds)}%"></b>
     }
@@ -84,7 +84,7 @@ view Forecast(report: Report) {
 }
 
 // The cloudy spells, to lay over a strip that stands for the whole afternoon.
-pub view Clouds(forecast: Weather) {
+pub view CloudySpells(forecast: Weather) {
   <i class="front" style.left="{percent_at(forecast.clouds_arrive)}%"></i>
   for number, moment in forecast.passing key number {
     <i

@@ -46,7 +46,7 @@ pub fn Cook.tick(edit self, edit camp: Camp) {
 }
 
 // She puts down whatever she's holding.
-pub fn Cook.stop(take self, edit camp: Camp) { @hand.let_go(edit camp) }
+pub fn Cook.stop(take self, edit camp: Camp) { @hand.let_go_in_place(edit camp) }
 
 // Returns whether the step is finished.
 fn Cook.work_on(edit self, step: Step, edit camp: Camp) -> Bool {
@@ -57,7 +57,7 @@ fn Cook.work_on(edit self, step: Step, edit camp: Camp) -> Bool {
     :wait_until(seconds) => return camp.seconds() >= seconds
     :go(point) => return @move_toward(edit camp, point)
     :lift => return @move_toward(edit camp, vec2(@hand.at.x, carrying_y))
-    :release => @hand.release(edit camp)
+    :release => @hand.let_go_or_pack(edit camp)
     :press(tool) => {
       @hand.tool = tool
       @hand.press(edit camp)

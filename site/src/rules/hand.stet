@@ -91,7 +91,7 @@ pub fn Hand.press(edit self, edit camp: Camp) {
 // Takes a piece by its middle, from the pack or from wherever it is.
 pub fn Hand.fetch(edit self, edit camp: Camp, id: PieceId) {
   if not camp.afternoon.has(camp.hearth.layout.pieces[id].kind) { return }
-  @let_go(edit camp)
+  @let_go_in_place(edit camp)
   @at = place_to_fetch(camp, id)
   @grip = :piece(id, Vec2.zero())
   camp.pick_up(id)
@@ -127,7 +127,7 @@ pub fn Hand.press_or_release(edit self, edit camp: Camp) {
   claim camp.spoonfuls == old camp.spoonfuls or camp.is_basted_at(@at, old camp)
 
   @is_keyed = true
-  if @grip == :empty { @press(edit camp) } else { @release(edit camp) }
+  if @grip == :empty { @press(edit camp) } else { @let_go_or_pack(edit camp) }
 }
 
 // Moves what's held, or else the focus.
@@ -136,16 +136,16 @@ pub fn Hand.nudge(edit self, edit camp: Camp, step: Vec2) {
 }
 
 // Leaves what's held where it is, even if the hand is below the ground.
-pub fn Hand.let_go(edit self, edit camp: Camp) {
+pub fn Hand.let_go_in_place(edit self, edit camp: Camp) {
   if replace(edit @grip, :empty) is :piece(_, _) { camp.let_go() }
 }
 
 // Drops what's held, which packs it if the hand is below the ground.
-pub fn Hand.release(edit self, edit camp: Camp) {
+pub fn Hand.let_go_or_pack(edit self, edit camp: Camp) {
   claim (old self).accounts_for_packing(old camp, camp)
 
   held = copy @grip
-  @let_go(edit camp)
+  @let_go_in_place(edit camp)
   if held is :piece(id, _) and is_below_ground(@at) { camp.pack(id) }
 }
 

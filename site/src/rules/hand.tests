@@ -6,7 +6,7 @@ fn drag(edit hand: Hand, edit camp: Camp, from: Vec2, to: Vec2) {
   hand.move_to(edit camp, from)
   hand.press(edit camp)
   hand.move_to(edit camp, to)
-  hand.release(edit camp)
+  hand.let_go_or_pack(edit camp)
   for _ in 0..40 { camp.tick() }
 }
 
