@@ -12,9 +12,9 @@ import ./panels/question { Question }
 import ./panels/timeline { Timeline }
 import ./panels/toolbar { Toolbar }
 import ./panels/verdicts { Verdicts }
+import ./presses
 import ./rules/hand { Grip }
 import ./session { send }
-import ./world { Command }
 
 view Page() {
   <main
@@ -49,29 +49,11 @@ view Page() {
 }
 
 view Picture() {
-  // A second finger would snatch what the first is holding, so only the first counts.
-  var pressing: Int? = none
   var hovering: PointerEvent? = none
-
-  // The camp hears nothing of a press that closes the list of afternoons, until it's over.
-  var is_closing_list = false
-  var was_list_open_at_press = false
-
-  // The list has gone by the time that a press reaches the canvas. The window's first capturing
-  // listener hears it before all others, so this one is added just once, before there's any list.
-  fn watch_presses() {
-    window.on_pointerdown(_ => @was_list_open_at_press = header.is_list_drawn(), capture: true)
-  }
 
   fn point(event: PointerEvent) {
     @hovering = event
     send(:point(point_of(event)))
-  }
-
-  fn end_press(event: PointerEvent, command: Command) {
-    if @pressing != event.id { return }
-    @pressing = none
-    if @is_closing_list { @is_closing_list = false } else { send(command) }
   }
 
   <canvas
@@ -80,26 +62,20 @@ view Picture() {
     class={cursor_for(session.latest?.within_reach else :focus)}
     on.mount={
       session.show_on(element)
-      watch_presses()
+      presses.watch_list()
     }
     on.pointerdown={
-      if event.button != 0 or @pressing is not none { return }
-      @pressing = event.id
-      @is_closing_list = @was_list_open_at_press
-      if @is_closing_list { return }
+      if not presses.begin(event) { return }
       point(event)
       send(:press)
     }
-    on.pointermove={
-      if (@pressing else event.id) != event.id or @is_closing_list { return }
-      point(event)
-    }
+    on.pointermove={if presses.is_followed(event) { point(event) }}
     on.pointerleave={
       @hovering = none
       send(:leave)
     }
-    on.pointerup={end_press(event, :release)}
-    on.pointercancel={end_press(event, :cancel)}
+    on.pointerup={if presses.end(event) { send(:release) }}
+    on.pointercancel={if presses.end(event) { send(:cancel) }}
   ></canvas>
   if session.latest?.log is some(log) { <Tags log={log}/> }
   if session.latest?.probe is some(reading) {

@@ -1,7 +1,7 @@
 import test_tabs { css, open_tab, role, wait }
 import ./page_helpers {
-  account, brightness, choose_afternoon, color, drag, draw, draw_after, gear_out, is_grass, lift,
-  move, open_camp, put_down, reading_at, switched_on, watch_camper,
+  account, brightness, choose_afternoon, color, drag, draw, draw_after, gear_out, is_grass,
+  open_camp, reading_at, switched_on, watch_camper,
 }
 import ./rules/camp_helpers { cooked_until }
 import ./rules/recipes { recipe_for }
@@ -360,16 +360,4 @@ test "a passing cloud covers the sun, and the beam goes out" {
   (beam, sky) = (color(tab, 15.0, 42.0), color(tab, 4.0, -23.0))
   draw_after(tab, 12s)
   expect color(tab, 15.0, 42.0).r < beam.r - 60 and color(tab, 4.0, -23.0).r > sky.r + 20
-}
-
-test "a second finger doesn't snatch what the first is carrying" {
-  set_time_limit(10m)
-  tab = open_camp()
-  put_down(tab, (89.0, 55.0), pointer: :finger)
-  put_down(tab, (32.0, 8.0), pointer: :second_finger)
-  lift(tab, pointer: :second_finger)
-  move(tab, (89.0, 13.0), pointer: :finger)
-  draw_after(tab, 1s)
-  expect color(tab, 89.0, 13.0).r > color(tab, 89.0, 13.0).b + 15
-  expect is_grass(color(tab, 92.0, 52.0))
 }

@@ -60,8 +60,9 @@ pub type Restart = start(Afternoon) | watch | cook_on(mark: Size)
 // and hasn't yet been made into ticks. `asked_for` is what will take this dinner's place, if the
 // player agrees to throw it away. `looking_at` is the mark that's shown in place of the present.
 // `pointer` is where that is, if it's over the picture, even while it can't move the hand.
-// `is_press_ignored` is whether the pointer is down, and went down on the past. `splashes` aren't
-// on the stage, since they play out even in a pause, and no mark should bring one back.
+// `is_press_on_past` is whether the pointer is down, and went down during a look (see
+// presses.stet). `splashes` aren't on the stage, since they play out even in a pause, and no mark
+// should bring one back.
 pub type World {
   pub readonly camp: Camp,
   pub readonly marks: List<Mark>,
@@ -73,7 +74,7 @@ pub type World {
   pub readonly asked_for: Restart? = none,
   pub readonly splashes: List<Splash> = [],
   pointer: Vec2? = none,
-  is_press_ignored: Bool = false,
+  is_press_on_past: Bool = false,
   owed: F32 = 0.0,
   has_player_acted: Bool = false,
 }
@@ -184,13 +185,13 @@ pub fn World.obey(edit self, command: Command) {
 
   claim if before.is_looking_back()
       and not restarts
-      and (command is not :release | :cancel or before.is_press_ignored) {
+      and (command is not :release | :cancel or before.is_press_on_past) {
     identical(self, World {
       ..before,
       looking_at: @looking_at,
       asked_for: @asked_for,
       pointer: @pointer,
-      is_press_ignored: @is_press_ignored,
+      is_press_on_past: @is_press_on_past,
     })
   }
 
@@ -258,8 +259,8 @@ pub fn World.obey(edit self, command: Command) {
 
     // A drag across the past mustn't drop what the keys are holding, but one that began in the
     // present has to end.
-    :press if @is_looking_back() => @is_press_ignored = true
-    :release | :cancel if @is_press_ignored => @is_press_ignored = false
+    :press if @is_looking_back() => @is_press_on_past = true
+    :release | :cancel if @is_press_on_past => @is_press_on_past = false
     else => if command is :release | :cancel or not @is_looking_back() { @play(command) }
   }
 }

@@ -1,12 +1,12 @@
-// Closing the list of afternoons by a press on the scene.
+// Which presses on the scene count. Most of these are about one that closes the list of afternoons.
 import random
 import test_tabs { BrowserTab, css, role, wait }
-import ../page_helpers {
-  Pointer, account, click, clock, cook_on_before_sunset, full_window, gear_out, is_carrying, lift,
-  move, open_camp, press, press_at, press_on, put_down, put_down_on, reading_at, resize,
-  small_window, spoonfuls, tap, watch_camper, with_slab,
+import ./page_helpers {
+  Pointer, account, click, clock, color, cook_on_before_sunset, draw_after, full_window, gear_out,
+  is_carrying, is_grass, lift, move, open_camp, press, press_at, press_on, put_down, put_down_on,
+  reading_at, resize, small_window, spoonfuls, tap, watch_camper, with_slab,
 }
-import ../rules/hand { Tool }
+import ./rules/hand { Tool }
 
 with test_tabs
 
@@ -35,6 +35,26 @@ fn press_list(tab: BrowserTab, pixel: (F64, F64), pointer: Pointer = :mouse) {
 fn press_scene(tab: BrowserTab, point: (F64, F64), pointer: Pointer = :mouse) {
   press_at(tab, point, pointer: pointer)
   expect not is_list_open(tab)
+}
+
+test "a second finger doesn't snatch what the first is carrying" {
+  set_time_limit(10m)
+  tab = open_camp()
+  put_down(tab, (89.0, 55.0), pointer: :finger)
+  put_down(tab, (32.0, 8.0), pointer: :second_finger)
+  lift(tab, pointer: :second_finger)
+  move(tab, (89.0, 13.0), pointer: :finger)
+  draw_after(tab, 1s)
+  expect color(tab, 89.0, 13.0).r > color(tab, 89.0, 13.0).b + 15
+  expect is_grass(color(tab, 92.0, 52.0))
+}
+
+test "with the list closed, a right click on the scene leaves the camper cooking" {
+  set_time_limit(10m)
+  tab = watch_camper(window: full_window)
+  tab.right_click(css("canvas"))
+  wait(15s)
+  expect tab.is_visible("My turn") and gear_out(tab) == ["Big pot", "Glass dome", "Slab"]
 }
 
 test "a click on the sky that closes the list leaves the dish alone, even after one on its margin" {
@@ -160,14 +180,6 @@ test "once Escape, its button or a choice has closed the list, the first click t
 
   press_scene(tab, sky)
   expect tab.is_visible("Start over")
-}
-
-test "with the list closed, a right click on the scene leaves the camper cooking" {
-  set_time_limit(10m)
-  tab = watch_camper(window: full_window)
-  tab.right_click(css("canvas"))
-  wait(15s)
-  expect tab.is_visible("My turn") and gear_out(tab) == ["Big pot", "Glass dome", "Slab"]
 }
 
 // What a player can do while the list is open, short of acting on the camp.
