@@ -113,7 +113,7 @@ fn potato_under_the_ring() -> World {
   var world = World.watching(:potatoes)
   play_until(edit world, "2:20 pm")
   obey_all(edit world, [:nudge(vec2(-8.0, -6.0)), :point(vec2(14.0, 54.0))])
-  expect world.hand.within_reach(world.camp) == :focus
+  expect world.player.hand.within_reach(world.camp) == :focus
   world.obey(:choose(:baste))
   world
 }
@@ -131,7 +131,7 @@ test "each G pours, but not during a look or a question, or while it lets go of 
   obey_all(edit world, [:look_back, :press_or_release, :press, :release, :escape])
   obey_all(edit world, [:watch, :press_or_release, :press, :release, :keep_cooking])
   obey_all(edit world, [:fetch(first_food), :press, :press_or_release])
-  expect world.camp.spoonfuls == 3 and world.hand.grip == :empty
+  expect world.camp.spoonfuls == 3 and world.player.hand.grip == :empty
 
   for left in [2, 1, 0, 0] {
     world.obey(:press_or_release)

@@ -123,7 +123,7 @@ test "a drag that began in the present ends when the pointer is lifted, where it
   var looker = copy plain
   plain.obey(:release)
   obey_all(edit looker, [:look_back, :point(vec2(20.0, 70.0)), :release])
-  expect looker.is_looking_back() and looker.hand.grip == :empty
+  expect looker.is_looking_back() and looker.player.hand.grip == :empty
   expect is_same(looker.camp, plain.camp)
 }
 

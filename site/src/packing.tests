@@ -30,7 +30,7 @@ test "a drag that ends below the ground during a look or a question packs, unles
   obey_all(edit world, [:point(vec2(68.0, 56.0)), :press, :point(vec2(68.0, 70.0))])
   end = each(Command.release, :cancel)
   obey_all(edit world, [each(Command.look_back, :watch), end])
-  expect world.hand.grip == :empty
+  expect world.player.hand.grip == :empty
   expect (world.camp.hearth.layout.pieces[slab].place is none) == (end == :release)
 }
 
@@ -40,7 +40,8 @@ test "a drag that goes back up during a look or a question packs nothing" {
   obey_all(edit world, [each(Command.look_back, :watch), :point(vec2(68.0, 20.0))])
   if each(false, true) { obey_all(edit world, [:keep_cooking, :back_to_now]) }
   world.obey(:release)
-  expect world.hand.grip == :empty and world.camp.hearth.layout.pieces[slab].place is not none
+  expect world.player.hand.grip == :empty
+    and world.camp.hearth.layout.pieces[slab].place is not none
 }
 
 test "gear that was held below the ground isn't packed, and the hand keeps only its tool" {
@@ -53,7 +54,7 @@ test "gear that was held below the ground isn't packed, and the hand keeps only 
   obey_all(edit world, [:throw_away, :release])
   expect world.camp.hearth.heat == world.marks[1].camp.hearth.heat
   expect world.camp.hearth.layout.pieces[slab].place is not none
-  expect world.hand.grip == :empty and world.hand.tool == :rake
+  expect world.player.hand.grip == :empty and world.player.hand.tool == :rake
 }
 
 test "a pot that's let go by Escape below the ground keeps its potatoes and its heat" {

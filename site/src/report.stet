@@ -46,21 +46,30 @@ pub data Log { foods: List<List<Entry>>, mark: Size, tags: List<Vec2> }
 
 pub fn Report.of(world: World, window: Vec2) -> Report {
   (camp, shown, camera) = (world.camp, world.camp_shown(), view_for(window))
-  probed = world.point_read()
-  can_probe = world.is_looking_back() or (world.hand.grip == :empty and not camp.has_sun_set())
+  (player, is_looking_back) = (world.player, world.is_looking_back())
+  pointing = player.pointing(is_looking_back: is_looking_back)
+  can_probe = is_looking_back or (player.hand.grip == :empty and not camp.has_sun_set())
   Report {
     afternoon: camp.afternoon,
-    tool: world.hand.tool,
+    tool: player.hand.tool,
     spoonfuls: camp.spoonfuls,
-    within_reach: world.hand_shown().within_reach(camp),
+    within_reach: player.hand_shown(is_looking_back: is_looking_back).within_reach(camp),
     is_unpacked: camp.hearth.layout.pieces[..gear.size].map(piece => piece.place is not none),
     is_following: camp.is_following,
     is_camper_cooking: world.cook is not none,
-    words: world.cook?.words else advice_for(camp, world.hand).words,
-    probe: if can_probe and probed is some(at) { probe.describe(shown.hearth, at) } else { none },
-    keyed_hand: if world.is_read_by_keys() { in_window(world.hand.at, camera) } else { none },
+    words: world.cook?.words else advice_for(camp, player.hand).words,
+    probe: if can_probe and pointing?.at is some(at) {
+      probe.describe(shown.hearth, at)
+    } else {
+      none
+    },
+    keyed_hand: if pointing is some(it) and it.is_by_keys {
+      in_window(it.at, camera)
+    } else {
+      none
+    },
     pace: world.pace,
-    is_looking_back: world.is_looking_back(),
+    is_looking_back,
     present_seconds: camp.seconds(),
     seconds: shown.seconds(),
     account: Account.of(shown.hearth.heat),

@@ -8,9 +8,10 @@ import ./marks { Mark, ticks_per_mark }
 import ./rules/afternoon { Afternoon }
 import ./rules/camp { Camp }
 import ./rules/cook { Cook }
-import ./rules/hand { Hand, Tool, is_below_ground }
+import ./rules/hand { Tool }
 import ./rules/hearth { ticks_per_second }
 import ./rules/layout { PieceId }
+import ./rules/player { Player }
 import ./rules/recipes { recipe_for }
 
 const tick_seconds = 1.0 / F32(ticks_per_second)
@@ -59,21 +60,19 @@ pub type Restart = start(Afternoon) | watch | cook_on(mark: Size)
 // `cook` is the camper, for as long as she's doing the cooking. `owed` is the time that has passed
 // and hasn't yet been made into ticks. `asked_for` is what will take this dinner's place, if the
 // player agrees to throw it away. `looking_at` is the mark that's shown in place of the present.
-// `pointer` is where that is, if it's over the picture, even while it can't move the hand.
 // `is_press_on_past` is whether the pointer is down, and went down during a look (see
 // presses.stet). `splashes` aren't on the stage, since they play out even in a pause, and no mark
 // should bring one back.
 pub type World {
   pub readonly camp: Camp,
   pub readonly marks: List<Mark>,
-  pub readonly hand: Hand = Hand.new(),
+  pub readonly player: Player = Player.new(),
   pub readonly cook: Cook? = none,
   pub readonly stage: Stage = Stage.new(),
   pub readonly pace: Pace = :steady,
   pub readonly looking_at: Size? = none,
   pub readonly asked_for: Restart? = none,
   pub readonly splashes: List<Splash> = [],
-  pointer: Vec2? = none,
   is_press_on_past: Bool = false,
   owed: F32 = 0.0,
   has_player_acted: Bool = false,
@@ -120,31 +119,14 @@ pub fn World.camp_shown(self) -> read Camp {
   if @looking_at is some(mark) { @marks[mark].camp } else { @camp }
 }
 
-// During a look the hand stays where it was, so the pointer reads cells without it.
-pub fn World.is_read_by_keys(self) -> Bool {
-  @hand.is_keyed and (@pointer is none or not @is_looking_back())
-}
-
-// Where the cell is that the page reads out.
-pub fn World.point_read(self) -> Vec2? {
-  if @is_read_by_keys() { @hand.at } else { @pointer }
-}
-
-// The hand doesn't follow the pointer during a look, a question or a sunset, and a fresh start or
-// the pack puts it elsewhere. An empty one is still shown where the page is reading, and the keys
-// take it from there.
-pub fn World.hand_shown(self) -> Hand {
-  if @hand.grip == :empty and @point_read() is some(at) { @hand.emptied_at(at) } else { @hand }
-}
-
 pub fn World.obey(edit self, command: Command) {
   spec before = old self
 
   // Whatever else is going on, the pointer is known to be where it last went.
   claim match command {
-    :point(at) => identical(@pointer, some(at))
-    :leave => @pointer is none
-    else => identical(@pointer, before.pointer)
+    :point(at) => identical(@player.pointer, some(at))
+    :leave => @player.pointer is none
+    else => identical(@player.pointer, before.player.pointer)
   }
 
   // Only "Throw it away", in answer to the question, ends a dinner that's under way.
@@ -161,7 +143,11 @@ pub fn World.obey(edit self, command: Command) {
 
   // The question changes nothing else, and nor does a key while it's open.
   claim if @is_asking() and command is not :release | :cancel {
-    identical(self, World { ..before, asked_for: @asked_for, pointer: @pointer })
+    identical(self, World {
+      ..before,
+      asked_for: @asked_for,
+      player: before.player.with_pointer_of(@player),
+    })
   }
 
   // "Keep cooking" only closes it, and returns to now.
@@ -190,7 +176,7 @@ pub fn World.obey(edit self, command: Command) {
       ..before,
       looking_at: @looking_at,
       asked_for: @asked_for,
-      pointer: @pointer,
+      player: before.player.with_pointer_of(@player),
       is_press_on_past: @is_press_on_past,
     })
   }
@@ -204,17 +190,20 @@ pub fn World.obey(edit self, command: Command) {
   // Short of a restart, no spoonful comes back. One goes only by a press with Baste in hand.
   claim if not restarts and @camp.spoonfuls != before.camp.spoonfuls {
     @camp.spoonfuls == before.camp.spoonfuls - 1
-      and before.hand.tool == :baste
+      and before.player.hand.tool == :baste
       and command is :press | :press_or_release
   }
 
   // Short of a restart, gear goes back in the pack only if the player drops it below the ground.
   claim if not restarts and not @camp.has_packed_nothing_since(before.camp) {
-    command is :release | :press_or_release and before.hand.accounts_for_packing(before.camp, @camp)
+    command is :release | :press_or_release
+      and before.player.hand.accounts_for_packing(before.camp, @camp)
   }
 
   // A pointer that has the hand packs nothing by being lifted anywhere else.
-  claim if command == :release and not before.hand.is_keyed and before.pointer is some(at) {
+  claim if command == :release
+      and not before.player.is_keyed
+      and before.player.pointer is some(at) {
     at.y > 65.0 or @camp.has_packed_nothing_since(before.camp)
   }
 
@@ -224,9 +213,9 @@ pub fn World.obey(edit self, command: Command) {
     not (before.is_asking() or before.is_looking_back() or before.camp.has_sun_set())
   claim if command == :press_or_release
       and is_in_play
-      and before.hand.grip == :empty
-      and before.point_read() is some(at) {
-    identical(@hand.at, at)
+      and before.player.hand.grip == :empty
+      and before.player.pointing()?.at is some(at) {
+    identical(@player.hand.at, at)
       and if before.cook is none and @camp.spoonfuls != before.camp.spoonfuls {
         @camp.is_basted_at(at, before.camp)
       }
@@ -237,8 +226,8 @@ pub fn World.obey(edit self, command: Command) {
     identical(@camp, before.camp) or @camp.is_let_go_from(before.camp)
   }
 
-  if command is :point(at) { @pointer = at }
-  if command == :leave { @pointer = none }
+  if command is :point(at) { @player.pointer = at }
+  if command == :leave { @player.pointer = none }
 
   // A finger that's lifted during the question won't be lifted again, so that has to be heard.
   if @is_asking() and command is not :keep_cooking | :throw_away | :release | :cancel { return }
@@ -275,26 +264,18 @@ fn World.play(edit self, command: Command) {
     if @cook.take() is some(cook) { cook.stop(edit @camp) }
   }
 
-  if command is :reach(_) | :press_or_release { @hand = @hand_shown() }
-
   spoonfuls = @camp.spoonfuls
   match command {
-    :point(at) => {
-      @hand.is_keyed = false
-      @hand.move_to(edit @camp, at)
-    }
-    :press => @hand.press(edit @camp)
-
-    // The pointer may have gone up during a look or a question, and left the hand below the ground.
-    :release if @hand.is_keyed or is_below_ground(@pointer else @hand.at) =>
-      @hand.let_go_or_pack(edit @camp)
-    :release | :cancel | :escape => @hand.let_go_in_place(edit @camp)
-    :reach(by) => @hand.reach(edit @camp, by)
-    :press_or_release => @hand.press_or_release(edit @camp)
-    :nudge(by) => @hand.nudge(edit @camp, by)
+    :point(at) => @player.bring_hand_to(edit @camp, at)
+    :press => @player.hand.press(edit @camp)
+    :release => @player.lift_pointer(edit @camp)
+    :cancel | :escape => @player.hand.let_go_in_place(edit @camp)
+    :reach(by) => @player.reach(edit @camp, by)
+    :press_or_release => @player.press_or_release(edit @camp)
+    :nudge(by) => @player.nudge(edit @camp, by)
     :bend(pull) => @camp.pull_rims(pull)
-    :choose(tool) => @hand.tool = tool
-    :fetch(id) => @hand.fetch(edit @camp, id)
+    :choose(tool) => @player.hand.tool = tool
+    :fetch(id) => @player.hand.fetch(edit @camp, id)
     :set_pace(pace) => @pace = pace
     :follow(is_following) => @camp.set_following(is_following)
     else => {}
@@ -305,7 +286,7 @@ fn World.play(edit self, command: Command) {
 
 fn World.splash_at_hand(self) -> Splash? {
   layout = @camp.hearth.layout
-  Splash.over(layout.pieces[try layout.piece_at(@hand.at)])
+  Splash.over(layout.pieces[try layout.piece_at(@player.hand.at)])
 }
 
 // This is none for any time that's past the present.
@@ -324,10 +305,14 @@ fn World.restart(edit self, restart: Restart) {
   proved require if restart is :cook_on(mark) { mark < @marks.size }
 
   match restart {
-    :start(afternoon) => self = World { ..World.new(afternoon), pointer: @pointer }
-    :watch => self = World { ..World.watching(@camp.afternoon), pointer: @pointer }
+    :start(afternoon) => @begin_afresh(World.new(afternoon))
+    :watch => @begin_afresh(World.watching(@camp.afternoon))
     :cook_on(mark) => @cook_on_from(mark)
   }
+}
+
+fn World.begin_afresh(edit self, take fresh: World) {
+  self = World { ..fresh, player: @player.afresh() }
 }
 
 spec fn World.cooks_on_from(self, before: World, mark: Size) -> Bool {
@@ -341,8 +326,8 @@ spec fn World.cooks_on_from(self, before: World, mark: Size) -> Bool {
     and @is_dinner_under_way()
     and @pace == :paused
     and not @is_looking_back()
-    and @hand.grip == :empty
-    and @hand.tool == before.hand.tool
+    and @player.hand.grip == :empty
+    and @player.hand.tool == before.player.hand.tool
 }
 
 fn World.cook_on_from(edit self, mark: Size) {
@@ -354,7 +339,7 @@ fn World.cook_on_from(edit self, mark: Size) {
 
   // Letting go of nothing would still stir the hearth, and the dinner would come out differently.
   if not @camp.hearth.layout.held.is_empty() { @camp.let_go() }
-  @hand = @hand.emptied()
+  @player.hand = @player.hand.emptied()
   @splashes.clear()
   @cook = none
   @has_player_acted = true
@@ -376,7 +361,7 @@ pub fn World.advance(edit self, seconds: F32) {
   claim @camp.spoonfuls == old @camp.spoonfuls
 
   // It keeps track of the pointer, even into the camper's next afternoon.
-  claim identical(@pointer, old @pointer)
+  claim identical(@player.pointer, old @player.pointer)
 
   // It packs nothing, unless the camper is cooking.
   claim (old self).cook is not none or @camp.has_packed_nothing_since(old @camp)
@@ -386,7 +371,7 @@ pub fn World.advance(edit self, seconds: F32) {
 
   if @is_asking() or @is_looking_back() { return }
   if @cook is not none and @stage.since_sunset > dinner_seconds {
-    self = World { ..World.watching(@camp.afternoon.next()), pointer: @pointer }
+    @begin_afresh(World.watching(@camp.afternoon.next()))
   }
 
   // Dinner is never hurried.
@@ -404,7 +389,7 @@ pub fn World.advance(edit self, seconds: F32) {
   }
 
   // The beam keeps up with the hand, even between ticks.
-  if @hand.grip != :empty or @pace == :paused { @camp.relight() }
+  if @player.hand.grip != :empty or @pace == :paused { @camp.relight() }
 }
 
 spec fn World.keeps_marks_of(self, before: World) -> Bool {
@@ -423,7 +408,10 @@ fn World.tick(edit self) {
   claim every number in (old @marks.size)..@marks.size { identical(@marks[number].camp, @camp) }
 
   if @camp.has_sun_set() { return }
-  if @hand.grip is :strewing | :raking | :focus { @hand.move_to(edit @camp, @hand.at) }
+  if @player.hand.grip is :strewing | :raking | :focus {
+    @player.hand.move_to(edit @camp, @player.hand.at)
+  }
+
   if edit @cook is some(cook) { cook.tick(edit @camp) }
   cooks_hand = @cooks_hand()
   @camp.tick()
@@ -439,10 +427,19 @@ fn World.cooks_hand(self) -> Vec2? {
 pub fn World.draw(self, canvas: HTMLCanvasElement, shows_heat: Bool) {
   if @looking_at is some(number) {
     mark = @marks[number]
-    var hand = @hand.emptied()
+    var hand = @player.hand.emptied()
     hand.tool = :hand  // There's no brush to show, where nothing can be strewn or raked.
-    picture.draw(canvas, mark.camp, hand, mark.cooks_hand, mark.stage, [], shows_heat)
+    picture.draw(canvas, mark.camp, hand, @mitts(mark.cooks_hand), mark.stage, [], shows_heat)
   } else {
-    picture.draw(canvas, @camp, @hand_shown(), @cooks_hand(), @stage, @splashes, shows_heat)
+    hand = @player.hand_shown()
+    picture.draw(canvas, @camp, hand, @mitts(@cooks_hand()), @stage, @splashes, shows_heat)
   }
+}
+
+// The camper's hand is drawn while she's using it, and the player's while the keys have it.
+fn World.mitts(self, cooks_hand: Vec2?) -> List<Vec2> {
+  var mitts = List<Vec2>()
+  if cooks_hand is some(at) { mitts.push(at) }
+  if @player.is_keyed { mitts.push(@player.hand.at) }
+  mitts
 }

@@ -130,19 +130,19 @@ test "the keys can do whatever a drag on the board does" (tool: Tool, path: [(u8
   var by_keys = copy by_pointer
   for (x, y) in path {
     goal = vec2(F32(Int(x) % columns), F32(66 - Int(y) % 67))
-    while by_keys.hand.at != goal {
-      way = goal - by_keys.hand.at
+    while by_keys.player.hand.at != goal {
+      way = goal - by_keys.player.hand.at
       step = if way.x != 0.0 {
         vec2(way.x / way.x.abs(), 0.0)
       } else {
         vec2(0.0, way.y / way.y.abs())
       }
 
-      by_pointer.obey(:point(by_pointer.hand.at + step))
+      by_pointer.obey(:point(by_pointer.player.hand.at + step))
       by_keys.obey(:reach(step))
     }
 
-    by_pointer.obey(if by_pointer.hand.grip == :empty { :press } else { :release })
+    by_pointer.obey(if by_pointer.player.hand.grip == :empty { :press } else { :release })
     by_keys.obey(:press_or_release)
     by_pointer.advance(0.1)
     by_keys.advance(0.1)
@@ -179,7 +179,7 @@ test "whatever came before, G does what a press does on the cell that's being re
   }
 
   by_key.obey(:choose(tool))
-  at = by_key.point_read() else return
+  at = by_key.player.pointing()?.at else return
 
   var by_pointer = copy by_key
   by_pointer.obey(:point(at))
@@ -188,14 +188,15 @@ test "whatever came before, G does what a press does on the cell that's being re
 
   by_pointer.obey(:press)
   by_key.obey(:press_or_release)
-  expect is_same(by_key.camp, by_pointer.camp) and by_key.hand.grip == by_pointer.hand.grip
+  expect is_same(by_key.camp, by_pointer.camp)
+    and by_key.player.hand.grip == by_pointer.player.hand.grip
 }
 
 test "after a look, Shift and an arrow move the hand on from the cell that's being read" {
   var world = World.new(:potatoes)
   obey_all(edit world, [:point(vec2(120.0, 50.0)), :look_back, :point(vec2(20.0, 30.0)), :escape])
   world.obey(:reach(vec2(1.0, 0.0)))
-  expect world.point_read() == vec2(21.0, 30.0)
+  expect world.player.pointing()?.at == vec2(21.0, 30.0)
 }
 
 test "the camper lets go of what she's carrying when the player takes over, and it falls" {
@@ -362,7 +363,7 @@ test "whatever a player does, being asked changes nothing" (deeds: Deeds) {
     plain.advance(0.05)
     asked.advance(0.05)
     expect asked.camp.hearth == plain.camp.hearth and asked.camp.dish == plain.camp.dish
-    expect asked.hand.grip == plain.hand.grip and asked.pace == plain.pace
+    expect asked.player.hand.grip == plain.player.hand.grip and asked.pace == plain.pace
   }
 }
 
@@ -393,7 +394,9 @@ test "whatever a player does, and tries to do to the past, looking back changes 
     plain.advance(0.05)
     looker.advance(0.05)
     expect looker.camp.hearth == plain.camp.hearth and looker.camp.dish == plain.camp.dish
-    expect (looker.hand, looker.cook, looker.pace) == (plain.hand, plain.cook, plain.pace)
+    expect (looker.player.hand, looker.player.is_keyed)
+      == (plain.player.hand, plain.player.is_keyed)
+    expect (looker.cook, looker.pace) == (plain.cook, plain.pace)
   }
 }
 

@@ -1,5 +1,5 @@
 // Draws what can be taken hold of: the ring at the focus, the grips on the rims, and the brush.
-// It draws the camper's hand while she's cooking, and the player's while the keys have it.
+// It also draws a mitt for each hand that no pointer shows.
 import gpu
 import graphics { RenderPass }
 import shading { Quad, Rgb, Rgba, Vec2, abs, rgb, sin, transparent, vec2 }
@@ -17,11 +17,8 @@ type Style = ring | knob | dashes | mitt
 
 data Marker { style: Style, at: Vec2, radius: F32, opacity: F32 = 1.0 }
 
-pub fn draw(edit pass: RenderPass, camp: Camp, hand: Hand, cooks_hand: Vec2?, scene: Scene) {
-  var markers = markers_of(camp, hand, scene)
-  if cooks_hand is some(at) { markers.push(mitt_at(at)) }
-  if hand.is_keyed { markers.push(mitt_at(hand.at)) }
-
+pub fn draw(edit pass: RenderPass, camp: Camp, hand: Hand, mitts: [Vec2], scene: Scene) {
+  markers = markers_of(camp, hand, scene) + mitts.map(mitt_at)
   pass.draw_quads(
     gpu.Buffer.of(markers),
     :premultiplied,

@@ -32,7 +32,7 @@ pub fn draw(
   canvas: HTMLCanvasElement,
   camp: Camp,
   hand: Hand,
-  cooks_hand: Vec2?,
+  mitts: [Vec2],
   stage: Stage,
   splashes: [Splash],
   shows_heat: Bool,
@@ -51,7 +51,7 @@ pub fn draw(
     if camp.has_sun_set() {
       dinner.draw(edit pass, camp, squares, stage.since_sunset, scene)
     } else {
-      markers.draw(edit pass, camp, hand, cooks_hand, scene)
+      markers.draw(edit pass, camp, hand, mitts, scene)
       splash.draw(edit pass, splashes, scene)
     }
 

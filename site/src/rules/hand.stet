@@ -1,6 +1,6 @@
 // Turns pressing, moving and letting go into changes at the camp.
 import shading { Vec2, vec2 }
-import ./board { columns, rows }
+import ./board { rows }
 import ./camp { Camp }
 import ./layout { PieceId }
 
@@ -19,10 +19,7 @@ const rim_reach: F32 = 6.0
 const rim_give: F32 = 0.2
 
 // Gear that's dropped this far below the ground goes back in the pack.
-const pack_depth: F32 = 5.0
-
-// Keys move the hand over the board, and just far enough below it to pack things.
-const farthest_by_keys = vec2(F32(columns), F32(rows) + pack_depth + 1.0)
+pub const pack_depth: F32 = 5.0
 
 // Where a piece waits when it has just come out of the pack.
 const unpacked_at = vec2(68.0, 10.0)
@@ -30,10 +27,9 @@ const unpacked_at = vec2(68.0, 10.0)
 // `offset` goes from the hand to the middle of the piece.
 pub type Grip = empty | piece(id: PieceId, offset: Vec2) | focus | rim(Size) | strewing | raking
 
-// `is_keyed` is whether the keys have the hand, so that no pointer shows where it is.
+// The player has one, and so does the camper.
 pub type Hand {
   pub tool: Tool = :hand,
-  pub is_keyed: Bool = false,
   pub readonly at: Vec2 = unpacked_at,
   pub readonly grip: Grip = :empty,
 }
@@ -114,25 +110,13 @@ pub fn Hand.move_to(edit self, edit camp: Camp, point: Vec2) {
   }
 }
 
-// Moves the hand by a key, along with anything that it's holding.
-pub fn Hand.reach(edit self, edit camp: Camp, step: Vec2) {
-  @is_keyed = true
-  @move_to(edit camp, (@at + step).max(Vec2.zero()).min(farthest_by_keys))
-}
-
 // One key both presses and lets go, so that it needn't be held down along with the arrows.
 pub fn Hand.press_or_release(edit self, edit camp: Camp) {
   claim (old self).accounts_for_packing(old camp, camp)
   claim identical(@at, old @at)
   claim camp.spoonfuls == old camp.spoonfuls or camp.is_basted_at(@at, old camp)
 
-  @is_keyed = true
   if @grip == :empty { @press(edit camp) } else { @let_go_or_pack(edit camp) }
-}
-
-// Moves what's held, or else the focus.
-pub fn Hand.nudge(edit self, edit camp: Camp, step: Vec2) {
-  if @grip is :empty | :rim(_) { camp.aim(camp.focus() + step) } else { @reach(edit camp, step) }
 }
 
 // Leaves what's held where it is, even if the hand is below the ground.
