@@ -74,8 +74,8 @@ view Picture() {
       @hovering = none
       send(:leave)
     }
-    on.pointerup={if presses.end(event) { send(:release) }}
-    on.pointercancel={if presses.end(event) { send(:cancel) }}
+    on.pointerup={if presses.end(event) { send(:end_press(:lifted)) }}
+    on.pointercancel={if presses.end(event) { send(:end_press(:interrupted)) }}
   ></canvas>
   if session.latest?.log is some(log) { <Tags log={log}/> }
   if session.latest?.probe is some(reading) {

@@ -1,12 +1,13 @@
 // Basting, as it's played on the world. panels/basting.tests has it on the page.
 import shading { Vec2, vec2 }
+import ./commands { Command }
 import ./rules/afternoon { Afternoon, first_food }
 import ./rules/camp_helpers { is_same }
 import ./rules/log { Entry }
 import ./rules/probe
-import ./world { Command, World }
+import ./world { World }
 import ./world_helpers {
-  cook_on_from, kilojoules_stored, obey_all, play_to_sunset, play_until, press_at,
+  cook_on_from, drag, kilojoules_stored, obey_all, play_to_sunset, play_until, press_at,
 }
 
 // The camper cooks until sunset, and the player cooks on from a mark with Baste in hand.
@@ -89,7 +90,7 @@ test "only a press on a food that has lost water pours, and a drag pours on no o
     (vec2(86.5, 44.5), "Potato"),
   ] {
     expect reading_at(world, point).starts_with(label)
-    obey_all(edit world, [:point(point), :press, :point(vec2(126.0, 55.0)), :release])
+    drag(edit world, point, vec2(126.0, 55.0))
     expect is_same(world.camp, before)
   }
 
@@ -101,7 +102,7 @@ test "only a press on a food that has lost water pours, and a drag pours on no o
     world.advance(0.02)
   }
 
-  world.obey(:release)
+  world.obey(:end_press(:lifted))
   expect reading_at(world, driest).ends_with(" 100% wet")
   expect reading_at(world, burnt_skin).ends_with("burnt, dry")
   expect world.camp.spoonfuls == 2 and world.camp.dish == before.dish
@@ -122,14 +123,14 @@ test "a press that's held while the food goes on drying pours just once" {
   var world = potato_under_the_ring()
   world.obey(:press)
   world.advance(3.0)
-  world.obey(:release)
+  world.obey(:end_press(:lifted))
   expect world.camp.spoonfuls == 2 and world.camp.hearth.can_baste(first_food)
 }
 
 test "each G pours, but not during a look or a question, or while it lets go of something" {
   var world = potato_under_the_ring()
-  obey_all(edit world, [:look_back, :press_or_release, :press, :release, :escape])
-  obey_all(edit world, [:watch, :press_or_release, :press, :release, :keep_cooking])
+  obey_all(edit world, [:look_back, :press_or_release, :press, :end_press(:lifted), :escape])
+  obey_all(edit world, [:watch, :press_or_release, :press, :end_press(:lifted), :keep_cooking])
   obey_all(edit world, [:fetch(first_food), :press, :press_or_release])
   expect world.camp.spoonfuls == 3 and world.player.hand.grip == :empty
 

@@ -13,7 +13,7 @@ import ./world_helpers { obey_all, press_at }
 const lid = vec2(60.0, 41.0)
 
 fn put(edit world: World, id: Size, x: F32, y: F32) {
-  obey_all(edit world, [:fetch(id), :point(vec2(x, y)), :release])
+  obey_all(edit world, [:fetch(id), :point(vec2(x, y)), :end_press(:lifted)])
 }
 
 fn wisps_of(world: World) -> List<(Spot, CellId)> { straw.strewn(world.camp.hearth.layout.board) }
@@ -69,7 +69,7 @@ test "a stuffed pot that's carried through clear air arrives with every wisp, an
     }
   }
 
-  world.obey(:release)
+  world.obey(:end_press(:lifted))
   for id in [big_pot, yam] {
     expect place_of(world, id) == place_of(before, id).shifted(spot(50, -20))
   }
@@ -111,7 +111,7 @@ test "a pot that's packed leaves its yam and its straw, which fall once the cloc
   var world = copy before
   obey_all(edit world, [:point(lid), :press])
   for down in 1..=26 { world.obey(:point(lid + vec2(0.0, F32(down)))) }
-  world.obey(:release)
+  world.obey(:end_press(:lifted))
   expect world.camp.hearth.layout.pieces[big_pot].place is none
   expect place_of(world, yam) == place_of(before, yam) and wisps_of(world) == wisps_of(before)
 
@@ -128,7 +128,13 @@ test "a pot that's packed leaves its yam and its straw, which fall once the cloc
 }
 
 fn strew_at(edit world: World, x: F32, y: F32) {
-  obey_all(edit world, [:choose(:straw), :point(vec2(x, y)), :press, :release, :choose(:hand)])
+  obey_all(edit world, [
+    :choose(:straw),
+    :point(vec2(x, y)),
+    :press,
+    :end_press(:lifted),
+    :choose(:hand),
+  ])
 }
 
 test "straw on the lid is left behind" {

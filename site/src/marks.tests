@@ -1,11 +1,14 @@
 // Keeping marks, looking back at them and cooking on from one.
 import shading { vec2 }
+import ./commands { Command }
 import ./rules/afternoon { dome }
 import ./rules/camp_helpers { Cooking, first_potato, is_same }
 import ./rules/recipes { recipe_for }
 import ./rules/weather { clock_text }
-import ./world { Command, World }
-import ./world_helpers { cook_on_from, kilojoules_stored, obey_all, play_to_sunset, play_until }
+import ./world { World }
+import ./world_helpers {
+  cook_on_from, drag, kilojoules_stored, obey_all, play_to_sunset, play_until,
+}
 
 test "each mark is the camp on the very tick of its time, however long the frames are" {
   set_time_limit(5m)
@@ -103,12 +106,12 @@ test "a dinner with a look in the middle comes out the same, and the keys keep t
   var looker = copy plain
   looker.obey(:look_back)
   expect after(edit looker, :look_back) == "2:55 pm"
-  obey_all(edit looker, [:point(vec2(56.0, 56.0)), :press, :point(vec2(20.0, 70.0)), :release])
+  drag(edit looker, vec2(56.0, 56.0), vec2(20.0, 70.0))
   obey_all(edit looker, [:press_or_release, :follow(true), :set_pace(:paused), :bend(0.2)])
   looker.advance(10.0)
 
   // This drag begins on the past, and ends after the return.
-  obey_all(edit looker, [:press, :escape, each(Command.release, :cancel)])
+  obey_all(edit looker, [:press, :escape, :end_press(each(:lifted, :interrupted))])
   expect looker.pace == :hurried and looker.camp.hearth.layout.held == [first_potato]
 
   plain.advance(50.0)
@@ -121,8 +124,8 @@ test "a drag that began in the present ends when the pointer is lifted, where it
   obey_all(edit plain, [:point(vec2(56.0, 56.0)), :press, :point(vec2(56.0, 20.0))])
 
   var looker = copy plain
-  plain.obey(:release)
-  obey_all(edit looker, [:look_back, :point(vec2(20.0, 70.0)), :release])
+  plain.obey(:end_press(:lifted))
+  obey_all(edit looker, [:look_back, :point(vec2(20.0, 70.0)), :end_press(:lifted)])
   expect looker.is_looking_back() and looker.player.hand.grip == :empty
   expect is_same(looker.camp, plain.camp)
 }
@@ -162,7 +165,7 @@ test "an early front can be cooked on from 3:30 pm without the dome, and then ag
   expect not world.is_asking() and not world.is_looking_back() and world.marks.size == 19
   expect world.pace == :paused and world.camp.is_following and world.cook is none
 
-  obey_all(edit world, [:fetch(dome), :point(vec2(50.0, 70.0)), :release])
+  obey_all(edit world, [:fetch(dome), :point(vec2(50.0, 70.0)), :end_press(:lifted)])
   expect kilojoules_stored(world) == 1866
   play_to_sunset(edit world)
   yam = world.camp.dinner()[0]

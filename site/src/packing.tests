@@ -1,8 +1,9 @@
 // What puts gear back in the pack, as it's played on the world. panels/pack.tests has it on the
 // page.
 import shading { vec2 }
+import ./commands { Command, PressEnd }
 import ./rules/afternoon { big_pot, slab }
-import ./world { Command, World }
+import ./world { World }
 import ./world_helpers { cook_on_from, drag, kilojoules_stored, obey_all, play_for, play_until }
 
 test "taking over doesn't pack what the camper has carried below the ground" {
@@ -28,10 +29,10 @@ test "a hot slab that's packed and fetched again during a pause has lost its hea
 test "a drag that ends below the ground during a look or a question packs, unless it's interrupted" {
   var world = World.new(:potatoes)
   obey_all(edit world, [:point(vec2(68.0, 56.0)), :press, :point(vec2(68.0, 70.0))])
-  end = each(Command.release, :cancel)
-  obey_all(edit world, [each(Command.look_back, :watch), end])
+  how = each(PressEnd.all)
+  obey_all(edit world, [each(Command.look_back, :watch), :end_press(how)])
   expect world.player.hand.grip == :empty
-  expect (world.camp.hearth.layout.pieces[slab].place is none) == (end == :release)
+  expect (world.camp.hearth.layout.pieces[slab].place is none) == (how == :lifted)
 }
 
 test "a drag that goes back up during a look or a question packs nothing" {
@@ -39,7 +40,7 @@ test "a drag that goes back up during a look or a question packs nothing" {
   obey_all(edit world, [:point(vec2(68.0, 56.0)), :press, :point(vec2(68.0, 70.0))])
   obey_all(edit world, [each(Command.look_back, :watch), :point(vec2(68.0, 20.0))])
   if each(false, true) { obey_all(edit world, [:keep_cooking, :back_to_now]) }
-  world.obey(:release)
+  world.obey(:end_press(:lifted))
   expect world.player.hand.grip == :empty
     and world.camp.hearth.layout.pieces[slab].place is not none
 }
@@ -48,10 +49,10 @@ test "gear that was held below the ground isn't packed, and the hand keeps only 
   var world = World.new(:potatoes)
   obey_all(edit world, [:fetch(slab), :point(vec2(56.0, 70.0))])
   play_until(edit world, "2:06 pm")
-  if each(false, true) { world.obey(:release) }
+  if each(false, true) { world.obey(:end_press(:lifted)) }
   world.obey(:choose(:rake))
   cook_on_from(edit world, "2:05 pm")
-  obey_all(edit world, [:throw_away, :release])
+  obey_all(edit world, [:throw_away, :end_press(:lifted)])
   expect world.camp.hearth.heat == world.marks[1].camp.hearth.heat
   expect world.camp.hearth.layout.pieces[slab].place is not none
   expect world.player.hand.grip == :empty and world.player.hand.tool == :rake

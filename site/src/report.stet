@@ -2,6 +2,7 @@
 import shading { Camera2d, Vec2, vec2 }
 import ./art/dinner
 import ./art/scene { view_for }
+import ./commands { Pace }
 import ./marks { times_over }
 import ./rules/account { Account }
 import ./rules/advice { advice_for }
@@ -11,7 +12,7 @@ import ./rules/hand { Grip, Tool }
 import ./rules/log { Entry, Times }
 import ./rules/probe
 import ./rules/serving { Serving }
-import ./world { Pace, World }
+import ./world { World }
 
 // `is_unpacked` has an entry for each piece of gear. `opened` is how many pieces of dinner have
 // been sliced open, or none before sunset. `keyed_hand` is where the keys have put the hand, from

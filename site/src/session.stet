@@ -3,8 +3,9 @@ import browser
 import gpu
 import graphics
 import shading { vec2 }
+import ./commands { Command, Restart }
 import ./report { Report }
-import ./world { Command, Restart, World }
+import ./world { World }
 
 // A hidden tab gets no frames, so a longer gap than this counts as no more.
 const longest_frame_ms = 250.0

@@ -4,13 +4,12 @@ import shading { Vec2 }
 import ./art/picture
 import ./art/splash { Splash }
 import ./art/stage { Stage }
+import ./commands { Command, Pace, PressEnd, Restart }
 import ./marks { Mark, ticks_per_mark }
 import ./rules/afternoon { Afternoon }
 import ./rules/camp { Camp }
 import ./rules/cook { Cook }
-import ./rules/hand { Tool }
 import ./rules/hearth { ticks_per_second }
-import ./rules/layout { PieceId }
 import ./rules/player { Player }
 import ./rules/recipes { recipe_for }
 
@@ -18,44 +17,6 @@ const tick_seconds = 1.0 / F32(ticks_per_second)
 
 // Left to herself, the camper eats for this long, and then goes on to the next afternoon.
 const dinner_seconds: F32 = 18.0
-
-pub table Pace | label: Str | speed: F32 {
-  paused       | "Pause"    | 0.0
-  steady       | "Play"     | 1.0
-  hurried      | "Hurry"    | 4.0
-}
-
-// Points are in the board's units, and `leave` is the pointer leaving the picture. A press ends
-// with `release` if the pointer is lifted, and with `cancel` if the device interrupts it. `escape`
-// returns to now, or else lets go.
-pub type Command =
-  | point(Vec2)
-  | leave
-  | press
-  | release
-  | cancel
-  | escape
-  | reach(Vec2)
-  | press_or_release
-  | nudge(Vec2)
-  | bend(F32)
-  | choose(Tool)
-  | fetch(PieceId)
-  | follow(Bool)
-  | set_pace(Pace)
-  | start(Afternoon)
-  | watch
-  | look_back
-  | look_forward
-  | look_near(tick: Int)
-  | back_to_now
-  | cook_on
-  | keep_cooking
-  | throw_away
-
-// What can take a dinner's place: an afternoon from cold, for the player or the camper to cook, or
-// this one from a mark.
-pub type Restart = start(Afternoon) | watch | cook_on(mark: Size)
 
 // `cook` is the camper, for as long as she's doing the cooking. `owed` is the time that has passed
 // and hasn't yet been made into ticks. `asked_for` is what will take this dinner's place, if the
@@ -142,7 +103,7 @@ pub fn World.obey(edit self, command: Command) {
   }
 
   // The question changes nothing else, and nor does a key while it's open.
-  claim if @is_asking() and command is not :release | :cancel {
+  claim if @is_asking() and command is not :end_press(_) {
     identical(self, World {
       ..before,
       asked_for: @asked_for,
@@ -171,7 +132,7 @@ pub fn World.obey(edit self, command: Command) {
 
   claim if before.is_looking_back()
       and not restarts
-      and (command is not :release | :cancel or before.is_press_on_past) {
+      and (command is not :end_press(_) or before.is_press_on_past) {
     identical(self, World {
       ..before,
       looking_at: @looking_at,
@@ -196,12 +157,12 @@ pub fn World.obey(edit self, command: Command) {
 
   // Short of a restart, gear goes back in the pack only if the player drops it below the ground.
   claim if not restarts and not @camp.has_packed_nothing_since(before.camp) {
-    command is :release | :press_or_release
+    command is :end_press(:lifted) | :press_or_release
       and before.player.hand.accounts_for_packing(before.camp, @camp)
   }
 
   // A pointer that has the hand packs nothing by being lifted anywhere else.
-  claim if command == :release
+  claim if command == :end_press(:lifted)
       and not before.player.is_keyed
       and before.player.pointer is some(at) {
     at.y > 65.0 or @camp.has_packed_nothing_since(before.camp)
@@ -222,22 +183,27 @@ pub fn World.obey(edit self, command: Command) {
   }
 
   // Escape and an interrupted touch leave what's held where it is, and no heat is lost.
-  claim if command is :escape | :cancel {
+  claim if command is :escape | :end_press(:interrupted) {
     identical(@camp, before.camp) or @camp.is_let_go_from(before.camp)
   }
 
-  if command is :point(at) { @player.pointer = at }
-  if command == :leave { @player.pointer = none }
-
-  // A finger that's lifted during the question won't be lifted again, so that has to be heard.
-  if @is_asking() and command is not :keep_cooking | :throw_away | :release | :cancel { return }
-
+  spoonfuls = @camp.spoonfuls
   match command {
+    // These are heard at any time.
+    :point(at) => {
+      @player.pointer = at
+      if @can_touch_camp() { @player.bring_hand_to(edit @camp, at) }
+    }
+    :leave => @player.pointer = none
+    :end_press(how) => @end_press(how)
+    :keep_cooking => if @asked_for.take() is not none { @looking_at = none }
+    :throw_away => if @asked_for is some(restart) { @restart(restart) }
+
+    // The question shuts out all that's below.
+    _ if @is_asking() => {}
     :start(afternoon) => @restart_or_ask(:start(afternoon))
     :watch => @restart_or_ask(:watch)
     :cook_on => if @looking_at is some(mark) { @restart_or_ask(:cook_on(mark)) }
-    :keep_cooking => if @asked_for.take() is not none { @looking_at = none }
-    :throw_away => if @asked_for is some(restart) { @restart(restart) }
     :look_back => @looking_at = max((@looking_at else @marks.size) - 1, 0)
     :look_forward => if @looking_at is some(mark) {
       @looking_at = if mark + 1 < @marks.size { mark + 1 } else { none }
@@ -245,43 +211,66 @@ pub fn World.obey(edit self, command: Command) {
     :look_near(tick) => @looking_at = @mark_near(tick)
     :back_to_now => @looking_at = none
     :escape if @is_looking_back() => @looking_at = none
-
-    // A drag across the past mustn't drop what the keys are holding, but one that began in the
-    // present has to end.
     :press if @is_looking_back() => @is_press_on_past = true
-    :release | :cancel if @is_press_on_past => @is_press_on_past = false
-    else => if command is :release | :cancel or not @is_looking_back() { @play(command) }
-  }
-}
 
-// Does something in the present.
-fn World.play(edit self, command: Command) {
-  if @camp.has_sun_set() { return }
-
-  // The camper steps aside as soon as the player does anything to the camp.
-  if command is :press | :press_or_release | :nudge(_) | :bend(_) | :fetch(_) | :follow(_) {
-    @has_player_acted = true
-    if @cook.take() is some(cook) { cook.stop(edit @camp) }
-  }
-
-  spoonfuls = @camp.spoonfuls
-  match command {
-    :point(at) => @player.bring_hand_to(edit @camp, at)
-    :press => @player.hand.press(edit @camp)
-    :release => @player.lift_pointer(edit @camp)
-    :cancel | :escape => @player.hand.let_go_in_place(edit @camp)
+    // A look or the sunset shuts out all that's below.
+    _ if not @can_touch_camp() => {}
+    :escape => @player.hand.let_go_in_place(edit @camp)
     :reach(by) => @player.reach(edit @camp, by)
-    :press_or_release => @player.press_or_release(edit @camp)
-    :nudge(by) => @player.nudge(edit @camp, by)
-    :bend(pull) => @camp.pull_rims(pull)
     :choose(tool) => @player.hand.tool = tool
-    :fetch(id) => @player.hand.fetch(edit @camp, id)
     :set_pace(pace) => @pace = pace
-    :follow(is_following) => @camp.set_following(is_following)
-    else => {}
+
+    // These are the acts on the camp.
+    :press => {
+      @take_over()
+      @player.hand.press(edit @camp)
+    }
+    :press_or_release => {
+      @take_over()
+      @player.press_or_release(edit @camp)
+    }
+    :nudge(by) => {
+      @take_over()
+      @player.nudge(edit @camp, by)
+    }
+    :bend(pull) => {
+      @take_over()
+      @camp.pull_rims(pull)
+    }
+    :fetch(id) => {
+      @take_over()
+      @player.hand.fetch(edit @camp, id)
+    }
+    :follow(is_following) => {
+      @take_over()
+      @camp.set_following(is_following)
+    }
   }
 
   if @camp.spoonfuls < spoonfuls and @splash_at_hand() is some(poured) { @splashes.push(poured) }
+}
+
+fn World.can_touch_camp(self) -> Bool {
+  not (@is_asking() or @is_looking_back() or @camp.has_sun_set())
+}
+
+// The camper steps aside as soon as the player does anything to the camp.
+fn World.take_over(edit self) {
+  @has_player_acted = true
+  if @cook.take() is some(cook) { cook.stop(edit @camp) }
+}
+
+// A drag across the past mustn't drop what the keys are holding. One that began in the present has
+// to end, even during a look or a question, since the pointer won't be lifted again.
+fn World.end_press(edit self, how: PressEnd) {
+  if @is_press_on_past {
+    @is_press_on_past = false
+  } else if not @camp.has_sun_set() {
+    match how {
+      :lifted => @player.lift_pointer(edit @camp)
+      :interrupted => @player.hand.let_go_in_place(edit @camp)
+    }
+  }
 }
 
 fn World.splash_at_hand(self) -> Splash? {
@@ -380,6 +369,7 @@ pub fn World.advance(edit self, seconds: F32) {
   splash.advance(edit @splashes, seconds)
   @owed += played
   while @owed >= tick_seconds {
+    invariant @camp.spoonfuls == old @camp.spoonfuls
     invariant @camp.afternoon != old @camp.afternoon or @keeps_marks_of(old self)
     invariant (old self).cook is not none
       or (@cook is none and @camp.has_packed_nothing_since(old @camp))

@@ -4,6 +4,7 @@ import ./report { Report }
 import ./rules/afternoon { big_pot, slab }
 import ./rules/board { columns, rows, spot }
 import ./rules/camp_helpers { first_potato, is_same }
+import ./rules/hand { Tool }
 import ./rules/hearth { Hearth }
 import ./rules/straw
 import ./world_helpers { drag, obey_all, play_for }
@@ -75,14 +76,14 @@ fn point_at(x: u8, y: u8) -> Vec2 {
 fn commands_for(deed: Deed, piece_count: Int) -> List<Command> {
   match deed {
     :sweep(tool, x, y, across) => [
-      :release,
+      :end_press(:lifted),
       :choose(tool),
       :point(point_at(x, y)),
       :press,
       :point(point_at(x, y) + vec2(F32(across), 0.0)),
     ]
     :hold(piece, x, y) => [:fetch(Int(piece) % piece_count), :point(point_at(x, y))]
-    :release => [:release]
+    :release => [:end_press(:lifted)]
     :bend(pull) => [:bend(F32(pull) * 0.1)]
     :pace(pace) => [:set_pace(pace)]
     :wait => []
@@ -99,7 +100,7 @@ fn expect_order_throughout(deeds: [Deed], head_start: u8) {
     expect_in_order(world.camp.hearth)
   }
 
-  obey_all(edit world, [:follow(false), :release])
+  obey_all(edit world, [:follow(false), :end_press(:lifted)])
   var hearth = world.camp.hearth
   for _ in 0..200 { _ = hearth.settle() }
   expect not hearth.is_disturbed and hearth.layout.held.is_empty()
@@ -142,7 +143,9 @@ test "the keys can do whatever a drag on the board does" (tool: Tool, path: [(u8
       by_keys.obey(:reach(step))
     }
 
-    by_pointer.obey(if by_pointer.player.hand.grip == :empty { :press } else { :release })
+    by_pointer.obey(
+      if by_pointer.player.hand.grip == :empty { :press } else { :end_press(:lifted) }
+    )
     by_keys.obey(:press_or_release)
     by_pointer.advance(0.1)
     by_keys.advance(0.1)
@@ -315,8 +318,8 @@ test "each act on the camp puts a dinner under way, and nothing else does" {
     :point(vec2(89.0, 55.0)),
     :leave,
     :reach(vec2(1.0, 0.0)),
-    :release,
-    :cancel,
+    :end_press(:lifted),
+    :end_press(:interrupted),
     :escape,
     :choose(:straw),
     :choose(:baste),
@@ -350,7 +353,7 @@ test "whatever a player does, being asked changes nothing" (deeds: Deeds) {
     commands = commands_for(deed, plain.camp.hearth.layout.pieces.size)
     asked.obey(:watch)
     for command in commands {
-      if command != :release { asked.obey(command) }
+      if command != :end_press(:lifted) { asked.obey(command) }
     }
 
     asked.advance(0.25)
@@ -380,7 +383,7 @@ test "whatever a player does, and tries to do to the past, looking back changes 
     commands = commands_for(deed, plain.camp.hearth.layout.pieces.size)
     looker.obey(:look_back)
     for command in commands + [:press_or_release, :nudge(vec2(2.0, 0.0)), :follow(true)] {
-      if command != :release { looker.obey(command) }
+      if command != :end_press(:lifted) { looker.obey(command) }
     }
 
     drag(edit looker, vec2(89.0, 55.0), vec2(20.0, 70.0))
@@ -408,7 +411,7 @@ test "whatever a player did after a mark, doing it again from there cooks the sa
   var first = World.new(:potatoes)
   first.advance(2.0 + tick_seconds / 2.0)
   play(edit first, before)
-  first.obey(:release)
+  first.obey(:end_press(:lifted))
   while first.marks.size < 2 { first.advance(tick_seconds) }
 
   // Cooking on leaves the hand where it is, and with the tool that it has.

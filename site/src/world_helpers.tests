@@ -1,20 +1,21 @@
 // Helpers for the tests that play the world by its commands, with no page.
 import shading { Vec2 }
+import ./commands { Command }
 import ./marks { ticks_per_mark }
 import ./rules/account { Account }
 import ./rules/weather { clock_text }
-import ./world { Command, World }
+import ./world { World }
 
 pub fn obey_all(edit world: World, commands: [Command]) {
   for command in commands { world.obey(command) }
 }
 
 pub fn press_at(edit world: World, point: Vec2) {
-  obey_all(edit world, [:point(point), :press, :release])
+  obey_all(edit world, [:point(point), :press, :end_press(:lifted)])
 }
 
 pub fn drag(edit world: World, from: Vec2, to: Vec2) {
-  obey_all(edit world, [:point(from), :press, :point(to), :release])
+  obey_all(edit world, [:point(from), :press, :point(to), :end_press(:lifted)])
 }
 
 pub fn play_for(edit world: World, seconds: Int) {

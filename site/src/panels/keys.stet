@@ -2,9 +2,9 @@
 import shading { vec2 }
 import widgets/dialog
 import widgets/shortcuts { Command }
+import ../commands { Pace }
 import ../rules/hand { Tool }
 import ../session { send }
-import ../world { Pace }
 
 type Key =
   | nudge(x: F32, y: F32)

@@ -1,8 +1,8 @@
 // What's asked before a dinner that's under way is thrown away.
 import widgets/dialog
+import ../commands { Restart }
 import ../marks { time_of }
 import ../session { answer }
-import ../world { Restart }
 
 pub view Question(restart: Restart) {
   <dialog.AlertDialog class="question" aria-labelledby="question" on.close={answer(:keep_cooking)}>

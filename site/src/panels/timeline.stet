@@ -1,9 +1,9 @@
 // The camper's watch, the forecast, how fast the afternoon goes by, and the way back through it.
 import icons { Icon }
+import ../commands { Pace }
 import ../report { Report }
 import ../rules/weather { Weather, clock_text, day_ticks, passing_seconds, progress }
 import ../session
-import ../world { Pace }
 
 pub view Timeline(report: Report) {
   <div class="timeline">
