@@ -13,6 +13,8 @@ import ./rules/hearth { ticks_per_second }
 import ./rules/player { Player }
 import ./rules/recipes { recipe_for }
 
+part promises
+
 const tick_seconds = 1.0 / F32(ticks_per_second)
 
 // Left to herself, the camper eats for this long, and then goes on to the next afternoon.
@@ -81,111 +83,22 @@ pub fn World.camp_shown(self) -> read Camp {
 }
 
 pub fn World.obey(edit self, command: Command) {
-  spec before = old self
-
-  // Whatever else is going on, the pointer is known to be where it last went.
-  claim match command {
-    :point(at) => identical(@player.pointer, some(at))
-    :leave => @player.pointer is none
-    else => identical(@player.pointer, before.player.pointer)
-  }
-
-  // Only "Throw it away", in answer to the question, ends a dinner that's under way.
-  claim if before.is_dinner_under_way() and not (before.is_asking() and command == :throw_away) {
-    @is_dinner_under_way() and @camp.is_same_moment_as(before.camp)
-  }
-
-  // The question is put just when a fresh start, or cooking on from a mark, would end one.
-  spec is_restart =
-    command is :start(_) | :watch or (command == :cook_on and before.is_looking_back())
-  claim if not before.is_asking() {
-    @is_asking() == (before.is_dinner_under_way() and is_restart)
-  }
-
-  // The question changes nothing else, and nor does a key while it's open.
-  claim if @is_asking() and command is not :end_press(_) {
-    identical(self, World {
-      ..before,
-      asked_for: @asked_for,
-      player: before.player.with_pointer_of(@player),
-    })
-  }
-
-  // "Keep cooking" only closes it, and returns to now.
-  claim if command == :keep_cooking {
-    looking_at = if before.is_asking() { none } else { before.looking_at }
-    identical(self, World { ..before, asked_for: none, looking_at })
-  }
-
-  // Going to a mark, or back to now, changes nothing but what's shown.
-  claim if command is :look_back | :look_forward | :look_near(_) | :back_to_now {
-    identical(self, World { ..before, looking_at: @looking_at })
-  }
-
-  // Nor does anything else during a look, short of a restart or the end of a drag that began before
-  // it.
-  spec restarts = if before.is_asking() {
-    command == :throw_away
-  } else {
-    is_restart and not before.is_dinner_under_way()
-  }
-
-  claim if before.is_looking_back()
-      and not restarts
-      and (command is not :end_press(_) or before.is_press_on_past) {
-    identical(self, World {
-      ..before,
-      looking_at: @looking_at,
-      asked_for: @asked_for,
-      player: before.player.with_pointer_of(@player),
-      is_press_on_past: @is_press_on_past,
-    })
-  }
-
-  // Only a restart forgets a mark, and cooking on goes from the one that's shown.
-  claim restarts or identical(@marks, before.marks)
-  claim if restarts and (before.asked_for is some(:cook_on(_)) or command == :cook_on) {
-    before.looking_at is some(mark) and @cooks_on_from(before, mark)
-  }
-
-  // Short of a restart, no spoonful comes back. One goes only by a press with Baste in hand.
-  claim if not restarts and @camp.spoonfuls != before.camp.spoonfuls {
-    @camp.spoonfuls == before.camp.spoonfuls - 1
-      and before.player.hand.tool == :baste
-      and command is :press | :press_or_release
-  }
-
-  // Short of a restart, gear goes back in the pack only if the player drops it below the ground.
-  claim if not restarts and not @camp.has_packed_nothing_since(before.camp) {
-    command is :end_press(:lifted) | :press_or_release
-      and before.player.hand.accounts_for_packing(before.camp, @camp)
-  }
-
-  // A pointer that has the hand packs nothing by being lifted anywhere else.
-  claim if command == :end_press(:lifted)
-      and not before.player.is_keyed
-      and before.player.pointer is some(at) {
-    at.y > 65.0 or @camp.has_packed_nothing_since(before.camp)
-  }
-
-  // With nothing held, G acts on the cell that the page is reading, whatever the tool. So it spends
-  // a spoonful on no food but the one that's there.
-  spec is_in_play =
-    not (before.is_asking() or before.is_looking_back() or before.camp.has_sun_set())
-  claim if command == :press_or_release
-      and is_in_play
-      and before.player.hand.grip == :empty
-      and before.player.pointing()?.at is some(at) {
-    identical(@player.hand.at, at)
-      and if before.cook is none and @camp.spoonfuls != before.camp.spoonfuls {
-        @camp.is_basted_at(at, before.camp)
-      }
-  }
-
-  // Escape and an interrupted touch leave what's held where it is, and no heat is lost.
-  claim if command is :escape | :end_press(:interrupted) {
-    identical(@camp, before.camp) or @camp.is_let_go_from(before.camp)
-  }
+  // promises.stet spells out each of these.
+  spec turn = Turn { before: old self, command }
+  claim turn.tracks_the_pointer(self)
+  claim turn.ends_no_dinner_unasked(self)
+  claim turn.asks_just_when_a_dinner_would_end(self)
+  claim turn.changes_nothing_during_the_question(self)
+  claim turn.keeps_cooking_by_only_closing_the_question(self)
+  claim turn.looks_without_changing_anything(self)
+  claim turn.changes_nothing_during_a_look(self)
+  claim turn.packs_nothing_by_a_lift_above_ground(self)
+  claim turn.puts_g_on_the_cell_being_read(self)
+  claim turn.loses_nothing_by_escape_or_an_interruption(self)
+  claim if turn.restarts() { turn.cooks_on_from_the_mark_shown(self) }
+  claim if not turn.restarts() { identical(@marks, old @marks) }
+  claim if not turn.restarts() { turn.spends_spoonfuls_only_by_basting(self) }
+  claim if not turn.restarts() { turn.packs_only_what_is_dropped_below_ground(self) }
 
   spoonfuls = @camp.spoonfuls
   match command {
@@ -256,6 +169,8 @@ fn World.can_touch_camp(self) -> Bool {
 
 // The camper steps aside as soon as the player does anything to the camp.
 fn World.take_over(edit self) {
+  claim @camp.spoonfuls == old @camp.spoonfuls
+
   @has_player_acted = true
   if @cook.take() is some(cook) { cook.stop(edit @camp) }
 }
@@ -263,6 +178,8 @@ fn World.take_over(edit self) {
 // A drag across the past mustn't drop what the keys are holding. One that began in the present has
 // to end, even during a look or a question, since the pointer won't be lifted again.
 fn World.end_press(edit self, how: PressEnd) {
+  claim @camp.spoonfuls == old @camp.spoonfuls
+
   if @is_press_on_past {
     @is_press_on_past = false
   } else if not @camp.has_sun_set() {
@@ -304,23 +221,10 @@ fn World.begin_afresh(edit self, take fresh: World) {
   self = World { ..fresh, player: @player.afresh() }
 }
 
-spec fn World.cooks_on_from(self, before: World, mark: Size) -> Bool {
-  then = before.marks[mark].camp
-  (if then.hearth.layout.held.is_empty() {
-    identical(@camp, then)
-  } else {
-    @camp.is_let_go_from(then)
-  })
-    and identical(@marks[..], before.marks[..=mark])
-    and @is_dinner_under_way()
-    and @pace == :paused
-    and not @is_looking_back()
-    and @player.hand.grip == :empty
-    and @player.hand.tool == before.player.hand.tool
-}
-
 fn World.cook_on_from(edit self, mark: Size) {
   proved require mark < @marks.size
+
+  claim @cooks_on_from(old self, mark)
 
   @marks.truncate(mark + 1)
   @camp = @marks[mark].camp

@@ -77,6 +77,10 @@ pub fn Hand.press(edit self, edit camp: Camp) {
       and identical(camp.dish, old camp.dish)
   }
 
+  claim camp.spoonfuls == old camp.spoonfuls
+    or (@tool == :baste and camp.spoonfuls == old camp.spoonfuls - 1)
+  claim @tool == old @tool
+
   if @grip != :empty { return }
   if @tool == :baste and camp.hearth.layout.piece_at(@at) is some(id) { camp.baste(id) }
   @grip = @within_reach(camp)
@@ -96,6 +100,7 @@ pub fn Hand.fetch(edit self, edit camp: Camp, id: PieceId) {
 
 pub fn Hand.move_to(edit self, edit camp: Camp, point: Vec2) {
   claim camp.has_packed_nothing_since(old camp)
+  claim camp.spoonfuls == old camp.spoonfuls
 
   from = replace(edit @at, point)
   match @grip {
