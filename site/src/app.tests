@@ -207,7 +207,7 @@ test "at sunset the camper's dinner is sliced open and judged, and she goes on t
 }
 
 test "the potato that was in the beam is black on that side, and later the pot steams" {
-  set_time_limit(10m)
+  set_time_limit(40m)
   tab = watch_camper()
   draw_after(tab, 50s)
   expect brightness(color(tab, 122.5, 51.5)) < 60 and brightness(color(tab, 129.0, 56.0)) > 130

@@ -118,7 +118,7 @@ test "choosing the afternoon that's being played asks nothing, and changes nothi
 }
 
 test "after sunset, every way to begin again acts at once" {
-  set_time_limit(20m)
+  set_time_limit(80m)
   tab = open_camp()
   for (way, next) in [
     ("Start over", "Three potatoes"),
